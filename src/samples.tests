@@ -1,0 +1,16 @@
+// Values that several modules' tests start from.
+import ./mesh { Interval, Patch }
+import ./plate { Properties }
+
+// Its rigidity is 2.0833e10 N mm, and its radius of relative stiffness is 803.43 mm.
+pub const typical = Properties {
+  thickness: 200.0,
+  elastic_modulus: 30_000.0,
+  poisson_ratio: 0.2,
+  unit_weight: 24e-6,
+  ground_stiffness: 0.05,
+}
+
+pub fn square_patch(x: F64, y: F64, side: F64, force: F64) -> Patch {
+  Patch { x: Interval.around(x, side), y: Interval.around(y, side), force }
+}
