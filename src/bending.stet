@@ -1,0 +1,179 @@
+// The stresses in one panel under a set of loads.
+//
+// The stress under a foot needs a fine mesh, but the panel's shape and its contact with the ground
+// don't. So the whole panel is settled on a coarse mesh. A small window around each load is then
+// solved on both that mesh and a fine one, and their difference, the *detail*, is added in.
+import math
+import ./banded { add_scaled }
+import ./ground { Ground }
+import ./mesh { Interval, Mesh, Patch }
+import ./plate { Curvatures, Gauges, Plate, Properties }
+import ./spline { Axis }
+
+const min_cells = 4
+const window_cells = 7
+
+// How many fine cells there are along a coarse one. Stress is measured at the corners of those.
+const refinement = 6
+
+// What's worked out once for a panel's size.
+pub type Model { ground: Ground, gauges: Gauges, coarse: Window, fine: Window }
+
+data Window { plate: Plate, gauges: Gauges }
+
+// Loads that have been placed on a model, with their detail.
+pub type Loading { patches: List<Patch>, detail: Curvatures }
+
+pub type Face = top | bottom
+
+// The greatest tensile stress in a panel, in MPa, and where it is.
+pub data Peak { stress: F64, face: Face, x: F64, y: F64 }
+
+// The tensile stress on the worse face, at evenly spaced points from edge to edge. They're listed a
+// row at a time, from the lowest y.
+pub data Field { columns: Size, rows: Size, stresses: List<F64> }
+
+pub data Bending { field: Field, peak: Peak, ground_pressure: F64, lifted_share: F64 }
+
+fn coarse_mesh(length: F64, width: F64, properties: Properties) -> Mesh {
+  longest_cell = min(properties.stiffness_radius() / 3.0, 1.25 * properties.thickness)
+  Mesh { x: divide(length, longest_cell), y: divide(width, longest_cell) }
+}
+
+fn divide(length: F64, longest_cell: F64) -> Axis {
+  Axis { length, cells: max(pieces(length, longest_cell), min_cells) }
+}
+
+fn pieces(length: F64, longest: F64) -> Size {
+  (length / longest).ceil().to_int() else panic("a length is finite")
+}
+
+pub fn Model.new(length: F64, width: F64, properties: Properties) -> Model {
+  mesh = coarse_mesh(length, width, properties)
+  coarse = Mesh { x: window_axis(mesh.x, 1), y: window_axis(mesh.y, 1) }
+  fine = Mesh { x: window_axis(mesh.x, refinement), y: window_axis(mesh.y, refinement) }
+  Model {
+    ground: Ground(Plate(mesh, properties)),
+    gauges: Gauges(mesh, refinement),
+    coarse: Window { plate: Plate(coarse, properties), gauges: Gauges(coarse, refinement) },
+    fine: Window { plate: Plate(fine, properties), gauges: Gauges(fine, 1) },
+  }
+}
+
+fn window_axis(axis: Axis, divisions: Size) -> Axis {
+  cells = min(axis.cells, window_cells)
+  Axis { length: F64(cells) * axis.cell_length(), cells: cells * divisions }
+}
+
+// The first cell of the window around a point. Near an edge, the window ends at that edge.
+fn window_start(axis: Axis, at: F64) -> Int {
+  (axis.cell_at(at) - window_cells / 2).clamp(0, max(axis.cells - window_cells, 0))
+}
+
+fn gauge_count(axis: Axis) -> Size { axis.cells * refinement + 1 }
+
+fn Window.bend(self, patch: Patch) -> Curvatures {
+  @gauges.measure(@plate.deflect(@plate.mesh.forces([patch])))
+}
+
+pub fn Model.unloaded(self) -> Loading {
+  mesh = @ground.plate.mesh
+  zeros = List.filled(gauge_count(mesh.x) * gauge_count(mesh.y), 0.0)
+  Loading { patches: [], detail: Curvatures { xx: zeros, yy: zeros, xy: zeros } }
+}
+
+// Adds a load that presses on the top of the panel, and lies wholly inside it.
+pub fn Model.place(self, edit loading: Loading, contact: Patch) {
+  mesh = @ground.plate.mesh
+  thickness = @ground.plate.properties.thickness
+  xs = tiles(equivalent_interval(contact.x, mesh.x.length, thickness), mesh.x)
+  ys = tiles(equivalent_interval(contact.y, mesh.y.length, thickness), mesh.y)
+  for y in ys {
+    for x in xs {
+      tile = Patch { x, y, force: contact.force / F64(xs.size * ys.size) }
+      loading.patches.push(tile)
+      @add_detail(edit loading.detail, tile)
+    }
+  }
+}
+
+// A thin plate overstates the stress under a load that's narrow beside its thickness, so each side
+// is resized by Westergaard's equivalent radius. Its middle stays put, and it stays on the panel.
+fn equivalent_interval(contact: Interval, panel_length: F64, thickness: F64) -> Interval {
+  radius = contact.length() / math.pi.sqrt()
+  if radius >= 1.724 * thickness { return contact }
+  equivalent = (1.6 * radius * radius + thickness * thickness).sqrt() - 0.675 * thickness
+  room = 2.0 * min(contact.middle(), panel_length - contact.middle())
+  Interval.around(contact.middle(), min(equivalent * math.pi.sqrt(), room))
+}
+
+// Equal parts no longer than a cell, so that each sits well inside its window.
+fn tiles(interval: Interval, axis: Axis) -> List<Interval> {
+  count = pieces(interval.length(), axis.cell_length())
+  length = interval.length() / F64(count)
+  List.filled_by(count, i => Interval.around(interval.low + (F64(i) + 0.5) * length, length))
+}
+
+fn Model.add_detail(self, edit detail: Curvatures, tile: Patch) {
+  mesh = @ground.plate.mesh
+  x_cell = window_start(mesh.x, tile.x.middle())
+  y_cell = window_start(mesh.y, tile.y.middle())
+  in_window = Patch {
+    x: Interval.around(tile.x.middle() - F64(x_cell) * mesh.x.cell_length(), tile.x.length()),
+    y: Interval.around(tile.y.middle() - F64(y_cell) * mesh.y.cell_length(), tile.y.length()),
+    force: tile.force,
+  }
+
+  @paste(edit detail, x_cell, y_cell, 1.0, @fine.bend(in_window))
+  @paste(edit detail, x_cell, y_cell, -1.0, @coarse.bend(in_window))
+}
+
+// Adds a multiple of the curvatures in the window that starts at the given cell.
+fn Model.paste(
+  self,
+  edit detail: Curvatures,
+  x_cell: Int,
+  y_cell: Int,
+  scale: F64,
+  window: Curvatures,
+) {
+  width = gauge_count(@coarse.plate.mesh.x)
+  for row in 0..gauge_count(@coarse.plate.mesh.y) {
+    to = (y_cell * refinement + row) * gauge_count(@ground.plate.mesh.x) + x_cell * refinement
+    from = row * width
+    add_scaled(edit detail.xx[to..to + width], scale, window.xx[from..from + width])
+    add_scaled(edit detail.yy[to..to + width], scale, window.yy[from..from + width])
+    add_scaled(edit detail.xy[to..to + width], scale, window.xy[from..from + width])
+  }
+}
+
+pub simd fn Model.solve(self, loading: Loading) -> Bending {
+  mesh = @ground.plate.mesh
+  properties = @ground.plate.properties
+  settled = @ground.settle(loading.patches)
+  var bent = @gauges.measure(settled.shape)
+  add_scaled(edit bent.xx, 1.0, loading.detail.xx)
+  add_scaled(edit bent.yy, 1.0, loading.detail.yy)
+  add_scaled(edit bent.xy, 1.0, loading.detail.xy)
+  stresses = List.filled_by(bent.xx.size, i => {
+    faces = properties.stresses(bent.xx[i], bent.yy[i], bent.xy[i])
+    max(faces.top, faces.bottom)
+  })
+
+  columns = gauge_count(mesh.x)
+  worst = stresses.find_max_by(stress => stress) else panic("a panel has gauges")
+  worst_faces = properties.stresses(bent.xx[worst], bent.yy[worst], bent.xy[worst])
+  peak = Peak {
+    stress: stresses[worst],
+    face: if worst_faces.top > worst_faces.bottom { :top } else { :bottom },
+    x: F64(worst % columns) * mesh.x.cell_length() / F64(refinement),
+    y: F64(worst / columns) * mesh.y.cell_length() / F64(refinement),
+  }
+
+  Bending {
+    field: Field { columns, rows: gauge_count(mesh.y), stresses },
+    peak,
+    ground_pressure: settled.pressures.max_by(push => push) else panic("a panel has springs"),
+    lifted_share: @ground.lifted_share(settled),
+  }
+}

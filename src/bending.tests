@@ -1,0 +1,105 @@
+import ./samples { square_patch, typical }
+
+const force = 50_000.0
+const radius_of_stiffness = 803.43
+
+// Westergaard's formulas assume that nothing lifts. More weight sees to that, and bends nothing.
+const held_down = Properties { ..typical, unit_weight: 1e-3 }
+
+fn Model.under(self, contacts: [Patch]) -> Bending {
+  var loading = @unloaded()
+  for contact in contacts { @place(edit loading, contact) }
+  @solve(loading)
+}
+
+// The plain way to find the peak stress, with the fine mesh over the whole panel.
+fn plain_peak(mesh: Mesh, properties: Properties, patches: [Patch]) -> F64 {
+  // This bends and weighs just the same, and is thin enough for Ground to accept such short cells.
+  twin = Properties {
+    ..properties,
+    thickness: properties.thickness / 2.0,
+    elastic_modulus: properties.elastic_modulus * 8.0,
+    unit_weight: properties.unit_weight * 2.0,
+  }
+
+  bent = Gauges(mesh, 1).measure(Ground(Plate(mesh, twin)).settle(patches).shape)
+  var peak = 0.0
+  for i in 0..bent.xx.size {
+    faces = properties.stresses(bent.xx[i], bent.yy[i], bent.xy[i])
+    peak = max(peak, max(faces.top, faces.bottom))
+  }
+
+  peak
+}
+
+test "a load in the middle matches Westergaard" {
+  model = Model(8000.0, 7500.0, held_down)
+  for side in [10.0, 100.0, 150.0, 300.0] {
+    b = (1.6 * side * side / math.pi + 200.0 * 200.0).sqrt() - 0.675 * 200.0
+    expected = 3.0 * force * 1.2 / (2.0 * math.pi * 200.0 * 200.0)
+      * ((radius_of_stiffness / b).ln() + 0.6159)
+    for x in [4000.0, 4025.0, 4110.0] {
+      peak = model.under([square_patch(x, x - 250.0, side, force)]).peak
+      expect (peak.stress / expected).is_near(1.0, 0.03)
+      expect peak.face == :bottom and peak.x.is_near(x, 50.0) and peak.y.is_near(x - 250.0, 50.0)
+    }
+  }
+}
+
+test "a load at an edge matches Westergaard's formula of 1948" {
+  model = Model(8000.0, 5000.0, held_down)
+  for side in [150.0, 250.0] {
+    a = side / math.pi.sqrt()
+    terms = (30_000.0 * 200.0.powi(3) / (100.0 * 0.05 * a.powi(4))).ln()
+      + 1.84
+      - 4.0 * 0.2 / 3.0
+      + 0.8 / 2.0
+      + 1.18 * 1.4 * a / radius_of_stiffness
+    expected = 3.0 * 1.2 * force / (math.pi * 3.2 * 200.0 * 200.0) * terms
+    for (y, edge) in [(side / 2.0, 0.0), (5000.0 - side / 2.0, 5000.0)] {
+      peak = model.under([square_patch(4010.0, y, side, force)]).peak
+
+      // His load is a circle, which lies a little further from the edge than a square of its area.
+      expect 1.0 <= peak.stress / expected <= 1.06
+      expect peak.face == :bottom and peak.y == edge
+    }
+  }
+}
+
+test "a load at a corner matches Ioannides, and lifts a slab of ordinary weight" {
+  load = square_patch(100.0, 100.0, 200.0, 150_000.0)
+  held = Model(5000.0, 5000.0, held_down).under([load])
+  expected = 3.0 * load.force / (200.0 * 200.0) * (1.0 - (200.0 / radius_of_stiffness).pow(0.72))
+  expect (held.peak.stress / expected).is_near(1.0, 0.03)
+  expect held.peak.face == :top and held.lifted_share == 0.0
+
+  free = Model(5000.0, 5000.0, typical).under([load])
+  expect free.lifted_share > 0.0
+
+  // He gives the corner's deflection too. The slab's own weight adds 0.2 MPa.
+  pressure = load.force / radius_of_stiffness.powi(2) * (1.205 - 0.69 * 200.0 / radius_of_stiffness)
+  expect ((held.ground_pressure - 0.2) / pressure).is_near(1.0, 0.03)
+}
+
+type Percent = Int where 0 <= it <= 100
+type Side = Int where 20 <= it <= 600
+data Foot { x: Percent, y: Percent, side: Side }
+
+fn Foot.patch(self, length: F64, width: F64) -> Patch {
+  side = F64(@side)
+  x = side / 2.0 + (length - side) * F64(@x) / 100.0
+  y = side / 2.0 + (width - side) * F64(@y) / 100.0
+  square_patch(x, y, side, force)
+}
+
+test "windows give the same peak as a mesh that's fine everywhere" (first: Foot, second: Foot) {
+  set_time_limit(120s)
+  model = Model(3000.0, 2250.0, typical)
+  var loading = model.unloaded()
+  for foot in [first, second] { model.place(edit loading, foot.patch(3000.0, 2250.0)) }
+  fine = Mesh { x: Axis { length: 3000.0, cells: 72 }, y: Axis { length: 2250.0, cells: 54 } }
+  expect (model.solve(loading).peak.stress / plain_peak(fine, typical, loading.patches)).is_near(
+    1.0,
+    0.02,
+  )
+}
