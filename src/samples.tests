@@ -1,4 +1,5 @@
 // Values that several modules' tests start from.
+import ./job { Job, parse }
 import ./mesh { Interval, Patch }
 import ./plate { Properties }
 
@@ -14,3 +15,8 @@ pub const typical = Properties {
 pub fn square_patch(x: F64, y: F64, side: F64, force: F64) -> Patch {
   Patch { x: Interval.around(x, side), y: Interval.around(y, side), force }
 }
+
+// Two small panels. One rack stands on both, and an aisle crosses the joint.
+pub const small_text: Str = embed "../test/small.json"
+
+pub fn small_job() -> Job { parse(small_text) }

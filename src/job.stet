@@ -1,0 +1,98 @@
+// The job file, in which the engineer describes the floor and its loads.
+//
+// The ranges are wider than any real floor needs. They keep the solver's arithmetic sound, and
+// catch a number that's in the wrong unit.
+import json { Json }
+
+pub type Coordinate = Int where 0 <= it <= 1_000_000
+pub type Offset = Int where -1_000_000 <= it <= 1_000_000
+pub type Length = Int where 1 <= it <= 1_000_000
+pub type Thickness = Int where 50 <= it <= 1000
+pub type Levels = Int where 1 <= it <= 100
+pub type Kilonewtons = F64 where 0.0 <= it <= 1000.0, "must be 0 to 1000"
+pub type Strength = F64 where 12.0 <= it <= 90.0, "must be 12 to 90"
+pub type FlexuralStrength = F64 where 1.0 <= it <= 15.0, "must be 1 to 15"
+pub type GroundStiffness = F64 where 1.0 <= it <= 1000.0, "must be 1 to 1000"
+pub type SafetyFactor = F64 where 1.0 <= it <= 5.0, "must be 1 to 5"
+pub type Name = Text where is_name(it), "can't be blank or hold control characters"
+
+pub data Job is Json {
+  slab: Slab,
+  joints: Joints,
+  ground_mpa_per_m: GroundStiffness,
+  racks: List<Rack>,
+  forklift: List<Wheel>,
+  aisles: List<Aisle>,
+  factors: Factors = Factors {},
+}
+
+pub data Slab is Json {
+  size_mm: (Length, Length),
+  thickness_mm: Thickness,
+  concrete_mpa: Strength,
+  flexural_mpa: FlexuralStrength? = none,
+}
+
+// Each joint runs right across the slab, at the given x or y.
+pub data Joints is Json { x_mm: List<Coordinate> = [], y_mm: List<Coordinate> = [] }
+
+pub data Rack is Json { name: Name, levels: Levels, feet: List<Feet> }
+
+// Feet that are alike, with one centred at every pairing of an x and a y. The loads are for each.
+pub data Feet is Json {
+  x_mm: List<Coordinate>,
+  y_mm: List<Coordinate>,
+  plate_mm: (Length, Length),
+  empty_kn: Kilonewtons,
+  level_kn: Kilonewtons,
+} where not x_mm.is_empty() and not y_mm.is_empty(), "needs at least one x and one y"
+
+// The offsets are from any one point of the forklift. The contact is a length and then a width.
+pub data Wheel is Json {
+  ahead_mm: Offset,
+  left_mm: Offset,
+  contact_mm: (Length, Length),
+  load_kn: Kilonewtons,
+}
+
+pub data Aisle is Json {
+  name: Name,
+  x_mm: (Coordinate, Coordinate),
+  y_mm: (Coordinate, Coordinate),
+  step_mm: Length = 500,
+} where x_mm.0 < x_mm.1 and y_mm.0 < y_mm.1, "x_mm and y_mm must each go from low to high"
+
+pub data Factors is Json {
+  rack: SafetyFactor = 1.2,
+  forklift: SafetyFactor = 1.6,
+  concrete: SafetyFactor = 1.5,
+}
+
+// Says why a job can't be checked, in words for the engineer.
+pub data Refused { reason: Text }
+
+fn is_name(text: Str) -> Bool {
+  not text.is_blank() and not text.chars.any(c => c.is_unsafe_to_print() or c is '\n' | '\t')
+}
+
+pub fn parse(text: Str) -> Job {
+  job = json.decode_strict<Job>(text) catch e { fail Refused { reason: "{e}" } }
+
+  check_names("rack", job.racks.map(rack => rack.name))
+  check_names("aisle", job.aisles.map(aisle => aisle.name))
+  if job.forklift.is_empty() { fail Refused { reason: "the forklift has no wheels" } }
+  if job.racks.first_where(rack => rack.feet.is_empty()) is some(footless) {
+    fail Refused { reason: "rack {footless.name} has no feet" }
+  }
+
+  job
+}
+
+fn check_names(kind: Str, names: [Name]) {
+  if names.is_empty() { fail Refused { reason: "there must be at least one {kind}" } }
+  for i, name in names {
+    if names[..i].has(name) {
+      fail Refused { reason: "more than one {kind} is named {name}" }
+    }
+  }
+}
