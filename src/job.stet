@@ -3,6 +3,7 @@
 // The ranges are wider than any real floor needs. They keep the solver's arithmetic sound, and
 // catch a number that's in the wrong unit.
 import json { Json }
+import ./geometry { Rect, Span }
 
 pub type Coordinate = Int where 0 <= it <= 1_000_000
 pub type Offset = Int where -1_000_000 <= it <= 1_000_000
@@ -70,6 +71,13 @@ pub data Factors is Json {
 
 // Says why a job can't be checked, in words for the engineer.
 pub data Refused { reason: Text }
+
+pub fn Feet.plates(self) -> List<Rect> {
+  @y_mm.flat_map(y => @x_mm.map(x => Rect {
+    x: Span.around(x, @plate_mm.0),
+    y: Span.around(y, @plate_mm.1),
+  }))
+}
 
 fn is_name(text: Str) -> Bool {
   not text.is_blank() and not text.chars.any(c => c.is_unsafe_to_print() or c is '\n' | '\t')

@@ -1,0 +1,37 @@
+// Exact positions on the floor, so that rounding never decides which side of a joint a load is on.
+
+// A job gives whole millimetres, but a plate of odd width has its edges on half ones.
+pub type Mm = Decimal(1)
+
+pub data Span { low: Mm, high: Mm } where low < high
+
+pub data Rect { x: Span, y: Span }
+
+pub fn Span.around(middle: Int, length: Int) -> Span {
+  half = Mm.units(5 * length)
+  Span { low: Mm(middle) - half, high: Mm(middle) + half }
+}
+
+pub fn Span.length(self) -> Mm { @high - @low }
+
+pub fn Span.middle(self) -> Mm { (@low + @high).div(2, :half_even) }
+
+pub fn Span.moved(self, by: Mm) -> Span { Span { low: @low + by, high: @high + by } }
+
+pub fn Span.holds(self, other: Span) -> Bool { @low <= other.low and other.high <= @high }
+
+// Spans that only touch don't overlap.
+pub fn Span.overlaps(self, other: Span) -> Bool { @low < other.high and other.low < @high }
+
+pub fn Rect.holds(self, other: Rect) -> Bool { @x.holds(other.x) and @y.holds(other.y) }
+
+pub fn Rect.overlaps(self, other: Rect) -> Bool { @x.overlaps(other.x) and @y.overlaps(other.y) }
+
+pub fn Rect.middle_text(self) -> Text { point_text(@x.middle(), @y.middle()) }
+
+pub fn mm_text(length: Mm) -> Text { length.text().without_trailing_zeros() }
+
+pub fn point_text(x: Mm, y: Mm) -> Text { "({mm_text(x)}, {mm_text(y)})" }
+
+expect Span.around(100, 51) == Span { low: 74.5, high: 125.5 }
+expect point_text(1200, 74.5) == "(1200, 74.5)"

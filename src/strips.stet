@@ -1,0 +1,66 @@
+// The strips that one direction's joints cut the slab into. A panel is where two strips cross.
+import ./geometry { Mm, Span }
+
+// The edges are the slab's near side, then each joint, and then its far side.
+pub type Strips { pub readonly edges: List<Mm> }
+  claim @edges.size >= 2
+  claim every j in 0..@edges.size {
+    every i in 0..j { @edges[i] < @edges[j] }
+  }
+
+// Returns none if a joint is off the slab, or a strip would be narrower than `narrowest`.
+pub fn Strips.cut(length: Mm, joints: [Mm], narrowest: Mm) -> Strips? {
+  require narrowest > 0
+
+  // No joint is forgotten.
+  claim if result is some(strips) {
+    every joint in joints { strips.edges.has(joint) }
+  }
+
+  var edges: List<Mm> = [0]
+  edges.extend(joints.sorted())
+  edges.push(length)
+  for next in 1..edges.size {
+    invariant every j in 0..next {
+      every i in 0..j { edges[i] < edges[j] }
+    }
+
+    if edges[next] - edges[next - 1] < narrowest { return none }
+  }
+
+  Strips { edges }
+}
+
+pub fn Strips.count(self) -> Size { @edges.size - 1 }
+
+pub fn Strips.strip(self, number: Int) -> Span {
+  Span { low: @edges[number], high: @edges[number + 1] }
+}
+
+pub fn Strips.whole(self) -> Span { Span { low: @edges[0], high: @edges[@count()] } }
+
+pub fn Strips.edge_inside(self, span: Span) -> Mm? {
+  @edges.first_where(edge => span.low < edge < span.high)
+}
+
+// The number of the strip that holds the whole span.
+pub fn Strips.find(self, span: Span) -> Size? {
+  // A span is refused just when it's partly off the slab or straddles a joint.
+  claim (result is none)
+    == (not @whole().holds(span) or @edges.any(edge => span.low < edge < span.high))
+
+  // Otherwise it's wholly on one strip, and no part of it is on another.
+  claim if result is some(found) { found < @count() and @strip(found).holds(span) }
+  claim if result is some(found) {
+    every other in 0..@count() { @strip(other).overlaps(span) == (other == found) }
+  }
+
+  next = try @edges.find_where(edge => edge > span.low)
+  if next > 0 and span.high <= @edges[next] { next - 1 } else { none }
+}
+
+test "joints may come in any order, but not twice, too close or off the slab" {
+  expect Strips.cut(900, [600, 300], 300)?.edges == [0, 300, 600, 900]
+  joints: List<Mm> = each([300, 300], [300, 399], [0], [900], [1200], [801])
+  expect Strips.cut(900, joints, 100) is none
+}
