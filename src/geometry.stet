@@ -7,6 +7,9 @@ pub data Span { low: Mm, high: Mm } where low < high
 
 pub data Rect { x: Span, y: Span }
 
+// A downward force in newtons, spread evenly over an area.
+pub data Load { area: Rect, force: F64 }
+
 pub fn Span.around(middle: Int, length: Int) -> Span {
   half = Mm.units(5 * length)
   Span { low: Mm(middle) - half, high: Mm(middle) + half }
@@ -23,11 +26,28 @@ pub fn Span.holds(self, other: Span) -> Bool { @low <= other.low and other.high 
 // Spans that only touch don't overlap.
 pub fn Span.overlaps(self, other: Span) -> Bool { @low < other.high and other.low < @high }
 
+fn Span.common(self, other: Span) -> Span {
+  require @overlaps(other)
+
+  Span { low: max(@low, other.low), high: min(@high, other.high) }
+}
+
+pub fn Rect.moved(self, x: Mm, y: Mm) -> Rect { Rect { x: @x.moved(x), y: @y.moved(y) } }
+
 pub fn Rect.holds(self, other: Rect) -> Bool { @x.holds(other.x) and @y.holds(other.y) }
 
 pub fn Rect.overlaps(self, other: Rect) -> Bool { @x.overlaps(other.x) and @y.overlaps(other.y) }
 
 pub fn Rect.middle_text(self) -> Text { point_text(@x.middle(), @y.middle()) }
+
+// The part of the load that's on a panel.
+pub fn Load.part_on(self, panel: Rect) -> Load? {
+  if not @area.overlaps(panel) { return none }
+  area = Rect { x: @area.x.common(panel.x), y: @area.y.common(panel.y) }
+  Load { area, force: @force * (area.square_mm() / @area.square_mm()) }
+}
+
+fn Rect.square_mm(self) -> F64 { F64(@x.length()) * F64(@y.length()) }
 
 pub fn mm_text(length: Mm) -> Text { length.text().without_trailing_zeros() }
 

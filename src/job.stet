@@ -3,7 +3,7 @@
 // The ranges are wider than any real floor needs. They keep the solver's arithmetic sound, and
 // catch a number that's in the wrong unit.
 import json { Json }
-import ./geometry { Rect, Span }
+import ./geometry { Mm, Rect, Span }
 
 pub type Coordinate = Int where 0 <= it <= 1_000_000
 pub type Offset = Int where -1_000_000 <= it <= 1_000_000
@@ -77,6 +77,13 @@ pub fn Feet.plates(self) -> List<Rect> {
     x: Span.around(x, @plate_mm.0),
     y: Span.around(y, @plate_mm.1),
   }))
+}
+
+pub fn Aisle.area(self) -> Rect {
+  Rect {
+    x: Span { low: Mm(@x_mm.0), high: Mm(@x_mm.1) },
+    y: Span { low: Mm(@y_mm.0), high: Mm(@y_mm.1) },
+  }
 }
 
 fn is_name(text: Str) -> Bool {

@@ -83,7 +83,7 @@ fn misfit(axis: Str, strips: Strips, span: Span) -> Text {
   }
 }
 
-pub fn foot_refusal(rack: Str, plate: Rect, problem: Str) -> Refused {
+fn foot_refusal(rack: Str, plate: Rect, problem: Str) -> Refused {
   Refused { reason: "rack {rack}: the foot at {plate.middle_text()} {problem}" }
 }
 

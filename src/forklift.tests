@@ -1,0 +1,59 @@
+import math
+import ./job { Joints }
+import ./samples { small_job }
+
+fn positions_of(job: Job) -> List<Position> { positions(job, Layout(job)) }
+
+test "the forklift stops at each end, at each step, and with each wheel on both sides of a joint" {
+  found = positions_of(small_job())
+  expect found.all(position => position.y == 1500 and position.heading is :east | :west)
+  eastward = found.filter(position => position.heading == :east).map(position => position.x)
+  expect eastward == [1450, 1940, 2060, 2450, 2850, 2950, 3440]
+  westward = found.filter(position => position.heading == :west).map(position => position.x)
+  expect westward == [560, 1050, 1150, 1560, 1940, 2060, 2550]
+}
+
+test "across an aisle it tries both sides, the middle and beside a joint, and it turns where it can" {
+  aisle = Aisle { name: "Cross", x_mm: (1200, 2400), y_mm: (0, 2500) }
+  found = positions_of(Job { ..small_job(), aisles: [aisle] })
+  northward = found.filter(position => position.heading == :north)
+  expect Set.of(northward.map(position => position.x)).keys() == [1300, 1800, 1900, 2100, 2300]
+  expect Set.of(northward.map(position => position.y)).keys() == [950, 1450, 1950, 2440]
+  expect northward.size == 20
+  expect Heading.all.all(heading => found.any(position => position.heading == heading))
+}
+
+test "a wheel that's ahead and to the left turns with the forklift" {
+  wheel = Wheel { ahead_mm: 700, left_mm: 300, contact_mm: (100, 200), load_kn: 2.0 }
+  loads = Heading.all.map(heading => turned(wheel, heading))
+  expect loads.map(load => load.area.middle_text())
+    == ["(700, 300)", "(-700, -300)", "(-300, 700)", "(300, -700)"]
+  expect loads.map(load => load.area.x.length()) == [100, 100, 200, 200]
+}
+
+fn refusal(x_mm: (Int, Int), y_mm: (Int, Int)) -> Text {
+  aisle = Aisle { name: "A", x_mm: (x_mm.0, x_mm.1), y_mm: (y_mm.0, y_mm.1) }
+  _ = positions_of(Job { ..small_job(), aisles: [aisle] }) catch e { return e.reason }
+  "accepted"
+}
+
+test refusal {
+  (0, 4000), (960, 1160) => "accepted"
+  (0, 4000), (960, 1159) => "the forklift doesn't fit in aisle A"
+  (0, 4001), (960, 1160) => "aisle A isn't wholly on the slab"
+  (0, 4000), (959, 1160) => "aisle A has a rack's foot in it, at (3400, 900)"
+}
+
+type XJoint = Int where 1100 <= it <= 2500
+type YJoint = Int where 1000 <= it <= 2250
+
+test "the panels share all of each wheel's load, wherever the joints are" (x: XJoint, y: YJoint) {
+  aisle = Aisle { name: "A", x_mm: (0, 4000), y_mm: (1000, 2500), step_mm: 130 }
+  job = Job { ..small_job(), joints: Joints { x_mm: [x], y_mm: [y] }, aisles: [aisle] }
+  layout = Layout(job)
+  for position in positions(job, layout) {
+    parts = layout.panels()
+      .flat_map(panel => position.wheels.filter_map(wheel => wheel.part_on(layout.area(panel))))
+    expect math.sum_of(parts, load => load.force).is_near(25_000.0, 1e-8)
+  }
+}
