@@ -32,11 +32,25 @@ fn Span.common(self, other: Span) -> Span {
   Span { low: max(@low, other.low), high: min(@high, other.high) }
 }
 
+fn Span.hull(self, other: Span) -> Span {
+  Span { low: min(@low, other.low), high: max(@high, other.high) }
+}
+
+fn Span.gap(self, other: Span) -> F64 { F64(max(max(other.low - @high, @low - other.high), 0)) }
+
 pub fn Rect.moved(self, x: Mm, y: Mm) -> Rect { Rect { x: @x.moved(x), y: @y.moved(y) } }
 
 pub fn Rect.holds(self, other: Rect) -> Bool { @x.holds(other.x) and @y.holds(other.y) }
 
 pub fn Rect.overlaps(self, other: Rect) -> Bool { @x.overlaps(other.x) and @y.overlaps(other.y) }
+
+// The smallest rectangle that holds both.
+pub fn Rect.hull(self, other: Rect) -> Rect { Rect { x: @x.hull(other.x), y: @y.hull(other.y) } }
+
+// The clear distance between them, in millimetres.
+pub fn Rect.distance(self, other: Rect) -> F64 {
+  (@x.gap(other.x).powi(2) + @y.gap(other.y).powi(2)).sqrt()
+}
 
 pub fn Rect.middle_text(self) -> Text { point_text(@x.middle(), @y.middle()) }
 

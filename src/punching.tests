@@ -1,0 +1,59 @@
+import ./geometry { Span }
+
+const panel = Rect { x: Span { low: 0, high: 6000 }, y: Span { low: 0, high: 5000 } }
+const strengths = Strengths { flexural: 3.0, face_shear: 5.0, perimeter_shear: 0.5, depth: 150.0 }
+
+fn foot_at(x: Int, y: Int, side: Int) -> Load {
+  Load { area: Rect { x: Span.around(x, side), y: Span.around(y, side) }, force: 100_000.0 }
+}
+
+// The face and the perimeter of a plate that's 100 by 300, to the nearest millimetre.
+fn lengths_at(x: Int, y: Int) -> (Int?, Int?) {
+  around = sides(Rect { x: Span.around(x, 100), y: Span.around(y, 300) }, panel)
+  (face_length(around, 150.0).round().to_int(), perimeter_length(around, 150.0)?.round().to_int())
+}
+
+// The perimeters are TR34's: 2(a + b) + 4πd inside, a + 2b + 2πd at an edge, a + b + πd at a
+// corner.
+test lengths_at {
+  3000, 2500 => (some(800), some(2685))
+  3000, 150  => (some(550), some(1642))
+  3000, 4850 => (some(550), some(1642))
+  50, 2500   => (some(500), some(1442))
+  5950, 2500 => (some(500), some(1442))
+  450, 2500  => (some(800), some(2242))
+  50, 150    => (some(325), some(871))
+  5950, 4850 => (some(325), some(871))
+}
+
+test "the face governs a small plate, and the perimeter a large one" {
+  small = check_foot(0, [foot_at(3000, 2500, 50)], panel, strengths)
+  expect small == Punching { section: :face, loads: 1, force: 100_000.0, capacity: 150_000.0 }
+  large = check_foot(0, [foot_at(3000, 2500, 100)], panel, strengths)
+  expect large.section == :perimeter and large.capacity.is_near(171_372.0, 1.0)
+}
+
+test "feet that stand back to back share a perimeter, and a distant one doesn't" {
+  loads = [foot_at(3000, 2500, 100), foot_at(3000, 1400, 100), foot_at(3000, 2800, 100)]
+  pair = check_foot(each(0, 2), loads, panel, strengths)
+  expect pair.loads == 2 and pair.force == 200_000.0 and pair.capacity.is_near(216_372.0, 1.0)
+  expect check_foot(1, loads, panel, strengths).loads == 1
+}
+
+test "a pad that's too small for a perimeter is checked at the face" {
+  pad = foot_at(150, 150, 300).area
+  expect check_foot(0, [foot_at(150, 150, 100)], pad, strengths).section == :face
+}
+
+type Place = Int where 50 <= it <= 1500
+
+test "neither an edge nor a neighbour makes a foot look safer" (
+  x: Place,
+  y: Place,
+  other: (Place, Place),
+) {
+  inside = check_foot(0, [foot_at(3000, 2500, 100)], panel, strengths)
+  alone = check_foot(0, [foot_at(x, y, 100)], panel, strengths)
+  beside = check_foot(0, [foot_at(x, y, 100), foot_at(other.0, other.1, 100)], panel, strengths)
+  expect inside.usage() <= alone.usage() <= beside.usage()
+}
