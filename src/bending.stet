@@ -48,6 +48,12 @@ fn pieces(length: F64, longest: F64) -> Size {
   (length / longest).ceil().to_int() else panic("a length is finite")
 }
 
+// About how much memory a panel's model would take.
+pub fn model_bytes(length: F64, width: F64, properties: Properties) -> F64 {
+  mesh = coarse_mesh(length, width, properties)
+  8.0 * F64(mesh.unknowns()) * F64(mesh.reach())
+}
+
 pub fn Model.new(length: F64, width: F64, properties: Properties) -> Model {
   mesh = coarse_mesh(length, width, properties)
   coarse = Mesh { x: window_axis(mesh.x, 1), y: window_axis(mesh.y, 1) }

@@ -28,6 +28,9 @@ pub fn Mesh.unknown(self, i: Int, j: Int) -> Int {
   if @x.cells <= @y.cells { j * @x.splines() + i } else { i * @y.splines() + j }
 }
 
+// How far apart in that numbering two coefficients can be, if they share a cell.
+pub fn Mesh.reach(self) -> Size { @unknown(per_cell - 1, per_cell - 1) }
+
 // The force that the patches put on each coefficient.
 pub fn Mesh.forces(self, patches: [Patch]) -> List<F64> {
   var forces = List.filled(@unknowns(), 0.0)

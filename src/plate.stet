@@ -64,7 +64,7 @@ pub fn Plate.new(mesh: Mesh, properties: Properties) -> Plate {
   y = Integrals(mesh.y)
   rigidity = properties.rigidity()
   poisson = properties.poisson_ratio
-  var matrix = Matrix(mesh.unknowns(), mesh.unknown(per_cell - 1, per_cell - 1))
+  var matrix = Matrix(mesh.unknowns(), mesh.reach())
   y_pairs = overlapping_pairs(mesh.y)
   for (i, m) in overlapping_pairs(mesh.x) {
     for (j, n) in y_pairs {
