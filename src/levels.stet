@@ -1,0 +1,71 @@
+// Searches for the racks' levels. All that it knows of the floor is a test for each panel.
+//
+// Here `feet` lists, for each panel, the rack that each of its feet belongs to. `holds` takes a
+// panel's number and the levels on each of its feet. More load isn't assumed to be worse, since one
+// rack can relieve the bending under another.
+import parallel
+
+pub fn on_feet(racks: [Size], levels: [Int]) -> List<Int> { racks.map(rack => levels[rack]) }
+
+pub fn one_more(levels: [Int], rack: Int) -> List<Int> {
+  var raised = copy levels
+  raised[rack] += 1
+  raised
+}
+
+// Fills the racks from empty, a level at a time, so that those on one panel share it evenly.
+pub fn highest(
+  wanted: [Size],
+  feet: [List<Size>],
+  holds: pure fn(Int, [Int]) -> Bool,
+) -> List<Int> {
+  // No rack gets more than was asked for.
+  claim result.size == wanted.size
+  claim every rack in 0..wanted.size { 0 <= result[rack] <= wanted[rack] }
+
+  // A rack gets less only if one more level would overload a panel.
+  claim every rack in 0..wanted.size {
+    result[rack] == wanted[rack] or any panel in 0..feet.size {
+      not holds(panel, on_feet(feet[panel], one_more(result, rack)))
+    }
+  }
+
+  var levels = List.filled(wanted.size, 0)
+  loop {
+    invariant levels.size == wanted.size
+    invariant every rack in 0..wanted.size { 0 <= levels[rack] <= wanted[rack] }
+
+    together = List.filled_by(wanted.size, rack => min(levels[rack] + 1, wanted[rack]))
+    if together != levels and can_change(levels, together, feet, holds) {
+      levels = together
+      continue
+    }
+
+    var has_risen = false
+    for rack in 0..wanted.size {
+      if levels[rack] < wanted[rack] and can_change(levels, one_more(levels, rack), feet, holds) {
+        levels[rack] += 1
+        has_risen = true
+      }
+    }
+
+    if not has_risen { return levels }
+  }
+}
+
+// Only the panels whose loads would change are tested.
+fn can_change(
+  from: [Int],
+  to: [Int],
+  feet: [List<Size>],
+  holds: pure fn(Int, [Int]) -> Bool,
+) -> Bool {
+  claim result or any panel in 0..feet.size { not holds(panel, on_feet(feet[panel], to)) }
+
+  verdicts = parallel.filled_by(feet.size, panel => {
+    loads = on_feet(feet[panel], to)
+    loads == on_feet(feet[panel], from) or holds(panel, loads)
+  })
+
+  verdicts.all(verdict => verdict)
+}
