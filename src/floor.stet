@@ -27,6 +27,9 @@ pub data Floor {
   models: List<Model>,  // Panels of the same size share one.
 }
 
+// The rack that each foot belongs to.
+pub fn Panel.racks(self) -> List<Size> { @feet.map(foot => foot.rack) }
+
 pub fn Floor.new(take job: Job) -> Floor {
   layout = Layout(job)
   properties = concrete.properties(job)

@@ -1,0 +1,71 @@
+import ./job { Job }
+import ./samples { small_job }
+
+// The plain way to check some levels: every position on every panel, one at a time.
+fn carries(floor: Floor, levels: [Int]) -> Bool {
+  cases = List.filled_by(floor.positions.size, number => Case.at(number)) + [Case.away]
+  floor.panels.all(panel => cases.all(case => {
+    envelope = Survey(floor, panel, panel.feet.map(foot => levels[foot.rack]), [case]).envelope
+    envelope.field.stresses.all(stress => stress <= floor.strengths.flexural)
+      and envelope.punchings.all(punching => punching.force <= punching.capacity)
+  }))
+}
+
+fn with_level_loads(long: F64, short: F64) -> Job {
+  var job = small_job()
+  job.racks[0].feet[0].level_kn = long
+  job.racks[1].feet[0].level_kn = short
+  job.racks[1].levels = 8
+  job
+}
+
+type LevelLoad = Int where 0 <= it <= 60
+
+test "the floor carries the allowable levels, and not one more on any rack" (
+  long: LevelLoad,
+  short: LevelLoad,
+) {
+  set_time_limit(120s)
+  floor = Floor(with_level_loads(F64(long), F64(short)))
+  assessment = Assessment(floor)
+  levels = assessment.allowable else panic("it carries the forklift")
+  expect carries(floor, levels)
+  expect assessment.allows_all(floor) == (levels == [8, 8])
+  for rack in 0..2 {
+    expect levels[rack] == 8 or not carries(floor, one_more(levels, rack))
+    expect (assessment.obstacle(floor, rack) is none) == (levels[rack] == 8)
+  }
+}
+
+test "a position that only matters once the racks are full is still found" {
+  set_time_limit(120s)
+  var job = with_level_loads(0.0, 4.0)
+  job.racks[1].levels = 100
+
+  // This is far from the joint, where the forklift alone is worst.
+  job.racks[1].feet[0].x_mm = [3950]
+  job.racks[1].feet[0].y_mm = [1300]
+  floor = Floor(job)
+  assessment = Assessment(floor)
+  expect assessment.suspects[1].size > 2
+  expect assessment.allowable is some(levels) and carries(floor, levels)
+}
+
+test "punching limits a rack on tiny plates" {
+  var job = with_level_loads(0.0, 10.0)
+  job.racks[1].feet[0].plate_mm = (10, 10)
+  floor = Floor(job)
+  assessment = Assessment(floor)
+
+  // The face takes 5.581 MPa on 40 by 187.5 mm, which is 41.9 kN. Three levels make 37.2 kN.
+  expect assessment.allowable == [8, 3]
+  expect assessment.obstacle(floor, 1)?.check.governing().limit == :punching
+}
+
+test "nothing is allowed if the forklift alone is too much" {
+  var job = small_job()
+  job.forklift[0].load_kn = 200.0
+  floor = Floor(job)
+  assessment = Assessment(floor)
+  expect assessment.allowable is none and not assessment.allows_all(floor)
+}
