@@ -3,7 +3,9 @@ import unicode { format_table }
 import ./assessment { Assessment, Obstacle }
 import ./floor { Case, Floor }
 import ./geometry { point_text }
-import ./survey { Demand, Limit }
+import ./layout { Foot }
+import ./punching { Punching }
+import ./survey { Check, Demand, Limit, Survey }
 
 table limit_text(limit: Limit) -> Str {
   :bending(:top)    => "top-face bending"
@@ -12,7 +14,13 @@ table limit_text(limit: Limit) -> Str {
 }
 
 pub fn write(floor: Floor, assessment: Assessment) -> Text {
-  sections = [basis(floor, assessment), verdict(floor, assessment)]
+  sections = [
+    basis(floor, assessment),
+    panel_table(floor, assessment.surveys),
+    forklift_table(floor, assessment.surveys),
+    punching_table(floor, assessment.surveys),
+    verdict(floor, assessment),
+  ]
   sections.join("\n")
 }
 
@@ -34,6 +42,75 @@ fn basis(floor: Floor, assessment: Assessment) -> Text {
     Loads and stresses include the factors. Places are (x, y) in mm.
 
     """
+}
+
+fn panel_table(floor: Floor, surveys: [Survey]) -> Text {
+  var rows: List<List<Text>> = [["Panel", "MPa", "Used", "In", "At", "Ground kPa", "Lifted"]]
+  for number, survey in surveys {
+    bending = survey.worst_by(check => check.bending.usage).bending
+    pressure = survey.worst_by(check => check.ground_pressure).ground_pressure
+    lifted = survey.worst_by(check => check.lifted_share).lifted_share
+    var row: List<Text> = [floor.panels[number].id.name()]
+    row.append(bending_cells(floor, bending))
+    row.append([(1000.0 * pressure).to_fixed(0), percent(lifted)])
+    rows.push(row)
+  }
+
+  body = format_table(rows, [:left, :right, :right, :left, :left, :right, :right])
+  "PANELS (the worst of all forklift positions)\n{body}"
+}
+
+fn forklift_table(floor: Floor, surveys: [Survey]) -> Text {
+  var by_aisle = List.filled(floor.job.aisles.size, List<Check>())
+  for survey in surveys {
+    for check in survey.checks {
+      if check.case is :at(position) { by_aisle[floor.positions[position].aisle].push(check) }
+    }
+  }
+
+  var rows: List<List<Text>> = [["Aisle", "Forklift", "MPa", "Used", "In", "At"]]
+  for aisle, checks in by_aisle {
+    worst = checks.max_by(check => check.bending.usage) else panic("each aisle has a position")
+    place: List<Text> = [floor.job.aisles[aisle].name, case_text(floor, worst.case)]
+    rows.push(place + bending_cells(floor, worst.bending))
+  }
+
+  "WORST FORKLIFT POSITIONS\n{format_table(rows, [:left, :left, :right, :right])}"
+}
+
+fn bending_cells(floor: Floor, bending: Demand) -> List<Text> {
+  stress = bending.usage * floor.strengths.flexural
+  [stress.to_fixed(2), percent(bending.usage), limit_text(bending.limit), place_text(bending)]
+}
+
+fn punching_table(floor: Floor, surveys: [Survey]) -> Text {
+  var by_rack = List.filled(floor.job.racks.size, List<List<Text>>())
+  for number, panel in floor.panels {
+    for i, foot in panel.feet {
+      by_rack[foot.rack].push(punching_row(floor, foot, surveys[number].envelope.punchings[i]))
+    }
+  }
+
+  var rows: List<List<Text>> = [
+    ["Rack", "Foot", "Panel", "Section", "Loads", "Force kN", "Capacity kN", "Used", "Result"],
+  ]
+  for rack_rows in take by_rack { rows.append(rack_rows) }
+  body = format_table(rows, [:left, :left, :left, :left, :right, :right, :right, :right])
+  "PUNCHING UNDER THE FEET (loads: how many feet and wheels share the section)\n{body}"
+}
+
+fn punching_row(floor: Floor, foot: Foot, punching: Punching) -> List<Text> {
+  [
+    floor.job.racks[foot.rack].name,
+    foot.plate.middle_text(),
+    foot.panel.name(),
+    punching.section.name,
+    "{punching.loads}",
+    (punching.force / 1000.0).to_fixed(1),
+    (punching.capacity / 1000.0).to_fixed(1),
+    percent(punching.usage()),
+    if punching.usage() <= 1.0 { "ok" } else { "FAILS" },
+  ]
 }
 
 fn verdict(floor: Floor, assessment: Assessment) -> Text {

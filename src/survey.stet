@@ -38,8 +38,10 @@ pub fn Check.governing(self) -> Demand {
 
 pub fn Survey.passes(self) -> Bool { @checks.all(check => check.passes()) }
 
-pub fn Survey.worst(self) -> Check {
-  @checks.max_by(check => check.governing().usage) else panic("a survey has a case")
+pub fn Survey.worst(self) -> Check { @worst_by(check => check.governing().usage) }
+
+pub fn Survey.worst_by(self, measure: fn(Check) -> F64) -> Check {
+  @checks.max_by(measure) else panic("a survey has a case")
 }
 
 // `foot_levels` says how many loaded levels are on each of the panel's feet.

@@ -6,6 +6,21 @@ Factors   racks 1.2, forklift 1.6, concrete 1.5
 Loading   all racks at their allowable levels, with no forklift and at 14 forklift positions
 Loads and stresses include the factors. Places are (x, y) in mm.
 
+PANELS (the worst of all forklift positions)
+Panel   MPa  Used  In                   At           Ground kPa  Lifted
+1-1    2.55   94%  bottom-face bending  (1000, 365)          86     28%
+2-1    2.34   86%  bottom-face bending  (2619, 417)         124     25%
+
+WORST FORKLIFT POSITIONS
+Aisle  Forklift                    MPa  Used  In                   At
+Main   at (1150, 1500) facing -x  2.55   94%  bottom-face bending  (1000, 365)
+
+PUNCHING UNDER THE FEET (loads: how many feet and wheels share the section)
+Rack   Foot         Panel  Section    Loads  Force kN  Capacity kN  Used  Result
+Long   (1000, 400)  1-1    perimeter      1      97.2        210.0   47%  ok
+Long   (2600, 400)  2-1    perimeter      1      97.2        182.6   54%  ok
+Short  (3400, 900)  2-1    perimeter      4     162.4        210.0   78%  ok
+
 ALLOWABLE LOADED LEVELS
 Rack   Wanted  Allowable  With one more level
 Long        8          4  panel 1-1, bottom-face bending 113% at (1000, 365), forklift away
