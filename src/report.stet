@@ -5,6 +5,7 @@ import ./floor { Case, Floor }
 import ./geometry { point_text }
 import ./layout { Foot }
 import ./punching { Punching }
+import ./stress_map
 import ./survey { Check, Demand, Limit, Survey }
 
 table limit_text(limit: Limit) -> Str {
@@ -16,6 +17,7 @@ table limit_text(limit: Limit) -> Str {
 pub fn write(floor: Floor, assessment: Assessment) -> Text {
   sections = [
     basis(floor, assessment),
+    map_section(floor, assessment.surveys),
     panel_table(floor, assessment.surveys),
     forklift_table(floor, assessment.surveys),
     punching_table(floor, assessment.surveys),
@@ -42,6 +44,12 @@ fn basis(floor: Floor, assessment: Assessment) -> Text {
     Loads and stresses include the factors. Places are (x, y) in mm.
 
     """
+}
+
+fn map_section(floor: Floor, surveys: [Survey]) -> Text {
+  fields = surveys.map(survey => survey.envelope.field)
+  map = stress_map.draw(floor.layout.columns, floor.layout.rows, fields, floor.strengths.flexural)
+  "STRESS MAP (tension on either face, the worst of all forklift positions)\n{map}"
 }
 
 fn panel_table(floor: Floor, surveys: [Survey]) -> Text {

@@ -6,6 +6,40 @@ Factors   racks 1.2, forklift 1.6, concrete 1.5
 Loading   all racks at their allowable levels, with no forklift and at 14 forklift positions
 Loads and stresses include the factors. Places are (x, y) in mm.
 
+STRESS MAP (tension on either face, the worst of all forklift positions)
++---------------------------------------------+---------------------------------------------+ y = 2500
+|              ...................            |                ....................         |
+|              ...................            |                .....................        |
+|              ....................           |                ........................     |
+|             ......................          |      .....    ..............................|
+|          ..........................         | ............ ...............................|
+|        .............................        | ............................................|
+|     ....................................    | ............................................|
+|   ..................:::::::::...............|..................:::::::::...::::::::::::...|
+|  ..........::.....::::::::::::..............|.................:::::::::::.::::::::::::::::|
+| ........:::::::...:::::3333:::::::::::.:::33|::::.......::::::::::::::::::::33333:::::::::|
+|.........::333:::.:::33333333::33333:::::3444|433::....::::::::3333333:::::3333333:::::::::|
+|.........::3333::::::33333333::33333:::::3444|433::....::::::::3333333::::33333333:::::::::|
+|..........::33:::::::33333333::33::::.:::3344|3:::.....::::::::3333333::::3333333::::::::::|
+|..........:::::::::::3333333:::::::::::::3333|:::.......::::::::::::::::::3333333::::::::::|
+|...........:::::::::::::333::::::::::::::::::|.............:::::::::::::::333333:::::::::::|
+|...........::::::::::::333:::::::::::::::::::|.............:::::::::::::::333333:::::::::..|
+|............:::::::333333333:::::::::::::::::|...........:::::::::::::::333333333:::::::...|
+|...........::::::333333333333::::::::::::::::|..........::::333333333333333333333:::::.....|
+|...........::::333344444444333:::::::::::::::|.........:::3333333333333333333333:::::......|
+|...........::::333444444444433:::::::::::::::|.........::333444443333333333333:::..........|
+|...........:::33444555555554433::::::::::::::|........::344555544443333333333::::..........|
+|...........:::33445677777655433::::::::::::::|.....::::345666665544333333::::::............|
+|....... ....::33445788888755433:::..:::::::::|....::::334678876554433333:::::..............|
+|......  ....::33445799999755433::.....:::::::|...:::3344578888655443333:::::...............|
+|         ....::345679999975543::.............|...:::334467888765443333::::.................|
+|          ..::33456677777655433::............|....::334456666654333:::::...................|
+|          ..::33455666666655433::............|....::33345555554433:::::....................|
+|         ...::33455666666654433::..........  |  ..::333445555544333::::..................  |
++---------------------------------------------+---------------------------------------------+ y = 0
+x = 0                                         2000                                          4000
+Share of the design strength: blank to 10%, '.' to 20%, ':' to 30%, 3 to 40% ... 9 to 100%, # above.
+
 PANELS (the worst of all forklift positions)
 Panel   MPa  Used  In                   At           Ground kPa  Lifted
 1-1    2.55   94%  bottom-face bending  (1000, 365)          86     28%
