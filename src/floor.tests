@@ -3,8 +3,8 @@ import ./samples { small_job }
 
 test "each panel has its own feet, and the positions that touch it" {
   floor = Floor(small_job())
-  expect floor.models.size == 1 and floor.positions.size == 14
-  expect floor.panels.map(panel => (panel.feet.size, panel.cases.size)) == [(1, 11), (2, 11)]
+  expect floor.models.size == 1 and floor.positions.size == 20
+  expect floor.panels.map(panel => (panel.feet.size, panel.cases.size)) == [(1, 15), (2, 15)]
 }
 
 test "panels of different sizes get their own models" {

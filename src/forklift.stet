@@ -14,8 +14,9 @@ pub table Heading | text: Str | cosine: Int | sine: Int {
 // `x` and `y` give the point that the wheels' offsets are from. The loads aren't factored.
 pub data Position { aisle: Size, heading: Heading, x: Mm, y: Mm, wheels: List<Load> }
 
-// How the regular stops are spread, along an aisle and across it.
-type Spacing = steps(Mm) | sides_and_middle
+// Along an aisle, the forklift stops at each step, and with each wheel abreast of each of `feet`.
+// Across one, it stops in the middle.
+type Direction = along(step: Mm, feet: List<Mm>) | across
 
 pub fn positions(job: Job, layout: Layout) -> List<Position> {
   var all = List<Position>()
@@ -50,6 +51,13 @@ fn check_clear(aisle: Aisle, layout: Layout) {
 
 fn runs_along_x(aisle: Aisle) -> Bool { aisle.area().x.length() >= aisle.area().y.length() }
 
+// How far along the aisle each foot is that's so near it that the steps could miss its worst
+// stress.
+fn feet_beside(aisle: Aisle, layout: Layout) -> List<Mm> {
+  near = layout.feet.filter(foot => foot.plate.distance(aisle.area()) < F64(aisle.step_mm))
+  near.map(foot => if runs_along_x(aisle) { foot.plate.x.middle() } else { foot.plate.y.middle() })
+}
+
 // The wheel's load, with the forklift at the origin.
 fn turned(wheel: Wheel, heading: Heading) -> Load {
   (length, width) = wheel.contact_mm
@@ -73,11 +81,11 @@ fn positions_in(
       and every wheel in position.wheels { aisle.area().holds(wheel.area) }
   }
 
-  along = Spacing.steps(Mm(aisle.step_mm))
-  across = Spacing.sides_and_middle
-  (x_spacing, y_spacing) = if runs_along_x(aisle) { (along, across) } else { (across, along) }
-  xs = stops(aisle.area().x, wheels.map(wheel => wheel.area.x), layout.columns.edges, x_spacing)
-  ys = stops(aisle.area().y, wheels.map(wheel => wheel.area.y), layout.rows.edges, y_spacing)
+  along = Direction.along(Mm(aisle.step_mm), feet_beside(aisle, layout))
+  across = Direction.across
+  (in_x, in_y) = if runs_along_x(aisle) { (along, across) } else { (across, along) }
+  xs = stops(aisle.area().x, wheels.map(wheel => wheel.area.x), layout.columns.edges, in_x)
+  ys = stops(aisle.area().y, wheels.map(wheel => wheel.area.y), layout.rows.edges, in_y)
   var found = List<Position>()
   for x in xs {
     for y in ys {
@@ -91,7 +99,7 @@ fn positions_in(
 
 // Where to stop the forklift in one direction. A wheel does the most harm right beside a joint,
 // which regular stops would usually miss, so each wheel also stops on both sides of each joint.
-fn stops(aisle: Span, wheels: [Span], joints: [Mm], spacing: Spacing) -> List<Mm> {
+fn stops(aisle: Span, wheels: [Span], joints: [Mm], direction: Direction) -> List<Mm> {
   claim every stop in result {
     every wheel in wheels {
       aisle.low <= wheel.low + stop and wheel.high + stop <= aisle.high
@@ -101,9 +109,12 @@ fn stops(aisle: Span, wheels: [Span], joints: [Mm], spacing: Spacing) -> List<Mm
   first = aisle.low - (wheels.map(wheel => wheel.low).min() else panic("a forklift has wheels"))
   last = aisle.high - (wheels.map(wheel => wheel.high).max() else panic("a forklift has wheels"))
   var found: List<Mm> = [first, last]
-  match spacing {
-    :steps(step) => for i in 1..=(last - first).units / step.units { found.push(first + step * i) }
-    :sides_and_middle => found.push((first + last).div(2, :half_even))
+  match direction {
+    :along(step, feet) => {
+      for i in 1..=(last - first).units / step.units { found.push(first + step * i) }
+      for foot in feet { found.extend(wheels.map(wheel => foot - wheel.middle())) }
+    }
+    :across => found.push((first + last).div(2, :half_even))
   }
 
   for joint in joints {

@@ -5,7 +5,7 @@ import ./samples { small_job }
 fn positions_of(job: Job) -> List<Position> { positions(job, Layout(job)) }
 
 test "the forklift stops at each end, at each step, and with each wheel on both sides of a joint" {
-  found = positions_of(small_job())
+  found = positions_of(Job { ..small_job(), racks: [] })
   expect found.all(position => position.y == 1500 and position.heading is :east | :west)
   eastward = found.filter(position => position.heading == :east).map(position => position.x)
   expect eastward == [1450, 1940, 2060, 2450, 2850, 2950, 3440]
@@ -15,12 +15,24 @@ test "the forklift stops at each end, at each step, and with each wheel on both 
 
 test "across an aisle it tries both sides, the middle and beside a joint, and it turns where it can" {
   aisle = Aisle { name: "Cross", x_mm: (1200, 2400), y_mm: (0, 2500) }
-  found = positions_of(Job { ..small_job(), aisles: [aisle] })
+  found = positions_of(Job { ..small_job(), racks: [], aisles: [aisle] })
   northward = found.filter(position => position.heading == :north)
   expect Set.of(northward.map(position => position.x)).keys() == [1300, 1800, 1900, 2100, 2300]
   expect Set.of(northward.map(position => position.y)).keys() == [950, 1450, 1950, 2440]
   expect northward.size == 20
   expect Heading.all.all(heading => found.any(position => position.heading == heading))
+}
+
+test "each wheel stops abreast of a foot that's within a step of the aisle" {
+  lengthwise = Aisle { name: "A", x_mm: (500, 3500), y_mm: (1400, 1600), step_mm: 900 }
+  crosswise = Aisle { name: "B", x_mm: (3600, 3800), y_mm: (0, 2500), step_mm: 900 }
+  found = positions_of(Job { ..small_job(), joints: Joints {}, aisles: [lengthwise, crosswise] })
+
+  // Only the foot at (3400, 900) is that near.
+  eastward = found.filter(position => position.heading == :east).map(position => position.x)
+  expect eastward == [1450, 2350, 3250, 3400, 3440]
+  northward = found.filter(position => position.heading == :north).map(position => position.y)
+  expect northward == [950, 1800, 1850, 2440]
 }
 
 test "a wheel that's ahead and to the left turns with the forklift" {

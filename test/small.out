@@ -3,25 +3,25 @@ Slab      4000 x 2500 x 250 mm, in 2 panels with free edges
 Concrete  fck 32 MPa, E 33.3 GPa, design flexural strength 2.72 MPa
 Ground    k 50 MPa/m, radius of relative stiffness 975 mm
 Factors   racks 1.2, forklift 1.6, concrete 1.5
-Loading   all racks at their allowable levels, with no forklift and at 14 forklift positions
+Loading   all racks at their allowable levels, with no forklift and at 20 forklift positions
 Loads and stresses include the factors. Places are (x, y) in mm.
 
 STRESS MAP (tension on either face, the worst of all forklift positions)
 +---------------------------------------------+---------------------------------------------+ y = 2500
-|              ...................            |                ....................         |
+|              ...................            |                .....................        |
 |              ...................            |                .....................        |
 |              ....................           |                ........................     |
 |             ......................          |      .....    ..............................|
 |          ..........................         | ............ ...............................|
 |        .............................        | ............................................|
 |     ....................................    | ............................................|
-|   ..................:::::::::...............|..................:::::::::...::::::::::::...|
-|  ..........::.....::::::::::::..............|.................:::::::::::.::::::::::::::::|
-| ........:::::::...:::::3333:::::::::::.:::33|::::.......::::::::::::::::::::33333:::::::::|
-|.........::333:::.:::33333333::33333:::::3444|433::....::::::::3333333:::::3333333:::::::::|
-|.........::3333::::::33333333::33333:::::3444|433::....::::::::3333333::::33333333:::::::::|
-|..........::33:::::::33333333::33::::.:::3344|3:::.....::::::::3333333::::3333333::::::::::|
-|..........:::::::::::3333333:::::::::::::3333|:::.......::::::::::::::::::3333333::::::::::|
+|   ................:::::::::::...............|..................:::::::::..:::::::::::::...|
+|  ..........::....:::::::::::::..............|.................::::::::::::::::::::::::::::|
+| ........:::::::.::::3333333:::::::::::::::33|::::.......:::::::::::::::::::333333:::::::::|
+|.........::333::::::333333333::33333:::::3444|433::....::::::::3333333::::33333333:::::::::|
+|.........::3333:::::333333333::33333::::33444|433::....::::::::3333333::::33333333:::::::::|
+|..........::33::::::333333333::33:::::::33344|3:::.....::::::::3333333:::33333333::::::::::|
+|..........::::::::::33333333:::::::::::::3333|:::.......:::::::::::::::::33333333::::::::::|
 |...........:::::::::::::333::::::::::::::::::|.............:::::::::::::::333333:::::::::::|
 |...........::::::::::::333:::::::::::::::::::|.............:::::::::::::::333333:::::::::..|
 |............:::::::333333333:::::::::::::::::|...........:::::::::::::::333333333:::::::...|
