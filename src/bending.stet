@@ -153,10 +153,17 @@ fn Model.paste(
   }
 }
 
-pub simd fn Model.solve(self, loading: Loading) -> Bending {
+pub fn Model.even_field(self, stress: F64) -> Field {
+  (columns, rows) = (gauge_count(@ground.plate.mesh.x), gauge_count(@ground.plate.mesh.y))
+  Field { columns, rows, stresses: List.filled(columns * rows, stress) }
+}
+
+// Returns none if the panel tips. One that lifts clear of its neighbours is no longer a floor, and
+// is far past the small movements that plate theory describes.
+pub simd fn Model.solve(self, loading: Loading) -> Bending? {
   mesh = @ground.plate.mesh
   properties = @ground.plate.properties
-  settled = @ground.settle(loading.patches)
+  settled = try @ground.settle(loading.patches, properties.thickness)
   var bent = @gauges.measure(settled.shape)
   add_scaled(edit bent.xx, 1.0, loading.detail.xx)
   add_scaled(edit bent.yy, 1.0, loading.detail.yy)

@@ -9,7 +9,7 @@ const held_down = Properties { ..typical, unit_weight: 1e-3 }
 fn Model.under(self, contacts: [Patch]) -> Bending {
   var loading = @unloaded()
   for contact in contacts { @place(edit loading, contact) }
-  @solve(loading)
+  @solve(loading) else panic("it doesn't tip")
 }
 
 // The plain way to find the peak stress, with the fine mesh over the whole panel.
@@ -22,7 +22,8 @@ fn plain_peak(mesh: Mesh, properties: Properties, patches: [Patch]) -> F64 {
     unit_weight: properties.unit_weight * 2.0,
   }
 
-  bent = Gauges(mesh, 1).measure(Ground(Plate(mesh, twin)).settle(patches).shape)
+  settled = Ground(Plate(mesh, twin)).settle(patches, F64.infinity()) else panic("it can't tip")
+  bent = Gauges(mesh, 1).measure(settled.shape)
   var peak = 0.0
   for i in 0..bent.xx.size {
     faces = properties.stresses(bent.xx[i], bent.yy[i], bent.xy[i])
@@ -98,8 +99,6 @@ test "windows give the same peak as a mesh that's fine everywhere" (first: Foot,
   var loading = model.unloaded()
   for foot in [first, second] { model.place(edit loading, foot.patch(3000.0, 2250.0)) }
   fine = Mesh { x: Axis { length: 3000.0, cells: 72 }, y: Axis { length: 2250.0, cells: 54 } }
-  expect (model.solve(loading).peak.stress / plain_peak(fine, typical, loading.patches)).is_near(
-    1.0,
-    0.02,
-  )
+  bent = model.solve(loading) else panic("it doesn't tip")
+  expect (bent.peak.stress / plain_peak(fine, typical, loading.patches)).is_near(1.0, 0.02)
 }

@@ -47,13 +47,16 @@ fn pressure(stiffness: F64, settlement: F64) -> F64 {
   if push > 0.0 { push } else { 0.0 }
 }
 
-// Settles the plate under its own weight and the patches.
-pub fn Ground.settle(self, patches: [Patch]) -> Settled {
+// Settles the plate under its own weight and the patches. Returns none if it tips, which is when
+// part of it rises by more than `max_lift` on the way.
+pub fn Ground.settle(self, patches: [Patch], max_lift: F64) -> Settled? {
   // The ground never pulls the slab down.
-  claim every push in result.pressures { push >= 0.0 }
+  claim if result is some(settled) {
+    every push in settled.pressures { push >= 0.0 }
+  }
 
   loads = patches + [@own_weight()]
-  shape = @least_energy_shape(@plate.mesh.forces(loads))
+  shape = try @least_energy_shape(@plate.mesh.forces(loads), max_lift)
   stiffness = @plate.properties.ground_stiffness
   pressures = @settlements(shape).map(settlement => pressure(stiffness, settlement))
   if not @balances(pressures, loads) { panic("the ground's push doesn't balance the loads") }
@@ -95,7 +98,7 @@ fn Ground.balances(self, pressures: [F64], loads: [Patch]) -> Bool {
   errors.all(error => error.abs() <= balance_tolerance * total)
 }
 
-simd fn Ground.least_energy_shape(self, forces: [F64]) -> List<F64> {
+simd fn Ground.least_energy_shape(self, forces: [F64], max_lift: F64) -> List<F64>? {
   var shape = @plate.deflect(forces)
   var settlements = @settlements(shape)
   if settlements.all(settlement => settlement >= 0.0) { return shape }
@@ -107,6 +110,7 @@ simd fn Ground.least_energy_shape(self, forces: [F64]) -> List<F64> {
   var last_residual = zeros, last_error = F64.infinity()
   tolerance = energy_tolerance * math.dot(forces, shape)
   for _ in 0..max_steps {
+    if settlements.any(settlement => settlement < -max_lift) { return none }
     var residual = @released_forces(settlements)
     add_scaled(edit residual, 1.0, unbalanced)
     descent = @plate.deflect(residual)

@@ -41,3 +41,14 @@ test "a job that's refused prints only the reason, and exits with 2" with scenar
     expect run_command("x") == CommandResult { exit_code: 2, stderr: missing }
   })
 }
+
+// Random jobs found this one, in which a sliver of floor lifted so far that rounding unbalanced it.
+const sliver: Str = embed "../test/sliver.json"
+
+test "a panel that tips fails" with scenarios {
+  with_tool(() => {
+    run = run_command("", input: sliver)
+    expect run.exit_code == 1 and run.stdout.contains("\npanel 2-1, tipping, forklift at (")
+    expect not run.stdout.contains("inf")
+  })
+}

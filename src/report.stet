@@ -12,6 +12,7 @@ table limit_text(limit: Limit) -> Str {
   :bending(:top)    => "top-face bending"
   :bending(:bottom) => "bottom-face bending"
   :punching         => "punching"
+  :tipping          => "tipping"
 }
 
 pub fn write(floor: Floor, assessment: Assessment) -> Text {
@@ -56,16 +57,25 @@ fn panel_table(floor: Floor, surveys: [Survey]) -> Text {
   var rows: List<List<Text>> = [["Panel", "MPa", "Used", "In", "At", "Ground kPa", "Lifted"]]
   for number, survey in surveys {
     bending = survey.worst_by(check => check.bending.usage).bending
-    pressure = survey.worst_by(check => check.ground_pressure).ground_pressure
-    lifted = survey.worst_by(check => check.lifted_share).lifted_share
     var row: List<Text> = [floor.panels[number].id.name()]
     row.append(bending_cells(floor, bending))
-    row.append([(1000.0 * pressure).to_fixed(0), percent(lifted)])
+    row.append(contact_cells(survey))
     rows.push(row)
   }
 
   body = format_table(rows, [:left, :right, :right, :left, :left, :right, :right])
   "PANELS (the worst of all forklift positions)\n{body}"
+}
+
+fn contact_cells(survey: Survey) -> List<Text> {
+  var pressure = 0.0, lifted = 0.0
+  for check in survey.checks {
+    contact = check.contact else return ["-", "-"]
+    pressure = max(pressure, contact.pressure)
+    lifted = max(lifted, contact.lifted_share)
+  }
+
+  [(1000.0 * pressure).to_fixed(0), percent(lifted)]
 }
 
 fn forklift_table(floor: Floor, surveys: [Survey]) -> Text {
@@ -87,6 +97,7 @@ fn forklift_table(floor: Floor, surveys: [Survey]) -> Text {
 }
 
 fn bending_cells(floor: Floor, bending: Demand) -> List<Text> {
+  if bending.limit is :tipping { return ["-", "-", limit_text(:tipping), "-"] }
   stress = bending.usage * floor.strengths.flexural
   [stress.to_fixed(2), percent(bending.usage), limit_text(bending.limit), place_text(bending)]
 }
@@ -151,7 +162,11 @@ fn nothing_allowed(floor: Floor, assessment: Assessment) -> Text {
 
 fn obstacle_text(floor: Floor, obstacle: Obstacle) -> Text {
   demand = obstacle.check.governing()
-  excess = "{limit_text(demand.limit)} {percent(demand.usage)} at {place_text(demand)}"
+  var excess: Text = limit_text(demand.limit)
+  if demand.limit is not :tipping {
+    excess.add(" {percent(demand.usage)} at {place_text(demand)}")
+  }
+
   "panel {obstacle.panel.name()}, {excess}, forklift {case_text(floor, obstacle.check.case)}"
 }
 

@@ -1,6 +1,6 @@
 // Checks one panel for bending and punching, with the forklift at each of a list of places.
 import parallel
-import ./bending { Face, Field, Loading }
+import ./bending { Face, Field, Loading, Peak }
 import ./floor { Case, Floor, Panel }
 import ./geometry { Load, Rect, Span }
 import ./mesh { Interval, Patch }
@@ -9,19 +9,17 @@ import ./punching { Punching, check_foot }
 // Cases are solved this many at a time, so that only so many stress fields are in memory.
 const batch_size = 32
 
-pub type Limit = bending(Face) | punching
+pub type Limit = bending(Face) | punching | tipping
 
 // How much of its design strength the slab uses at a point of the floor. It fails above 1.
 pub data Demand { limit: Limit, usage: F64, x: F64, y: F64 }
 
-// The worst that happens to a panel in one case. There's no punching on a panel without feet.
-pub data Check {
-  case: Case,
-  bending: Demand,
-  punching: Demand?,
-  ground_pressure: F64,
-  lifted_share: F64,
-}
+// The ground's greatest pressure, in MPa, and how much of the panel is off it.
+pub data Contact { pressure: F64, lifted_share: F64 }
+
+// The worst that happens to a panel in one case. There's no punching on a panel without feet, and
+// no contact to report under one that tips.
+pub data Check { case: Case, bending: Demand, punching: Demand?, contact: Contact? }
 
 // The worst stress at each point, and the worst punching under each of the panel's feet.
 pub data Envelope { field: Field, punchings: List<Punching> }
@@ -85,16 +83,6 @@ fn solve(
   claim result.0.case == case
 
   wheels = wheels_on(floor, panel.area, case)
-  var loading = copy racks
-  place(floor, panel, edit loading, wheels)
-  bent = floor.models[panel.model].solve(loading)
-  bending = Demand {
-    limit: :bending(bent.peak.face),
-    usage: bent.peak.stress / floor.strengths.flexural,
-    x: F64(panel.area.x.low) + bent.peak.x,
-    y: F64(panel.area.y.low) + bent.peak.y,
-  }
-
   loads = feet + wheels
   punchings =
     List.filled_by(feet.size, foot => check_foot(foot, loads, panel.area, floor.strengths))
@@ -105,15 +93,32 @@ fn solve(
     y: F64(feet[foot].area.y.middle()),
   })
 
-  check = Check {
-    case,
-    bending,
-    punching,
-    ground_pressure: bent.ground_pressure,
-    lifted_share: bent.lifted_share,
+  var loading = copy racks
+  place(floor, panel, edit loading, wheels)
+  model = floor.models[panel.model]
+  bent = model.solve(loading) else {
+    tipped = Check { case, bending: tipping(panel), punching, contact: none }
+    return (tipped, Envelope { field: model.even_field(F64.infinity()), punchings })
   }
 
-  (check, Envelope { field: bent.field, punchings })
+  bending = bending_demand(floor, panel, bent.peak)
+  contact = Contact { pressure: bent.ground_pressure, lifted_share: bent.lifted_share }
+  (Check { case, bending, punching, contact }, Envelope { field: bent.field, punchings })
+}
+
+fn bending_demand(floor: Floor, panel: Panel, peak: Peak) -> Demand {
+  Demand {
+    limit: :bending(peak.face),
+    usage: peak.stress / floor.strengths.flexural,
+    x: F64(panel.area.x.low) + peak.x,
+    y: F64(panel.area.y.low) + peak.y,
+  }
+}
+
+// No strength is enough for a panel that tips.
+fn tipping(panel: Panel) -> Demand {
+  (x, y) = (F64(panel.area.x.middle()), F64(panel.area.y.middle()))
+  Demand { limit: :tipping, usage: F64.infinity(), x, y }
 }
 
 // A wheel that's across a joint is shared by area.

@@ -22,7 +22,7 @@ test "a check is the panel under its factored feet and wheels" {
     model.place(edit loading, patch)
   }
 
-  peak = model.solve(loading).peak
+  peak = model.solve(loading)?.peak else panic("it doesn't tip")
   expect (check.bending.usage * floor.strengths.flexural).is_near(peak.stress, 1e-9)
   expect check.bending.x == 2000.0 + peak.x and check.bending.y == peak.y
 }
@@ -60,8 +60,7 @@ test "a check passes up to the full strength, in both bending and punching" {
     case: :away,
     bending: Demand { limit: :bending(:top), usage: bending, x: 0.0, y: 0.0 },
     punching: Demand { limit: :punching, usage: punching, x: 0.0, y: 0.0 },
-    ground_pressure: 0.0,
-    lifted_share: 0.0,
+    contact: none,
   }
 
   expect check.passes() == (bending != 1.001 and punching != 1.002)
