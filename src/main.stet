@@ -1,4 +1,4 @@
-// slabcheck [FILE]
+// slabcheck [FILE] [--map-size N]
 import cli
 import io
 import system
@@ -6,13 +6,15 @@ import ./assessment { Assessment }
 import ./floor { Floor }
 import ./job
 import ./report
+import ./stress_map { MapSize }
 
 // Checks a warehouse floor under racks and a forklift, and finds each rack's allowable levels.
 //
 // Exits with 0 if every rack can have the levels that were asked for, 1 if not, and 2 if the job is
 // refused.
 data Options {
-  file: cli.File?,  // the job, in JSON (default: standard input)
+  file: cli.File?,         // the job, in JSON (default: standard input)
+  map_size: MapSize = 90,  // characters along the stress map's longer side
 }
 
 Options is cli.Cli { file as "FILE" }
@@ -36,7 +38,7 @@ fn main() -> u8 {
   text = input.utf8() else return stop(:refused, "the job isn't UTF-8 text")
   floor = Floor(job.parse(text)) catch e { return stop(:refused, e.reason) }
   assessment = Assessment(floor)
-  io.with_stdout(print => print(report.write(floor, assessment))) catch e {
+  io.with_stdout(print => print(report.write(floor, assessment, options.map_size))) catch e {
     return stop(:output_lost, "the report is incomplete: {e}")
   }
 

@@ -18,6 +18,12 @@ test "a floor that limits a rack gets the whole report, and exits with 1" with s
   })
 }
 
+test "the map can be drawn at another size" with scenarios {
+  with_tool(() => {
+    expect run_command("small.json --map-size 10").stdout.contains("\n+-----+-----+ y = 2500\n")
+  })
+}
+
 test "a floor that carries what's asked exits with 0" with scenarios {
   with_tool(() => {
     run = run_edited(`"levels": 8`, `"levels": 1`)

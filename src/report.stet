@@ -5,7 +5,7 @@ import ./floor { Case, Floor }
 import ./geometry { point_text }
 import ./layout { Foot }
 import ./punching { Punching }
-import ./stress_map
+import ./stress_map { MapSize }
 import ./survey { Check, Demand, Limit, Survey }
 
 table limit_text(limit: Limit) -> Str {
@@ -15,10 +15,10 @@ table limit_text(limit: Limit) -> Str {
   :tipping          => "tipping"
 }
 
-pub fn write(floor: Floor, assessment: Assessment) -> Text {
+pub fn write(floor: Floor, assessment: Assessment, map_size: MapSize) -> Text {
   sections = [
     basis(floor, assessment),
-    map_section(floor, assessment.surveys),
+    map_section(floor, assessment.surveys, map_size),
     panel_table(floor, assessment.surveys),
     forklift_table(floor, assessment.surveys),
     punching_table(floor, assessment.surveys),
@@ -47,9 +47,10 @@ fn basis(floor: Floor, assessment: Assessment) -> Text {
     """
 }
 
-fn map_section(floor: Floor, surveys: [Survey]) -> Text {
+fn map_section(floor: Floor, surveys: [Survey], size: MapSize) -> Text {
   fields = surveys.map(survey => survey.envelope.field)
-  map = stress_map.draw(floor.layout.columns, floor.layout.rows, fields, floor.strengths.flexural)
+  strength = floor.strengths.flexural
+  map = stress_map.draw(floor.layout.columns, floor.layout.rows, fields, strength, size)
   "STRESS MAP (tension on either face, the worst of all forklift positions)\n{map}"
 }
 

@@ -9,13 +9,13 @@ const shades = " .:3456789#"
 
 const legend = "Share of the design strength: blank to 10%, '.' to 20%, ':' to 30%, 3 to 40% ... 9 to 100%, # above."
 
-// The map aims for this many characters across, or half as many lines, since those are twice as
+// About how many characters the floor's longer side takes. A line counts as two, being twice as
 // tall.
-const target_width = 90.0
+pub type MapSize = Int where 10 <= it <= 10_000
 
 // `fields` has one for each panel, a row at a time from the origin.
-pub fn draw(columns: Strips, rows: Strips, fields: [Field], strength: F64) -> Text {
-  scale = F64(max(columns.whole().length(), rows.whole().length())) / target_width
+pub fn draw(columns: Strips, rows: Strips, fields: [Field], strength: F64, size: MapSize) -> Text {
+  scale = F64(max(columns.whole().length(), rows.whole().length())) / F64(size)
   widths = character_counts(columns, scale)
   heights = character_counts(rows, 2.0 * scale)
   border = "+{widths.map(width => "-".repeat(width)).join("+")}+"

@@ -15,7 +15,7 @@ test "only a stress above the strength is drawn as a failure" {
 
 test "panels are drawn in their places, with y upward" {
   fields = [even(0.7), even(0.9), even(1.1), even(2.5)]
-  lines = draw(strips_of(800, [600]), strips_of(9000, [8800]), fields, 2.0)
+  lines = draw(strips_of(800, [600]), strips_of(9000, [8800]), fields, 2.0, 90)
     .lines()
     .map(line => Text(line))
   expect lines[..4].join("\n") == """
@@ -38,7 +38,7 @@ test "a peak at a single point always shows, in the right quarter" (
   (column, row) = (Int(x) % columns, Int(y) % rows)
   var field = Field { columns, rows, stresses: List.filled(columns * rows, 0.0) }
   field.stresses[row * columns + column] = 3.0
-  text = draw(strips_of(9000, []), strips_of(4000, []), [field], 2.0)
+  text = draw(strips_of(9000, []), strips_of(4000, []), [field], 2.0, 90)
   lines = text.lines()[1..21]
   line = lines.find_where(each => each.has('#')) else panic("the peak is hidden")
   expect line < 10 or 2 * row < rows
