@@ -31,6 +31,18 @@ pub data Floor {
 pub fn Panel.racks(self) -> List<Size> { @feet.map(foot => foot.rack) }
 
 pub fn Floor.new(take job: Job) -> Floor {
+  // Each panel has all of the feet that belong to it.
+  claim if succeeds {
+    every panel in result.panels {
+      identical(panel.feet, result.layout.feet.filter(foot => foot.panel == panel.id))
+    }
+  }
+
+  // Each panel has a case for every forklift position that loads it.
+  claim if succeeds {
+    every panel in result.panels { panel.cases == cases_on(panel.area, result.positions) }
+  }
+
   layout = Layout(job)
   properties = concrete.properties(job)
   positions = forklift.positions(job, layout)

@@ -33,6 +33,12 @@ spec fn is_only_on(strips: Strips, number: Int, span: Span) -> Bool {
 pub fn PanelId.name(self) -> Text { "{@column + 1}-{@row + 1}" }
 
 pub fn Layout.new(job: Job) -> Layout {
+  // Every joint divides the slab, so no foot can be across one.
+  claim if succeeds {
+    every x in job.joints.x_mm { result.columns.edges.has(Mm(x)) }
+      and every y in job.joints.y_mm { result.rows.edges.has(Mm(y)) }
+  }
+
   columns = cut("x", job.slab.size_mm.0, job.joints.x_mm, job.slab.thickness_mm)
   rows = cut("y", job.slab.size_mm.1, job.joints.y_mm, job.slab.thickness_mm)
   var feet = List<Foot>()
