@@ -1,4 +1,4 @@
-import ./job { Job }
+import ./job { Job, Joints }
 import ./samples { small_job }
 
 // The plain way to check some levels: every position on every panel, one at a time.
@@ -68,4 +68,33 @@ test "nothing is allowed if the forklift alone is too much" {
   floor = Floor(job)
   assessment = Assessment(floor)
   expect assessment.allowable is none and not assessment.allows_all(floor)
+}
+
+// The small job's wheels are all on its centre line, so the forklift is its own mirror image.
+fn with_axes_swapped(take job: Job) -> Job {
+  job.slab.size_mm = (job.slab.size_mm.1, job.slab.size_mm.0)
+  job.joints = Joints { x_mm: job.joints.y_mm, y_mm: job.joints.x_mm }
+  for edit aisle in job.aisles { swap(edit aisle.x_mm, edit aisle.y_mm) }
+  for edit rack in job.racks {
+    for edit feet in rack.feet {
+      swap(edit feet.x_mm, edit feet.y_mm)
+      feet.plate_mm = (feet.plate_mm.1, feet.plate_mm.0)
+    }
+  }
+
+  job
+}
+
+test "swapping x and y changes nothing else" {
+  straight = Assessment(Floor(small_job()))
+  swapped = Assessment(Floor(with_axes_swapped(small_job())))
+  expect straight.allowable == swapped.allowable
+  for panel in 0..2 {
+    (a, b) = (straight.surveys[panel], swapped.surveys[panel])
+    expect a.worst().bending.usage.is_near(b.worst().bending.usage, 1e-5)
+    expect a.worst().bending.x == b.worst().bending.y
+    for i, punching in a.envelope.punchings {
+      expect punching.usage().is_near(b.envelope.punchings[i].usage(), 1e-9)
+    }
+  }
 }

@@ -8,4 +8,10 @@ code=0
 [ "$code" = 1 ]
 diff "$here/small.out" out
 
+# Rack A loses its sixth level only with a wheel abreast of a foot, between two steps.
+code=0
+"$PROGRAM" "$here/../examples/warehouse.json" > out || code=$?
+[ "$code" = 1 ]
+[ "$(sed -n '/^Rack  Wanted/,$p' out | awk 'NR > 1 && NR < 6 { printf "%s", $3 }')" = 5446 ]
+
 "$PROGRAM" --help | grep -q usage
