@@ -13,3 +13,18 @@
 4. No rack is denied a level that the floor could carry, or given more than was asked for.
 5. The forklift stays in its aisle, and none of a wheel's load is lost at a joint.
 6. The stresses are those of a plate on springs, to within a few percent.
+
+## Other rules
+- Racks rise from empty a level at a time, together while they can and then singly. Where two compete for a last level, the one that's listed first gets it. No single rack can take another level, but the total may not be the greatest possible.
+- If the floor fails with the racks empty, no rack is given any number, and the report shows that empty state.
+- There's one forklift at a time, and its wheel loads are the same at every position.
+- A wheel that's across a joint is shared between the panels by area.
+- A panel tips, and fails whatever its stress, if part of it lifts by more than its thickness. The map fills it with `#`.
+- The ground's pressure is reported, but isn't checked against a bearing capacity.
+- The slab weighs 24 kN/m³, unfactored. Its Poisson's ratio is 0.2, and its depth for shear is 0.75 of its thickness.
+- The concrete factor applies to bending and to shear at a foot's face. The code's strength on the perimeter is already a design value.
+- A foot may touch a joint, an aisle or another foot. It's refused if it overlaps one, or hangs off the slab.
+- A job needs a rack, a wheel and an aisle. An aisle must be on the slab, with room for the forklift to drive along it.
+- A panel is refused if it's narrower than it is thick, or its equations would take over 4 GB.
+- A number outside its range, an unknown field and a repeated name are refused.
+- Panel 3-2 is the third along x and the second along y. Percentages are rounded up.
