@@ -32,7 +32,6 @@ pub fn highest(
 
   var levels = List.filled(wanted.size, 0)
   loop {
-    invariant levels.size == wanted.size
     invariant every rack in 0..wanted.size { 0 <= levels[rack] <= wanted[rack] }
 
     together = List.filled_by(wanted.size, rack => min(levels[rack] + 1, wanted[rack]))

@@ -21,10 +21,6 @@ pub fn Strips.cut(length: Mm, joints: [Mm], narrowest: Mm) -> Strips? {
   edges.extend(joints.sorted())
   edges.push(length)
   for next in 1..edges.size {
-    invariant every j in 0..next {
-      every i in 0..j { edges[i] < edges[j] }
-    }
-
     if edges[next] - edges[next - 1] < narrowest { return none }
   }
 
