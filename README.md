@@ -80,4 +80,5 @@ It leaves out reinforcement, dowels, curling and partly filled racks. Read the o
   answers for a rigid footing and a weightless beam.
 - The strengths and punching perimeters, against the code's table and hand calculations.
 - Reading the job, placing all of its feet, listing the panels, choosing the positions, factoring
-  the loads, sharing a wheel across a joint, and printing the report.
+  the loads, sharing a wheel across a joint, comparing a stress with its strength, and printing the
+  report.
