@@ -10,6 +10,18 @@ pub data Rect { x: Span, y: Span }
 // A downward force in newtons, spread evenly over an area.
 pub data Load { area: Rect, force: F64 }
 
+// A rectangle as claims describe it, in tenths of a millimetre.
+pub spec data Edges { west: Int, east: Int, south: Int, north: Int }
+
+pub spec fn Edges.overlap(self, other: Edges) -> Bool {
+  max(@west, other.west) < min(@east, other.east)
+    and max(@south, other.south) < min(@north, other.north)
+}
+
+pub spec fn Rect.edges(self) -> Edges {
+  Edges { west: @x.low.units, east: @x.high.units, south: @y.low.units, north: @y.high.units }
+}
+
 pub fn Span.around(middle: Int, length: Int) -> Span {
   half = Mm.units(5 * length)
   Span { low: Mm(middle) - half, high: Mm(middle) + half }

@@ -3,7 +3,7 @@
 // The ranges are wider than any real floor needs. They keep the solver's arithmetic sound, and
 // catch a number that's in the wrong unit.
 import json { Json }
-import ./geometry { Mm, Rect, Span }
+import ./geometry { Edges, Mm, Rect, Span }
 
 pub type Coordinate = Int where 0 <= it <= 1_000_000
 pub type Offset = Int where -1_000_000 <= it <= 1_000_000
@@ -72,7 +72,59 @@ pub data Factors is Json {
 // Says why a job can't be checked, in words for the engineer.
 pub data Refused { reason: Text }
 
+// What the job says of one foot. `rack` is a position in its list of racks.
+pub spec data FootEntry { rack: Int, edges: Edges, empty_kn: F64, level_kn: F64 }
+
+// Every foot that the engineer entered, in order.
+pub spec fn Job.foot_entries(self) -> [FootEntry] { @entries_before(@racks.size) }
+
+pub spec fn Job.entries_before(self, rack: Int) -> [FootEntry] {
+  require 0 <= rack <= @racks.size
+
+  if rack == 0 { return [] }
+  @entries_before(rack - 1) + rack_entries(rack - 1, @racks[rack - 1].feet)
+}
+
+pub proof fn entries_in_order(job: Job, rack: Int, group: Int) {
+  require 0 <= rack < job.racks.size, 0 <= group < job.racks[rack].feet.size
+
+  spec groups = job.racks[rack].feet
+  claim begins_with(
+    job.foot_entries(),
+    job.entries_before(rack) + rack_entries(rack, groups[..group]) + groups[group].entries(rack),
+  )
+
+  prove every n in rack + 1..=job.racks.size {
+    begins_with(job.entries_before(n), job.entries_before(rack + 1))
+  }
+
+  flat_map_join(groups[..group + 1], groups[group + 1..], alike => alike.entries(rack))
+}
+
+pub spec fn begins_with(all: [FootEntry], first: [FootEntry]) -> Bool {
+  first.size <= all.size and identical(all[..first.size], first)
+}
+
+pub spec fn rack_entries(rack: Int, groups: [Feet]) -> [FootEntry] {
+  groups.flat_map(alike => alike.entries(rack))
+}
+
+pub spec fn Feet.entries(self, rack: Int) -> [FootEntry] {
+  @plate_edges().map(edges => FootEntry { rack, edges, empty_kn: @empty_kn, level_kn: @level_kn })
+}
+
+pub spec fn Feet.plate_edges(self) -> [Edges] {
+  @y_mm.flat_map(y => @x_mm.map(x => Edges {
+    west: 10 * x - 5 * @plate_mm.0,
+    east: 10 * x + 5 * @plate_mm.0,
+    south: 10 * y - 5 * @plate_mm.1,
+    north: 10 * y + 5 * @plate_mm.1,
+  }))
+}
+
 pub fn Feet.plates(self) -> List<Rect> {
+  claim result.map(plate => plate.edges()) == @plate_edges()
+
   @y_mm.flat_map(y => @x_mm.map(x => Rect {
     x: Span.around(x, @plate_mm.0),
     y: Span.around(y, @plate_mm.1),

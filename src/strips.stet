@@ -8,6 +8,17 @@ pub type Strips { pub readonly edges: List<Mm> }
     every i in 0..j { @edges[i] < @edges[j] }
   }
 
+// Whether the joints are at least `narrowest` from each other, and from both sides of the slab.
+pub spec fn has_room(length: Mm, joints: [Mm], narrowest: Mm) -> Bool {
+  narrowest <= length
+    and every joint in joints {
+      narrowest <= joint and joint.units + narrowest.units <= length.units
+    }
+    and every j in 0..joints.size {
+      every i in 0..j { (joints[i].units - joints[j].units).abs() >= narrowest.units }
+    }
+}
+
 // Returns none if a joint is off the slab, or a strip would be narrower than `narrowest`.
 pub fn Strips.cut(length: Mm, joints: [Mm], narrowest: Mm) -> Strips? {
   require narrowest > 0
@@ -16,6 +27,11 @@ pub fn Strips.cut(length: Mm, joints: [Mm], narrowest: Mm) -> Strips? {
   claim if result is some(strips) {
     every joint in joints { strips.edges.has(joint) }
   }
+
+  // The strips go from one side of the slab to the other, and only joints divide them.
+  claim if result is some(strips) { strips.edges == [Mm(0)] + joints.sorted() + [length] }
+
+  claim if has_room(length, joints, narrowest) { result is not none }
 
   var edges: List<Mm> = [0]
   edges.extend(joints.sorted())
