@@ -3,9 +3,9 @@ import parallel
 import ./bending { Model, model_bytes }
 import ./concrete { Strengths }
 import ./forklift { Position }
-import ./geometry { Rect }
+import ./geometry { Mm, Rect }
 import ./job { Job, Refused }
-import ./layout { Foot, Layout, PanelId }
+import ./layout { Foot, Layout, PanelId, entries }
 import ./plate { Properties }
 
 // This is a 200 mm panel that's about 140 m square, which is far beyond any that's poured.
@@ -17,20 +17,66 @@ pub type Case = away | at(Size)
 // `cases` has the forklift away, and then at each position where a wheel is on this panel.
 pub data Panel { id: PanelId, area: Rect, model: Size, feet: List<Foot>, cases: List<Case> }
 
-pub data Floor {
-  job: Job,
-  layout: Layout,
-  properties: Properties,
-  strengths: Strengths,
-  positions: List<Position>,
-  panels: List<Panel>,
-  models: List<Model>,  // Panels of the same size share one.
+// Only `Floor.new` can make one, so what it claims is true of every floor.
+pub type Floor {
+  pub readonly job: Job,
+  pub readonly layout: Layout,
+  pub readonly properties: Properties,
+  pub readonly strengths: Strengths,
+  pub readonly positions: List<Position>,
+  pub readonly panels: List<Panel>,
+  pub readonly models: List<Model>,  // Panels of the same size share one.
 }
 
 // The rack that each foot belongs to.
 pub fn Panel.racks(self) -> List<Size> { @feet.map(foot => foot.rack) }
 
+spec fn stands_only_on(foot: Foot, panels: [Panel], own: Int) -> Bool {
+  0 <= own < panels.size and every number, panel in panels {
+    if number == own {
+      panel.feet.count_of(foot) == 1 and panel.area.holds(foot.plate)
+    } else {
+      panel.feet.count_of(foot) == 0 and not panel.area.overlaps(foot.plate)
+    }
+  }
+}
+
 pub fn Floor.new(take job: Job) -> Floor {
+  // It's the floor that the job describes.
+  claim if succeeds {
+    identical(result.job, old job)
+      and identical(result.layout, Layout(result.job))
+      and identical(result.properties, concrete.properties(result.job))
+      and identical(result.strengths, Strengths(result.job))
+  }
+
+  // Every panel is there once, and is solved at its own size.
+  claim if succeeds {
+    result.panels.map(panel => panel.id) == result.layout.panels()
+  }
+
+  claim if succeeds {
+    every panel in result.panels {
+      is_cut_from(result.layout, panel)
+        and panel.model < result.models.size
+        and identical(
+          result.models[panel.model],
+          Model(F64(panel.area.x.length()), F64(panel.area.y.length()), result.properties),
+        )
+    }
+  }
+
+  // Each foot of the job is listed once, by the panel that it's wholly on, and overlaps no other.
+  claim if succeeds {
+    identical(entries(result.layout.feet), result.job.foot_entries())
+  }
+
+  claim if succeeds {
+    every foot in result.layout.feet {
+      stands_only_on(foot, result.panels, result.layout.place_of(foot.panel))
+    }
+  }
+
   // Each panel has all of the feet that belong to it.
   claim if succeeds {
     every panel in result.panels {
@@ -46,11 +92,18 @@ pub fn Floor.new(take job: Job) -> Floor {
   layout = Layout(job)
   properties = concrete.properties(job)
   positions = forklift.positions(job, layout)
-  var panels = List<Panel>(), sizes = List<(F64, F64)>()
-  for id in layout.panels() {
+  var panels = List<Panel>(), sizes = List<(Mm, Mm)>()
+  ids = layout.panels()
+  for done, id in ids {
+    invariant panels.map(panel => panel.id) == ids[..done]
+    invariant every panel in panels { is_cut_from(layout, panel) }
+    invariant every panel in panels {
+      sizes.get(panel.model) == (panel.area.x.length(), panel.area.y.length())
+    }
+
     area = layout.area(id)
-    size = (F64(area.x.length()), F64(area.y.length()))
-    if model_bytes(size.0, size.1, properties) > max_model_bytes {
+    size = (area.x.length(), area.y.length())
+    if model_bytes(F64(size.0), F64(size.1), properties) > max_model_bytes {
       fail Refused { reason: "panel {id.name()} is too large to solve. Are some joints missing?" }
     }
 
@@ -60,8 +113,49 @@ pub fn Floor.new(take job: Job) -> Floor {
     panels.push(Panel { id, area, model, feet, cases: cases_on(area, positions) })
   }
 
-  models = parallel.map(sizes, ((length, width)) => Model(length, width, properties))
+  prove every foot in layout.feet { stands_only_on(foot, panels, layout.place_of(foot.panel)) } by {
+    has_one_panel(foot, layout, panels)
+  }
+
+  models = parallel.map(sizes, ((length, width)) => Model(F64(length), F64(width), properties))
   Floor { strengths: Strengths(job), job, layout, properties, positions, panels, models }
+}
+
+spec fn is_cut_from(layout: Layout, panel: Panel) -> Bool {
+  (xs, ys, id) = (layout.columns.edges, layout.rows.edges, panel.id)
+  xs.get(id.column) == panel.area.x.low
+    and xs.get(id.column + 1) == panel.area.x.high
+    and ys.get(id.row) == panel.area.y.low
+    and ys.get(id.row + 1) == panel.area.y.high
+    and identical(panel.feet, layout.feet.filter(foot => foot.panel == id))
+}
+
+proof fn has_one_panel(foot: Foot, layout: Layout, panels: [Panel]) {
+  require any placed in layout.feet { identical(placed, foot) }
+  require panels.size == layout.columns.count() * layout.rows.count()
+  require every number, panel in panels {
+    is_cut_from(layout, panel) and layout.place_of(panel.id) == number
+  }
+
+  claim stands_only_on(foot, panels, layout.place_of(foot.panel))
+
+  prove every n in 0..=layout.feet.size { layout.feet[..n].count_of(foot) <= 1 }
+  prove layout.feet.count_of(foot) == 1
+  prove every number, panel in panels {
+    (panel.id == foot.panel) == (number == layout.place_of(foot.panel))
+  }
+
+  prove every panel in panels {
+    panel.feet.count_of(foot) == if panel.id == foot.panel { 1 } else { 0 }
+  }
+
+  prove every panel in panels {
+    if panel.id == foot.panel {
+      panel.area.holds(foot.plate)
+    } else {
+      not panel.area.overlaps(foot.plate)
+    }
+  }
 }
 
 fn cases_on(area: Rect, positions: [Position]) -> List<Case> {

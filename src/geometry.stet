@@ -18,6 +18,10 @@ pub spec fn Edges.overlap(self, other: Edges) -> Bool {
     and max(@south, other.south) < min(@north, other.north)
 }
 
+pub spec fn Edges.surround(self, other: Edges) -> Bool {
+  @west <= other.west and other.east <= @east and @south <= other.south and other.north <= @north
+}
+
 pub spec fn Rect.edges(self) -> Edges {
   Edges { west: @x.low.units, east: @x.high.units, south: @y.low.units, north: @y.high.units }
 }
@@ -52,9 +56,17 @@ fn Span.gap(self, other: Span) -> F64 { F64(max(max(other.low - @high, @low - ot
 
 pub fn Rect.moved(self, x: Mm, y: Mm) -> Rect { Rect { x: @x.moved(x), y: @y.moved(y) } }
 
-pub fn Rect.holds(self, other: Rect) -> Bool { @x.holds(other.x) and @y.holds(other.y) }
+pub fn Rect.holds(self, other: Rect) -> Bool {
+  claim result == @edges().surround(other.edges())
 
-pub fn Rect.overlaps(self, other: Rect) -> Bool { @x.overlaps(other.x) and @y.overlaps(other.y) }
+  @x.holds(other.x) and @y.holds(other.y)
+}
+
+pub fn Rect.overlaps(self, other: Rect) -> Bool {
+  claim result == @edges().overlap(other.edges())
+
+  @x.overlaps(other.x) and @y.overlaps(other.y)
+}
 
 // The smallest rectangle that holds both.
 pub fn Rect.hull(self, other: Rect) -> Rect { Rect { x: @x.hull(other.x), y: @y.hull(other.y) } }
