@@ -2,7 +2,7 @@
 import parallel
 import ./bending { Model, model_bytes }
 import ./concrete { Strengths }
-import ./forklift { Position }
+import ./forklift { Heading, Position, is_clear, is_in_aisle, is_tried }
 import ./geometry { Mm, Rect }
 import ./job { Job, Refused }
 import ./layout { Foot, Layout, PanelId, entries }
@@ -81,6 +81,24 @@ pub fn Floor.new(take job: Job) -> Floor {
   claim if succeeds {
     every panel in result.panels {
       identical(panel.feet, result.layout.feet.filter(foot => foot.panel == panel.id))
+    }
+  }
+
+  // The forklift stays in its aisle, which is on the slab and clear of the feet.
+  claim if succeeds {
+    every position in result.positions { is_in_aisle(result.job, position) }
+  }
+
+  claim if succeeds {
+    every aisle in result.job.aisles { is_clear(aisle, result.layout) }
+  }
+
+  // It's driven both ways along the whole of every aisle.
+  claim if succeeds {
+    every number, aisle in result.job.aisles {
+      every heading: Heading {
+        is_tried(result.positions, result.job.forklift, aisle, number, heading)
+      }
     }
   }
 

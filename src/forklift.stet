@@ -1,5 +1,5 @@
 // The places where the forklift is tried.
-import ./geometry { Load, Mm, Rect, Span }
+import ./geometry { Edges, Load, Mm, Rect, Span }
 import ./job { Aisle, Job, Refused, Wheel }
 import ./layout { Layout }
 
@@ -16,15 +16,123 @@ pub data Position { aisle: Size, heading: Heading, x: Mm, y: Mm, wheels: List<Lo
 
 // Along an aisle, the forklift stops at each step, and with each wheel abreast of each of `feet`.
 // Across one, it stops in the middle.
-type Direction = along(step: Mm, feet: List<Mm>) | across
+type Direction = along(step: Step, feet: List<Mm>) | across
+
+type Step = Mm where it > 0
+
+// Where a wheel is, with the forklift at (x, y). Like `Edges`, those are in tenths of a millimetre.
+spec fn wheel_edges(wheel: Wheel, heading: Heading, x: Int, y: Int) -> Edges {
+  (length, width) = wheel.contact_mm
+  (back, front) = (10 * wheel.ahead_mm - 5 * length, 10 * wheel.ahead_mm + 5 * length)
+  (right, left) = (10 * wheel.left_mm - 5 * width, 10 * wheel.left_mm + 5 * width)
+  match heading {
+    :east => Edges { west: x + back, east: x + front, south: y + right, north: y + left }
+    :west => Edges { west: x - front, east: x - back, south: y - left, north: y - right }
+    :north => Edges { west: x - left, east: x - right, south: y + back, north: y + front }
+    :south => Edges { west: x + right, east: x + left, south: y - front, north: y - back }
+  }
+}
+
+spec fn are_wheels(loads: [Load], forklift: [Wheel], heading: Heading, x: Int, y: Int) -> Bool {
+  loads.size == forklift.size and every i, load in loads {
+    load.area.edges() == wheel_edges(forklift[i], heading, x, y)
+      and identical(load.force, 1000.0 * forklift[i].load_kn)
+  }
+}
+
+// The position has each of the job's wheels, in its place, with its whole load and in the aisle.
+pub spec fn is_in_aisle(job: Job, position: Position) -> Bool {
+  position.aisle < job.aisles.size
+    and are_wheels(
+      position.wheels, job.forklift, position.heading, position.x.units, position.y.units,
+    )
+    and every wheel in position.wheels {
+      job.aisles[position.aisle].edges().surround(wheel.area.edges())
+    }
+}
+
+// Wherever the forklift could stand in the aisle, it's tried less than a step away along it.
+pub spec fn covers(
+  positions: [Position],
+  forklift: [Wheel],
+  aisle: Aisle,
+  number: Int,
+  heading: Heading,
+) -> Bool {
+  every place: (Int, Int) {
+    if every wheel in forklift {
+      aisle.edges().surround(wheel_edges(wheel, heading, place.0, place.1))
+    } {
+      any position in positions {
+        position.aisle == number
+          and position.heading == heading
+          and is_within_step(aisle, position, place.0, place.1)
+      }
+    }
+  }
+}
+
+spec fn is_within_step(aisle: Aisle, position: Position, x: Int, y: Int) -> Bool {
+  gap = if drives_along(aisle, :east) { x - position.x.units } else { y - position.y.units }
+  gap.abs() < 10 * aisle.step_mm
+}
+
+pub spec fn drives_along(aisle: Aisle, heading: Heading) -> Bool {
+  (heading is :east | :west) == (aisle.x_mm.1 - aisle.x_mm.0 >= aisle.y_mm.1 - aisle.y_mm.0)
+}
+
+// The forklift is tried all along the aisle with this heading, unless it has no room to turn so.
+pub spec fn is_tried(
+  positions: [Position],
+  forklift: [Wheel],
+  aisle: Aisle,
+  number: Int,
+  heading: Heading,
+) -> Bool {
+  covers(positions, forklift, aisle, number, heading)
+    and (not drives_along(aisle, heading)
+      or any position in positions { position.aisle == number and position.heading == heading })
+}
 
 pub fn positions(job: Job, layout: Layout) -> List<Position> {
+  claim if succeeds {
+    every position in result { is_in_aisle(job, position) }
+  }
+
+  claim if succeeds {
+    every aisle in job.aisles { is_clear(aisle, layout) }
+  }
+
+  claim if succeeds {
+    every number, aisle in job.aisles {
+      every heading: Heading { is_tried(result, job.forklift, aisle, number, heading) }
+    }
+  }
+
   var all = List<Position>()
   for number, aisle in job.aisles {
+    invariant every position in all { is_in_aisle(job, position) }
+    invariant every earlier in 0..number { is_clear(job.aisles[earlier], layout) }
+    invariant every earlier in 0..number {
+      every heading: Heading {
+        is_tried(all, job.forklift, job.aisles[earlier], earlier, heading)
+      }
+    }
+
     check_clear(aisle, layout)
-    for heading in Heading.all {
-      wheels = job.forklift.map(wheel => turned(wheel, heading))
-      found = positions_in(aisle, number, heading, wheels, layout)
+    for done, heading in Heading.all {
+      invariant every position in all { is_in_aisle(job, position) }
+      invariant every earlier in 0..number {
+        every other: Heading {
+          is_tried(all, job.forklift, job.aisles[earlier], earlier, other)
+        }
+      }
+
+      invariant every other: Heading {
+        Int(other) >= done or is_tried(all, job.forklift, aisle, number, other)
+      }
+
+      found = positions_in(aisle, number, heading, job.forklift, layout)
       is_driving = (heading.sine == 0) == runs_along_x(aisle)
       if is_driving and found.is_empty() {
         fail Refused { reason: "the forklift doesn't fit in aisle {aisle.name}" }
@@ -37,7 +145,14 @@ pub fn positions(job: Job, layout: Layout) -> List<Position> {
   all
 }
 
+pub spec fn is_clear(aisle: Aisle, layout: Layout) -> Bool {
+  layout.slab().edges().surround(aisle.edges())
+    and every foot in layout.feet { not foot.plate.edges().overlap(aisle.edges()) }
+}
+
 fn check_clear(aisle: Aisle, layout: Layout) {
+  claim succeeds == is_clear(aisle, layout)
+
   if not layout.slab().holds(aisle.area()) {
     fail Refused { reason: "aisle {aisle.name} isn't wholly on the slab" }
   }
@@ -60,6 +175,8 @@ fn feet_beside(aisle: Aisle, layout: Layout) -> List<Mm> {
 
 // The wheel's load, with the forklift at the origin.
 fn turned(wheel: Wheel, heading: Heading) -> Load {
+  claim result.area.edges() == wheel_edges(wheel, heading, 0, 0)
+
   (length, width) = wheel.contact_mm
   (x_size, y_size) = if heading.sine == 0 { (length, width) } else { (width, length) }
   x = wheel.ahead_mm * heading.cosine - wheel.left_mm * heading.sine
@@ -72,46 +189,92 @@ fn positions_in(
   aisle: Aisle,
   number: Size,
   heading: Heading,
-  wheels: [Load],
+  forklift: [Wheel],
   layout: Layout,
 ) -> List<Position> {
   // The forklift has all its wheels, and they're all in the aisle.
   claim every position in result {
-    position.wheels.size == wheels.size
-      and every wheel in position.wheels { aisle.area().holds(wheel.area) }
+    position.aisle == number
+      and position.heading == heading
+      and are_wheels(position.wheels, forklift, heading, position.x.units, position.y.units)
+      and every wheel in position.wheels { aisle.edges().surround(wheel.area.edges()) }
   }
 
+  claim covers(result, forklift, aisle, number, heading)
+
+  wheels = forklift.map(wheel => turned(wheel, heading))
   along = Direction.along(Mm(aisle.step_mm), feet_beside(aisle, layout))
   across = Direction.across
   (in_x, in_y) = if runs_along_x(aisle) { (along, across) } else { (across, along) }
   xs = stops(aisle.area().x, wheels.map(wheel => wheel.area.x), layout.columns.edges, in_x)
   ys = stops(aisle.area().y, wheels.map(wheel => wheel.area.y), layout.rows.edges, in_y)
-  var found = List<Position>()
-  for x in xs {
-    for y in ys {
-      placed = wheels.map(wheel => Load { ..wheel, area: wheel.area.moved(x, y) })
-      found.push(Position { aisle: number, heading, x, y, wheels: placed })
+  found = xs.flat_map(x => ys.map(y => {
+    placed = wheels.map(wheel => Load { ..wheel, area: wheel.area.moved(x, y) })
+    Position { aisle: number, heading, x, y, wheels: placed }
+  }))
+
+  prove every x in xs {
+    every y in ys {
+      any position in found { position.x == x and position.y == y }
+    }
+  }
+
+  prove every place: (Int, Int) {
+    if every wheel in forklift {
+      aisle.edges().surround(wheel_edges(wheel, heading, place.0, place.1))
+    } {
+      fits(aisle.area().x, wheels.map(wheel => wheel.area.x), place.0)
+        and fits(aisle.area().y, wheels.map(wheel => wheel.area.y), place.1)
     }
   }
 
   found
 }
 
+spec fn fits(aisle: Span, wheels: [Span], at: Int) -> Bool {
+  every wheel in wheels {
+    aisle.low.units <= wheel.low.units + at and wheel.high.units + at <= aisle.high.units
+  }
+}
+
 // Where to stop the forklift in one direction. A wheel does the most harm right beside a joint,
 // which regular stops would usually miss, so each wheel also stops on both sides of each joint.
 fn stops(aisle: Span, wheels: [Span], joints: [Mm], direction: Direction) -> List<Mm> {
-  claim every stop in result {
+  claim every stop in result { fits(aisle, wheels, stop.units) }
+
+  // It stops at both ends, and never more than a step apart.
+  claim every at: Int {
+    if fits(aisle, wheels, at) {
+      any stop in result { at <= stop.units }
+    }
+  }
+
+  claim every at: Int {
+    if fits(aisle, wheels, at) {
+      any stop in result {
+        stop.units <= at and (direction is not :along(step, _) or at < stop.units + step.units)
+      }
+    }
+  }
+
+  // Each wheel is put against both sides of each joint, wherever the forklift fits.
+  claim every joint in joints {
     every wheel in wheels {
-      aisle.low <= wheel.low + stop and wheel.high + stop <= aisle.high
+      every side in [wheel.low, wheel.high] {
+        if fits(aisle, wheels, joint.units - side.units) {
+          any stop in result { stop.units + side.units == joint.units }
+        }
+      }
     }
   }
 
   first = aisle.low - (wheels.map(wheel => wheel.low).min() else panic("a forklift has wheels"))
   last = aisle.high - (wheels.map(wheel => wheel.high).max() else panic("a forklift has wheels"))
+  prove every at: Int { fits(aisle, wheels, at) == (first.units <= at <= last.units) }
   var found: List<Mm> = [first, last]
   match direction {
     :along(step, feet) => {
-      for i in 1..=(last - first).units / step.units { found.push(first + step * i) }
+      found.append(steps(first, last, step))
       for foot in feet { found.extend(wheels.map(wheel => foot - wheel.middle())) }
     }
     :across => found.push((first + last).div(2, :half_even))
@@ -119,6 +282,31 @@ fn stops(aisle: Span, wheels: [Span], joints: [Mm], direction: Direction) -> Lis
 
   for joint in joints {
     for wheel in wheels { found.extend([joint - wheel.high, joint - wheel.low]) }
+  }
+
+  in_order(found, first, last)
+}
+
+fn steps(first: Mm, last: Mm, step: Step) -> List<Mm> {
+  claim every at in first.units..=last.units {
+    any stop in result { stop.units <= at < stop.units + step.units }
+  }
+
+  if last < first { return [] }
+  found = List.filled_by((last - first).units / step.units + 1, i => first + step * i)
+  prove every at in first.units..=last.units {
+    found.get((at - first.units) / step.units) is some(stop)
+      and stop.units <= at < stop.units + step.units
+  }
+
+  found
+}
+
+// Each of the stops from `first` to `last`, once.
+fn in_order(take found: List<Mm>, first: Mm, last: Mm) -> List<Mm> {
+  claim every stop in result { first <= stop <= last }
+  claim every stop in old found {
+    if first <= stop <= last { result.has(stop) }
   }
 
   found.sort()

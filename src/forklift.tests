@@ -1,5 +1,5 @@
 import math
-import ./job { Joints }
+import ./job { Joints, Slab }
 import ./samples { small_job }
 
 fn positions_of(job: Job) -> List<Position> { positions(job, Layout(job)) }
@@ -67,5 +67,28 @@ test "the panels share all of each wheel's load, wherever the joints are" (x: XJ
     parts = layout.panels()
       .flat_map(panel => position.wheels.filter_map(wheel => wheel.part_on(layout.area(panel))))
     expect math.sum_of(parts, load => load.force).is_near(25_000.0, 1e-8)
+  }
+}
+
+test "each wheel is put in all four corners where two joints cross" (x: XJoint, y: XJoint) {
+  small = small_job()
+  aisle = Aisle { name: "A", x_mm: (0, 3900), y_mm: (0, each(3800, 4000)), step_mm: 1000 }
+  found = positions_of(Job {
+    ..small,
+    slab: Slab { ..small.slab, size_mm: (4000, 4000) },
+    joints: Joints { x_mm: [x], y_mm: [y] },
+    racks: [],
+    aisles: [aisle],
+  })
+
+  for heading in Heading.all {
+    for wheel in 0..2 {
+      areas = found
+        .filter(position => position.heading == heading)
+        .map(position => position.wheels[wheel].area)
+      expect areas.count(
+        area => [area.x.low, area.x.high].has(Mm(x)) and [area.y.low, area.y.high].has(Mm(y))
+      ) == 4
+    }
   }
 }

@@ -131,6 +131,10 @@ pub fn Feet.plates(self) -> List<Rect> {
   }))
 }
 
+pub spec fn Aisle.edges(self) -> Edges {
+  Edges { west: 10 * @x_mm.0, east: 10 * @x_mm.1, south: 10 * @y_mm.0, north: 10 * @y_mm.1 }
+}
+
 pub fn Aisle.area(self) -> Rect {
   Rect {
     x: Span { low: Mm(@x_mm.0), high: Mm(@x_mm.1) },
