@@ -1,9 +1,11 @@
 // A job that has been accepted and laid out, and is ready to be loaded.
+part proofs/floor
+
 import parallel
 import ./bending { Model, model_bytes }
 import ./concrete { Strengths }
 import ./forklift { Heading, Position, is_clear, is_in_aisle, is_tried }
-import ./geometry { Mm, Rect }
+import ./geometry { Edges, Mm, Rect }
 import ./job { Job, Refused }
 import ./layout { Foot, Layout, PanelId, entries }
 import ./plate { Properties }
@@ -39,6 +41,10 @@ spec fn stands_only_on(foot: Foot, panels: [Panel], own: Int) -> Bool {
       panel.feet.count_of(foot) == 0 and not panel.area.overlaps(foot.plate)
     }
   }
+}
+
+spec fn is_shared_out(wheel: Edges, panels: [Panel]) -> Bool {
+  panels.sum(panel => wheel.common(panel.area.edges()).area()) == wheel.area()
 }
 
 pub fn Floor.new(take job: Job) -> Floor {
@@ -102,6 +108,13 @@ pub fn Floor.new(take job: Job) -> Floor {
     }
   }
 
+  // The panels' parts of a wheel add up to the whole of it, so none is lost at a joint.
+  claim if succeeds {
+    every position in result.positions {
+      every wheel in position.wheels { is_shared_out(wheel.area.edges(), result.panels) }
+    }
+  }
+
   // Each panel has a case for every forklift position that loads it.
   claim if succeeds {
     every panel in result.panels { panel.cases == cases_on(panel.area, result.positions) }
@@ -135,6 +148,12 @@ pub fn Floor.new(take job: Job) -> Floor {
     has_one_panel(foot, layout, panels)
   }
 
+  prove every position in positions {
+    every wheel in position.wheels { is_shared_out(wheel.area.edges(), panels) }
+  } by {
+    panels_cover(wheel.area.edges(), layout, panels)
+  }
+
   models = parallel.map(sizes, ((length, width)) => Model(F64(length), F64(width), properties))
   Floor { strengths: Strengths(job), job, layout, properties, positions, panels, models }
 }
@@ -146,34 +165,6 @@ spec fn is_cut_from(layout: Layout, panel: Panel) -> Bool {
     and ys.get(id.row) == panel.area.y.low
     and ys.get(id.row + 1) == panel.area.y.high
     and identical(panel.feet, layout.feet.filter(foot => foot.panel == id))
-}
-
-proof fn has_one_panel(foot: Foot, layout: Layout, panels: [Panel]) {
-  require any placed in layout.feet { identical(placed, foot) }
-  require panels.size == layout.columns.count() * layout.rows.count()
-  require every number, panel in panels {
-    is_cut_from(layout, panel) and layout.place_of(panel.id) == number
-  }
-
-  claim stands_only_on(foot, panels, layout.place_of(foot.panel))
-
-  prove every n in 0..=layout.feet.size { layout.feet[..n].count_of(foot) <= 1 }
-  prove layout.feet.count_of(foot) == 1
-  prove every number, panel in panels {
-    (panel.id == foot.panel) == (number == layout.place_of(foot.panel))
-  }
-
-  prove every panel in panels {
-    panel.feet.count_of(foot) == if panel.id == foot.panel { 1 } else { 0 }
-  }
-
-  prove every panel in panels {
-    if panel.id == foot.panel {
-      panel.area.holds(foot.plate)
-    } else {
-      not panel.area.overlaps(foot.plate)
-    }
-  }
 }
 
 fn cases_on(area: Rect, positions: [Position]) -> List<Case> {

@@ -22,6 +22,17 @@ pub spec fn Edges.surround(self, other: Edges) -> Bool {
   @west <= other.west and other.east <= @east and @south <= other.south and other.north <= @north
 }
 
+pub spec fn Edges.common(self, other: Edges) -> Edges {
+  Edges {
+    west: max(@west, other.west),
+    east: min(@east, other.east),
+    south: max(@south, other.south),
+    north: min(@north, other.north),
+  }
+}
+
+pub spec fn Edges.area(self) -> Int { max(@east - @west, 0) * max(@north - @south, 0) }
+
 pub spec fn Rect.edges(self) -> Edges {
   Edges { west: @x.low.units, east: @x.high.units, south: @y.low.units, north: @y.high.units }
 }
@@ -80,12 +91,27 @@ pub fn Rect.middle_text(self) -> Text { point_text(@x.middle(), @y.middle()) }
 
 // The part of the load that's on a panel.
 pub fn Load.part_on(self, panel: Rect) -> Load? {
+  spec common = @area.edges().common(panel.edges())
+  claim (result is none) == (common.area() == 0)
+  claim if result is some(part) { part.area.edges() == common }
+
+  // It presses as hard as the whole load does, but for rounding. The limit is a job's 1000 kN.
+  claim if result is some(part) and 0.0 <= @force <= 1e6 {
+    (part.force - @force * F64(part.area.size()) / F64(@area.size())).abs()
+      <= 1e-12 * part.force + 1e-9
+  }
+
   if not @area.overlaps(panel) { return none }
   area = Rect { x: @area.x.common(panel.x), y: @area.y.common(panel.y) }
-  Load { area, force: @force * (area.square_mm() / @area.square_mm()) }
+  Load { area, force: @force * (F64(area.size()) / F64(@area.size())) }
 }
 
-fn Rect.square_mm(self) -> F64 { F64(@x.length()) * F64(@y.length()) }
+// In squares of a tenth of a millimetre.
+fn Rect.size(self) -> Int {
+  claim result == @edges().area() and result >= 1
+
+  @x.length().units * @y.length().units
+}
 
 pub fn mm_text(length: Mm) -> Text { length.text().without_trailing_zeros() }
 
