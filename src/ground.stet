@@ -11,6 +11,11 @@ import ./plate { Plate }
 // The search ends when the error's energy is this share of the load's.
 const energy_tolerance = 1e-12
 
+// What a shape may leave unmet: a share of the largest force, or else of the load's energy. The
+// latter is the search's own measure, with room for the rounding that builds up there.
+const unmet_force_tolerance = 1e-4
+const unmet_energy_tolerance = 1e-9
+
 // The share of the load that the ground's reaction may be out by.
 const balance_tolerance = 1e-3
 
@@ -55,11 +60,38 @@ pub fn Ground.settle(self, patches: [Patch], max_lift: F64) -> Settled? {
     every push in settled.pressures { push >= 0.0 }
   }
 
-  loads = patches + [@own_weight()]
-  shape = try @least_energy_shape(@plate.mesh.forces(loads), max_lift)
+  // It pushes back wherever the shape sinks into it, and does nothing where that has lifted.
+  claim if result is some(settled) { @is_spring_push(settled) }
+
+  // With that push alone, the shape is in balance all over. This is checked on every call.
+  claim if result is some(settled) {
+    @holds_shape(settled, @plate.mesh.forces(@with_own_weight(patches)))
+      and @balances(settled.pressures, @with_own_weight(patches))
+  }
+
+  loads = @with_own_weight(patches)
+  forces = @plate.mesh.forces(loads)
+  settled = @resting_in(try @least_energy_shape(forces, max_lift))
+  if not @balances(settled.pressures, loads) {
+    panic("the ground's push doesn't balance the loads")
+  }
+
+  if not @holds_shape(settled, forces) { panic("the ground's push doesn't hold the slab's shape") }
+  settled
+}
+
+spec fn Ground.is_spring_push(self, settled: Settled) -> Bool {
+  stiffness = @plate.properties.ground_stiffness
+  sunk = @settlements(settled.shape)
+  settled.pressures.size == sunk.size and every i, push in settled.pressures {
+    (not (stiffness >= 0.0 and sunk[i] <= 0.0) or push == 0.0)
+      and (not (stiffness * sunk[i] > 0.0) or push == stiffness * sunk[i])
+  }
+}
+
+fn Ground.resting_in(self, take shape: List<F64>) -> Settled {
   stiffness = @plate.properties.ground_stiffness
   pressures = @settlements(shape).map(settlement => pressure(stiffness, settlement))
-  if not @balances(pressures, loads) { panic("the ground's push doesn't balance the loads") }
   Settled { shape, pressures }
 }
 
@@ -71,6 +103,8 @@ pub fn Ground.lifted_share(self, settled: Settled) -> F64 {
 
   lifted / (@plate.mesh.x.length * @plate.mesh.y.length)
 }
+
+fn Ground.with_own_weight(self, patches: [Patch]) -> List<Patch> { patches + [@own_weight()] }
 
 fn Ground.own_weight(self) -> Patch {
   x = Interval { low: 0.0, high: @plate.mesh.x.length }
@@ -96,6 +130,20 @@ fn Ground.balances(self, pressures: [F64], loads: [Patch]) -> Bool {
 
   errors = [force, x_moment / @plate.mesh.x.length, y_moment / @plate.mesh.y.length]
   errors.all(error => error.abs() <= balance_tolerance * total)
+}
+
+// Whether the load on each coefficient is met by the slab's bending and the ground's push. A shape
+// that needs a spring to pull leaves that pull unmet, even if the whole panel balances.
+fn Ground.holds_shape(self, settled: Settled, forces: [F64]) -> Bool {
+  pushes = List.filled_by(@springs.size, i => settled.pressures[i] * @springs[i].area)
+  var unmet = copy forces
+  add_scaled(edit unmet, -1.0, @plate.mesh.gather(@grid, pushes))
+  add_scaled(edit unmet, -1.0, @plate.bending_forces(settled.shape))
+  largest = forces.max() else panic("a plate has coefficients")
+  if unmet.all(force => force.abs() <= unmet_force_tolerance * largest) { return true }
+
+  // A stiff plate hardly feels a larger force. Finding out how much it does costs another solve.
+  math.dot(unmet, @plate.deflect(unmet)) <= unmet_energy_tolerance * math.dot(forces, settled.shape)
 }
 
 simd fn Ground.least_energy_shape(self, forces: [F64], max_lift: F64) -> List<F64>? {

@@ -93,3 +93,25 @@ test "the balance check notices a missing load and a misplaced one" {
   expect not ground.balances(pressures, [weight, square_patch(1020.0, 500.0, 100.0, 50_000.0)])
   expect not ground.balances(pressures, [weight, square_patch(1000.0, 520.0, 100.0, 50_000.0)])
 }
+
+test "the shape check notices a spring that pulls, even if the whole panel balances" {
+  ground = ground_of(6000.0, 24, 6000.0, 24, typical)
+
+  // This is just enough to lift 1% of the panel.
+  load = square_patch(3000.0, 100.0, 200.0, 110_000.0)
+  loads = ground.with_own_weight([load])
+  forces = ground.plate.mesh.forces(loads)
+  attached = ground.resting_in(ground.plate.deflect(forces))
+  expect ground.lifted_share(attached) > 0.0 and ground.balances(attached.pressures, loads)
+  expect not ground.holds_shape(attached, forces)
+  expect ground.holds_shape(ground.rest([load]), forces)
+}
+
+test "the shape check notices loads that have moved, but have the same centre" {
+  ground = ground_of(3000.0, 12, 2000.0, 8, typical)
+  near = [1000.0, 2000.0].map(x => square_patch(x, 500.0, 100.0, 50_000.0))
+  far = ground.with_own_weight([999.0, 2001.0].map(x => square_patch(x, 500.0, 100.0, 50_000.0)))
+  settled = ground.rest(near)
+  expect ground.balances(settled.pressures, far)
+  expect not ground.holds_shape(settled, ground.plate.mesh.forces(far))
+}

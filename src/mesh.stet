@@ -75,18 +75,31 @@ pub simd fn Mesh.evaluate(self, grid: Grid, shape: [F64]) -> List<F64> {
   values
 }
 
-// The force on each coefficient, given a force at each of the grid's points.
-pub fn Mesh.gather(self, grid: Grid, point_forces: [F64]) -> List<F64> {
+// The force on each coefficient, given a force at each of the grid's points. It's `evaluate` in
+// reverse.
+pub simd fn Mesh.gather(self, grid: Grid, point_forces: [F64]) -> List<F64> {
+  width = grid.columns.size
+  var lines = List.filled(@y.splines() * width, 0.0)
+  for row, sample in grid.rows {
+    for j, weight in sample.weights {
+      add_scaled(
+        edit lines[(sample.first + j) * width..][..width],
+        weight,
+        point_forces[row * width..][..width],
+      )
+    }
+  }
+
   var forces = List.filled(@unknowns(), 0.0)
-  for point, force in point_forces {
-    if force == 0.0 { continue }
-    column = grid.columns[point % grid.columns.size]
-    row = grid.rows[point / grid.columns.size]
-    for j, y_weight in row.weights {
-      for i, x_weight in column.weights {
-        forces[@unknown(column.first + i, row.first + j)] += force * x_weight * y_weight
+  for j in 0..@y.splines() {
+    var sums = List.filled(@x.splines(), 0.0)
+    for column, sample in grid.columns {
+      for i in 0..per_cell {
+        sums[sample.first + i] += sample.weights[i] * lines[j * width + column]
       }
     }
+
+    for i, sum in sums { forces[@unknown(i, j)] = sum }
   }
 
   forces

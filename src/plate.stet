@@ -1,6 +1,6 @@
 // A thin (Kirchhoff) plate with free edges, on springs that both push and pull. The ground module
 // releases those that would pull. Units are newtons and millimetres, and down is positive.
-import ./banded { Factor, Matrix }
+import ./banded { Factor, Matrix, add_scaled }
 import ./mesh { Grid, Mesh }
 import ./spline { Axis, Products, per_cell }
 
@@ -12,7 +12,13 @@ pub data Properties {
   ground_stiffness: F64,
 }
 
-pub type Plate { pub readonly mesh: Mesh, pub readonly properties: Properties, stiffness: Factor }
+pub type Plate {
+  pub readonly mesh: Mesh,
+  pub readonly properties: Properties,
+  stiffness: Factor,
+  x: Integrals,
+  y: Integrals,
+}
 
 // Points at which to measure how a shape bends.
 pub type Gauges { mesh: Mesh, xx: Grid, yy: Grid, xy: Grid }
@@ -29,6 +35,7 @@ data Integrals {
   slopes: Products,
   curvatures: Products,
   mixed: Products,
+  mixed_reversed: Products,
   springs: Products,
 }
 
@@ -53,6 +60,7 @@ fn Integrals.new(axis: Axis) -> Integrals {
     slopes: axis.products(stations, :slope, :slope),
     curvatures: axis.products(stations, :curvature, :curvature),
     mixed: axis.products(stations, :curvature, :value),
+    mixed_reversed: axis.products(stations, :value, :curvature),
     springs: axis.products(axis.simpson_stations(), :value, :value),
   }
 }
@@ -78,7 +86,7 @@ pub fn Plate.new(mesh: Mesh, properties: Properties) -> Plate {
     }
   }
 
-  Plate { mesh, properties, stiffness: matrix.factor() }
+  Plate { mesh, properties, stiffness: matrix.factor(), x, y }
 }
 
 fn overlapping_pairs(axis: Axis) -> List<(Int, Int)> {
@@ -92,6 +100,37 @@ fn overlapping_pairs(axis: Axis) -> List<(Int, Int)> {
 
 // The shape that the forces bend it into, with every spring attached.
 pub fn Plate.deflect(self, forces: [F64]) -> List<F64> { @stiffness.solve(forces) }
+
+// The forces that would hold the concrete in this shape with no springs at all. This doesn't use
+// the matrix that `deflect` does, so that it can check a solver's answer.
+pub simd fn Plate.bending_forces(self, shape: [F64]) -> List<F64> {
+  (width, height) = (@mesh.x.splines(), @mesh.y.splines())
+  poisson = @properties.poisson_ratio
+  columns = List.filled_by(width, m => List.filled_by(height, n => shape[@mesh.unknown(m, n)]))
+  var sums = List.filled(width, List.filled(height, 0.0))
+  for m, column in columns {
+    flat = @y.values.times(column)
+    sloped = @y.slopes.times(column)
+    curved = @y.curvatures.times(column)
+    mixed = @y.mixed.times(column)
+    reversed = @y.mixed_reversed.times(column)
+    for i in max(m - per_cell + 1, 0)..min(m + per_cell, width) {
+      add_scaled(edit sums[i], @x.curvatures.of(i, m), flat)
+      add_scaled(edit sums[i], @x.values.of(i, m), curved)
+      add_scaled(edit sums[i], poisson * @x.mixed.of(i, m), reversed)
+      add_scaled(edit sums[i], poisson * @x.mixed_reversed.of(i, m), mixed)
+      add_scaled(edit sums[i], 2.0 * (1.0 - poisson) * @x.slopes.of(i, m), sloped)
+    }
+  }
+
+  rigidity = @properties.rigidity()
+  var forces = List.filled(shape.size, 0.0)
+  for i, column in sums {
+    for j, sum in column { forces[@mesh.unknown(i, j)] = rigidity * sum }
+  }
+
+  forces
+}
 
 // Evenly spaced gauges from edge to edge, with `divisions` gaps between them in each cell.
 pub fn Gauges.new(mesh: Mesh, divisions: Size) -> Gauges {

@@ -100,6 +100,18 @@ pub type Products { rows: List<[F64; 2 * per_cell - 1]> }
 
 pub fn Products.of(self, a: Int, b: Int) -> F64 { @rows[a][b - a + per_cell - 1] }
 
+// The product of each spline with a sum of splines that has these coefficients.
+pub fn Products.times(self, coefficients: [F64]) -> List<F64> {
+  List.filled_by(@rows.size, a => {
+    var sum = 0.0
+    for b in max(a - per_cell + 1, 0)..min(a + per_cell, @rows.size) {
+      sum += @of(a, b) * coefficients[b]
+    }
+
+    sum
+  })
+}
+
 pub fn Axis.products(self, stations: [Station], left: Derivative, right: Derivative) -> Products {
   var rows = List.filled(@splines(), [0.0; 2 * per_cell - 1])
   for station in stations {
