@@ -7,7 +7,7 @@ import math
 import ./banded { add_scaled }
 import ./ground { Ground }
 import ./mesh { Interval, Mesh, Patch }
-import ./plate { Curvatures, Gauges, Plate, Properties }
+import ./plate { Curvatures, FaceStresses, Gauges, Plate, Properties }
 import ./spline { Axis }
 
 const min_cells = 4
@@ -161,20 +161,31 @@ pub fn Model.even_field(self, stress: F64) -> Field {
 // Returns none if the panel tips. One that lifts clear of its neighbours is no longer a floor, and
 // is far past the small movements that plate theory describes.
 pub simd fn Model.solve(self, loading: Loading) -> Bending? {
+  // The stresses are those of the shape that settled on ground that can't pull.
+  spec outcome = @ground.settle(loading.patches, @ground.plate.properties.thickness)
+  claim (result is none) == (outcome is none)
+  claim if result is some(bending) and outcome is some(rest) {
+    are_tensions(bending.field.stresses, @curvatures(rest.shape, loading), @ground.plate.properties)
+  }
+
+  // The peak is the greatest of them.
+  claim if result is some(bending) {
+    bending.field.stresses.has(bending.peak.stress)
+      and every stress in bending.field.stresses { stress <= bending.peak.stress }
+  }
+
   mesh = @ground.plate.mesh
   properties = @ground.plate.properties
   settled = try @ground.settle(loading.patches, properties.thickness)
-  var bent = @gauges.measure(settled.shape)
-  add_scaled(edit bent.xx, 1.0, loading.detail.xx)
-  add_scaled(edit bent.yy, 1.0, loading.detail.yy)
-  add_scaled(edit bent.xy, 1.0, loading.detail.xy)
+  bent = @curvatures(settled.shape, loading)
   stresses = List.filled_by(bent.xx.size, i => {
     faces = properties.stresses(bent.xx[i], bent.yy[i], bent.xy[i])
     max(faces.top, faces.bottom)
   })
 
   columns = gauge_count(mesh.x)
-  worst = stresses.find_max_by(stress => stress) else panic("a panel has gauges")
+  greatest = stresses.max() else panic("a panel has gauges")
+  worst = stresses.find(greatest) else panic("a stress isn't a number")
   worst_faces = properties.stresses(bent.xx[worst], bent.yy[worst], bent.xy[worst])
   peak = Peak {
     stress: stresses[worst],
@@ -190,3 +201,22 @@ pub simd fn Model.solve(self, loading: Loading) -> Bending? {
     lifted_share: @ground.lifted_share(settled),
   }
 }
+
+simd fn Model.curvatures(self, shape: [F64], loading: Loading) -> Curvatures {
+  var bent = @gauges.measure(shape)
+  add_scaled(edit bent.xx, 1.0, loading.detail.xx)
+  add_scaled(edit bent.yy, 1.0, loading.detail.yy)
+  add_scaled(edit bent.xy, 1.0, loading.detail.xy)
+  bent
+}
+
+// There's a stress for each gauge, which is that of its worse face.
+spec fn are_tensions(stresses: [F64], bent: Curvatures, properties: Properties) -> Bool {
+  stresses.size == bent.xx.size and every i, stress in stresses {
+    i < bent.yy.size
+      and i < bent.xy.size
+      and identical(stress, worse_face(properties.stresses(bent.xx[i], bent.yy[i], bent.xy[i])))
+  }
+}
+
+spec fn worse_face(faces: FaceStresses) -> F64 { max(faces.top, faces.bottom) }

@@ -36,6 +36,19 @@ pub fn Strengths.new(job: Job) -> Strengths {
   }
 }
 
+// How much of a strength a stress or a force uses. What isn't a number uses more than all of it,
+// since a search for the worst would pass over a NaN.
+pub fn usage(demand: F64, strength: F64) -> F64 {
+  claim if demand <= strength { result <= 1.0 } else { result > 1.0 }
+
+  share = demand / strength
+  if demand <= strength {
+    if share <= 1.0 { share } else { 1.0 }
+  } else {
+    if share > 1.0 { share } else { F64.infinity() }
+  }
+}
+
 fn mean_strength(cylinder: F64) -> F64 { cylinder + 8.0 }
 
 // Table 3.1 and 3.1.8.

@@ -26,3 +26,8 @@ test "a measured flexural strength is used, and a deep slab is weaker in shear" 
   expect strengths.flexural == 2.5
   expect strengths.perimeter_shear.is_near(0.485, 0.001)
 }
+
+test "usage is the share of the strength, and nonsense never passes" {
+  expect [1.0, 4.0, 6.0].map(demand => usage(demand, 4.0)) == [0.25, 1.0, 1.5]
+  expect usage(1.0, -4.0) > 1.0 and usage(F64.nan(), 4.0) > 1.0
+}

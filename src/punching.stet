@@ -13,15 +13,27 @@ pub data Punching { section: Section, loads: Size, force: F64, capacity: F64 }
 // One side of a loaded area, and how far it is from the panel's edge.
 data Side { length: F64, clearance: F64 }
 
-pub fn Punching.usage(self) -> F64 { @force / @capacity }
+pub fn Punching.usage(self) -> F64 { concrete.usage(@force, @capacity) }
+
+pub spec fn Punching.holds(self) -> Bool { @force <= @capacity }
 
 pub fn Punching.or_worse(self, other: Punching) -> Punching {
+  claim identical(result, self) or identical(result, other)
+  claim result.usage() >= @usage() and result.usage() >= other.usage()
+  claim result.holds() == (@holds() and other.holds())
+
   if other.usage() > @usage() { other } else { self }
 }
 
 // Returns the governing check for `loads[foot]`. Loads whose perimeters overlap can punch through
 // together, so the foot is checked alone, and again as each nearest neighbour joins it.
 pub fn check_foot(foot: Size, loads: [Load], panel: Rect, strengths: Strengths) -> Punching {
+  // No neighbour makes a foot pass that would punch through alone.
+  claim if result.holds() { resists(loads[foot], panel, strengths) }
+
+  // It fails just when one of the groups that were checked does.
+  claim result.holds() == every check_group(_, _, _, _) returned group { group.holds() }
+
   var others = copy loads
   var group = others.remove(foot)
   var worst = check_group(group, 1, panel, strengths)
@@ -35,7 +47,18 @@ pub fn check_foot(foot: Size, loads: [Load], panel: Rect, strengths: Strengths) 
   worst
 }
 
+// The force is within the capacity of both the face and the perimeter.
+spec fn resists(load: Load, panel: Rect, strengths: Strengths) -> Bool {
+  (around, depth) = (sides(load.area, panel), strengths.depth)
+  load.force <= strengths.face_shear * face_length(around, depth) * depth
+    and (perimeter_length(around, depth) is not some(length)
+      or load.force <= strengths.perimeter_shear * length * depth)
+}
+
 fn check_group(group: Load, loads: Size, panel: Rect, strengths: Strengths) -> Punching {
+  claim identical(result.force, group.force)
+  claim result.holds() == resists(group, panel, strengths)
+
   around = sides(group.area, panel)
   depth = strengths.depth
   capacity = strengths.face_shear * face_length(around, depth) * depth
