@@ -90,17 +90,31 @@ pub fn Model.unloaded(self) -> Loading {
 
 // Adds a load that presses on the top of the panel, and lies wholly inside it.
 pub fn Model.place(self, edit loading: Loading, contact: Patch) {
+  claim identical(loading.patches, old loading.patches + @spread(contact))
+
+  spread = @spread(contact)
+  for tile in spread { @add_detail(edit loading.detail, tile) }
+  loading.patches.extend(spread)
+}
+
+pub fn Model.loaded(self, take loading: Loading, contacts: [Patch]) -> Loading {
+  // No load is left off, or put on twice.
+  claim identical(
+    result.patches,
+    old loading.patches + contacts.flat_map(contact => @spread(contact)),
+  )
+
+  for contact in contacts { @place(edit loading, contact) }
+  loading
+}
+
+// The tiles that stand for a contact, which share its force equally.
+fn Model.spread(self, contact: Patch) -> List<Patch> {
   mesh = @ground.plate.mesh
   thickness = @ground.plate.properties.thickness
   xs = tiles(equivalent_interval(contact.x, mesh.x.length, thickness), mesh.x)
   ys = tiles(equivalent_interval(contact.y, mesh.y.length, thickness), mesh.y)
-  for y in ys {
-    for x in xs {
-      tile = Patch { x, y, force: contact.force / F64(xs.size * ys.size) }
-      loading.patches.push(tile)
-      @add_detail(edit loading.detail, tile)
-    }
-  }
+  ys.flat_map(y => xs.map(x => Patch { x, y, force: contact.force / F64(xs.size * ys.size) }))
 }
 
 // A thin plate overstates the stress under a load that's narrow beside its thickness, so each side

@@ -102,3 +102,20 @@ test "windows give the same peak as a mesh that's fine everywhere" (first: Foot,
   bent = model.solve(loading) else panic("it doesn't tip")
   expect (bent.peak.stress / plain_peak(fine, typical, loading.patches)).is_near(1.0, 0.02)
 }
+
+test "a contact's tiles have its force and its centre, and are on the panel" (feet: List<Foot>) {
+  model = Model(1000.0, 750.0, typical)
+  for foot in feet {
+    contact = foot.patch(1000.0, 750.0)
+    spread = model.spread(contact)
+    expect math.sum_of(spread, tile => tile.force).is_near(force, 1e-6)
+    expect math
+      .sum_of(spread, tile => tile.force * (tile.x.middle() - contact.x.middle()))
+      .is_near(0.0, 1e-6)
+    expect math
+      .sum_of(spread, tile => tile.force * (tile.y.middle() - contact.y.middle()))
+      .is_near(0.0, 1e-6)
+    expect spread.all(tile => -1e-9 < tile.x.low and tile.x.high < 1000.0 + 1e-9)
+    expect spread.all(tile => -1e-9 < tile.y.low and tile.y.high < 750.0 + 1e-9)
+  }
+}

@@ -25,6 +25,22 @@ pub fn Punching.or_worse(self, other: Punching) -> Punching {
   if other.usage() > @usage() { other } else { self }
 }
 
+pub fn check_feet(
+  feet: [Load],
+  wheels: [Load],
+  panel: Rect,
+  strengths: Strengths,
+) -> List<Punching> {
+  // Each foot is checked, among all of the other feet and the wheels.
+  claim result.size == feet.size
+  claim every foot, punching in result {
+    identical(punching, check_foot(foot, feet + wheels, panel, strengths))
+  }
+
+  loads = feet + wheels
+  List.filled_by(feet.size, foot => check_foot(foot, loads, panel, strengths))
+}
+
 // Returns the governing check for `loads[foot]`. Loads whose perimeters overlap can punch through
 // together, so the foot is checked alone, and again as each nearest neighbour joins it.
 pub fn check_foot(foot: Size, loads: [Load], panel: Rect, strengths: Strengths) -> Punching {

@@ -1,10 +1,12 @@
 // Checks one panel for bending and punching, with the forklift at each of a list of places.
 import parallel
 import ./bending { Face, Field, Loading, Peak }
+import ./carrying { bending_in, panel_carries, punchings_in }
+import ./concrete
 import ./floor { Case, Floor, Panel }
-import ./geometry { Load, Rect, Span }
-import ./mesh { Interval, Patch }
-import ./punching { Punching, check_foot }
+import ./geometry { Load }
+import ./loads { contacts, feet_on, wheels_on }
+import ./punching { Punching, check_feet }
 
 // Cases are solved this many at a time, so that only so many stress fields are in memory.
 const batch_size = 32
@@ -25,6 +27,32 @@ pub data Check { case: Case, bending: Demand, punching: Demand?, contact: Contac
 pub data Envelope { field: Field, punchings: List<Punching> }
 
 pub data Survey { checks: List<Check>, envelope: Envelope }
+
+pub spec fn Envelope.holds(self, flexural_strength: F64) -> Bool {
+  every stress in @field.stresses { stress <= flexural_strength }
+    and every punching in @punchings { punching.holds() }
+}
+
+// It's at least as bad at each point, and under each foot.
+pub spec fn Envelope.shows(self, floor: Floor, panel: Panel, feet: [Load], case: Case) -> Bool {
+  (bending_in(floor, panel, feet, case) is not some(bending)
+      or are_no_lower(@field.stresses, bending.field.stresses))
+    and are_no_better(@punchings, punchings_in(floor, panel, feet, case))
+}
+
+spec fn Envelope.covers(self, other: Envelope) -> Bool {
+  are_no_lower(@field.stresses, other.field.stresses) and are_no_better(@punchings, other.punchings)
+}
+
+spec fn are_no_lower(stresses: [F64], others: [F64]) -> Bool {
+  stresses.size == others.size
+    and every i, stress in stresses { stress.is_nan() or stress >= others[i] }
+}
+
+spec fn are_no_better(punchings: [Punching], others: [Punching]) -> Bool {
+  punchings.size == others.size
+    and every i, punching in punchings { punching.usage() >= others[i].usage() }
+}
 
 pub fn Check.passes(self) -> Bool {
   @bending.usage <= 1.0 and (@punching is not some(punching) or punching.usage <= 1.0)
@@ -48,27 +76,66 @@ pub fn Survey.new(floor: Floor, panel: Panel, foot_levels: [Int], cases: [Case])
   claim result.checks.size == cases.size
   claim every i, check in result.checks { check.case == cases[i] }
 
-  feet = List.filled_by(panel.feet.size, i => {
-    foot = panel.feet[i]
-    kilonewtons = foot.empty_kn + F64(foot_levels[i]) * foot.level_kn
-    Load { area: foot.plate, force: 1000.0 * kilonewtons * floor.job.factors.rack }
-  })
+  // A check passes just when the panel carries that case.
+  spec loads = feet_on(floor, panel, foot_levels)
+  claim every i, check in result.checks {
+    check.passes() == panel_carries(floor, panel, loads, cases[i])
+  }
 
-  var racks = floor.models[panel.model].unloaded()
-  place(floor, panel, edit racks, feet)
+  claim result.passes() == every case in cases { panel_carries(floor, panel, loads, case) }
+
+  // The envelope hides nothing from any case, and shows no failure unless there is one.
+  claim every case in cases { result.envelope.shows(floor, panel, loads, case) }
+  claim if result.passes() { result.envelope.holds(floor.strengths.flexural) }
+
+  feet = feet_on(floor, panel, foot_levels)
+  model = floor.models[panel.model]
+  racks = model.loaded(model.unloaded(), contacts(panel, feet))
   (first, first_envelope) = solve(floor, panel, feet, racks, cases[0])
   var checks: List<Check> = [first], envelope = first_envelope
   while checks.size < cases.size {
+    invariant checks.size <= cases.size
+    invariant every i, check in checks { check.case == cases[i] }
+    invariant every i, check in checks {
+      check.passes() == panel_carries(floor, panel, feet, cases[i])
+    }
+
+    invariant every i in 0..checks.size { envelope.shows(floor, panel, feet, cases[i]) }
+    invariant if every check in checks { check.passes() } {
+      envelope.holds(floor.strengths.flexural)
+    }
+
     batch = cases[checks.size..].first_items(batch_size)
     solved = parallel.map(batch, case => solve(floor, panel, feet, racks, case))
-    for (_, more) in solved { envelope.include(more) }
+    envelope.include_all(solved)
     checks.append(solved.map(((check, _)) => check))
   }
 
   Survey { checks, envelope }
 }
 
+fn Envelope.include_all(edit self, solved: [(Check, Envelope)]) {
+  claim @covers(old self) and every (_, more) in solved { @covers(more) }
+  claim every strength: F64 {
+    if (old self).holds(strength) and every (_, more) in solved { more.holds(strength) } {
+      @holds(strength)
+    }
+  }
+
+  for done, (_, more) in solved {
+    invariant @covers(old self) and every (_, earlier) in solved[..done] { @covers(earlier) }
+
+    @include(more)
+  }
+}
+
 simd fn Envelope.include(edit self, other: Envelope) {
+  require other.field.stresses.size == @field.stresses.size, other.punchings.size == @punchings.size
+  claim @covers(old self) and @covers(other)
+  claim every strength: F64 {
+    if (old self).holds(strength) and other.holds(strength) { @holds(strength) }
+  }
+
   for i, edit stress in @field.stresses { stress = max(stress, other.field.stresses[i]) }
   for i, edit punching in @punchings { punching = punching.or_worse(other.punchings[i]) }
 }
@@ -80,23 +147,21 @@ fn solve(
   racks: Loading,
   case: Case,
 ) -> (Check, Envelope) {
+  proved require panel.model < floor.models.size
+  proved require identical(
+    racks,
+    floor.models[panel.model].loaded(floor.models[panel.model].unloaded(), contacts(panel, feet)),
+  )
   claim result.0.case == case
+  claim result.0.passes() == panel_carries(floor, panel, feet, case)
+  claim result.1.shows(floor, panel, feet, case)
+  claim if result.0.passes() { result.1.holds(floor.strengths.flexural) }
 
-  wheels = wheels_on(floor, panel.area, case)
-  loads = feet + wheels
-  punchings =
-    List.filled_by(feet.size, foot => check_foot(foot, loads, panel.area, floor.strengths))
-  punching = punchings.find_max_by(each => each.usage()).map(foot => Demand {
-    limit: :punching,
-    usage: punchings[foot].usage(),
-    x: F64(feet[foot].area.x.middle()),
-    y: F64(feet[foot].area.y.middle()),
-  })
-
-  var loading = copy racks
-  place(floor, panel, edit loading, wheels)
+  wheels = wheels_on(floor, panel, case)
+  punchings = check_feet(feet, wheels, panel.area, floor.strengths)
+  punching = punching_demand(feet, punchings)
   model = floor.models[panel.model]
-  bent = model.solve(loading) else {
+  bent = model.solve(model.loaded(racks, contacts(panel, wheels))) else {
     tipped = Check { case, bending: tipping(panel), punching, contact: none }
     return (tipped, Envelope { field: model.even_field(F64.infinity()), punchings })
   }
@@ -106,10 +171,23 @@ fn solve(
   (Check { case, bending, punching, contact }, Envelope { field: bent.field, punchings })
 }
 
+fn punching_demand(feet: [Load], punchings: [Punching]) -> Demand? {
+  claim (result is not some(worst) or worst.usage <= 1.0)
+    == every punching in punchings { punching.holds() }
+
+  foot = try punchings.find_max_by(each => each.usage())
+  Demand {
+    limit: :punching,
+    usage: punchings[foot].usage(),
+    x: F64(feet[foot].area.x.middle()),
+    y: F64(feet[foot].area.y.middle()),
+  }
+}
+
 fn bending_demand(floor: Floor, panel: Panel, peak: Peak) -> Demand {
   Demand {
     limit: :bending(peak.face),
-    usage: peak.stress / floor.strengths.flexural,
+    usage: concrete.usage(peak.stress, floor.strengths.flexural),
     x: F64(panel.area.x.low) + peak.x,
     y: F64(panel.area.y.low) + peak.y,
   }
@@ -119,23 +197,4 @@ fn bending_demand(floor: Floor, panel: Panel, peak: Peak) -> Demand {
 fn tipping(panel: Panel) -> Demand {
   (x, y) = (F64(panel.area.x.middle()), F64(panel.area.y.middle()))
   Demand { limit: :tipping, usage: F64.infinity(), x, y }
-}
-
-// A wheel that's across a joint is shared by area.
-fn wheels_on(floor: Floor, area: Rect, case: Case) -> List<Load> {
-  :at(position) = case else return []
-  parts = floor.positions[position].wheels.filter_map(wheel => wheel.part_on(area))
-  parts.map(load => Load { ..load, force: load.force * floor.job.factors.forklift })
-}
-
-fn place(floor: Floor, panel: Panel, edit loading: Loading, loads: [Load]) {
-  for load in loads {
-    x = within(load.area.x, panel.area.x)
-    y = within(load.area.y, panel.area.y)
-    floor.models[panel.model].place(edit loading, Patch { x, y, force: load.force })
-  }
-}
-
-fn within(span: Span, panel: Span) -> Interval {
-  Interval { low: F64(span.low - panel.low), high: F64(span.high - panel.low) }
 }

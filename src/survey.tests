@@ -1,5 +1,6 @@
 import ./bending { Model }
 import ./job { Aisle, Job }
+import ./mesh { Interval, Patch }
 import ./samples { small_job, square_patch }
 
 test "a check is the panel under its factored feet and wheels" {

@@ -1,0 +1,27 @@
+// What it means for a floor to carry its racks. Only claims use this. It takes one case
+// at a time, and compares every number with its strength, where a survey only keeps the worst.
+import ./bending { Bending }
+import ./floor { Case, Floor, Panel }
+import ./geometry { Load }
+import ./loads { contacts, wheels_on }
+import ./punching { Punching, check_feet }
+
+// The panel doesn't tip, and every stress and punching force is within its strength.
+pub spec fn panel_carries(floor: Floor, panel: Panel, feet: [Load], case: Case) -> Bool {
+  bending_in(floor, panel, feet, case) is some(bending)
+    and every stress in bending.field.stresses { stress <= floor.strengths.flexural }
+    and every punching in punchings_in(floor, panel, feet, case) {
+      punching.force <= punching.capacity
+    }
+}
+
+// This is none if the panel tips.
+pub spec fn bending_in(floor: Floor, panel: Panel, feet: [Load], case: Case) -> Bending? {
+  model = try floor.models.get(panel.model)
+  racks = model.loaded(model.unloaded(), contacts(panel, feet))
+  model.solve(model.loaded(racks, contacts(panel, wheels_on(floor, panel, case))))
+}
+
+pub spec fn punchings_in(floor: Floor, panel: Panel, feet: [Load], case: Case) -> [Punching] {
+  check_feet(feet, wheels_on(floor, panel, case), panel.area, floor.strengths)
+}
