@@ -4,9 +4,11 @@
 // just a few *suspects* on each panel, and its answer is then surveyed in full. Wherever that
 // fails, the worst position joins the suspects, and the search runs again.
 import parallel
-import ./floor { Case, Floor }
+import ./carrying
+import ./floor { Case, Floor, Panel }
 import ./layout { PanelId }
 import ./levels { highest, on_feet, one_more }
+import ./loads { feet_on }
 import ./survey { Check, Survey }
 
 // A check that fails if the rack is given one more level.
@@ -28,6 +30,26 @@ pub fn Assessment.new(floor: Floor) -> Assessment {
     }
   }
 
+  // So the floor carries them, and none of the stresses or punching forces to be printed fails.
+  claim if result.allowable is some(levels) { carrying.carries(floor, levels) }
+  claim if result.allowable is not none {
+    every survey in result.surveys { survey.envelope.holds(floor.strengths.flexural) }
+  }
+
+  // There are no levels only if it doesn't carry the empty racks.
+  spec no_levels = List.filled(floor.job.racks.size, 0)
+  claim (result.allowable is none) == not carrying.carries(floor, no_levels)
+
+  // No rack is denied a level that the floor could carry.
+  claim if result.allowable is some(levels) {
+    every number, rack in floor.job.racks {
+      levels[number] == rack.levels or not carrying.carries(floor, one_more(levels, number))
+    }
+  }
+
+  // The surveys are those at the allowable levels, or else with the racks empty.
+  claim are_surveys(result.surveys, floor, result.allowable else no_levels)
+
   // No rack gets more than was asked for.
   claim if result.allowable is some(levels) {
     levels.size == floor.job.racks.size
@@ -43,9 +65,28 @@ pub fn Assessment.new(floor: Floor) -> Assessment {
 
   feet = floor.panels.map(panel => panel.racks())
   loop {
+    invariant suspects.size == floor.panels.size
+    invariant every panel, cases in suspects {
+      every case in cases { floor.panels[panel].cases.has(case) }
+    }
+
     proposed = highest(wanted, feet, (panel, foot_levels) => {
-      Survey(floor, floor.panels[panel], foot_levels, suspects[panel]).passes()
+      failing_case(floor, floor.panels[panel], foot_levels, suspects[panel]) is none
     })
+
+    prove every rack in 0..wanted.size { one_more(proposed, rack) returns _ }
+    prove every rack in 0..wanted.size {
+      every panel in 0..feet.size {
+        if failing_case(
+          floor,
+          floor.panels[panel],
+          on_feet(feet[panel], one_more(proposed, rack)),
+          suspects[panel],
+        ) is not none {
+          not carrying.carries(floor, one_more(proposed, rack))
+        }
+      }
+    }
 
     surveys = survey_all(floor, proposed)
     if surveys.all(survey => survey.passes()) {
@@ -61,13 +102,39 @@ pub fn Assessment.new(floor: Floor) -> Assessment {
   }
 }
 
+// This names the case, where a Bool would do, so that a proof knows that the survey finished.
+fn failing_case(floor: Floor, panel: Panel, foot_levels: [Int], cases: [Case]) -> Case? {
+  claim if result is some(case) {
+    cases.has(case)
+      and not carrying.panel_carries(floor, panel, feet_on(floor, panel, foot_levels), case)
+  }
+
+  Survey(floor, panel, foot_levels, cases).checks.first_where(check => not check.passes())?.case
+}
+
 fn first_suspects(empty: Survey) -> List<Case> {
   var suspects: List<Case> = [:away]
   suspects.push_unique(empty.worst().case)
   suspects
 }
 
+spec fn are_surveys(surveys: [Survey], floor: Floor, levels: [Int]) -> Bool {
+  surveys.size == floor.panels.size and every number, panel in floor.panels {
+    identical(surveys[number], Survey(floor, panel, on_feet(panel.racks(), levels), panel.cases))
+  }
+}
+
 fn survey_all(floor: Floor, levels: [Int]) -> List<Survey> {
+  claim are_surveys(result, floor, levels)
+  claim result.all(survey => survey.passes()) == carrying.carries(floor, levels)
+  claim every survey in result {
+    not survey.passes() or survey.envelope.holds(floor.strengths.flexural)
+  }
+
+  claim every panel, survey in result {
+    every check in survey.checks { floor.panels[panel].cases.has(check.case) }
+  }
+
   parallel.map(
     floor.panels,
     panel => Survey(floor, panel, on_feet(panel.racks(), levels), panel.cases),

@@ -3,8 +3,18 @@
 import ./bending { Bending }
 import ./floor { Case, Floor, Panel }
 import ./geometry { Load }
-import ./loads { contacts, wheels_on }
+import ./levels { on_feet }
+import ./loads { contacts, feet_on, wheels_on }
 import ./punching { Punching, check_feet }
+
+// With all racks loaded together, every panel carries every one of its cases.
+pub spec fn carries(floor: Floor, levels: [Int]) -> Bool {
+  every panel in floor.panels {
+    every case in panel.cases {
+      panel_carries(floor, panel, feet_on(floor, panel, on_feet(panel.racks(), levels)), case)
+    }
+  }
+}
 
 // The panel doesn't tip, and every stress and punching force is within its strength.
 pub spec fn panel_carries(floor: Floor, panel: Panel, feet: [Load], case: Case) -> Bool {

@@ -29,9 +29,25 @@ pub type Floor {
   pub readonly panels: List<Panel>,
   pub readonly models: List<Model>,  // Panels of the same size share one.
 }
+  // Every panel is checked with no forklift, and with it at each position that puts a wheel there.
+  claim every panel in @panels { has_every_case(panel, @positions) }
+  claim every panel in @panels {
+    every foot in panel.feet { foot.rack < @job.racks.size }
+  }
+
+spec fn has_every_case(panel: Panel, positions: [Position]) -> Bool {
+  panel.cases.has(:away) and every number, position in positions {
+    panel.cases.has(:at(number))
+      or every wheel in position.wheels { not wheel.area.edges().overlap(panel.area.edges()) }
+  }
+}
 
 // The rack that each foot belongs to.
-pub fn Panel.racks(self) -> List<Size> { @feet.map(foot => foot.rack) }
+pub fn Panel.racks(self) -> List<Size> {
+  claim result.size == @feet.size and every i, foot in @feet { result[i] == foot.rack }
+
+  @feet.map(foot => foot.rack)
+}
 
 spec fn stands_only_on(foot: Foot, panels: [Panel], own: Int) -> Bool {
   0 <= own < panels.size and every number, panel in panels {

@@ -95,6 +95,10 @@ pub fn Layout.new(job: Job) -> Layout {
   // Each of the job's feet is placed once, with its own rack, plate and loads. There are no others.
   claim if succeeds { identical(entries(result.feet), job.foot_entries()) }
 
+  claim if succeeds {
+    every foot in result.feet { foot.rack < job.racks.size }
+  }
+
   // A job is refused if a foot straddles a joint, hangs off the slab or overlaps another. The only
   // other reason is a panel that's too narrow.
   spec feet_fit = feet_are_clear(job) and are_apart(job.foot_entries())

@@ -5,9 +5,19 @@
 // rack can relieve the bending under another.
 import parallel
 
-pub fn on_feet(racks: [Size], levels: [Int]) -> List<Int> { racks.map(rack => levels[rack]) }
+pub fn on_feet(racks: [Size], levels: [Int]) -> List<Int> {
+  // Each foot has the levels of its own rack.
+  claim result.size == racks.size and every foot, rack in racks { result[foot] == levels[rack] }
+
+  racks.map(rack => levels[rack])
+}
 
 pub fn one_more(levels: [Int], rack: Int) -> List<Int> {
+  claim result.size == levels.size
+  claim every other, level in levels {
+    result[other] == if other == rack { level + 1 } else { level }
+  }
+
   var raised = copy levels
   raised[rack] += 1
   raised
