@@ -142,6 +142,8 @@ fn survey_all(floor: Floor, levels: [Int]) -> List<Survey> {
 }
 
 pub fn Assessment.allows_all(self, floor: Floor) -> Bool {
+  claim result == (@allowable is some(levels) and levels == floor.job.wanted_levels())
+
   @allowable == floor.job.racks.map(rack => Int(rack.levels))
 }
 

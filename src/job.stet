@@ -75,6 +75,8 @@ pub data Refused { reason: Text }
 // What the job says of one foot. `rack` is a position in its list of racks.
 pub spec data FootEntry { rack: Int, edges: Edges, empty_kn: F64, level_kn: F64 }
 
+pub spec fn Job.wanted_levels(self) -> [Int] { @racks.map(rack => Int(rack.levels)) }
+
 // Every foot that the engineer entered, in order.
 pub spec fn Job.foot_entries(self) -> [FootEntry] { @entries_before(@racks.size) }
 

@@ -3,6 +3,7 @@ import cli
 import io
 import system
 import ./assessment { Assessment }
+import ./carrying
 import ./floor { Floor }
 import ./job
 import ./report
@@ -33,6 +34,20 @@ fn stop(outcome: Outcome, message: Str) -> u8 {
 }
 
 fn main() -> u8 {
+  // The report is of the job that was read, and of that floor's own assessment.
+  claim before report.write(reported, assessed, _) {
+    last job.parse returned entered
+      and identical(reported.job, entered)
+      and identical(assessed, Assessment(reported))
+  }
+
+  // Once there's a report, it only exits with 0 if the floor carries all that was asked for.
+  claim if result == 0 {
+    every report.write(reported, _, _) returned _ {
+      carrying.carries(reported, reported.job.wanted_levels())
+    }
+  }
+
   options = cli.read<Options>("slabcheck") catch e { return cli.report(e) }
   input = read_input(options.file) catch e { return stop(:refused, "{e}") }
   text = input.utf8() else return stop(:refused, "the job isn't UTF-8 text")

@@ -16,6 +16,16 @@ table limit_text(limit: Limit) -> Str {
 }
 
 pub fn write(floor: Floor, assessment: Assessment, map_size: MapSize) -> Text {
+  // The map and the punching table come from the assessment's surveys.
+  claim before stress_map.draw(columns, rows, fields, strength, _) {
+    identical(fields, assessment.surveys.map(survey => survey.envelope.field))
+      and identical(strength, floor.strengths.flexural)
+      and columns == floor.layout.columns
+      and rows == floor.layout.rows
+  }
+
+  claim before punching_table(_, surveys) { identical(surveys, assessment.surveys) }
+
   sections = [
     basis(floor, assessment),
     map_section(floor, assessment.surveys, map_size),
@@ -104,6 +114,17 @@ fn bending_cells(floor: Floor, bending: Demand) -> List<Text> {
 }
 
 fn punching_table(floor: Floor, surveys: [Survey]) -> Text {
+  // Each row has a foot beside its own check.
+  claim before punching_row(_, foot, punching) {
+    any number, panel in floor.panels {
+      any i, own in panel.feet {
+        identical(own, foot)
+          and surveys.get(number)?.envelope.punchings.get(i) is some(its)
+          and identical(punching, its)
+      }
+    }
+  }
+
   var by_rack = List.filled(floor.job.racks.size, List<List<Text>>())
   for number, panel in floor.panels {
     for i, foot in panel.feet {
