@@ -1,0 +1,176 @@
+// Compares what's printed for random floors with a plain version, which works from the job's own
+// numbers. It shares only the plate solver, the strengths, one foot's punching and the positions.
+import random
+import ./bending { Model }
+import ./geometry { Load, Mm, Rect, Span }
+import ./job { Aisle, Factors, Feet, Job, Joints, Rack, Slab, Wheel }
+import ./mesh { Interval, Patch }
+
+// Four unequal panels, with three racks that each stand on two of them.
+fn random_job(seed: u64) -> Job {
+  var rng = random.new(seed)
+  var racks = List<Rack>()
+  for number, y in [150, 500, 2250] {
+    feet = Feet {
+      x_mm: [100 + rng.below(700), 1800 + rng.below(700)],
+      y_mm: [y],
+      plate_mm: (15 + rng.below(150), 15 + rng.below(150)),
+      empty_kn: 2.0 * rng.float(),
+      level_kn: 25.0 * rng.float(),
+    }
+
+    racks.push(Rack { name: "R{number}", levels: 1 + rng.below(6), feet: [feet] })
+  }
+
+  Job {
+    slab: Slab {
+      size_mm: (2600, 2400),
+      thickness_mm: 250,
+      concrete_mpa: 32.0,
+      flexural_mpa: 1.0 + 2.0 * rng.float(),
+    },
+    joints: Joints { x_mm: [1100 + rng.below(400)], y_mm: [1150 + rng.below(100)] },
+    ground_mpa_per_m: 20.0 + 100.0 * rng.float(),
+    racks,
+    forklift: [
+      Wheel { ahead_mm: 0, left_mm: 0, contact_mm: (120, 200), load_kn: 25.0 * rng.float() },
+      Wheel { ahead_mm: -600, left_mm: 50, contact_mm: (100, 100), load_kn: 5.0 * rng.float() },
+    ],
+    aisles: [
+      Aisle { name: "OnJoint", x_mm: (300, 2300), y_mm: (1100, 1300), step_mm: 600 },
+      Aisle { name: "Beside", x_mm: (100, 1000), y_mm: (700, 900), step_mm: 600 },
+    ],
+    factors: Factors { rack: 1.0 + rng.float(), forklift: 1.0 + rng.float() },
+  }
+}
+
+// One panel in one case. `aisle` is none if the forklift is away.
+data Trial { panel: Text, aisle: Size?, stress: F64, punchings: List<(Text, Punching)> }
+
+fn try_everything(floor: Floor, levels: [Int]) -> List<Trial> {
+  job = floor.job
+  xs = [0, Mm(job.joints.x_mm[0]), Mm(job.slab.size_mm.0)]
+  ys = [0, Mm(job.joints.y_mm[0]), Mm(job.slab.size_mm.1)]
+  var trials = List<Trial>()
+  for (column, row) in [(0, 0), (0, 1), (1, 0), (1, 1)] {
+    area = Rect {
+      x: Span { low: xs[column], high: xs[column + 1] },
+      y: Span { low: ys[row], high: ys[row + 1] },
+    }
+
+    trials.append(try_panel(floor, levels, "{column + 1}-{row + 1}", area))
+  }
+
+  trials
+}
+
+fn try_panel(floor: Floor, levels: [Int], panel: Str, area: Rect) -> List<Trial> {
+  var feet = List<Load>(), labels = List<Text>()
+  for number, rack in floor.job.racks {
+    alike = rack.feet[0]
+    force = (alike.empty_kn + alike.level_kn * F64(levels[number])) * floor.job.factors.rack * 1e3
+    for plate in alike.plates().filter(plate => area.holds(plate)) {
+      feet.push(Load { area: plate, force })
+      labels.push("{rack.name} {plate.middle_text()} {panel}")
+    }
+  }
+
+  var cases: List<(Size?, List<Load>)> = [(none, feet)]
+  for position in floor.positions {
+    wheels = position.wheels.filter_map(wheel => clipped(wheel, area, floor.job.factors.forklift))
+    if not wheels.is_empty() { cases.push((position.aisle, copy feet + wheels)) }
+  }
+
+  model = Model(F64(area.x.length()), F64(area.y.length()), floor.properties)
+  cases.map(((aisle, loads)) => Trial {
+    panel,
+    aisle,
+    stress: peak_stress(model, area, loads),
+    punchings: List.filled_by(
+      feet.size,
+      foot => (copy labels[foot], punching.check_foot(foot, loads, area, floor.strengths)),
+    ),
+  })
+}
+
+fn clipped(wheel: Load, panel: Rect, factor: F64) -> Load? {
+  (x, y) = (wheel.area.x, wheel.area.y)
+  (west, east) = (max(x.low, panel.x.low), min(x.high, panel.x.high))
+  (south, north) = (max(y.low, panel.y.low), min(y.high, panel.y.high))
+  if west >= east or south >= north { return none }
+  share = F64(east - west) / F64(x.length()) * F64(north - south) / F64(y.length())
+  area = Rect { x: Span { low: west, high: east }, y: Span { low: south, high: north } }
+  Load { area, force: factor * share * wheel.force }
+}
+
+fn peak_stress(model: Model, panel: Rect, loads: [Load]) -> F64 {
+  var loading = model.unloaded()
+  for load in loads {
+    area = load.area.moved(-panel.x.low, -panel.y.low)
+    x = Interval { low: F64(area.x.low), high: F64(area.x.high) }
+    y = Interval { low: F64(area.y.low), high: F64(area.y.high) }
+    model.place(edit loading, Patch { x, y, force: load.force })
+  }
+
+  model.solve(loading)?.peak.stress else F64.infinity()
+}
+
+fn all_pass(floor: Floor, trials: [Trial]) -> Bool {
+  trials.all(
+    trial => trial.stress <= floor.strengths.flexural
+      and trial.punchings.all(((_, check)) => check.force <= check.capacity)
+  )
+}
+
+// The cells that follow `label`, in the first row below the heading that starts with it.
+fn cells(report: Str, heading: Str, label: Str) -> List<Text> {
+  section = report.cut_text(heading).1 else panic("the report has no {heading}")
+  for line in section.lines() {
+    row = line.words().list().join(" ")
+    if row.strip_prefix("{label} ") is some(rest) { return rest.words().map(word => Text(word)) }
+  }
+
+  panic("the report has no row for {label}")
+}
+
+fn worst_stress(trials: [Trial]) -> Text {
+  stress = trials.map(trial => trial.stress).max() else panic("there's a trial")
+  if stress == F64.infinity() { "-" } else { stress.to_fixed(2) }
+}
+
+test "the printed levels, stresses and punching checks are the plain version's" (seed: u64) {
+  set_time_limit(120s)
+  floor = Floor(random_job(seed))
+  report = write(floor, Assessment(floor), 90)
+  has_levels = not report.contains("\nFAIL: ")
+  levels = floor.job.racks.map(rack => {
+    if not has_levels { return 0 }
+    cells(report, "ALLOWABLE", rack.name)[1].to_int() else panic("levels are whole numbers")
+  })
+
+  trials = try_everything(floor, levels)
+  expect all_pass(floor, trials) == has_levels
+  expect report.lines().any(line => line.starts_with("|") and line.has('#')) == not has_levels
+  for number, rack in floor.job.racks {
+    if not has_levels or levels[number] == rack.levels { continue }
+    var raised = copy levels
+    raised[number] += 1
+    expect not all_pass(floor, try_everything(floor, raised))
+  }
+
+  for panel, on_panel in trials.group_by(trial => trial.panel) {
+    expect cells(report, "PANELS", panel)[0] == worst_stress(on_panel)
+  }
+
+  for number, aisle in floor.job.aisles {
+    expect cells(report, "WORST", aisle.name)[5]
+      == worst_stress(trials.filter(trial => trial.aisle == number))
+  }
+
+  for foot, checks in trials.flat_map(trial => trial.punchings).group_by(((label, _)) => label) {
+    worst =
+      checks.map(((_, check)) => check.force / check.capacity).max() else panic("it's checked")
+    expect cells(report, "PUNCHING", foot)[4..]
+      == [percent(worst), if worst > 1.0 { "FAILS" } else { "ok" }]
+  }
+}
