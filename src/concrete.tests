@@ -24,6 +24,7 @@ test "a measured flexural strength is used, and a deep slab is weaker in shear" 
   slab = Slab { ..job.slab, thickness_mm: 400, flexural_mpa: 5.0 }
   strengths = Strengths(Job { ..job, slab, factors: Factors { concrete: 2.0 } })
   expect strengths.flexural == 2.5
+  expect strengths.face_shear.is_near(4.186, 0.001)
   expect strengths.perimeter_shear.is_near(0.485, 0.001)
 }
 

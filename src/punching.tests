@@ -22,6 +22,8 @@ test lengths_at {
   50, 2500   => (some(500), some(1442))
   5950, 2500 => (some(500), some(1442))
   450, 2500  => (some(800), some(2242))
+  199, 2500  => (some(500), some(1740))
+  200, 2500  => (some(800), some(1742))
   50, 150    => (some(325), some(871))
   5950, 4850 => (some(325), some(871))
 }
@@ -38,6 +40,19 @@ test "feet that stand back to back share a perimeter, and a distant one doesn't"
   pair = check_foot(each(0, 2), loads, panel, strengths)
   expect pair.loads == 2 and pair.force == 200_000.0 and pair.capacity.is_near(216_372.0, 1.0)
   expect check_foot(1, loads, panel, strengths).loads == 1
+}
+
+test "loads share a perimeter just when theirs overlap, even diagonally" {
+  (x, y, sharing) = each((3699, 2500, 2), (3700, 2500, 1), (3459, 3080, 2), (3460, 3080, 1))
+  expect check_foot(0, [foot_at(3000, 2500, 100), foot_at(x, y, 100)], panel, strengths).loads
+    == sharing
+}
+
+test "a pad has a perimeter as soon as one fits on it" {
+  expect perimeter_length(sides(foot_at(350, 350, 100).area, foot_at(350, 350, 699).area), 150.0)
+    is none
+  expect perimeter_length(sides(foot_at(350, 350, 100).area, foot_at(350, 350, 700).area), 150.0)
+    == 700.0
 }
 
 test "a pad that's too small for a perimeter is checked at the face" {
