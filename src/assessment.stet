@@ -4,7 +4,7 @@
 // just a few *suspects* on each panel, and its answer is then surveyed in full. Wherever that
 // fails, the worst position joins the suspects, and the search runs again.
 import parallel
-import ./carrying
+import ./carrying { carries, carries_case, panel_carries }
 import ./floor { Case, Floor, Panel }
 import ./layout { PanelId }
 import ./levels { highest, on_feet, one_more }
@@ -31,19 +31,19 @@ pub fn Assessment.new(floor: Floor) -> Assessment {
   }
 
   // So the floor carries them, and none of the stresses or punching forces to be printed fails.
-  claim if result.allowable is some(levels) { carrying.carries(floor, levels) }
+  claim if result.allowable is some(levels) { carries(floor, levels) }
   claim if result.allowable is not none {
     every survey in result.surveys { survey.envelope.holds(floor.strengths.flexural) }
   }
 
   // There are no levels only if it doesn't carry the empty racks.
   spec no_levels = List.filled(floor.job.racks.size, 0)
-  claim (result.allowable is none) == not carrying.carries(floor, no_levels)
+  claim (result.allowable is none) == not carries(floor, no_levels)
 
   // No rack is denied a level that the floor could carry.
   claim if result.allowable is some(levels) {
     every number, rack in floor.job.racks {
-      levels[number] == rack.levels or not carrying.carries(floor, one_more(levels, number))
+      levels[number] == rack.levels or not carries(floor, one_more(levels, number))
     }
   }
 
@@ -83,7 +83,7 @@ pub fn Assessment.new(floor: Floor) -> Assessment {
           on_feet(feet[panel], one_more(proposed, rack)),
           suspects[panel],
         ) is not none {
-          not carrying.carries(floor, one_more(proposed, rack))
+          not carries(floor, one_more(proposed, rack))
         }
       }
     }
@@ -105,8 +105,7 @@ pub fn Assessment.new(floor: Floor) -> Assessment {
 // This names the case, where a Bool would do, so that a proof knows that the survey finished.
 fn failing_case(floor: Floor, panel: Panel, foot_levels: [Int], cases: [Case]) -> Case? {
   claim if result is some(case) {
-    cases.has(case)
-      and not carrying.panel_carries(floor, panel, feet_on(floor, panel, foot_levels), case)
+    cases.has(case) and not panel_carries(floor, panel, feet_on(floor, panel, foot_levels), case)
   }
 
   Survey(floor, panel, foot_levels, cases).checks.first_where(check => not check.passes())?.case
@@ -126,7 +125,7 @@ spec fn are_surveys(surveys: [Survey], floor: Floor, levels: [Int]) -> Bool {
 
 fn survey_all(floor: Floor, levels: [Int]) -> List<Survey> {
   claim are_surveys(result, floor, levels)
-  claim result.all(survey => survey.passes()) == carrying.carries(floor, levels)
+  claim result.all(survey => survey.passes()) == carries(floor, levels)
   claim every survey in result {
     not survey.passes() or survey.envelope.holds(floor.strengths.flexural)
   }
@@ -150,6 +149,14 @@ pub fn Assessment.allows_all(self, floor: Floor) -> Bool {
 // What stops a rack short of the levels that were asked for, if the floor allows any.
 pub fn Assessment.obstacle(self, floor: Floor, rack: Size) -> Obstacle? {
   claim if result is some(obstacle) { not obstacle.check.passes() }
+
+  // The panel that it names doesn't carry the case that it names, with one more level on that rack.
+  claim if result is some(obstacle) and @allowable is some(allowed) {
+    any panel in floor.panels {
+      panel.id == obstacle.panel
+        and not carries_case(floor, panel, one_more(allowed, rack), obstacle.check.case)
+    }
+  }
 
   levels = try @allowable
   if levels[rack] == floor.job.racks[rack].levels { return none }

@@ -2,7 +2,7 @@ import ./job { Job, Joints }
 import ./samples { small_job }
 
 // The plain way to check some levels: every position on every panel, one at a time.
-fn carries(floor: Floor, levels: [Int]) -> Bool {
+fn plainly_carries(floor: Floor, levels: [Int]) -> Bool {
   cases = List.filled_by(floor.positions.size, number => Case.at(number)) + [Case.away]
   floor.panels.all(panel => cases.all(case => {
     envelope = Survey(floor, panel, panel.feet.map(foot => levels[foot.rack]), [case]).envelope
@@ -29,10 +29,10 @@ test "the floor carries the allowable levels, and not one more on any rack" (
   floor = Floor(with_level_loads(F64(long), F64(short)))
   assessment = Assessment(floor)
   levels = assessment.allowable else panic("it carries the forklift")
-  expect carries(floor, levels)
+  expect plainly_carries(floor, levels)
   expect assessment.allows_all(floor) == (levels == [8, 8])
   for rack in 0..2 {
-    expect levels[rack] == 8 or not carries(floor, one_more(levels, rack))
+    expect levels[rack] == 8 or not plainly_carries(floor, one_more(levels, rack))
     expect (assessment.obstacle(floor, rack) is none) == (levels[rack] == 8)
   }
 }
@@ -48,7 +48,7 @@ test "a position that only matters once the racks are full is still found" {
   floor = Floor(job)
   assessment = Assessment(floor)
   expect assessment.suspects[1].size > 2
-  expect assessment.allowable is some(levels) and carries(floor, levels)
+  expect assessment.allowable is some(levels) and plainly_carries(floor, levels)
 }
 
 test "punching limits a rack on tiny plates" {

@@ -10,10 +10,13 @@ import ./punching { Punching, check_feet }
 // With all racks loaded together, every panel carries every one of its cases.
 pub spec fn carries(floor: Floor, levels: [Int]) -> Bool {
   every panel in floor.panels {
-    every case in panel.cases {
-      panel_carries(floor, panel, feet_on(floor, panel, on_feet(panel.racks(), levels)), case)
-    }
+    every case in panel.cases { carries_case(floor, panel, levels, case) }
   }
+}
+
+// Each foot has the factored load of its own rack's levels.
+pub spec fn carries_case(floor: Floor, panel: Panel, levels: [Int], case: Case) -> Bool {
+  panel_carries(floor, panel, feet_on(floor, panel, on_feet(panel.racks(), levels)), case)
 }
 
 // The panel doesn't tip, and every stress and punching force is within its strength.

@@ -5,6 +5,7 @@ import ./bending { Model }
 import ./geometry { Load, Mm, Rect, Span }
 import ./job { Aisle, Factors, Feet, Job, Joints, Rack, Slab, Wheel }
 import ./mesh { Interval, Patch }
+import ./samples { small_job }
 
 // Four unequal panels, with three racks that each stand on two of them.
 fn random_job(seed: u64) -> Job {
@@ -173,4 +174,25 @@ test "the printed levels, stresses and punching checks are the plain version's" 
     expect cells(report, "PUNCHING", foot)[4..]
       == [percent(worst), if worst > 1.0 { "FAILS" } else { "ok" }]
   }
+}
+
+test "a foot that just punches through when empty fails the floor, and is the only one named" {
+  var job = small_job()
+  job.forklift = job.forklift.map(wheel => Wheel { ..wheel, load_kn: 0.0 })
+  job.joints.y_mm = [250]
+
+  // The face takes 41.9 kN, and the factored load is 42 kN.
+  job.racks[1].feet[0].plate_mm = (10, 10)
+  job.racks[1].feet[0].empty_kn = 35.0
+  floor = Floor(job)
+  report = write(floor, Assessment(floor), 90)
+  expect cells(report, "PUNCHING", "Short (3400, 900) 2-2").join(" ")
+    == "face 1 42.0 41.9 101% FAILS"
+  expect report.ends_with("""
+    With the racks empty:
+    panel 2-2, punching 101% at (3400, 900), forklift away
+
+    FAIL: the floor is overloaded even with the racks empty.
+
+    """)
 }

@@ -14,4 +14,10 @@ code=0
 [ "$code" = 1 ]
 [ "$(sed -n '/^Rack  Wanted/,$p' out | awk 'NR > 1 && NR < 6 { printf "%s", $3 }')" = 5446 ]
 
+# A report that can't be written isn't mistaken for a verdict.
+code=0
+"$PROGRAM" < "$here/small.json" > /dev/full 2> err || code=$?
+[ "$code" = 3 ]
+grep -q 'the report is incomplete' err
+
 "$PROGRAM" --help | grep -q usage
