@@ -111,17 +111,8 @@ pub fn positions(job: Job, layout: Layout) -> List<Position> {
 
   var all = List<Position>()
   for number, aisle in job.aisles {
-    invariant every position in all { is_in_aisle(job, position) }
-    invariant every earlier in 0..number { is_clear(job.aisles[earlier], layout) }
-    invariant every earlier in 0..number {
-      every heading: Heading {
-        is_tried(all, job.forklift, job.aisles[earlier], earlier, heading)
-      }
-    }
-
     check_clear(aisle, layout)
     for done, heading in Heading.all {
-      invariant every position in all { is_in_aisle(job, position) }
       invariant every earlier in 0..number {
         every other: Heading {
           is_tried(all, job.forklift, job.aisles[earlier], earlier, other)

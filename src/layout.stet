@@ -154,8 +154,16 @@ pub fn Layout.new(job: Job) -> Layout {
   }
 
   prove feet_are_clear(job)
-  prove are_apart(entries(feet))
+  proof entries_are_apart(feet)
   Layout { columns, rows, feet }
+}
+
+proof fn entries_are_apart(feet: [Foot]) {
+  require every j in 0..feet.size {
+    every i in 0..j { not feet[i].plate.overlaps(feet[j].plate) }
+  }
+
+  claim are_apart(entries(feet))
 }
 
 // A panel that's narrower than it is thick isn't a plate.

@@ -94,16 +94,7 @@ pub fn Survey.new(floor: Floor, panel: Panel, foot_levels: [Int], cases: [Case])
   (first, first_envelope) = solve(floor, panel, feet, racks, cases[0])
   var checks: List<Check> = [first], envelope = first_envelope
   while checks.size < cases.size {
-    invariant checks.size <= cases.size
-    invariant every i, check in checks { check.case == cases[i] }
-    invariant every i, check in checks {
-      check.passes() == panel_carries(floor, panel, feet, cases[i])
-    }
-
     invariant every i in 0..checks.size { envelope.shows(floor, panel, feet, cases[i]) }
-    invariant if every check in checks { check.passes() } {
-      envelope.holds(floor.strengths.flexural)
-    }
 
     batch = cases[checks.size..].first_items(batch_size)
     solved = parallel.map(batch, case => solve(floor, panel, feet, racks, case))
@@ -122,11 +113,7 @@ fn Envelope.include_all(edit self, solved: [(Check, Envelope)]) {
     }
   }
 
-  for done, (_, more) in solved {
-    invariant @covers(old self) and every (_, earlier) in solved[..done] { @covers(earlier) }
-
-    @include(more)
-  }
+  for (_, more) in solved { @include(more) }
 }
 
 simd fn Envelope.include(edit self, other: Envelope) {

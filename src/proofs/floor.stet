@@ -6,23 +6,7 @@ proof fn has_one_panel(foot: Foot, layout: Layout, panels: [Panel]) {
   require are_all_panels(layout, panels)
   claim stands_only_on(foot, panels, layout.place_of(foot.panel))
 
-  prove every n in 0..=layout.feet.size { layout.feet[..n].count_of(foot) <= 1 }
   prove layout.feet.count_of(foot) == 1
-  prove every number, panel in panels {
-    (panel.id == foot.panel) == (number == layout.place_of(foot.panel))
-  }
-
-  prove every panel in panels {
-    panel.feet.count_of(foot) == if panel.id == foot.panel { 1 } else { 0 }
-  }
-
-  prove every panel in panels {
-    if panel.id == foot.panel {
-      panel.area.holds(foot.plate)
-    } else {
-      not panel.area.overlaps(foot.plate)
-    }
-  }
 }
 
 // How much of the stretch from `low` to `high` comes before an edge.
@@ -84,7 +68,6 @@ proof fn adds_up_to(
   if column > 0 {
     adds_up_to(wheel, layout, panels, column - 1, row, count - 1)
     prove panels[count - 1].id.row == row
-    prove panels[count - 1].id.column == column - 1
     adds_its_part(wheel, layout, panels[count - 1])
   } else if row > 0 {
     adds_up_to(wheel, layout, panels, layout.columns.count(), row - 1, count)
