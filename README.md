@@ -62,23 +62,48 @@ It leaves out reinforcement, dowels, curling and partly filled racks. Read the o
 
 ## How far to trust it
 
-**Proved,** for every run that finishes:
-- The ground's pressure is never negative.
-- Each foot that's placed is wholly on one panel, across no joint, and is among that panel's feet.
-- At the allowable levels, with all racks loaded together, each panel's computed bending and
-  punching pass with no forklift, and at every tested position that puts a wheel on that panel.
-- The levels are whole numbers, from 0 to what was asked for.
-- Each position that's made for an aisle has all the wheels inside it.
+The floor *carries* some levels if, with all racks loaded together, no panel tips and every computed
+stress and punching force is within its strength. That has to hold with no forklift, and at every
+tested position that puts a wheel on the panel. Each foot has the factored load of its own rack's
+levels, and the panel has its factored part of every wheel. The definition is in
+[src/carrying.stet](src/carrying.stet).
 
-**Checked on every run,** which stops if they don't hold:
+**Proved,** for every run that finishes, from the job as it was read:
+- **Levels.** They're whole numbers, from 0 to what was asked for, and the floor carries them. If a
+  rack gets fewer, the floor doesn't carry one more on that rack with the others as they are. There
+  are no levels just when it doesn't carry the empty racks. The total may not be the greatest
+  possible.
+- **Feet and panels.** The job's joints divide the slab, and each panel is listed once and solved at
+  its own size. Each of the job's feet is placed once, with its own rack, plate and loads, wholly on
+  one panel. A job is refused if a foot straddles a joint, hangs off the slab or overlaps another.
+  Placing the feet refuses nothing else but a joint that's off the slab or a panel that's too narrow.
+- **Ground.** Its pressure is never negative, and is zero at each spring where the settled shape has
+  lifted. The stresses are taken from that same shape, plus a local correction around each load.
+- **Forklift.** Every position has all of the job's wheels, with their loads, inside its aisle. It's
+  driven both ways along every aisle. For any place where it fits, facing along x or y, it's tried
+  with that heading less than a step away along the aisle.
+- **Wheels at joints.** The panels' parts of a wheel add up to exactly its area, and each part has
+  its area's share of the load, but for rounding.
+- **Report.** The numbers behind the map and the punching rows are those at the allowable levels, or
+  with the racks empty if there are none. Each is at least as bad as at any tested position, and none
+  is a failure if there are levels. After a report, the exit code is 0 only if the floor carries all
+  that was asked for.
+
+**Checked on every solve** of a panel that doesn't tip. The run stops if one doesn't hold:
 - The ground's push balances the loads, in force and in moment, to 0.1%.
-- A rack that gets fewer levels than were asked for fails a check with one more.
+- No spring has to pull to hold the settled shape. The slab's bending and the ground's push meet the
+  load all over the panel, to 0.01% of the largest force or else to a billionth of the load's energy.
+- Every stress is a number.
 
 **Only tested:**
-- The stresses. They match Westergaard's formulas to 3% in the middle of a panel and 6% at an edge,
-  Ioannides' to 3% at a corner, and a mesh that's fine everywhere to 2%. Lifting matches the exact
-  answers for a rigid footing and a weightless beam.
-- The strengths and punching perimeters, against the code's table and hand calculations.
-- Reading the job, placing all of its feet, listing the panels, choosing the positions, factoring
-  the loads, sharing a wheel across a joint, comparing a stress with its strength, and printing the
-  report.
+- That the computed stresses are right. They match Westergaard's formulas to 3% in the middle of a
+  panel and 6% at an edge, Ioannides' to 3% at a corner, and a mesh that's fine everywhere to 2%.
+  That last test covers the local correction, which is worked out on attached springs. Lifting
+  matches the exact answers for a rigid footing and a weightless beam, and tipping the footing's.
+- The strengths, the punching perimeters and which loads share one, against the code's table and hand
+  calculations.
+- The floor's other forklift stops: across an aisle, at its ends, at joints and abreast of feet.
+- Reading the job, and refusing an aisle or a panel that's too large only when it should be.
+- Turning the numbers into the map and the tables. On random floors of four panels, the printed
+  levels, stresses and punching checks match a plain version's.
+- That a run finishes, and isn't stopped by one of the checks above.
