@@ -1,4 +1,4 @@
-import ./job { Job, Joints }
+import ./job { Feet, Job, Joints, Rack, Wheel }
 import ./samples { small_job }
 
 // The plain way to check some levels: every position on every panel, one at a time.
@@ -60,6 +60,30 @@ test "punching limits a rack on tiny plates" {
   // The face takes 5.581 MPa on 40 by 187.5 mm, which is 41.9 kN. Three levels make 37.2 kN.
   expect assessment.allowable == [8, 3]
   expect assessment.obstacle(floor, 1)?.check.governing().limit == :punching
+}
+
+test "a light rack around a heavy one doesn't win it more levels" {
+  var job = small_job()
+  job.slab.size_mm = (4000, 4000)
+  job.slab.flexural_mpa = 15.0
+  job.joints = Joints {}
+  job.forklift = job.forklift.map(wheel => Wheel { ..wheel, load_kn: 0.0 })
+  heavy = Feet {
+    x_mm: [1800, 2200],
+    y_mm: [500],
+    plate_mm: (150, 150),
+    empty_kn: 0.0,
+    level_kn: 10.0,
+  }
+
+  light = Feet { ..heavy, x_mm: [1450, 2550], level_kn: 0.1 }
+  job.racks = [
+    Rack { name: "Heavy", levels: 20, feet: [heavy] },
+    Rack { name: "Light", levels: 1, feet: [light] },
+  ]
+
+  // The pair's perimeter takes 0.56 MPa on 2878 by 187.5 mm, which is 302 kN. A level is 24 kN.
+  expect Assessment(Floor(job)).allowable == [12, 1]
 }
 
 test "nothing is allowed if the forklift alone is too much" {

@@ -72,3 +72,16 @@ test "neither an edge nor a neighbour makes a foot look safer" (
   beside = check_foot(0, [foot_at(x, y, 100), foot_at(other.0, other.1, 100)], panel, strengths)
   expect inside.usage() <= alone.usage() <= beside.usage()
 }
+
+test "light feet on either side don't hide a heavy pair's shared perimeter" {
+  heavy = [foot_at(2800, 2500, 100), foot_at(3200, 2500, 100)]
+  light = [2450, 3550].map(x => Load { ..foot_at(x, 2500, 100), force: 1000.0 })
+  pair = check_feet(heavy + light, [], panel, strengths)[each(0, 1)]
+  expect pair.loads == 2 and pair.force == 200_000.0 and pair.capacity.is_near(231_372.0, 1.0)
+}
+
+test "a light foot doesn't hide a wheel on the other side" {
+  feet = [foot_at(2800, 2500, 100), Load { ..foot_at(2450, 2500, 100), force: 1000.0 }]
+  pair = check_feet(feet, [foot_at(3200, 2500, 100)], panel, strengths)[0]
+  expect pair.loads == 2 and pair.force == 200_000.0 and pair.capacity.is_near(231_372.0, 1.0)
+}
