@@ -85,3 +85,65 @@ test "a light foot doesn't hide a wheel on the other side" {
   pair = check_feet(feet, [foot_at(3200, 2500, 100)], panel, strengths)[0]
   expect pair.loads == 2 and pair.force == 200_000.0 and pair.capacity.is_near(231_372.0, 1.0)
 }
+
+// These are close enough together, and to a corner, that the order of joining matters.
+type Spot = Int where 0 <= it <= 14
+data Weight { x: Spot, y: Spot, is_wide: Bool, kilonewtons: u8 }
+type Weights = List<Weight> where it.size <= 6
+
+fn Weight.load(self) -> Load {
+  area = foot_at(150 + 100 * @x, 150 + 100 * @y, if @is_wide { 300 } else { 80 }).area
+  Load { area, force: 1000.0 * F64(@kilonewtons) }
+}
+
+// The loads as one, if they can be put in an order where each one's perimeter overlaps that of all
+// those before it.
+fn joined(members: [Load]) -> Load? {
+  for first in 0..members.size {
+    var rest = copy members
+    var group = rest.remove(first)
+    while rest.find_where(load => load.area.distance(group.area) < 600.0) is some(next) {
+      joining = rest.remove(next)
+      group = Load { area: group.area.hull(joining.area), force: group.force + joining.force }
+    }
+
+    if rest.is_empty() { return group }
+  }
+
+  none
+}
+
+// The plain way to check a foot: with every choice of the other loads.
+fn plain_usage(foot: Int, loads: [Load]) -> F64 {
+  var worst = 0.0
+  for choice in 0..1 << loads.size {
+    if (choice >> foot) % 2 == 0 { continue }
+    var members = List<Load>()
+    for i, load in loads {
+      if (choice >> i) % 2 == 1 { members.push(load) }
+    }
+
+    group = joined(members) else continue
+    worst = max(worst, check_group(group, members.size, panel, strengths).usage())
+  }
+
+  worst
+}
+
+test "a foot's check is the worst of every group that it could punch through in" (
+  weights: Weights,
+  wheel_count: u8,
+) {
+  loads = weights.map(weight => weight.load())
+  feet = loads.size - Int(wheel_count) % (loads.size + 1)
+  checks = check_feet(loads[..feet], loads[feet..], panel, strengths)
+  expect checks.map(check => check.usage())
+    == List.filled_by(feet, foot => plain_usage(foot, loads))
+}
+
+test "no further load makes any foot look safer" (weights: Weights, further: Weight) {
+  feet = weights.map(weight => weight.load())
+  before = check_feet(feet, [], panel, strengths)
+  after = check_feet(feet, [further.load()], panel, strengths)
+  for foot, check in before { expect after[foot].usage() >= check.usage() }
+}
