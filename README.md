@@ -23,7 +23,8 @@ every rack gets the levels that were asked for, 1 if not, 2 if the job is refuse
 report couldn't be written.
 
 On four cores, the example takes under a second, and a floor of 120 m by 60 m in 6 m panels about 20
-seconds. Large panels are slower: one that's 30 m square takes about three minutes.
+seconds. Large panels are slower: one that's 30 m square takes about three minutes. So does a panel
+with a hundred feet that are out of line with each other, and close enough to punch through together.
 
 ## The job file
 
@@ -52,7 +53,8 @@ one corner of the slab, and loads are unfactored.
 - **Bending.** The principal tension on both faces must stay within the design flexural strength of
   plain concrete. Joints are free edges. Small contacts get Westergaard's equivalent size.
 - **Punching.** Each foot is checked at its face and on the perimeter at 2d, as in Eurocode 2. Edges
-  shorten those, and feet and wheels whose perimeters overlap are also checked together.
+  shorten those. Feet and wheels whose perimeters overlap are also checked together, in every
+  combination, and a foot's row shows the worst one that it's in.
 - **Forklift positions.** Along an aisle it stops at each step, at both ends, and with each wheel
   abreast of each nearby foot. Across it, it takes both sides and the middle. Each wheel is also put
   on both sides of each joint. It faces both ways, and toward the racks where it fits.

@@ -10,6 +10,9 @@ pub type Section = face | perimeter
 // `loads` is how many feet and wheels make up the force. Forces are in newtons.
 pub data Punching { section: Section, loads: Size, force: F64, capacity: F64 }
 
+// Some feet and wheels, taken as one load on the rectangle around them.
+data Group { load: Load, size: Size }
+
 // One side of a loaded area, and how far it is from the panel's edge.
 data Side { length: F64, clearance: F64 }
 
@@ -25,42 +28,83 @@ pub fn Punching.or_worse(self, other: Punching) -> Punching {
   if other.usage() > @usage() { other } else { self }
 }
 
+// Returns the governing check for each foot. Loads whose perimeters overlap can punch through
+// together, so a foot is checked alone, and in every group that it could be part of.
 pub fn check_feet(
   feet: [Load],
   wheels: [Load],
   panel: Rect,
   strengths: Strengths,
 ) -> List<Punching> {
-  // Each foot is checked, among all of the other feet and the wheels.
   claim result.size == feet.size
-  claim every foot, punching in result {
-    identical(punching, check_foot(foot, feet + wheels, panel, strengths))
+
+  // No neighbour makes a foot pass that would punch through alone.
+  claim every i, foot in feet { not result[i].holds() or resists(foot, panel, strengths) }
+
+  // Otherwise it fails just when a group that it's in does.
+  claim every i, foot in feet {
+    result[i].holds() == is_safe_in(foot, groups(feet + wheels, strengths.depth), panel, strengths)
   }
 
-  loads = feet + wheels
-  List.filled_by(feet.size, foot => check_foot(foot, loads, panel, strengths))
+  all = groups(feet + wheels, strengths.depth)
+  together = all.map(group => check_group(group.load, group.size, panel, strengths))
+  feet.map(foot => worst_with(foot, check_group(foot, 1, panel, strengths), all, together))
 }
 
-// Returns the governing check for `loads[foot]`. Loads whose perimeters overlap can punch through
-// together, so the foot is checked alone, and again as each nearest neighbour joins it.
-pub fn check_foot(foot: Size, loads: [Load], panel: Rect, strengths: Strengths) -> Punching {
-  // No neighbour makes a foot pass that would punch through alone.
-  claim if result.holds() { resists(loads[foot], panel, strengths) }
+// The worst of the foot's own check and those of the groups that it's in.
+fn worst_with(foot: Load, alone: Punching, all: [Group], checks: [Punching]) -> Punching {
+  require checks.size == all.size
+  claim result.holds()
+    == (alone.holds()
+      and every i, group in all { not group.load.area.holds(foot.area) or checks[i].holds() })
 
-  // It fails just when one of the groups that were checked does.
-  claim result.holds() == every check_group(_, _, _, _) returned group { group.holds() }
-
-  var others = copy loads
-  var group = others.remove(foot)
-  var worst = check_group(group, 1, panel, strengths)
-  while others.find_min_by(other => other.area.distance(group.area)) is some(nearest) {
-    joining = others.remove(nearest)
-    if joining.area.distance(group.area) >= 4.0 * strengths.depth { break }
-    group = Load { area: group.area.hull(joining.area), force: group.force + joining.force }
-    worst = worst.or_worse(check_group(group, loads.size - others.size, panel, strengths))
+  var worst = alone
+  for i, group in all {
+    if group.load.area.holds(foot.area) { worst = worst.or_worse(checks[i]) }
   }
 
   worst
+}
+
+spec fn is_safe_in(foot: Load, all: [Group], panel: Rect, strengths: Strengths) -> Bool {
+  resists(foot, panel, strengths) and every group in all {
+    not group.load.area.holds(foot.area) or resists(group.load, panel, strengths)
+  }
+}
+
+// Groups with the same outline have the same capacity, so only the heaviest of them is listed.
+fn groups(loads: [Load], depth: F64) -> List<Group> {
+  outlines(loads.map(load => load.area), depth).map(area => {
+    inside = loads.filter(load => area.holds(load.area))
+    Group { load: Load { area, force: math.sum_of(inside, load => load.force) }, size: inside.size }
+  })
+}
+
+// The rectangle around each set of areas that can be joined up by their perimeters. Joining only
+// the nearest wouldn't do, since a light neighbour lengthens the perimeter and hides a heavy one.
+fn outlines(areas: [Rect], depth: F64) -> List<Rect> {
+  // Each area starts a group, and each group is tried with each area that could join it.
+  claim every area in areas { result.has(area) }
+  claim every outline in result {
+    every larger in widened(outline, areas, depth) { result.has(larger) }
+  }
+
+  var found = Set.of(areas), done = 0
+  while done < found.size {
+    invariant every i in 0..done {
+      every larger in widened(found.keys()[i], areas, depth) { found.has(larger) }
+    }
+
+    found.extend(widened(found.key_at(done), areas, depth))
+    done += 1
+  }
+
+  found.keys()
+}
+
+// What an outline becomes as each area joins it, if their perimeters overlap.
+fn widened(outline: Rect, areas: [Rect], depth: F64) -> List<Rect> {
+  areas.filter(area => area.distance(outline) < 4.0 * depth).map(area => outline.hull(area))
 }
 
 // The force is within the capacity of both the face and the perimeter.

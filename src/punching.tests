@@ -7,6 +7,10 @@ fn foot_at(x: Int, y: Int, side: Int) -> Load {
   Load { area: Rect { x: Span.around(x, side), y: Span.around(y, side) }, force: 100_000.0 }
 }
 
+fn check_foot(foot: Int, feet: [Load], on: Rect) -> Punching {
+  check_feet(feet, [], on, strengths)[foot]
+}
+
 // The face and the perimeter of a plate that's 100 by 300, to the nearest millimetre.
 fn lengths_at(x: Int, y: Int) -> (Int?, Int?) {
   around = sides(Rect { x: Span.around(x, 100), y: Span.around(y, 300) }, panel)
@@ -29,23 +33,22 @@ test lengths_at {
 }
 
 test "the face governs a small plate, and the perimeter a large one" {
-  small = check_foot(0, [foot_at(3000, 2500, 50)], panel, strengths)
+  small = check_foot(0, [foot_at(3000, 2500, 50)], panel)
   expect small == Punching { section: :face, loads: 1, force: 100_000.0, capacity: 150_000.0 }
-  large = check_foot(0, [foot_at(3000, 2500, 100)], panel, strengths)
+  large = check_foot(0, [foot_at(3000, 2500, 100)], panel)
   expect large.section == :perimeter and large.capacity.is_near(171_372.0, 1.0)
 }
 
 test "feet that stand back to back share a perimeter, and a distant one doesn't" {
   loads = [foot_at(3000, 2500, 100), foot_at(3000, 1400, 100), foot_at(3000, 2800, 100)]
-  pair = check_foot(each(0, 2), loads, panel, strengths)
+  pair = check_foot(each(0, 2), loads, panel)
   expect pair.loads == 2 and pair.force == 200_000.0 and pair.capacity.is_near(216_372.0, 1.0)
-  expect check_foot(1, loads, panel, strengths).loads == 1
+  expect check_foot(1, loads, panel).loads == 1
 }
 
 test "loads share a perimeter just when theirs overlap, even diagonally" {
   (x, y, sharing) = each((3699, 2500, 2), (3700, 2500, 1), (3459, 3080, 2), (3460, 3080, 1))
-  expect check_foot(0, [foot_at(3000, 2500, 100), foot_at(x, y, 100)], panel, strengths).loads
-    == sharing
+  expect check_foot(0, [foot_at(3000, 2500, 100), foot_at(x, y, 100)], panel).loads == sharing
 }
 
 test "a pad has a perimeter as soon as one fits on it" {
@@ -57,7 +60,7 @@ test "a pad has a perimeter as soon as one fits on it" {
 
 test "a pad that's too small for a perimeter is checked at the face" {
   pad = foot_at(150, 150, 300).area
-  expect check_foot(0, [foot_at(150, 150, 100)], pad, strengths).section == :face
+  expect check_foot(0, [foot_at(150, 150, 100)], pad).section == :face
 }
 
 type Place = Int where 50 <= it <= 1500
@@ -67,9 +70,9 @@ test "neither an edge nor a neighbour makes a foot look safer" (
   y: Place,
   other: (Place, Place),
 ) {
-  inside = check_foot(0, [foot_at(3000, 2500, 100)], panel, strengths)
-  alone = check_foot(0, [foot_at(x, y, 100)], panel, strengths)
-  beside = check_foot(0, [foot_at(x, y, 100), foot_at(other.0, other.1, 100)], panel, strengths)
+  inside = check_foot(0, [foot_at(3000, 2500, 100)], panel)
+  alone = check_foot(0, [foot_at(x, y, 100)], panel)
+  beside = check_foot(0, [foot_at(x, y, 100), foot_at(other.0, other.1, 100)], panel)
   expect inside.usage() <= alone.usage() <= beside.usage()
 }
 

@@ -1,5 +1,5 @@
 // Compares what's printed for random floors with a plain version, which works from the job's own
-// numbers. It shares only the plate solver, the strengths, one foot's punching and the positions.
+// numbers. It shares only the plate solver, the strengths, one case's punching and the positions.
 import random
 import ./bending { Model }
 import ./geometry { Load, Mm, Rect, Span }
@@ -83,14 +83,10 @@ fn try_panel(floor: Floor, levels: [Int], panel: Str, area: Rect) -> List<Trial>
   }
 
   model = Model(F64(area.x.length()), F64(area.y.length()), floor.properties)
-  cases.map(((aisle, loads)) => Trial {
-    panel,
-    aisle,
-    stress: peak_stress(model, area, loads),
-    punchings: List.filled_by(
-      feet.size,
-      foot => (copy labels[foot], punching.check_foot(foot, loads, area, floor.strengths)),
-    ),
+  cases.map(((aisle, loads)) => {
+    checks = punching.check_feet(feet, loads[feet.size..], area, floor.strengths)
+    punchings = List.filled_by(feet.size, foot => (copy labels[foot], checks[foot]))
+    Trial { panel, aisle, stress: peak_stress(model, area, loads), punchings }
   })
 }
 

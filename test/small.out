@@ -52,7 +52,7 @@ Main   at (1150, 1500) facing -x  2.55   94%  bottom-face bending  (1000, 365)
 PUNCHING UNDER THE FEET (loads: how many feet and wheels share the section)
 Rack   Foot         Panel  Section    Loads  Force kN  Capacity kN  Used  Result
 Long   (1000, 400)  1-1    perimeter      1      97.2        210.0   47%  ok
-Long   (2600, 400)  2-1    perimeter      1      97.2        182.6   54%  ok
+Long   (2600, 400)  2-1    perimeter      4     162.4        210.0   78%  ok
 Short  (3400, 900)  2-1    perimeter      4     162.4        210.0   78%  ok
 
 ALLOWABLE LOADED LEVELS
