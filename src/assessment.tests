@@ -1,4 +1,4 @@
-import ./job { Feet, Job, Joints, Rack, Wheel }
+import ./job { Aisle, Feet, Job, Joints, Rack, Wheel }
 import ./samples { small_job }
 
 // The plain way to check some levels: every position on every panel, one at a time.
@@ -84,6 +84,18 @@ test "a light rack around a heavy one doesn't win it more levels" {
 
   // The pair's perimeter takes 0.56 MPa on 2878 by 187.5 mm, which is 302 kN. A level is 24 kN.
   expect Assessment(Floor(job)).allowable == [12, 1]
+}
+
+test "widening an aisle doesn't win more levels for the rack at its end" {
+  set_time_limit(120s)
+  var job = with_level_loads(0.0, 2.0)
+  job.slab.size_mm = (5000, 4000)
+  job.joints = Joints {}
+  job.racks[1].levels = 100
+  job.racks[1].feet[0].y_mm = [1500]
+  y_mm: (Int, Int) = each((1400, 1600), (900, 3100))
+  job.aisles = [Aisle { name: "A", x_mm: (1000, 3340), y_mm: (y_mm.0, y_mm.1), step_mm: 1000 }]
+  expect Assessment(Floor(job)).allowable == [8, 29]
 }
 
 test "nothing is allowed if the forklift alone is too much" {

@@ -92,3 +92,9 @@ test "each wheel is put in all four corners where two joints cross" (x: XJoint, 
     }
   }
 }
+
+test "each wheel stops in line with a foot that's beyond the aisle's end" {
+  aisle = Aisle { name: "A", x_mm: (500, 3300), y_mm: (500, 2400), step_mm: each(20, 1000) }
+  found = positions_of(Job { ..small_job(), joints: Joints {}, aisles: [aisle] })
+  expect found.any(position => position.wheels[0].area.middle_text() == "(3240, 900)")
+}
