@@ -98,3 +98,48 @@ test "each wheel stops in line with a foot that's beyond the aisle's end" {
   found = positions_of(Job { ..small_job(), joints: Joints {}, aisles: [aisle] })
   expect found.any(position => position.wheels[0].area.middle_text() == "(3240, 900)")
 }
+
+type Around = Int where -400 <= it <= 3400
+type StepMm = Int where 400 <= it <= 1500
+
+// How near a wheel comes to a foot's middle, in the positions that are given.
+fn nearest(found: [Position], wheel: Int, foot: Rect) -> F64 {
+  distances = found.map(position => {
+    area = position.wheels[wheel].area
+    F64(area.x.middle() - foot.x.middle()).hypot(F64(area.y.middle() - foot.y.middle()))
+  })
+
+  distances.min() else panic("the forklift fits")
+}
+
+test "each wheel comes as near as it can to a foot by any side of the aisle" (
+  place: Around,
+  step_mm: StepMm,
+) {
+  (x, y) = each((place, -200), (place, 3200), (-200, place), (3200, place))
+  aisle = Aisle { name: "A", x_mm: (1000, 4000), y_mm: (1000, each(3990, 4010)), step_mm }
+  var job = Job { ..small_job(), joints: Joints {}, aisles: [aisle] }
+  job.slab.size_mm = (5000, 5000)
+  job.racks[1].feet[0].x_mm = [1000 + x]
+  job.racks[1].feet[0].y_mm = [1000 + y]
+  job.racks.remove(0)
+  foot = Layout(job).feet[0].plate
+  if foot.distance(aisle.area()) >= F64(step_mm) { return }
+
+  for heading in Heading.all {
+    found = positions_of(job).filter(position => position.heading == heading)
+    for wheel in 0..2 {
+      // The stops at the aisle's corners bound all the places where this wheel can be.
+      swept = found.map(position => position.wheels[wheel].area)
+      x_gap = gap_to(foot.x.middle(), swept.map(area => area.x.middle()))
+      y_gap = gap_to(foot.y.middle(), swept.map(area => area.y.middle()))
+      expect nearest(found, wheel, foot) == x_gap.hypot(y_gap)
+    }
+  }
+}
+
+// How far a point is outside the range of some others.
+fn gap_to(point: Mm, others: [Mm]) -> F64 {
+  sorted = others.sorted()
+  F64(max(max(sorted[0] - point, point - sorted[sorted.size - 1]), 0))
+}
