@@ -18,6 +18,7 @@
 - Racks rise from empty a level at a time, together while they can and then singly. Where two compete for a last level, the one that's listed first gets it. No single rack can take another level, but the total may not be the greatest possible.
 - If the floor fails with the racks empty, no rack is given any number, and the report shows that empty state.
 - There's one forklift at a time, and its wheel loads are the same at every position.
+- A wheel is put in line with a foot that's within a step of the aisle. Beyond the aisle's end, half the aisle's width is near enough too.
 - A wheel that's across a joint is shared between the panels by area.
 - A panel tips, and fails whatever its stress, if part of it lifts by more than its thickness. The map fills it with `#`.
 - The ground's pressure is reported, but isn't checked against a bearing capacity.

@@ -55,9 +55,10 @@ one corner of the slab, and loads are unfactored.
 - **Punching.** Each foot is checked at its face and on the perimeter at 2d, as in Eurocode 2. Edges
   shorten those. Feet and wheels whose perimeters overlap are also checked together, in every
   combination, and a foot's row shows the worst one that it's in.
-- **Forklift positions.** Along an aisle it stops at each step, at both ends, and with each wheel
-  abreast of each nearby foot. Across it, it takes both sides and the middle. Each wheel is also put
-  on both sides of each joint. It faces both ways, and toward the racks where it fits.
+- **Forklift positions.** Along an aisle it stops at each step and at both ends. Across it, it takes
+  both sides and the middle. Each wheel is also put on both sides of each joint, and in line with each
+  nearby foot, whether that's beside the aisle or beyond its end. It faces both ways, and toward the
+  racks where it fits.
 
 It leaves out reinforcement, dowels, curling and partly filled racks. Read the open questions in
 [NOTES.md](NOTES.md) before relying on a result.

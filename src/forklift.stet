@@ -14,9 +14,8 @@ pub table Heading | text: Str | cosine: Int | sine: Int {
 // `x` and `y` give the point that the wheels' offsets are from. The loads aren't factored.
 pub data Position { aisle: Size, heading: Heading, x: Mm, y: Mm, wheels: List<Load> }
 
-// Along an aisle, the forklift stops at each step, and with each wheel abreast of each of `feet`.
-// Across one, it stops in the middle.
-type Direction = along(step: Step, feet: List<Mm>) | across
+// Along an aisle, the forklift stops at each step. Across one, it stops in the middle.
+type Direction = along(step: Step) | across
 
 type Step = Mm where it > 0
 
@@ -157,11 +156,18 @@ fn check_clear(aisle: Aisle, layout: Layout) {
 
 fn runs_along_x(aisle: Aisle) -> Bool { aisle.area().x.length() >= aisle.area().y.length() }
 
-// How far along the aisle each foot is that's so near it that the steps could miss its worst
-// stress.
-fn feet_beside(aisle: Aisle, layout: Layout) -> List<Mm> {
-  near = layout.feet.filter(foot => foot.plate.distance(aisle.area()) < F64(aisle.step_mm))
-  near.map(foot => if runs_along_x(aisle) { foot.plate.x.middle() } else { foot.plate.y.middle() })
+// The feet that are so near the aisle that this direction's regular stops could miss their worst
+// stress. No step closes the gaps across an aisle, which are up to half its width.
+fn feet_near(aisle: Aisle, layout: Layout, direction: Direction) -> List<Rect> {
+  area = aisle.area()
+  half_width = F64(min(area.x.length(), area.y.length())) / 2.0
+  reach = if direction is :across {
+    max(F64(aisle.step_mm), half_width)
+  } else {
+    F64(aisle.step_mm)
+  }
+
+  layout.feet.map(foot => foot.plate).filter(plate => plate.distance(area) < reach)
 }
 
 // The wheel's load, with the forklift at the origin.
@@ -194,11 +200,13 @@ fn positions_in(
   claim covers(result, forklift, aisle, number, heading)
 
   wheels = forklift.map(wheel => turned(wheel, heading))
-  along = Direction.along(Mm(aisle.step_mm), feet_beside(aisle, layout))
+  along = Direction.along(Mm(aisle.step_mm))
   across = Direction.across
   (in_x, in_y) = if runs_along_x(aisle) { (along, across) } else { (across, along) }
-  xs = stops(aisle.area().x, wheels.map(wheel => wheel.area.x), layout.columns.edges, in_x)
-  ys = stops(aisle.area().y, wheels.map(wheel => wheel.area.y), layout.rows.edges, in_y)
+  feet_x = feet_near(aisle, layout, in_x).map(plate => plate.x.middle())
+  feet_y = feet_near(aisle, layout, in_y).map(plate => plate.y.middle())
+  xs = stops(aisle.area().x, wheels.map(wheel => wheel.area.x), layout.columns.edges, feet_x, in_x)
+  ys = stops(aisle.area().y, wheels.map(wheel => wheel.area.y), layout.rows.edges, feet_y, in_y)
   found = xs.flat_map(x => ys.map(y => {
     placed = wheels.map(wheel => Load { ..wheel, area: wheel.area.moved(x, y) })
     Position { aisle: number, heading, x, y, wheels: placed }
@@ -228,9 +236,9 @@ spec fn fits(aisle: Span, wheels: [Span], at: Int) -> Bool {
   }
 }
 
-// Where to stop the forklift in one direction. A wheel does the most harm right beside a joint,
-// which regular stops would usually miss, so each wheel also stops on both sides of each joint.
-fn stops(aisle: Span, wheels: [Span], joints: [Mm], direction: Direction) -> List<Mm> {
+// Where to stop the forklift in one direction. A wheel does the most harm right beside a joint or a
+// foot, which regular stops would usually miss, so each wheel also stops there.
+fn stops(aisle: Span, wheels: [Span], joints: [Mm], feet: [Mm], direction: Direction) -> List<Mm> {
   claim every stop in result { fits(aisle, wheels, stop.units) }
 
   // It stops at both ends, and never more than a step apart.
@@ -243,7 +251,7 @@ fn stops(aisle: Span, wheels: [Span], joints: [Mm], direction: Direction) -> Lis
   claim every at: Int {
     if fits(aisle, wheels, at) {
       any stop in result {
-        stop.units <= at and (direction is not :along(step, _) or at < stop.units + step.units)
+        stop.units <= at and (direction is not :along(step) or at < stop.units + step.units)
       }
     }
   }
@@ -259,23 +267,39 @@ fn stops(aisle: Span, wheels: [Span], joints: [Mm], direction: Direction) -> Lis
     }
   }
 
+  // And it's put in line with each foot.
+  claim every foot in feet {
+    every wheel in wheels {
+      if fits(aisle, wheels, foot.units - wheel.middle().units) {
+        any stop in result { stop.units + wheel.middle().units == foot.units }
+      }
+    }
+  }
+
   first = aisle.low - (wheels.map(wheel => wheel.low).min() else panic("a forklift has wheels"))
   last = aisle.high - (wheels.map(wheel => wheel.high).max() else panic("a forklift has wheels"))
   prove every at: Int { fits(aisle, wheels, at) == (first.units <= at <= last.units) }
   var found: List<Mm> = [first, last]
   match direction {
-    :along(step, feet) => {
-      found.append(steps(first, last, step))
-      for foot in feet { found.extend(wheels.map(wheel => foot - wheel.middle())) }
-    }
+    :along(step) => found.append(steps(first, last, step))
     :across => found.push((first + last).div(2, :half_even))
   }
 
-  for joint in joints {
-    for wheel in wheels { found.extend([joint - wheel.high, joint - wheel.low]) }
+  found.append(lined_up(wheels.map(wheel => wheel.middle()), feet))
+  found.append(lined_up(wheels.map(wheel => wheel.low), joints))
+  found.append(lined_up(wheels.map(wheel => wheel.high), joints))
+  in_order(found, first, last)
+}
+
+// The stops that put each of the forklift's `parts` on each of the floor's `marks`.
+fn lined_up(parts: [Mm], marks: [Mm]) -> List<Mm> {
+  claim every mark in marks {
+    every part in parts {
+      any stop in result { stop.units + part.units == mark.units }
+    }
   }
 
-  in_order(found, first, last)
+  marks.flat_map(mark => parts.map(part => mark - part))
 }
 
 fn steps(first: Mm, last: Mm, step: Step) -> List<Mm> {
