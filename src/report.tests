@@ -192,3 +192,9 @@ test "a foot that just punches through when empty fails the floor, and is the on
 
     """)
 }
+
+test "what one more level would do is given with the forklift at its worst" {
+  floor = Floor(small_job())
+  expect cells(write(floor, Assessment(floor), 90), "ALLOWABLE", "Long").join(" ")
+    == "8 4 panel 1-1, bottom-face bending 117% at (1000, 365), forklift at (1150, 1500) facing -x"
+}
