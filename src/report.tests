@@ -135,6 +135,16 @@ fn worst_stress(trials: [Trial]) -> Text {
   if stress == F64.infinity() { "-" } else { stress.to_fixed(2) }
 }
 
+fn worst_usage(floor: Floor, trials: [Trial]) -> Text {
+  var worst = 0.0
+  for trial in trials {
+    worst = max(worst, trial.stress / floor.strengths.flexural)
+    for (_, check) in trial.punchings { worst = max(worst, check.force / check.capacity) }
+  }
+
+  if worst == F64.infinity() { "tipping," } else { percent(worst) }
+}
+
 test "the printed levels, stresses and punching checks are the plain version's" (seed: u64) {
   set_time_limit(120s)
   floor = Floor(random_job(seed))
@@ -152,7 +162,9 @@ test "the printed levels, stresses and punching checks are the plain version's" 
     if not has_levels or levels[number] == rack.levels { continue }
     var raised = copy levels
     raised[number] += 1
-    expect not all_pass(floor, try_everything(floor, raised))
+    overloaded = try_everything(floor, raised)
+    expect not all_pass(floor, overloaded)
+    expect cells(report, "ALLOWABLE", rack.name).has(worst_usage(floor, overloaded))
   }
 
   for panel, on_panel in trials.group_by(trial => trial.panel) {
