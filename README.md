@@ -18,12 +18,14 @@ The report ends like this:
 
     LIMITED: not every rack can have the levels that were asked for.
 
+The last column gives the worst check with one more level on that rack, at any tested position.
+
 With no file it reads standard input, and `--map-size 300` draws a larger map. It exits with 0 if
 every rack gets the levels that were asked for, 1 if not, 2 if the job is refused, and 3 if the
 report couldn't be written.
 
-On four cores, the example takes under a second, and a floor of 120 m by 60 m in 6 m panels about 20
-seconds. Large panels are slower: one that's 30 m square takes about three minutes. So does a panel
+On four cores, the example takes two seconds, and a floor of 120 m by 60 m in 6 m panels about a
+minute. Large panels are slower: one that's 30 m square takes about five minutes. So does a panel
 with a hundred feet that are out of line with each other, and close enough to punch through together.
 
 ## The job file

@@ -11,7 +11,7 @@ import ./levels { highest, on_feet, one_more }
 import ./loads { feet_on }
 import ./survey { Check, Survey }
 
-// A check that fails if the rack is given one more level.
+// The check that fails worst if the rack is given one more level.
 pub data Obstacle { panel: PanelId, check: Check }
 
 pub type Assessment {
@@ -19,7 +19,6 @@ pub type Assessment {
   pub readonly allowable: List<Int>?,
   // Each panel's survey at the allowable levels, or else with the racks empty.
   pub readonly surveys: List<Survey>,
-  suspects: List<List<Case>>,
 }
 
 pub fn Assessment.new(floor: Floor) -> Assessment {
@@ -58,12 +57,12 @@ pub fn Assessment.new(floor: Floor) -> Assessment {
 
   wanted = floor.job.racks.map(rack => Size(rack.levels))
   empty = survey_all(floor, List.filled(wanted.size, 0))
-  var suspects = empty.map(survey => first_suspects(survey))
   if not empty.all(survey => survey.passes()) {
-    return Assessment { allowable: none, surveys: empty, suspects }
+    return Assessment { allowable: none, surveys: empty }
   }
 
   feet = floor.panels.map(panel => panel.racks())
+  var suspects = empty.map(survey => first_suspects(survey))
   loop {
     invariant suspects.size == floor.panels.size
     invariant every panel, cases in suspects {
@@ -89,9 +88,7 @@ pub fn Assessment.new(floor: Floor) -> Assessment {
     }
 
     surveys = survey_all(floor, proposed)
-    if surveys.all(survey => survey.passes()) {
-      return Assessment { allowable: proposed, surveys, suspects }
-    }
+    if surveys.all(survey => survey.passes()) { return Assessment { allowable: proposed, surveys } }
 
     for panel, survey in surveys {
       if survey.passes() { continue }
@@ -161,10 +158,10 @@ pub fn Assessment.obstacle(self, floor: Floor, rack: Size) -> Obstacle? {
   levels = try @allowable
   if levels[rack] == floor.job.racks[rack].levels { return none }
   var failures = List<Obstacle>()
-  for number, panel in floor.panels {
+  for panel in floor.panels {
     if not panel.racks().has(rack) { continue }
     foot_levels = on_feet(panel.racks(), one_more(levels, rack))
-    check = Survey(floor, panel, foot_levels, @suspects[number]).worst()
+    check = Survey(floor, panel, foot_levels, panel.cases).worst()
     if not check.passes() { failures.push(Obstacle { panel: panel.id, check }) }
   }
 

@@ -46,9 +46,13 @@ test "a position that only matters once the racks are full is still found" {
   job.racks[1].feet[0].x_mm = [3950]
   job.racks[1].feet[0].y_mm = [1300]
   floor = Floor(job)
-  assessment = Assessment(floor)
-  expect assessment.suspects[1].size > 2
-  expect assessment.allowable is some(levels) and plainly_carries(floor, levels)
+  levels = Assessment(floor).allowable else panic("it carries the forklift")
+  expect plainly_carries(floor, levels)
+
+  // The first suspects alone would have allowed another level.
+  panel = floor.panels[1]
+  suspects = first_suspects(Survey(floor, panel, [0, 0], panel.cases))
+  expect levels[1] < 100 and Survey(floor, panel, one_more(levels, 1), suspects).passes()
 }
 
 test "punching limits a rack on tiny plates" {

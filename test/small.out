@@ -57,7 +57,7 @@ Short  (3400, 900)  2-1    perimeter      4     162.4        210.0   78%  ok
 
 ALLOWABLE LOADED LEVELS
 Rack   Wanted  Allowable  With one more level
-Long        8          4  panel 1-1, bottom-face bending 113% at (1000, 365), forklift away
+Long        8          4  panel 1-1, bottom-face bending 117% at (1000, 365), forklift at (1150, 1500) facing -x
 Short       2          2  -
 
 LIMITED: not every rack can have the levels that were asked for.
