@@ -47,6 +47,20 @@ test "a load in the middle matches Westergaard" {
   }
 }
 
+// On stiff ground it's the radius of stiffness that sets the mesh, and not the thickness.
+test "a load in the middle matches Westergaard on thin and thick slabs, and soft and stiff ground" {
+  (thickness, ground_stiffness) = (each(100.0, 400.0), each(0.02, 0.3))
+  radius = (30_000.0 * thickness.powi(3) / (12.0 * 0.96 * ground_stiffness)).pow(0.25)
+  model = Model(9.0 * radius, 8.0 * radius, Properties { ..held_down, thickness, ground_stiffness })
+  b = (1.6 * 100.0 * 100.0 / math.pi + thickness * thickness).sqrt() - 0.675 * thickness
+  expected =
+    3.0 * force * 1.2 / (2.0 * math.pi * thickness * thickness) * ((radius / b).ln() + 0.6159)
+  for offset in [0.0, 25.0, 110.0] {
+    peak = model.under([square_patch(4.5 * radius + offset, 4.0 * radius, 100.0, force)]).peak
+    expect (peak.stress / expected).is_near(1.0, 0.03)
+  }
+}
+
 test "a load at an edge matches Westergaard's formula of 1948" {
   model = Model(8000.0, 5000.0, held_down)
   for side in [150.0, 250.0] {
