@@ -1,18 +1,20 @@
 # Notes
 
 ## Open questions about the spec
+- **Should a full rack beside an empty one be checked?** The spec loads all racks together, and so does the program. But one rack's load can relieve the slab under another load, so **the allowable levels can overstress the floor when a rack is emptied.** The example on ground of 20 MPa/m is allowed 5, 4, 4 and 6 levels, and emptying rack B then takes it to 111% of its strength. The alternative is to check each rack both empty and full, which would lower some levels and take longer.
+- **How far may a panel rock, and how hard may it press the ground?** The spec sets no limit on either. A panel fails only when it lifts by about its own thickness. So a panel 1.2 m square and 250 mm thick passes with 48 kN on a corner, though it lifts 48 mm and presses with 920 kPa. The alternative is for the job to give a greatest lift and a bearing capacity.
 - **Which design code applies?** The spec names none. The slab is taken as plain concrete that must not crack, with strengths and punching from Eurocode 2 as Concrete Society TR34 applies it to floors. Bars and fibres earn nothing. An engineer should confirm this before relying on a result.
 - **Do joints pass load to the next panel?** The spec solves each panel alone, so they pass none. That overstates the stress beside a dowelled joint.
-- **Should a full rack beside an empty one be checked?** The spec loads all racks together, and so does the program. A neighbour's load can relieve a foot, so a partly filled warehouse can be stressed more than a full one.
 - **Does "an edge lifts" include curling?** Only lifting under load is solved. Curling, shrinkage and temperature are left out.
 
 ## Rules that must always hold
 1. The ground never pulls the slab down, and what it pushes up balances the loads.
 2. Each foot belongs to exactly one panel, and a foot that straddles a joint is refused.
 3. Allowable levels are whole numbers, and the floor carries them with all racks loaded together at every tested forklift position.
-4. No rack is denied a level that the floor could carry, or given more than was asked for.
+4. No rack is denied one more level that the floor could carry with the others as they are, or given more than was asked for.
 5. The forklift stays in its aisle, and none of a wheel's load is lost at a joint.
-6. The stresses are those of a plate on springs, to within a few percent.
+6. The stresses are those of a plate on springs, to within a few percent unless most of the panel has lifted.
+7. A further foot or wheel never makes a foot's punching look safer.
 
 ## Other rules
 - Racks rise from empty a level at a time, together while they can and then singly. Where two compete for a last level, the one that's listed first gets it. No single rack can take another level, but the total may not be the greatest possible.
@@ -20,10 +22,11 @@
 - There's one forklift at a time, and its wheel loads are the same at every position.
 - A wheel is put in line with a foot that's within a step of the aisle. Beyond the aisle's end, half the aisle's width is near enough too.
 - A wheel that's across a joint is shared between the panels by area.
-- A panel tips, and fails whatever its stress, if part of it lifts by more than its thickness. The map fills it with `#`.
+- A panel tips, and fails whatever its stress, if part of it lifts by more than its thickness. That's judged while the solver settles it, so one that would come to rest at 80 to 100% of that may be failed too. The map fills it with `#`.
 - The ground's pressure is reported, but isn't checked against a bearing capacity.
 - The slab weighs 24 kN/m³, unfactored. Its Poisson's ratio is 0.2, and its depth for shear is 0.75 of its thickness.
 - The concrete factor applies to bending and to shear at a foot's face. The code's strength on the perimeter is already a design value.
+- On a narrow panel, the punching perimeter may be one straight line across it. The ground's push inside a perimeter is left out.
 - A foot may touch a joint, an aisle or another foot. It's refused if it overlaps one, or hangs off the slab.
 - A job needs a rack, a wheel and an aisle. An aisle must be on the slab, with room for the forklift to drive along it.
 - A panel is refused if it's narrower than it is thick, or its equations would take over 4 GB.

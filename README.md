@@ -22,7 +22,7 @@ The last column gives the worst check with one more level on that rack, at any t
 
 With no file it reads standard input, and `--map-size 300` draws a larger map. It exits with 0 if
 every rack gets the levels that were asked for, 1 if not, 2 if the job is refused, and 3 if the
-report couldn't be written.
+report couldn't be written. A closed pipe ends it with 141.
 
 On four cores, the example takes two seconds, and a floor of 120 m by 60 m in 6 m panels about a
 minute. Large panels are slower: one that's 30 m square takes about five minutes. So does a panel
@@ -62,7 +62,8 @@ one corner of the slab, and loads are unfactored.
   nearby foot, whether that's beside the aisle or beyond its end. It faces both ways, and toward the
   racks where it fits.
 
-It leaves out reinforcement, dowels, curling and partly filled racks. Read the open questions in
+It leaves out reinforcement, dowels, curling and partly filled racks. **Emptying one rack can
+overstress a floor that passes with all of them full.** Read the open questions in
 [NOTES.md](NOTES.md) before relying on a result.
 
 ## How far to trust it
@@ -104,11 +105,13 @@ levels, and the panel has its factored part of every wheel. The definition is in
 - That the computed stresses are right. They match Westergaard's formulas to 3% in the middle of a
   panel and 6% at an edge, Ioannides' to 3% at a corner, and a mesh that's fine everywhere to 2%.
   That last test covers the local correction, which is worked out on attached springs. Lifting
-  matches the exact answers for a rigid footing and a weightless beam, and tipping the footing's.
-- The strengths, the punching perimeters and which loads share one, against the code's table and hand
-  calculations.
-- The floor's other forklift stops: across an aisle, at its ends, at joints and abreast of feet.
+  matches the exact answers for a rigid footing and a weightless beam, and tipping the footing's. On a
+  small panel that's mostly off the ground, a stress can be out by 10 to 15% either way.
+- The strengths and the punching perimeters, against the code's table and hand calculations. Which
+  loads share a perimeter, against a version that tries every choice of them.
+- The floor's other forklift stops: across an aisle, at its ends, at joints and in line with feet.
 - Reading the job, and refusing an aisle or a panel that's too large only when it should be.
 - Turning the numbers into the map and the tables. On random floors of four panels, the printed
-  levels, stresses and punching checks match a plain version's.
+  levels, stresses and punching checks match a plain version's, and so does the worst check with one
+  more level.
 - That a run finishes, and isn't stopped by one of the checks above.
