@@ -149,16 +149,15 @@ pub fn Assessment.obstacle(self, floor: Floor, rack: Size) -> Obstacle? {
 
   // The panel that it names doesn't carry the case that it names, with one more level on that rack.
   claim if result is some(obstacle) and @allowable is some(allowed) {
-    any panel in floor.panels {
-      panel.id == obstacle.panel
-        and not carries_case(floor, panel, one_more(allowed, rack), obstacle.check.case)
-    }
+    rules_out(obstacle, floor, one_more(allowed, rack))
   }
 
   levels = try @allowable
   if levels[rack] == floor.job.racks[rack].levels { return none }
   var failures = List<Obstacle>()
   for panel in floor.panels {
+    invariant every failure in failures { rules_out(failure, floor, one_more(levels, rack)) }
+
     if not panel.racks().has(rack) { continue }
     foot_levels = on_feet(panel.racks(), one_more(levels, rack))
     check = Survey(floor, panel, foot_levels, panel.cases).worst()
@@ -167,4 +166,10 @@ pub fn Assessment.obstacle(self, floor: Floor, rack: Size) -> Obstacle? {
 
   failures.max_by(failure => failure.check.governing().usage)
     else panic("the rack could take another level")
+}
+
+spec fn rules_out(obstacle: Obstacle, floor: Floor, levels: [Int]) -> Bool {
+  any panel in floor.panels {
+    panel.id == obstacle.panel and not carries_case(floor, panel, levels, obstacle.check.case)
+  }
 }
