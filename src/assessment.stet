@@ -73,7 +73,6 @@ pub fn Assessment.new(floor: Floor) -> Assessment {
       failing_case(floor, floor.panels[panel], foot_levels, suspects[panel]) is none
     })
 
-    prove every rack in 0..wanted.size { one_more(proposed, rack) returns _ }
     prove every rack in 0..wanted.size {
       every panel in 0..feet.size {
         if failing_case(

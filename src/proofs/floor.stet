@@ -6,6 +6,7 @@ proof fn has_one_panel(foot: Foot, layout: Layout, panels: [Panel]) {
   require are_all_panels(layout, panels)
   claim stands_only_on(foot, panels, layout.place_of(foot.panel))
 
+  // A second copy of the foot would overlap the first.
   prove layout.feet.count_of(foot) == 1
 }
 
