@@ -3,9 +3,6 @@
 ## Open questions about the spec
 - **Should a full rack beside an empty one be checked?** The spec loads all racks together, and so does the program. But one rack's load can relieve the slab under another load, so **the allowable levels can overstress the floor when a rack is emptied.** The example on ground of 20 MPa/m is allowed 5, 4, 4 and 6 levels, and emptying rack B then takes it to 111% of its strength. The alternative is to check each rack both empty and full, which would lower some levels and take longer.
 - **How far may a panel rock, and how hard may it press the ground?** The spec sets no limit on either. A panel fails only when it lifts by about its own thickness. So a panel 1.2 m square and 250 mm thick passes with 48 kN on a corner, though it lifts 48 mm and presses with 920 kPa. The alternative is for the job to give a greatest lift and a bearing capacity.
-- **Which design code applies?** The spec names none. The slab is taken as plain concrete that must not crack, with strengths and punching from Eurocode 2 as Concrete Society TR34 applies it to floors. Bars and fibres earn nothing. An engineer should confirm this before relying on a result.
-- **Do joints pass load to the next panel?** The spec solves each panel alone, so they pass none. That overstates the stress beside a dowelled joint.
-- **Does "an edge lifts" include curling?** Only lifting under load is solved. Curling, shrinkage and temperature are left out.
 
 ## Rules that must always hold
 1. The ground never pulls the slab down, and what it pushes up balances the loads.
@@ -17,6 +14,9 @@
 7. A further foot or wheel never makes a foot's punching look safer.
 
 ## Other rules
+- The slab is plain concrete that must not crack, with strengths and punching from Eurocode 2 as Concrete Society TR34 applies it to floors. Bars and fibres earn nothing.
+- Joints are free edges, and pass no load to the next panel. That overstates the stress beside a dowelled joint.
+- Only lifting under load is solved. Curling, shrinkage and temperature are left out.
 - Racks rise from empty a level at a time, together while they can and then singly. Where two compete for a last level, the one that's listed first gets it. No single rack can take another level, but the total may not be the greatest possible.
 - If the floor fails with the racks empty, no rack is given any number, and the report shows that empty state.
 - There's one forklift at a time, and its wheel loads are the same at every position.
