@@ -1,4 +1,4 @@
-import ./job { Aisle, Feet, Job, Joints, Rack, Wheel }
+import ./job { Aisle, Feet, Job, Joints, Rack, Wheel, parse }
 import ./samples { small_job }
 
 // The plain way to check some levels: every position on every panel, one at a time.
@@ -108,6 +108,12 @@ test "nothing is allowed if the forklift alone is too much" {
   floor = Floor(job)
   assessment = Assessment(floor)
   expect assessment.allowable is none and not assessment.allows_all(floor)
+}
+
+const rocking: Str = embed "../test/reports/rocking.json"
+
+test "a rack on the corner of a small panel is limited by how far that rocks" {
+  expect Assessment(Floor(parse(rocking))).allowable == [5]
 }
 
 // The small job's wheels are all on its centre line, so the forklift is its own mirror image.
