@@ -10,6 +10,8 @@ pub type Offset = Int where -1_000_000 <= it <= 1_000_000
 pub type Length = Int where 1 <= it <= 1_000_000
 pub type Thickness = Int where 50 <= it <= 1000
 pub type Levels = Int where 1 <= it <= 100
+pub type LiftLimit = Int where 1 <= it <= 25
+pub type PressureLimit = Int where 1 <= it <= 10_000
 pub type Kilonewtons = F64 where 0.0 <= it <= 1000.0, "must be 0 to 1000"
 pub type Strength = F64 where 12.0 <= it <= 90.0, "must be 12 to 90"
 pub type FlexuralStrength = F64 where 1.0 <= it <= 15.0, "must be 1 to 15"
@@ -25,6 +27,7 @@ pub data Job is Json {
   forklift: List<Wheel>,
   aisles: List<Aisle>,
   factors: Factors = Factors {},
+  limits: Limits = Limits {},
 }
 
 pub data Slab is Json {
@@ -68,6 +71,11 @@ pub data Factors is Json {
   forklift: SafetyFactor = 1.6,
   concrete: SafetyFactor = 1.5,
 }
+
+// How far a panel may rise clear of the ground, and how hard it may press on it, if that's checked.
+pub data Limits { lift_mm: LiftLimit = 5, ground_kpa: PressureLimit? = none }
+
+pub Limits is Json { null_is_none = false }
 
 // Says why a job can't be checked, in words for the engineer.
 pub data Refused { reason: Text }

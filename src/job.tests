@@ -13,6 +13,7 @@ test "a job is read, with defaults for what it leaves out" {
   expect job.joints == Joints { x_mm: [2000], y_mm: [] }
   expect job.aisles[0].step_mm == 500
   expect job.factors == Factors { rack: 1.2, forklift: 1.6, concrete: 1.5 }
+  expect job.limits == Limits { lift_mm: 5, ground_kpa: none }
 }
 
 test refusal_after {
@@ -25,6 +26,31 @@ test refusal_after {
   `[3400]`, `[]`                              => `"racks[1].feet[0]": needs at least one x and one y`
   `"Main"`, `"a\nb"`                          => `"aisles[0].name": can't be blank or hold control characters`
   `"Short"`, `"Long"`                         => "more than one rack is named Long"
+}
+
+fn read_limits(limits: Str) -> Text {
+  job = parse(small_text.replace(`"racks":`, "\"limits\": {limits}, \"racks\":")) catch e {
+    return e.reason
+  }
+
+  "{job.limits.lift_mm} mm, {job.limits.ground_kpa.map(limit => "{limit} kPa") else "unchecked"}"
+}
+
+test read_limits {
+  `{}`                                   => "5 mm, unchecked"
+  `{"lift_mm": 1}`                       => "1 mm, unchecked"
+  `{"ground_kpa": 1}`                    => "5 mm, 1 kPa"
+  `{"lift_mm": 25, "ground_kpa": 10000}` => "25 mm, 10000 kPa"
+  `{"lift_mm": 0}`                       => `"limits.lift_mm": must be 1 to 25`
+  `{"lift_mm": 26}`                      => `"limits.lift_mm": must be 1 to 25`
+  `{"lift_mm": 2.5}`                     => `"limits.lift_mm": must be a whole number`
+  `{"ground_kpa": 0}`                    => `"limits.ground_kpa": must be 1 to 10000`
+  `{"ground_kpa": 10001}`                => `"limits.ground_kpa": must be 1 to 10000`
+}
+
+test "a limit that isn't a number is refused, and isn't taken as left out" {
+  (field, value) = (each("lift_mm", "ground_kpa"), each("null", `"5"`, "true", "[5]"))
+  expect read_limits("\{\"{field}\": {value}}").starts_with("\"limits.{field}\": ")
 }
 
 test "nothing that would be checked can be left empty" {
