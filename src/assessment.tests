@@ -1,4 +1,5 @@
-import ./job { Aisle, Feet, Job, Joints, Rack, Wheel, parse }
+import random
+import ./job { Aisle, Feet, Job, Joints, LiftLimit, Limits, Rack, Slab, Wheel, parse }
 import ./samples { small_job }
 
 // The plain way to check some levels: every position on every panel, one at a time.
@@ -114,6 +115,56 @@ const rocking: Str = embed "../test/reports/rocking.json"
 
 test "a rack on the corner of a small panel is limited by how far that rocks" {
   expect Assessment(Floor(parse(rocking))).allowable == [5]
+}
+
+// The first panel is 800 mm wide, and so thick that it hardly bends. A foot runs right across it.
+fn footing_job(seed: u64) -> Job {
+  var rng = random.new(seed), job = parse(rocking)
+  length = 800 + rng.below(800)
+  job.slab = Slab { ..job.slab, size_mm: (5200, 800), thickness_mm: 500, flexural_mpa: 15.0 }
+  job.joints.x_mm = [length]
+  job.ground_mpa_per_m = 10.0 + 40.0 * rng.float()
+  job.forklift = job.forklift.map(wheel => Wheel { ..wheel, load_kn: 0.0 })
+  job.racks[0].levels = 20
+  job.racks[0].feet[0] = Feet {
+    x_mm: [length / 7 + rng.below(length / 7)],
+    y_mm: [400],
+    plate_mm: (100, 800),
+    empty_kn: 0.0,
+    level_kn: 2.0 + 4.0 * rng.float(),
+  }
+
+  job
+}
+
+// The most of either limit that a rigid footing would use. It bears on a trapezium while the load
+// is in its middle third, and then on a triangle.
+fn footing_usage(job: Job, levels: Int) -> F64 {
+  (length, foot) = (F64(job.joints.x_mm[0]), job.racks[0].feet[0])
+  (load, weight) = (1200.0 * foot.level_kn * F64(levels), 24e-6 * length * 800.0 * 500.0)
+  centre = (load * F64(foot.x_mm[0]) / length + weight / 2.0) / (load + weight)
+  mean_kpa = 1000.0 * (load + weight) / (length * 800.0)
+  kpa = mean_kpa * if 3.0 * centre >= 1.0 { 4.0 - 6.0 * centre } else { 2.0 / (3.0 * centre) }
+  lift = kpa / job.ground_mpa_per_m * (1.0 / (3.0 * centre) - 1.0)
+  max(lift / F64(job.limits.lift_mm), job.limits.ground_kpa.map(limit => kpa / F64(limit)) else 0.0)
+}
+
+type LowPressure = Int where 20 <= it <= 600
+
+test "a rigid footing gets just the levels that keep it within both limits" (
+  seed: u64,
+  lift_mm: LiftLimit,
+  ground_kpa: LowPressure?,
+) {
+  set_time_limit(120s)
+  var job = footing_job(seed)
+  job.limits = Limits { lift_mm }
+  if ground_kpa is some(limit) { job.limits.ground_kpa = limit }
+  levels = Assessment(Floor(job)).allowable else panic("it carries its own weight")
+
+  // As few as four rows of springs stand for the triangle.
+  expect footing_usage(job, levels[0]) <= 1.1
+  expect levels[0] == 20 or footing_usage(job, levels[0] + 1) > 0.9
 }
 
 // The small job's wheels are all on its centre line, so the forklift is its own mirror image.
