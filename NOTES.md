@@ -2,7 +2,6 @@
 
 ## Open questions about the spec
 - **Should a full rack beside an empty one be checked?** The spec loads all racks together, and so does the program. But one rack's load can relieve the slab under another load, so **the allowable levels can overstress the floor when a rack is emptied.** The example on ground of 20 MPa/m is allowed 5, 4, 4 and 6 levels, and emptying rack B then takes it to 111% of its strength. The alternative is to check each rack both empty and full, which would lower some levels and take longer.
-- **How far may a panel rock, and how hard may it press the ground?** The spec sets no limit on either. A panel fails only when it lifts by about its own thickness. So a panel 1.2 m square and 250 mm thick passes with 48 kN on a corner, though it lifts 48 mm and presses with 920 kPa. The alternative is for the job to give a greatest lift and a bearing capacity.
 
 ## Rules that must always hold
 1. The ground never pulls the slab down, and what it pushes up balances the loads.
@@ -12,6 +11,7 @@
 5. The forklift stays in its aisle, and none of a wheel's load is lost at a joint.
 6. The stresses are those of a plate on springs, to within a few percent unless most of the panel has lifted.
 7. A further foot or wheel never makes a foot's punching look safer.
+8. At the allowable levels, no panel lifts further or presses harder than the job's limits allow.
 
 ## Other rules
 - The slab is plain concrete that must not crack, with strengths and punching from Eurocode 2 as Concrete Society TR34 applies it to floors. Bars and fibres earn nothing.
@@ -23,7 +23,9 @@
 - A wheel is put in line with a foot that's within a step of the aisle. Beyond the aisle's end, half the aisle's width is near enough too.
 - A wheel that's across a joint is shared between the panels by area.
 - A panel tips, and fails whatever its stress, if part of it lifts by more than its thickness. That's judged while the solver settles it, so one that would come to rest at 80 to 100% of that may be failed too. The map fills it with `#`.
-- The ground's pressure is reported, but isn't checked against a bearing capacity.
+- Lift and pressure are measured at the springs, which reach every edge and corner. Pressure is judged to the nearest pascal, so that the solver's rounding doesn't fail a panel that just reaches its limit.
+- The worst failing check is the one with the greatest share of its limit. Ties go to bending, punching, lift and pressure, in that order, and tipping outranks all. A failing lift or pressure is rounded up, while PANELS gives the nearest kPa.
+- `"limits": {}` is the same as leaving it out. A limit of `null` is refused.
 - The slab weighs 24 kN/m³, unfactored. Its Poisson's ratio is 0.2, and its depth for shear is 0.75 of its thickness.
 - The concrete factor applies to bending and to shear at a foot's face. The code's strength on the perimeter is already a design value.
 - On a narrow panel, the punching perimeter may be one straight line across it. The ground's push inside a perimeter is left out.

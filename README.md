@@ -49,6 +49,8 @@ one corner of the slab, and loads are unfactored.
 | `aisles[].name`, `x_mm`, `y_mm` | The rectangle that the wheels stay in. It runs along its longer side |
 | `aisles[].step_mm` | Optional: the step between positions, 500 by default |
 | `factors.rack`, `forklift`, `concrete` | Optional: safety factors, 1.2, 1.6 and 1.5 by default |
+| `limits.lift_mm` | Optional: how far a panel may rise clear of the ground. A whole number from 1 to 25, and 5 by default |
+| `limits.ground_kpa` | Optional: the greatest ground pressure, a whole number from 1 to 10000. Without it, pressure isn't checked |
 
 ## What it checks
 
@@ -57,6 +59,8 @@ one corner of the slab, and loads are unfactored.
 - **Punching.** Each foot is checked at its face and on the perimeter at 2d, as in Eurocode 2. Edges
   shorten those. Feet and wheels whose perimeters overlap are also checked together, in every
   combination, and a foot's row shows the worst one that it's in.
+- **Lift and ground pressure.** Under the factored loads, a panel may reach the job's limits, but
+  fails if it exceeds one.
 - **Forklift positions.** Along an aisle it stops at each step and at both ends. Across it, it takes
   both sides and the middle. Each wheel is also put on both sides of each joint, and in line with each
   nearby foot, whether that's beside the aisle or beyond its end. It faces both ways, and toward the

@@ -163,7 +163,7 @@ pub fn Assessment.obstacle(self, floor: Floor, rack: Size) -> Obstacle? {
     if not check.passes() { failures.push(Obstacle { panel: panel.id, check }) }
   }
 
-  failures.max_by(failure => failure.check.governing().usage)
+  failures.max_by(failure => failure.check.governing().severity())
     else panic("the rack could take another level")
 }
 

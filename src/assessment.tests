@@ -6,9 +6,12 @@ import ./samples { small_job }
 fn plainly_carries(floor: Floor, levels: [Int]) -> Bool {
   cases = List.filled_by(floor.positions.size, number => Case.at(number)) + [Case.away]
   floor.panels.all(panel => cases.all(case => {
-    envelope = Survey(floor, panel, panel.feet.map(foot => levels[foot.rack]), [case]).envelope
+    survey = Survey(floor, panel, panel.feet.map(foot => levels[foot.rack]), [case])
+    envelope = survey.envelope
     envelope.field.stresses.all(stress => stress <= floor.strengths.flexural)
       and envelope.punchings.all(punching => punching.force <= punching.capacity)
+      and survey.checks[0].lift?.limit is some(:lift(mm))
+      and mm <= 5.0
   }))
 }
 
@@ -160,11 +163,15 @@ test "a rigid footing gets just the levels that keep it within both limits" (
   var job = footing_job(seed)
   job.limits = Limits { lift_mm }
   if ground_kpa is some(limit) { job.limits.ground_kpa = limit }
-  levels = Assessment(Floor(job)).allowable else panic("it carries its own weight")
+  floor = Floor(job)
+  assessment = Assessment(floor)
+  levels = assessment.allowable else panic("it carries its own weight")
 
   // As few as four rows of springs stand for the triangle.
   expect footing_usage(job, levels[0]) <= 1.1
-  expect levels[0] == 20 or footing_usage(job, levels[0] + 1) > 0.9
+  expect levels[0] == 20
+    or footing_usage(job, levels[0] + 1) > 0.9
+    or assessment.obstacle(floor, 0)?.check.governing().limit == :punching
 }
 
 // The small job's wheels are all on its centre line, so the forklift is its own mirror image.

@@ -33,7 +33,11 @@ pub data Peak { stress: F64, face: Face, x: F64, y: F64 }
 // row at a time, from the lowest y.
 pub data Field { columns: Size, rows: Size, stresses: List<F64> }
 
-pub data Bending { field: Field, peak: Peak, ground_pressure: F64, lifted_share: F64 }
+pub data Bending { field: Field, peak: Peak, ground_pressure: F64, lift: F64, lifted_share: F64 }
+
+// This is to the nearest pascal, or the solver's rounding could fail a panel that's just at a
+// limit.
+pub fn Bending.ground_kpa(self) -> F64 { (1e6 * @ground_pressure).round() / 1000.0 }
 
 fn coarse_mesh(length: F64, width: F64, properties: Properties) -> Mesh {
   longest_cell = min(properties.stiffness_radius() / 3.0, 1.25 * properties.thickness)
@@ -188,6 +192,12 @@ pub simd fn Model.solve(self, loading: Loading) -> Bending? {
       and every stress in bending.field.stresses { stress <= bending.peak.stress }
   }
 
+  // At no spring does that shape lift further, or press harder, than is reported.
+  claim if result is some(bending) and outcome is some(rest) {
+    every settlement in rest.settlements { not -settlement > bending.lift }
+      and every push in rest.pressures { not push > bending.ground_pressure }
+  }
+
   mesh = @ground.plate.mesh
   properties = @ground.plate.properties
   settled = try @ground.settle(loading.patches, properties.thickness)
@@ -211,7 +221,8 @@ pub simd fn Model.solve(self, loading: Loading) -> Bending? {
   Bending {
     field: Field { columns, rows: gauge_count(mesh.y), stresses },
     peak,
-    ground_pressure: settled.pressures.max_by(push => push) else panic("a panel has springs"),
+    ground_pressure: settled.pressures.max() else panic("a panel has springs"),
+    lift: settled.lift(),
     lifted_share: @ground.lifted_share(settled),
   }
 }

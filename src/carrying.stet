@@ -19,9 +19,12 @@ pub spec fn carries_case(floor: Floor, panel: Panel, levels: [Int], case: Case) 
   panel_carries(floor, panel, feet_on(floor, panel, on_feet(panel.racks(), levels)), case)
 }
 
-// The panel doesn't tip, and every stress and punching force is within its strength.
+// The panel doesn't tip, its lift and ground pressure are within the job's limits, and every stress
+// and punching force is within its strength.
 pub spec fn panel_carries(floor: Floor, panel: Panel, feet: [Load], case: Case) -> Bool {
   bending_in(floor, panel, feet, case) is some(bending)
+    and bending.lift <= F64(floor.job.limits.lift_mm)
+    and (floor.job.limits.ground_kpa is not some(limit) or bending.ground_kpa() <= F64(limit))
     and every stress in bending.field.stresses { stress <= floor.strengths.flexural }
     and every punching in punchings_in(floor, panel, feet, case) {
       punching.force <= punching.capacity

@@ -29,7 +29,8 @@ pub type Ground { pub readonly plate: Plate, springs: List<Spring>, grid: Grid }
 
 pub data Settled {
   shape: List<F64>,
-  pressures: List<F64>,  // How hard the ground pushes up at each spring, in MPa.
+  settlements: List<F64>,  // How far the plate has sunk at each spring. Lift is negative.
+  pressures: List<F64>,    // How hard the ground pushes up at each spring, in MPa.
 }
 
 pub fn Ground.new(take plate: Plate) -> Ground {
@@ -83,16 +84,26 @@ pub fn Ground.settle(self, patches: [Patch], max_lift: F64) -> Settled? {
 spec fn Ground.is_spring_push(self, settled: Settled) -> Bool {
   stiffness = @plate.properties.ground_stiffness
   sunk = @settlements(settled.shape)
-  settled.pressures.size == sunk.size and every i, push in settled.pressures {
-    (not (stiffness >= 0.0 and sunk[i] <= 0.0) or push == 0.0)
-      and (not (stiffness * sunk[i] > 0.0) or push == stiffness * sunk[i])
-  }
+  identical(settled.settlements, sunk)
+    and settled.pressures.size == sunk.size
+    and every i, push in settled.pressures {
+      (not (stiffness >= 0.0 and sunk[i] <= 0.0) or push == 0.0)
+        and (not (stiffness * sunk[i] > 0.0) or push == stiffness * sunk[i])
+    }
 }
 
 fn Ground.resting_in(self, take shape: List<F64>) -> Settled {
   stiffness = @plate.properties.ground_stiffness
-  pressures = @settlements(shape).map(settlement => pressure(stiffness, settlement))
-  Settled { shape, pressures }
+  settlements = @settlements(shape)
+  pressures = settlements.map(settlement => pressure(stiffness, settlement))
+  Settled { shape, settlements, pressures }
+}
+
+// How far the plate's highest point is clear of the ground.
+pub fn Settled.lift(self) -> F64 {
+  claim every settlement in @settlements { not -settlement > result }
+
+  max(-(@settlements.min() else panic("a plate has springs")), 0.0)
 }
 
 // The share of the plate's area that's off the ground.

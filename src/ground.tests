@@ -22,7 +22,7 @@ test "an unloaded slab rests evenly on the ground" {
   ground = ground_of(3000.0, 6, 2000.0, 4, typical)
   settled = ground.rest([])
   expect settled.pressures.all(push => push.is_near(200.0 * 24e-6, 1e-12))
-  expect ground.lifted_share(settled) == 0.0
+  expect ground.lifted_share(settled) == 0.0 and settled.lift() == 0.0
 }
 
 test "a rigid footing loaded outside its middle third bears on a triangle" {
@@ -39,6 +39,7 @@ test "a rigid footing loaded outside its middle third bears on a triangle" {
   expect ground.lifted_share(settled).is_near(0.6, 0.02)
 
   // One end sinks by 2 mm, so the other rises by 3 mm.
+  expect settled.lift().is_near(3.0, 0.01)
   expect ground.settle([load], 3.1) is not none and ground.settle([load], 2.9) is none
 }
 

@@ -6,12 +6,14 @@ import ./geometry { point_text }
 import ./layout { Foot }
 import ./punching { Punching }
 import ./stress_map { MapSize }
-import ./survey { Check, Demand, Limit, Survey }
+import ./survey { Check, Demand, Limit, Survey, worst_by }
 
 table limit_text(limit: Limit) -> Str {
   :bending(:top)    => "top-face bending"
   :bending(:bottom) => "bottom-face bending"
   :punching         => "punching"
+  :lift(_)          => "lift"
+  :pressure(_)      => "ground pressure"
   :tipping          => "tipping"
 }
 
@@ -44,6 +46,8 @@ fn basis(floor: Floor, assessment: Assessment) -> Text {
   modulus = (floor.properties.elastic_modulus / 1000.0).to_fixed(1)
   strength = floor.strengths.flexural.to_fixed(2)
   radius = floor.properties.stiffness_radius().to_fixed(0)
+  limits = floor.job.limits
+  pressure = limits.ground_kpa.map(limit => "{limit} kPa") else "not checked"
   racks = if assessment.allowable is none { "empty" } else { "at their allowable levels" }
   """
     FLOOR SLAB CHECK
@@ -51,6 +55,7 @@ fn basis(floor: Floor, assessment: Assessment) -> Text {
     Concrete  fck {slab.concrete_mpa} MPa, E {modulus} GPa, design flexural strength {strength} MPa
     Ground    k {floor.job.ground_mpa_per_m} MPa/m, radius of relative stiffness {radius} mm
     Factors   racks {factors.rack}, forklift {factors.forklift}, concrete {factors.concrete}
+    Limits    lift {limits.lift_mm} mm, ground pressure {pressure}
     Loading   all racks {racks}, with no forklift and at {floor.positions.size} forklift positions
     Loads and stresses include the factors. Places are (x, y) in mm.
 
@@ -67,7 +72,7 @@ fn map_section(floor: Floor, surveys: [Survey], size: MapSize) -> Text {
 fn panel_table(floor: Floor, surveys: [Survey]) -> Text {
   var rows: List<List<Text>> = [["Panel", "MPa", "Used", "In", "At", "Ground kPa", "Lifted"]]
   for number, survey in surveys {
-    bending = survey.worst_by(check => check.bending.usage).bending
+    bending = worst_by(survey.checks, check => check.bending).bending
     var row: List<Text> = [floor.panels[number].id.name()]
     row.append(bending_cells(floor, bending))
     row.append(contact_cells(survey))
@@ -99,7 +104,7 @@ fn forklift_table(floor: Floor, surveys: [Survey]) -> Text {
 
   var rows: List<List<Text>> = [["Aisle", "Forklift", "MPa", "Used", "In", "At"]]
   for aisle, checks in by_aisle {
-    worst = checks.max_by(check => check.bending.usage) else panic("each aisle has a position")
+    worst = worst_by(checks, check => check.bending)
     place: List<Text> = [floor.job.aisles[aisle].name, case_text(floor, worst.case)]
     rows.push(place + bending_cells(floor, worst.bending))
   }
@@ -183,13 +188,18 @@ fn nothing_allowed(floor: Floor, assessment: Assessment) -> Text {
 }
 
 fn obstacle_text(floor: Floor, obstacle: Obstacle) -> Text {
-  demand = obstacle.check.governing()
-  var excess: Text = limit_text(demand.limit)
-  if demand.limit is not :tipping {
-    excess.add(" {percent(demand.usage)} at {place_text(demand)}")
-  }
-
+  excess = demand_text(obstacle.check.governing())
   "panel {obstacle.panel.name()}, {excess}, forklift {case_text(floor, obstacle.check.case)}"
+}
+
+fn demand_text(demand: Demand) -> Text {
+  name = limit_text(demand.limit)
+  match demand.limit {
+    :bending(_) | :punching => "{name} {percent(demand.usage)} at {place_text(demand)}"
+    :lift(mm) => "{name} {rounded_up(mm)} mm"
+    :pressure(kpa) => "{name} {rounded_up(kpa)} kPa"
+    :tipping => name
+  }
 }
 
 fn case_text(floor: Floor, case: Case) -> Text {
@@ -200,7 +210,9 @@ fn case_text(floor: Floor, case: Case) -> Text {
 
 fn place_text(demand: Demand) -> Text { "({demand.x.to_fixed(0)}, {demand.y.to_fixed(0)})" }
 
-// This rounds up, so that a check that fails never shows as 100%.
-fn percent(share: F64) -> Text { "{(100.0 * share).ceil().to_fixed(0)}%" }
+// A check that fails must never look as if it were just at its limit.
+fn rounded_up(number: F64) -> Text { number.ceil().to_fixed(0) }
+
+fn percent(share: F64) -> Text { "{rounded_up(100.0 * share)}%" }
 
 expect percent(1.0) == "100%" and percent(1.0 + F64.epsilon()) == "101%"

@@ -1,9 +1,9 @@
 // Compares what's printed for random floors with a plain version, which works from the job's own
 // numbers. It shares only the plate solver, the strengths, one case's punching and the positions.
 import random
-import ./bending { Model }
+import ./bending { Bending, Model }
 import ./geometry { Load, Mm, Rect, Span }
-import ./job { Aisle, Factors, Feet, Job, Joints, Rack, Slab, Wheel }
+import ./job { Aisle, Factors, Feet, Job, Joints, Limits, Rack, Slab, Wheel }
 import ./mesh { Interval, Patch }
 import ./samples { small_job }
 
@@ -42,11 +42,24 @@ fn random_job(seed: u64) -> Job {
       Aisle { name: "Beside", x_mm: (100, 1000), y_mm: (700, 900), step_mm: 600 },
     ],
     factors: Factors { rack: 1.0 + rng.float(), forklift: 1.0 + rng.float() },
+    limits: Limits {
+      lift_mm: 1 + rng.below(25),
+      ground_kpa: if rng.below(2) == 0 { none } else { 200 + rng.below(1000) },
+    },
   }
 }
 
 // One panel in one case. `aisle` is none if the forklift is away.
-data Trial { panel: Text, aisle: Size?, stress: F64, punchings: List<(Text, Punching)> }
+data Trial {
+  panel: Text,
+  aisle: Size?,
+  stress: F64,
+  ground: List<Use>,
+  punchings: List<(Text, Punching)>,
+}
+
+// A share of a limit, and the number that the report would give for it.
+data Use { share: F64, printed: Text }
 
 fn try_everything(floor: Floor, levels: [Int]) -> List<Trial> {
   job = floor.job
@@ -86,7 +99,15 @@ fn try_panel(floor: Floor, levels: [Int], panel: Str, area: Rect) -> List<Trial>
   cases.map(((aisle, loads)) => {
     checks = punching.check_feet(feet, loads[feet.size..], area, floor.strengths)
     punchings = List.filled_by(feet.size, foot => (copy labels[foot], checks[foot]))
-    Trial { panel, aisle, stress: peak_stress(model, area, loads), punchings }
+    bent = bend(model, area, loads)
+      else return Trial { panel, aisle, stress: F64.infinity(), ground: [], punchings }
+    Trial {
+      panel,
+      aisle,
+      stress: bent.peak.stress,
+      ground: ground_uses(floor.job.limits, bent),
+      punchings,
+    }
   })
 }
 
@@ -100,7 +121,7 @@ fn clipped(wheel: Load, panel: Rect, factor: F64) -> Load? {
   Load { area, force: factor * share * wheel.force }
 }
 
-fn peak_stress(model: Model, panel: Rect, loads: [Load]) -> F64 {
+fn bend(model: Model, panel: Rect, loads: [Load]) -> Bending? {
   var loading = model.unloaded()
   for load in loads {
     area = load.area.moved(-panel.x.low, -panel.y.low)
@@ -109,12 +130,24 @@ fn peak_stress(model: Model, panel: Rect, loads: [Load]) -> F64 {
     model.place(edit loading, Patch { x, y, force: load.force })
   }
 
-  model.solve(loading)?.peak.stress else F64.infinity()
+  model.solve(loading)
+}
+
+fn ground_uses(limits: Limits, bent: Bending) -> List<Use> {
+  var all: List<Use> = [
+    Use { share: bent.lift / F64(limits.lift_mm), printed: "{bent.lift.ceil()}" },
+  ]
+  if limits.ground_kpa is some(limit) {
+    all.push(Use { share: bent.ground_kpa() / F64(limit), printed: "{bent.ground_kpa().ceil()}" })
+  }
+
+  all
 }
 
 fn all_pass(floor: Floor, trials: [Trial]) -> Bool {
   trials.all(
     trial => trial.stress <= floor.strengths.flexural
+      and trial.ground.all(used => used.share <= 1.0)
       and trial.punchings.all(((_, check)) => check.force <= check.capacity)
   )
 }
@@ -136,13 +169,15 @@ fn worst_stress(trials: [Trial]) -> Text {
 }
 
 fn worst_usage(floor: Floor, trials: [Trial]) -> Text {
-  var worst = 0.0
+  var all = List<Use>()
   for trial in trials {
-    worst = max(worst, trial.stress / floor.strengths.flexural)
-    for (_, check) in trial.punchings { worst = max(worst, check.force / check.capacity) }
+    shares = trial.punchings.map(((_, check)) => check.force / check.capacity)
+      + [trial.stress / floor.strengths.flexural]
+    all.append(shares.map(share => Use { share, printed: percent(share) }) + trial.ground)
   }
 
-  if worst == F64.infinity() { "tipping," } else { percent(worst) }
+  worst = all.max_by(used => used.share) else panic("there's a trial")
+  if worst.share == F64.infinity() { "tipping," } else { worst.printed }
 }
 
 test "the printed levels, stresses and punching checks are the plain version's" (seed: u64) {
@@ -157,7 +192,8 @@ test "the printed levels, stresses and punching checks are the plain version's" 
 
   trials = try_everything(floor, levels)
   expect all_pass(floor, trials) == has_levels
-  expect report.lines().any(line => line.starts_with("|") and line.has('#')) == not has_levels
+  expect report.lines().any(line => line.starts_with("|") and line.has('#'))
+    == trials.any(trial => trial.stress > floor.strengths.flexural)
   for number, rack in floor.job.racks {
     if not has_levels or levels[number] == rack.levels { continue }
     var raised = copy levels
@@ -209,4 +245,27 @@ test "what one more level would do is given with the forklift at its worst" {
   floor = Floor(small_job())
   expect cells(write(floor, Assessment(floor), 90), "ALLOWABLE", "Long").join(" ")
     == "8 4 panel 1-1, bottom-face bending 117% at (1000, 365), forklift at (1150, 1500) facing -x"
+}
+
+test "a pressure that just reaches its limit passes, and a whole number isn't rounded up" {
+  var job = small_job()
+  job.forklift = job.forklift.map(wheel => Wheel { ..wheel, load_kn: 0.0 })
+  job.joints.y_mm = [each(800, 1000, 1250)]
+  job.factors.rack = 1.0
+  job.limits.ground_kpa = 36
+
+  // The plate covers its panel, so each level adds 10 kPa to the slab's own 6.
+  width = job.joints.y_mm[0]
+  plate = Feet {
+    x_mm: [1000],
+    y_mm: [width / 2],
+    plate_mm: (2000, width),
+    empty_kn: 0.0,
+    level_kn: F64(width) / 50.0,
+  }
+
+  job.racks = [Rack { name: "A", levels: 5, feet: [plate] }]
+  floor = Floor(job)
+  expect cells(write(floor, Assessment(floor), 90), "ALLOWABLE", "A").join(" ")
+    == "5 3 panel 1-1, ground pressure 46 kPa, forklift away"
 }

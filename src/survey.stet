@@ -1,6 +1,6 @@
-// Checks one panel for bending and punching, with the forklift at each of a list of places.
+// Checks one panel against every limit, with the forklift at each of a list of places.
 import parallel
-import ./bending { Face, Field, Loading, Peak }
+import ./bending { Bending, Face, Field, Loading, Peak }
 import ./carrying { bending_in, panel_carries, punchings_in }
 import ./concrete
 import ./floor { Case, Floor, Panel }
@@ -11,17 +11,34 @@ import ./punching { Punching, check_feet }
 // Cases are solved this many at a time, so that only so many stress fields are in memory.
 const batch_size = 32
 
-pub type Limit = bending(Face) | punching | tipping
+pub type Limit = bending(Face) | punching | lift(mm: F64) | pressure(kpa: F64) | tipping
 
-// How much of its design strength the slab uses at a point of the floor. It fails above 1.
+// Of two demands that use as much, the one that comes first here is the worse.
+table precedence(limit: Limit) -> Int {
+  :tipping     => 0
+  :bending(_)  => 1
+  :punching    => 2
+  :lift(_)     => 3
+  :pressure(_) => 4
+}
+
+// How much of a limit the slab uses, and where. It fails above 1. What's judged for a whole panel
+// is put at its middle.
 pub data Demand { limit: Limit, usage: F64, x: F64, y: F64 }
 
 // The ground's greatest pressure, in MPa, and how much of the panel is off it.
 pub data Contact { pressure: F64, lifted_share: F64 }
 
-// The worst that happens to a panel in one case. There's no punching on a panel without feet, and
-// no contact to report under one that tips.
-pub data Check { case: Case, bending: Demand, punching: Demand?, contact: Contact? }
+// The worst that happens to a panel in one case. There's no punching on a panel without feet, no
+// pressure unless the job limits it, and nothing to say of the ground under a panel that tips.
+pub data Check {
+  case: Case,
+  bending: Demand,
+  punching: Demand?,
+  lift: Demand? = none,
+  pressure: Demand? = none,
+  contact: Contact? = none,
+}
 
 // The worst stress at each point, and the worst punching under each of the panel's feet.
 pub data Envelope { field: Field, punchings: List<Punching> }
@@ -54,20 +71,28 @@ spec fn are_no_better(punchings: [Punching], others: [Punching]) -> Bool {
     and every i, punching in punchings { punching.usage() >= others[i].usage() }
 }
 
+fn is_met(demand: Demand?) -> Bool { demand is not some(made) or made.usage <= 1.0 }
+
 pub fn Check.passes(self) -> Bool {
-  @bending.usage <= 1.0 and (@punching is not some(punching) or punching.usage <= 1.0)
+  is_met(@bending) and is_met(@punching) and is_met(@lift) and is_met(@pressure)
 }
 
 pub fn Check.governing(self) -> Demand {
-  if @punching is some(punching) and punching.usage > @bending.usage { punching } else { @bending }
+  @bending.or_worse(@punching).or_worse(@lift).or_worse(@pressure)
 }
+
+fn Demand.or_worse(self, other: Demand?) -> Demand {
+  if other is some(demand) and demand.severity() > @severity() { demand } else { self }
+}
+
+pub fn Demand.severity(self) -> (F64, Int) { (@usage, -precedence(@limit)) }
 
 pub fn Survey.passes(self) -> Bool { @checks.all(check => check.passes()) }
 
-pub fn Survey.worst(self) -> Check { @worst_by(check => check.governing().usage) }
+pub fn Survey.worst(self) -> Check { worst_by(@checks, check => check.governing()) }
 
-pub fn Survey.worst_by(self, measure: fn(Check) -> F64) -> Check {
-  @checks.max_by(measure) else panic("a survey has a case")
+pub fn worst_by(checks: [Check], demand: fn(Check) -> Demand) -> Check {
+  checks.max_by(check => demand(check).severity()) else panic("there's a check")
 }
 
 // `foot_levels` says how many loaded levels are on each of the panel's feet.
@@ -149,13 +174,20 @@ fn solve(
   punching = punching_demand(feet, punchings)
   model = floor.models[panel.model]
   bent = model.solve(model.loaded(racks, contacts(panel, wheels))) else {
-    tipped = Check { case, bending: tipping(panel), punching, contact: none }
+    tipped = Check { case, bending: tipping(panel), punching }
     return (tipped, Envelope { field: model.even_field(F64.infinity()), punchings })
   }
 
-  bending = bending_demand(floor, panel, bent.peak)
-  contact = Contact { pressure: bent.ground_pressure, lifted_share: bent.lifted_share }
-  (Check { case, bending, punching, contact }, Envelope { field: bent.field, punchings })
+  check = Check {
+    case,
+    bending: bending_demand(floor, panel, bent.peak),
+    punching,
+    lift: lift_demand(floor, panel, bent),
+    pressure: pressure_demand(floor, panel, bent),
+    contact: Contact { pressure: bent.ground_pressure, lifted_share: bent.lifted_share },
+  }
+
+  (check, Envelope { field: bent.field, punchings })
 }
 
 fn punching_demand(feet: [Load], punchings: [Punching]) -> Demand? {
@@ -180,8 +212,18 @@ fn bending_demand(floor: Floor, panel: Panel, peak: Peak) -> Demand {
   }
 }
 
+fn lift_demand(floor: Floor, panel: Panel, bent: Bending) -> Demand {
+  on_whole(panel, :lift(bent.lift), concrete.usage(bent.lift, F64(floor.job.limits.lift_mm)))
+}
+
+fn pressure_demand(floor: Floor, panel: Panel, bent: Bending) -> Demand? {
+  limit = try floor.job.limits.ground_kpa
+  on_whole(panel, :pressure(bent.ground_kpa()), concrete.usage(bent.ground_kpa(), F64(limit)))
+}
+
 // No strength is enough for a panel that tips.
-fn tipping(panel: Panel) -> Demand {
-  (x, y) = (F64(panel.area.x.middle()), F64(panel.area.y.middle()))
-  Demand { limit: :tipping, usage: F64.infinity(), x, y }
+fn tipping(panel: Panel) -> Demand { on_whole(panel, :tipping, F64.infinity()) }
+
+fn on_whole(panel: Panel, limit: Limit, usage: F64) -> Demand {
+  Demand { limit, usage, x: F64(panel.area.x.middle()), y: F64(panel.area.y.middle()) }
 }

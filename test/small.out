@@ -3,6 +3,7 @@ Slab      4000 x 2500 x 250 mm, in 2 panels with free edges
 Concrete  fck 32 MPa, E 33.3 GPa, design flexural strength 2.72 MPa
 Ground    k 50 MPa/m, radius of relative stiffness 975 mm
 Factors   racks 1.2, forklift 1.6, concrete 1.5
+Limits    lift 5 mm, ground pressure not checked
 Loading   all racks at their allowable levels, with no forklift and at 20 forklift positions
 Loads and stresses include the factors. Places are (x, y) in mm.
 
