@@ -114,6 +114,13 @@ test "nothing is allowed if the forklift alone is too much" {
   expect assessment.allowable is none and not assessment.allows_all(floor)
 }
 
+const one_empty: Str = embed "../test/reports/one_empty.json"
+
+test "a rack isn't given a level that needs its neighbour to stay full" {
+  set_time_limit(120s)
+  expect Assessment(Floor(parse(one_empty))).allowable == [5, 4]
+}
+
 const rocking: Str = embed "../test/reports/rocking.json"
 
 test "a rack on the corner of a small panel is limited by how far that rocks" {
