@@ -49,10 +49,34 @@ fn random_job(seed: u64) -> Job {
   }
 }
 
-// One panel in one case. `aisle` is none if the forklift is away.
+// Three or four racks on the first panel, where every kind of filling differs from the others.
+fn crowded_job(seed: u64) -> Job {
+  var rng = random.new(seed), job = random_job(seed)
+  places = [(100, 150), (600, 150), (100, 500), (600, 500)]
+  job.racks = List.filled_by(3 + rng.below(2), number => {
+    (x, y) = places[number]
+    feet = Feet {
+      x_mm: [x + rng.below(400)],
+      y_mm: [y],
+      plate_mm: (100, 100),
+      empty_kn: 2.0 * rng.float(),
+      level_kn: 15.0 * rng.float(),
+    }
+
+    Rack { name: "R{number}", levels: 1 + rng.below(3), feet: [feet] }
+  })
+
+  job.forklift.truncate(1)
+  job.aisles = [Aisle { name: "Short", x_mm: (800, 1020), y_mm: (800, 1000), step_mm: 200 }]
+  job
+}
+
+// One panel in one case. `aisle` is none if the forklift is away. `filling` is blank if all the
+// racks are loaded.
 data Trial {
   panel: Text,
   aisle: Size?,
+  filling: Text,
   stress: F64,
   ground: List<Use>,
   punchings: List<(Text, Punching)>,
@@ -61,10 +85,30 @@ data Trial {
 // A share of a limit, and the number that the report would give for it.
 data Use { share: F64, printed: Text }
 
+// Each filling's name and levels, in the order in which they win a tie.
+fn plain_fillings(job: Job, levels: [Int]) -> List<(Text, List<Int>)> {
+  zeros = List.filled(levels.size, 0)
+  var all: List<(Text, List<Int>)> = [("", copy levels), ("all empty", zeros)]
+  for number, rack in job.racks {
+    var emptied = copy levels
+    emptied[number] = 0
+    all.push(("{rack.name} empty", emptied))
+  }
+
+  for number, rack in job.racks {
+    var alone = copy zeros
+    alone[number] = levels[number]
+    all.push(("only {rack.name} loaded", alone))
+  }
+
+  all
+}
+
 fn try_everything(floor: Floor, levels: [Int]) -> List<Trial> {
   job = floor.job
   xs = [0, Mm(job.joints.x_mm[0]), Mm(job.slab.size_mm.0)]
   ys = [0, Mm(job.joints.y_mm[0]), Mm(job.slab.size_mm.1)]
+  filled = plain_fillings(job, levels)
   var trials = List<Trial>()
   for (column, row) in [(0, 0), (0, 1), (1, 0), (1, 1)] {
     area = Rect {
@@ -72,13 +116,21 @@ fn try_everything(floor: Floor, levels: [Int]) -> List<Trial> {
       y: Span { low: ys[row], high: ys[row + 1] },
     }
 
-    trials.append(try_panel(floor, levels, "{column + 1}-{row + 1}", area))
+    model = Model(F64(area.x.length()), F64(area.y.length()), floor.properties)
+    var tried = List<List<Load>>()
+    for (filling, its_levels) in filled {
+      panel = "{column + 1}-{row + 1}"
+      (feet, labels) = labelled_feet(floor, its_levels, panel, area)
+      if tried.has(feet) { continue }
+      trials.append(try_panel(floor, model, area, panel, filling, feet, labels))
+      tried.push(feet)
+    }
   }
 
-  trials
+  filled.flat_map(((filling, _)) => trials.filter(trial => trial.filling == filling))
 }
 
-fn try_panel(floor: Floor, levels: [Int], panel: Str, area: Rect) -> List<Trial> {
+fn labelled_feet(floor: Floor, levels: [Int], panel: Str, area: Rect) -> (List<Load>, List<Text>) {
   var feet = List<Load>(), labels = List<Text>()
   for number, rack in floor.job.racks {
     alike = rack.feet[0]
@@ -89,21 +141,33 @@ fn try_panel(floor: Floor, levels: [Int], panel: Str, area: Rect) -> List<Trial>
     }
   }
 
+  (feet, labels)
+}
+
+fn try_panel(
+  floor: Floor,
+  model: Model,
+  area: Rect,
+  panel: Str,
+  filling: Str,
+  feet: [Load],
+  labels: [Text],
+) -> List<Trial> {
   var cases: List<(Size?, List<Load>)> = [(none, feet)]
   for position in floor.positions {
     wheels = position.wheels.filter_map(wheel => clipped(wheel, area, floor.job.factors.forklift))
     if not wheels.is_empty() { cases.push((position.aisle, copy feet + wheels)) }
   }
 
-  model = Model(F64(area.x.length()), F64(area.y.length()), floor.properties)
   cases.map(((aisle, loads)) => {
     checks = punching.check_feet(feet, loads[feet.size..], area, floor.strengths)
     punchings = List.filled_by(feet.size, foot => (copy labels[foot], checks[foot]))
     bent = bend(model, area, loads)
-      else return Trial { panel, aisle, stress: F64.infinity(), ground: [], punchings }
+      else return Trial { panel, aisle, filling, stress: F64.infinity(), ground: [], punchings }
     Trial {
       panel,
       aisle,
+      filling,
       stress: bent.peak.stress,
       ground: ground_uses(floor.job.limits, bent),
       punchings,
@@ -163,26 +227,43 @@ fn cells(report: Str, heading: Str, label: Str) -> List<Text> {
   panic("the report has no row for {label}")
 }
 
-fn worst_stress(trials: [Trial]) -> Text {
-  stress = trials.map(trial => trial.stress).max() else panic("there's a trial")
-  if stress == F64.infinity() { "-" } else { stress.to_fixed(2) }
+// The filling that a row names, if any.
+fn named_filling(job: Job, row: [Text]) -> Text {
+  names = plain_fillings(job, job.racks.map(_ => 0)).map(((name, _)) => name)
+  names[1..].first_where(name => row.join(" ").contains(", {name}")) else ""
 }
 
-fn worst_usage(floor: Floor, trials: [Trial]) -> Text {
-  var all = List<Use>()
-  for trial in trials {
-    shares = trial.punchings.map(((_, check)) => check.force / check.capacity)
-      + [trial.stress / floor.strengths.flexural]
-    all.append(shares.map(share => Use { share, printed: percent(share) }) + trial.ground)
-  }
+fn expect_worst_stress(job: Job, row: [Text], trials: [Trial]) {
+  worst = trials.max_by(trial => trial.stress) else panic("there's a trial")
+  expect row[0] == if worst.stress == F64.infinity() { "-" } else { worst.stress.to_fixed(2) }
+  expect named_filling(job, row) == worst.filling
+}
 
-  worst = all.max_by(used => used.share) else panic("there's a trial")
-  if worst.share == F64.infinity() { "tipping," } else { worst.printed }
+fn Trial.worst_use(self, floor: Floor) -> Use {
+  shares = @punchings.map(((_, check)) => check.force / check.capacity)
+    + [@stress / floor.strengths.flexural]
+  all = shares.map(share => Use { share, printed: percent(share) }) + @ground
+  all.max_by(used => used.share) else panic("there's a stress")
+}
+
+fn expect_worst_use(floor: Floor, row: [Text], trials: [Trial]) {
+  worst = trials.max_by(trial => trial.worst_use(floor).share) else panic("there's a trial")
+  used = worst.worst_use(floor)
+  expect row.has(if used.share == F64.infinity() { "tipping," } else { used.printed })
+  expect named_filling(floor.job, row) == worst.filling
 }
 
 test "the printed levels, stresses and punching checks are the plain version's" (seed: u64) {
   set_time_limit(120s)
-  floor = Floor(random_job(seed))
+  expect_plain_report(Floor(random_job(seed)))
+}
+
+test "the report is the plain version's with three or four racks on a panel too" (seed: u64) {
+  set_time_limit(120s)
+  expect_plain_report(Floor(crowded_job(seed)))
+}
+
+fn expect_plain_report(floor: Floor) {
   report = write(floor, Assessment(floor), 90)
   has_levels = not report.contains("\nFAIL: ")
   levels = floor.job.racks.map(rack => {
@@ -200,16 +281,16 @@ test "the printed levels, stresses and punching checks are the plain version's" 
     raised[number] += 1
     overloaded = try_everything(floor, raised)
     expect not all_pass(floor, overloaded)
-    expect cells(report, "ALLOWABLE", rack.name).has(worst_usage(floor, overloaded))
+    expect_worst_use(floor, cells(report, "ALLOWABLE", rack.name), overloaded)
   }
 
   for panel, on_panel in trials.group_by(trial => trial.panel) {
-    expect cells(report, "PANELS", panel)[0] == worst_stress(on_panel)
+    expect_worst_stress(floor.job, cells(report, "PANELS", panel), on_panel)
   }
 
   for number, aisle in floor.job.aisles {
-    expect cells(report, "WORST", aisle.name)[5]
-      == worst_stress(trials.filter(trial => trial.aisle == number))
+    in_aisle = trials.filter(trial => trial.aisle == number)
+    expect_worst_stress(floor.job, cells(report, "WORST", aisle.name)[5..], in_aisle)
   }
 
   for foot, checks in trials.flat_map(trial => trial.punchings).group_by(((label, _)) => label) {
