@@ -1,24 +1,25 @@
 # Notes
 
 ## Open questions about the spec
-- **Should a full rack beside an empty one be checked?** The spec loads all racks together, and so does the program. But one rack's load can relieve the slab under another load, so **the allowable levels can overstress the floor when a rack is emptied.** The example on ground of 20 MPa/m is allowed 5, 4, 4 and 6 levels, and emptying rack B then takes it to 111% of its strength. The alternative is to check each rack both empty and full, which would lower some levels and take longer.
+None.
 
 ## Rules that must always hold
 1. The ground never pulls the slab down, and what it pushes up balances the loads.
 2. Each foot belongs to exactly one panel, and a foot that straddles a joint is refused.
-3. Allowable levels are whole numbers, and the floor carries them with all racks loaded together at every tested forklift position.
-4. No rack is denied one more level that the floor could carry with the others as they are, or given more than was asked for.
+3. Allowable levels are whole numbers, and the floor carries them with all racks loaded together and in every other filling that README.md lists, at every tested forklift position.
+4. No rack is denied one more level that would pass every check in every filling with the others as they are, or given more than was asked for.
 5. The forklift stays in its aisle, and none of a wheel's load is lost at a joint.
 6. The stresses are those of a plate on springs, to within a few percent unless most of the panel has lifted.
 7. A further foot or wheel never makes a foot's punching look safer.
-8. At the allowable levels, no panel lifts further or presses harder than the job's limits allow.
+8. At the allowable levels, no panel lifts further or presses harder than the job's limits allow, in any filling or position.
 
 ## Other rules
 - The slab is plain concrete that must not crack, with strengths and punching from Eurocode 2 as Concrete Society TR34 applies it to floors. Bars and fibres earn nothing.
 - Joints are free edges, and pass no load to the next panel. That overstates the stress beside a dowelled joint.
 - Only lifting under load is solved. Curling, shrinkage and temperature are left out.
 - Racks rise from empty a level at a time, together while they can and then singly. Where two compete for a last level, the one that's listed first gets it. No single rack can take another level, but the total may not be the greatest possible.
-- If the floor fails with the racks empty, no rack is given any number, and the report shows that empty state.
+- If the floor fails with the racks empty, no rack is given any number, and the report shows that empty state. It names no filling.
+- Shares of a limit that agree to eight decimal places are tied, so that the solver's rounding doesn't choose between mirror images. A tie is settled by the kind of check, then by the earlier filling in README.md's list, and then by the rack that's listed first, whichever panels they're on.
 - There's one forklift at a time, and its wheel loads are the same at every position.
 - A wheel is put in line with a foot that's within a step of the aisle. Beyond the aisle's end, half the aisle's width is near enough too.
 - A wheel that's across a joint is shared between the panels by area.

@@ -11,14 +11,15 @@ The report ends like this:
 
     ALLOWABLE LOADED LEVELS
     Rack  Wanted  Allowable  With one more level
-    A          6          5  panel 1-1, bottom-face bending 102% at (4200, 1800), forklift at (4200, 2570) facing +x
+    A          6          5  panel 3-1, bottom-face bending 106% at (12300, 1800), forklift at (12570, 2060) facing -y, B empty
     B          6          4  panel 1-1, bottom-face bending 105% at (4200, 5850), forklift at (4070, 4440) facing +y
     C          6          4  panel 1-2, bottom-face bending 105% at (4200, 6150), forklift at (4070, 7560) facing -y
     D          6          6  -
 
     LIMITED: not every rack can have the levels that were asked for.
 
-The last column gives the worst check with one more level on that rack, at any tested position.
+The last column gives the worst check with one more level on that rack, in any filling and at any
+tested position.
 
 With no file it reads standard input, and `--map-size 300` draws a larger map. It exits with 0 if
 every rack gets the levels that were asked for, 1 if not, 2 if the job is refused, and 3 if the
@@ -61,13 +62,17 @@ one corner of the slab, and loads are unfactored.
   combination, and a foot's row shows the worst one that it's in.
 - **Lift and ground pressure.** Under the factored loads, a panel may reach the job's limits, but
   fails if it exceeds one.
+- **Fillings.** One rack's load can relieve the slab under another. So each panel is checked with the
+  racks that have a foot on it all loaded, `all empty`, each one empty (`B empty`) and each one loaded
+  alone (`only B loaded`). An empty rack keeps its `empty_kn`. The map and the tables show the worst
+  of these. The `At` cells and the last column name it, unless it's all loaded.
 - **Forklift positions.** Along an aisle it stops at each step and at both ends. Across it, it takes
   both sides and the middle. Each wheel is also put on both sides of each joint, and in line with each
   nearby foot, whether that's beside the aisle or beyond its end. It faces both ways, and toward the
   racks where it fits.
 
-It leaves out reinforcement, dowels, curling and partly filled racks. **Emptying one rack can
-overstress a floor that passes with all of them full.** Read the open questions in
+**It doesn't check** other combinations of four or more racks on one panel, such as two loaded and
+two empty, or single empty bays. It leaves out reinforcement, dowels and curling. Read the rules in
 [NOTES.md](NOTES.md) before relying on a result.
 
 ## How far to trust it

@@ -2,14 +2,13 @@
 //
 // Trying every forklift position at every step of the search would be slow. So the search looks at
 // just a few *suspects* on each panel, and its answer is then surveyed in full. Wherever that
-// fails, the worst position joins the suspects, and the search runs again.
+// fails, the worst position in each filling joins the suspects, and the search runs again.
 import parallel
 import ./carrying { carries, carries_case, panel_carries }
 import ./floor { Case, Floor, Panel }
 import ./layout { PanelId }
 import ./levels { highest, on_feet, one_more }
-import ./loads { feet_on }
-import ./survey { Check, Survey }
+import ./survey { Check, Survey, worst_by }
 
 // The check that fails worst if the rack is given one more level.
 pub data Obstacle { panel: PanelId, check: Check }
@@ -22,7 +21,7 @@ pub type Assessment {
 }
 
 pub fn Assessment.new(floor: Floor) -> Assessment {
-  // With all racks at their allowable levels, every panel passes in every one of its cases.
+  // At the allowable levels, every panel passes in every filling and case.
   claim if result.allowable is some(levels) {
     every panel in floor.panels {
       Survey(floor, panel, on_feet(panel.racks(), levels), panel.cases).passes()
@@ -70,12 +69,12 @@ pub fn Assessment.new(floor: Floor) -> Assessment {
     }
 
     proposed = highest(wanted, feet, (panel, foot_levels) => {
-      failing_case(floor, floor.panels[panel], foot_levels, suspects[panel]) is none
+      failing_check(floor, floor.panels[panel], foot_levels, suspects[panel]) is none
     })
 
     prove every rack in 0..wanted.size {
       every panel in 0..feet.size {
-        if failing_case(
+        if failing_check(
           floor,
           floor.panels[panel],
           on_feet(feet[panel], one_more(proposed, rack)),
@@ -90,21 +89,33 @@ pub fn Assessment.new(floor: Floor) -> Assessment {
     if surveys.all(survey => survey.passes()) { return Assessment { allowable: proposed, surveys } }
 
     for panel, survey in surveys {
-      if survey.passes() { continue }
-      worst = survey.worst().case
-      if suspects[panel].has(worst) { panic("the search overlooked a suspect") }
-      suspects[panel].push(worst)
+      found = worst_failures(survey)
+      if found.any(case => suspects[panel].has(case)) { panic("the search overlooked a suspect") }
+      suspects[panel].append(found)
     }
   }
 }
 
-// This names the case, where a Bool would do, so that a proof knows that the survey finished.
-fn failing_case(floor: Floor, panel: Panel, foot_levels: [Int], cases: [Case]) -> Case? {
-  claim if result is some(case) {
-    cases.has(case) and not panel_carries(floor, panel, feet_on(floor, panel, foot_levels), case)
+// This names the check, where a Bool would do, so that a proof knows that the survey finished.
+fn failing_check(floor: Floor, panel: Panel, foot_levels: [Int], cases: [Case]) -> Check? {
+  claim if result is some(check) {
+    cases.has(check.case)
+      and not panel_carries(floor, panel, foot_levels, check.filling, check.case)
   }
 
-  Survey(floor, panel, foot_levels, cases).checks.first_where(check => not check.passes())?.case
+  Survey(floor, panel, foot_levels, cases).checks.first_where(check => not check.passes())
+}
+
+// The worst case of each filling that fails.
+fn worst_failures(survey: Survey) -> List<Case> {
+  var cases = List<Case>()
+  for _, checks in survey.checks
+      .filter(check => not check.passes())
+      .group_by(check => check.filling) {
+    cases.push_unique(worst_by(checks, check => check.governing()).case)
+  }
+
+  cases
 }
 
 fn first_suspects(empty: Survey) -> List<Case> {
@@ -163,12 +174,13 @@ pub fn Assessment.obstacle(self, floor: Floor, rack: Size) -> Obstacle? {
     if not check.passes() { failures.push(Obstacle { panel: panel.id, check }) }
   }
 
-  failures.max_by(failure => failure.check.governing().severity())
+  failures.min_by(failure => failure.check.rank(failure.check.governing()))
     else panic("the rack could take another level")
 }
 
 spec fn rules_out(obstacle: Obstacle, floor: Floor, levels: [Int]) -> Bool {
   any panel in floor.panels {
-    panel.id == obstacle.panel and not carries_case(floor, panel, levels, obstacle.check.case)
+    panel.id == obstacle.panel
+      and not carries_case(floor, panel, levels, obstacle.check.filling, obstacle.check.case)
   }
 }

@@ -2,7 +2,8 @@ import random
 import ./job { Aisle, Feet, Job, Joints, LiftLimit, Limits, Rack, Slab, Wheel, parse }
 import ./samples { small_job }
 
-// The plain way to check some levels: every position on every panel, one at a time.
+// The plain way to check some levels: every position on every panel, one at a time. The plain
+// version in report.tests has its own list of fillings too.
 fn plainly_carries(floor: Floor, levels: [Int]) -> Bool {
   cases = List.filled_by(floor.positions.size, number => Case.at(number)) + [Case.away]
   floor.panels.all(panel => cases.all(case => {
@@ -10,8 +11,7 @@ fn plainly_carries(floor: Floor, levels: [Int]) -> Bool {
     envelope = survey.envelope
     envelope.field.stresses.all(stress => stress <= floor.strengths.flexural)
       and envelope.punchings.all(punching => punching.force <= punching.capacity)
-      and survey.checks[0].lift?.limit is some(:lift(mm))
-      and mm <= 5.0
+      and survey.checks.all(check => check.lift?.limit is some(:lift(mm)) and mm <= 5.0)
   }))
 }
 

@@ -1,4 +1,5 @@
 // The factored loads on one panel.
+import ./fillings { Filling }
 import ./floor { Case, Floor, Panel }
 import ./geometry { Load, Span }
 import ./mesh { Interval, Patch }
@@ -19,6 +20,11 @@ pub fn feet_on(floor: Floor, panel: Panel, foot_levels: [Int]) -> List<Load> {
     kilonewtons = foot.empty_kn + F64(foot_levels[i]) * foot.level_kn
     Load { area: foot.plate, force: 1000.0 * kilonewtons * floor.job.factors.rack }
   })
+}
+
+// The feet of the racks that the filling empties keep just their empty load.
+pub fn feet_in(floor: Floor, panel: Panel, foot_levels: [Int], filling: Filling) -> List<Load> {
+  feet_on(floor, panel, filling.apply(panel.racks(), foot_levels))
 }
 
 // A wheel that's across a joint is shared by area.

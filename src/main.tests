@@ -43,6 +43,9 @@ test "a job that's refused prints only the reason, and exits with 2" with scenar
   with_tool(() => {
     straddles = "slabcheck: rack Long: the foot at (2070, 400) straddles the joint at x = 2000\n"
     expect run_edited("2600", "2070") == CommandResult { exit_code: 2, stderr: straddles }
+    too_high = "slabcheck: \"limits.lift_mm\": must be 1 to 25\n"
+    expect run_edited(`"racks":`, `"limits": {"lift_mm": 26}, "racks":`)
+      == CommandResult { exit_code: 2, stderr: too_high }
     missing = "slabcheck: \"x\": no such file or folder\n"
     expect run_command("x") == CommandResult { exit_code: 2, stderr: missing }
   })

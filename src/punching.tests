@@ -150,3 +150,17 @@ test "no further load makes any foot look safer" (weights: Weights, further: Wei
   after = check_feet(feet, [further.load()], panel, strengths)
   for foot, check in before { expect after[foot].usage() >= check.usage() }
 }
+
+// A survey relies on this, to check punching only with all the racks loaded.
+test "taking load off any feet makes none of them worse" (weights: Weights, kept: [u8; 6]) {
+  feet = weights.map(weight => weight.load())
+  lighter = List.filled_by(feet.size, i => Load {
+    ..feet[i],
+    force: feet[i].force * (F64(kept[i]) / 255.0),
+  })
+
+  after = check_feet(lighter, [], panel, strengths)
+  for foot, check in check_feet(feet, [], panel, strengths) {
+    expect after[foot].usage() <= check.usage()
+  }
+}

@@ -1,6 +1,7 @@
 // The text that the command prints. The verdict comes last, where a terminal leaves it in view.
 import unicode { format_table }
 import ./assessment { Assessment, Obstacle }
+import ./fillings { Filling }
 import ./floor { Case, Floor }
 import ./geometry { point_text }
 import ./layout { Foot }
@@ -48,7 +49,12 @@ fn basis(floor: Floor, assessment: Assessment) -> Text {
   radius = floor.properties.stiffness_radius().to_fixed(0)
   limits = floor.job.limits
   pressure = limits.ground_kpa.map(limit => "{limit} kPa") else "not checked"
-  racks = if assessment.allowable is none { "empty" } else { "at their allowable levels" }
+  racks = if assessment.allowable is none {
+    "all racks empty"
+  } else {
+    "racks at their allowable levels or empty"
+  }
+
   """
     FLOOR SLAB CHECK
     Slab      {slab.size_mm.0} x {slab.size_mm.1} x {slab.thickness_mm} mm, in {panels} with free edges
@@ -56,7 +62,7 @@ fn basis(floor: Floor, assessment: Assessment) -> Text {
     Ground    k {floor.job.ground_mpa_per_m} MPa/m, radius of relative stiffness {radius} mm
     Factors   racks {factors.rack}, forklift {factors.forklift}, concrete {factors.concrete}
     Limits    lift {limits.lift_mm} mm, ground pressure {pressure}
-    Loading   all racks {racks}, with no forklift and at {floor.positions.size} forklift positions
+    Loading   {racks}, with no forklift and at {floor.positions.size} forklift positions
     Loads and stresses include the factors. Places are (x, y) in mm.
 
     """
@@ -72,9 +78,9 @@ fn map_section(floor: Floor, surveys: [Survey], size: MapSize) -> Text {
 fn panel_table(floor: Floor, surveys: [Survey]) -> Text {
   var rows: List<List<Text>> = [["Panel", "MPa", "Used", "In", "At", "Ground kPa", "Lifted"]]
   for number, survey in surveys {
-    bending = worst_by(survey.checks, check => check.bending).bending
+    worst = worst_by(survey.checks, check => check.bending)
     var row: List<Text> = [floor.panels[number].id.name()]
-    row.append(bending_cells(floor, bending))
+    row.append(bending_cells(floor, worst))
     row.append(contact_cells(survey))
     rows.push(row)
   }
@@ -106,16 +112,18 @@ fn forklift_table(floor: Floor, surveys: [Survey]) -> Text {
   for aisle, checks in by_aisle {
     worst = worst_by(checks, check => check.bending)
     place: List<Text> = [floor.job.aisles[aisle].name, case_text(floor, worst.case)]
-    rows.push(place + bending_cells(floor, worst.bending))
+    rows.push(place + bending_cells(floor, worst))
   }
 
   "WORST FORKLIFT POSITIONS\n{format_table(rows, [:left, :left, :right, :right])}"
 }
 
-fn bending_cells(floor: Floor, bending: Demand) -> List<Text> {
+fn bending_cells(floor: Floor, check: Check) -> List<Text> {
+  bending = check.bending
   if bending.limit is :tipping { return ["-", "-", limit_text(:tipping), "-"] }
   stress = bending.usage * floor.strengths.flexural
-  [stress.to_fixed(2), percent(bending.usage), limit_text(bending.limit), place_text(bending)]
+  place = place_text(bending) + filling_suffix(floor, check.filling)
+  [stress.to_fixed(2), percent(bending.usage), limit_text(bending.limit), place]
 }
 
 fn punching_table(floor: Floor, surveys: [Survey]) -> Text {
@@ -189,7 +197,18 @@ fn nothing_allowed(floor: Floor, assessment: Assessment) -> Text {
 
 fn obstacle_text(floor: Floor, obstacle: Obstacle) -> Text {
   excess = demand_text(obstacle.check.governing())
-  "panel {obstacle.panel.name()}, {excess}, forklift {case_text(floor, obstacle.check.case)}"
+  forklift = case_text(floor, obstacle.check.case)
+  "panel {obstacle.panel.name()}, {excess}, forklift {forklift}"
+    + filling_suffix(floor, obstacle.check.filling)
+}
+
+fn filling_suffix(floor: Floor, filling: Filling) -> Text {
+  match filling {
+    :all_loaded => ""
+    :all_empty => ", all empty"
+    :one_empty(rack) => ", {floor.job.racks[rack].name} empty"
+    :only_loaded(rack) => ", only {floor.job.racks[rack].name} loaded"
+  }
 }
 
 fn demand_text(demand: Demand) -> Text {

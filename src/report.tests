@@ -350,3 +350,50 @@ test "a pressure that just reaches its limit passes, and a whole number isn't ro
   expect cells(write(floor, Assessment(floor), 90), "ALLOWABLE", "A").join(" ")
     == "5 3 panel 1-1, ground pressure 46 kPa, forklift away"
 }
+
+// The racks are mirror images of each other, on either side of the aisle. The wheels have no load,
+// since one on a line of the mesh gets a window that's off centre.
+fn mirrored_job(x: Int, first_y: Int) -> Job {
+  var job = small_job()
+  job.aisles[0].y_mm = (1150, 1350)
+  job.forklift = job.forklift.map(wheel => Wheel { ..wheel, load_kn: 0.0 })
+  job.racks = [("First", first_y), ("Second", 2500 - first_y)].map(((name, y)) => {
+    feet = Feet { x_mm: [x], y_mm: [y], plate_mm: (150, 150), empty_kn: 1.0, level_kn: 20.0 }
+    Rack { name, levels: 2, feet: [feet] }
+  })
+
+  job
+}
+
+test "of two fillings that are mirror images, the one with the first rack empty is named" {
+  floor = Floor(mirrored_job(each(190, 200, 210), each(400, 2100)))
+  report = write(floor, Assessment(floor), 90)
+  expect named_filling(floor.job, cells(report, "PANELS", "1-1")) == "First empty"
+  expect named_filling(floor.job, cells(report, "WORST", "Main")) == "First empty"
+}
+
+test "a tie between panels goes to the earlier filling, and not to the earlier panel" {
+  var job = small_job()
+  job.forklift = job.forklift.map(wheel => Wheel { ..wheel, load_kn: 0.0 })
+  job.slab = Slab { ..job.slab, size_mm: (4000, 300), flexural_mpa: 15.0 }
+  job.joints.x_mm = [300, 3700]
+  job.aisles[0].y_mm = (50, 250)
+  job.ground_mpa_per_m = 1.0
+  job.limits.lift_mm = 25
+
+  // The first panel only tips once the ballast is emptied, and the last has none.
+  ballast = Feet { x_mm: [150], y_mm: [150], plate_mm: (90, 90), empty_kn: 0.0, level_kn: 30.0 }
+  var tipper = Feet { ..ballast, x_mm: [5], plate_mm: (10, 10), level_kn: 10.0 }
+  if each(false, true) { tipper.x_mm.push(3995) }
+  job.racks = [
+    Rack { name: "Ballast", levels: 1, feet: [ballast] },
+    Rack { name: "Tipper", levels: 1, feet: [tipper] },
+  ]
+  floor = Floor(job)
+  expect cells(write(floor, Assessment(floor), 90), "ALLOWABLE", "Tipper").join(" ")
+    == if tipper.x_mm.size == 1 {
+      "1 0 panel 1-1, tipping, forklift away, Ballast empty"
+    } else {
+      "1 0 panel 3-1, tipping, forklift away"
+    }
+}

@@ -1,15 +1,21 @@
-// Checks one panel against every limit, with the forklift at each of a list of places.
+// Checks one panel against every limit, in each filling of its racks, with the forklift at each of
+// a list of places.
 import parallel
 import ./bending { Bending, Face, Field, Loading, Peak }
 import ./carrying { bending_in, panel_carries, punchings_in }
 import ./concrete
+import ./fillings { Filling, distinct_fillings }
 import ./floor { Case, Floor, Panel }
 import ./geometry { Load }
-import ./loads { contacts, feet_on, wheels_on }
+import ./loads { contacts, feet_in, feet_on, wheels_on }
+import ./mesh { Patch }
 import ./punching { Punching, check_feet }
 
 // Cases are solved this many at a time, so that only so many stress fields are in memory.
 const batch_size = 32
+
+// Usages that agree to eight places are tied, since mirror images differ by the solver's rounding.
+const tie_scale = 1e8
 
 pub type Limit = bending(Face) | punching | lift(mm: F64) | pressure(kpa: F64) | tipping
 
@@ -29,9 +35,11 @@ pub data Demand { limit: Limit, usage: F64, x: F64, y: F64 }
 // The ground's greatest pressure, in MPa, and how much of the panel is off it.
 pub data Contact { pressure: F64, lifted_share: F64 }
 
-// The worst that happens to a panel in one case. There's no punching on a panel without feet, no
-// pressure unless the job limits it, and nothing to say of the ground under a panel that tips.
+// The worst that happens to a panel in one filling and case. Punching is always that with all racks
+// loaded, which is its worst. There's no punching on a panel without feet, no pressure unless the
+// job limits it, and nothing to say of the ground under a panel that tips.
 pub data Check {
+  filling: Filling,
   case: Case,
   bending: Demand,
   punching: Demand?,
@@ -45,16 +53,51 @@ pub data Envelope { field: Field, punchings: List<Punching> }
 
 pub data Survey { checks: List<Check>, envelope: Envelope }
 
+// What's worked out once for a filling, whatever the case.
+data Filled { filling: Filling, racks: Loading }
+
+// What's worked out once for a case, whatever the filling.
+data Visit { case: Case, wheels: List<Patch>, punching: Demand?, punchings: List<Punching> }
+
 pub spec fn Envelope.holds(self, flexural_strength: F64) -> Bool {
   every stress in @field.stresses { stress <= flexural_strength }
     and every punching in @punchings { punching.holds() }
 }
 
 // It's at least as bad at each point, and under each foot.
-pub spec fn Envelope.shows(self, floor: Floor, panel: Panel, feet: [Load], case: Case) -> Bool {
-  (bending_in(floor, panel, feet, case) is not some(bending)
+pub spec fn Envelope.shows(
+  self,
+  floor: Floor,
+  panel: Panel,
+  foot_levels: [Int],
+  filling: Filling,
+  case: Case,
+) -> Bool {
+  (bending_in(floor, panel, feet_in(floor, panel, foot_levels, filling), case) is not some(bending)
       or are_no_lower(@field.stresses, bending.field.stresses))
-    and are_no_better(@punchings, punchings_in(floor, panel, feet, case))
+    and are_no_better(
+      @punchings,
+      punchings_in(floor, panel, feet_on(floor, panel, foot_levels), case),
+    )
+}
+
+spec fn Survey.has(
+  self,
+  floor: Floor,
+  panel: Panel,
+  foot_levels: [Int],
+  filling: Filling,
+  case: Case,
+) -> Bool {
+  @envelope.shows(floor, panel, foot_levels, filling, case)
+    and any check in @checks { check.filling == filling and check.case == case }
+}
+
+// Each check passes just when it should, and the envelope shows no failure unless one of them does.
+spec fn Survey.is_truthful(self, floor: Floor, panel: Panel, foot_levels: [Int]) -> Bool {
+  (not @passes() or @envelope.holds(floor.strengths.flexural)) and every check in @checks {
+    check.passes() == panel_carries(floor, panel, foot_levels, check.filling, check.case)
+  }
 }
 
 spec fn Envelope.covers(self, other: Envelope) -> Bool {
@@ -82,63 +125,160 @@ pub fn Check.governing(self) -> Demand {
 }
 
 fn Demand.or_worse(self, other: Demand?) -> Demand {
-  if other is some(demand) and demand.severity() > @severity() { demand } else { self }
+  if other is some(demand) and demand.rank() < @rank() { demand } else { self }
 }
 
-pub fn Demand.severity(self) -> (F64, Int) { (@usage, -precedence(@limit)) }
+// The worst ranks first. This rounds up, so that a demand that fails never ties with one that
+// passes.
+fn Demand.rank(self) -> (F64, Int) { (-(@usage * tie_scale).ceil(), precedence(@limit)) }
+
+// How the check ranks by one of its demands.
+pub fn Check.rank(self, demand: Demand) -> ((F64, Int), (Int, Int), F64) {
+  (demand.rank(), @filling.precedence(), -demand.usage)
+}
 
 pub fn Survey.passes(self) -> Bool { @checks.all(check => check.passes()) }
 
 pub fn Survey.worst(self) -> Check { worst_by(@checks, check => check.governing()) }
 
 pub fn worst_by(checks: [Check], demand: fn(Check) -> Demand) -> Check {
-  checks.max_by(check => demand(check).severity()) else panic("there's a check")
+  checks.min_by(check => check.rank(demand(check))) else panic("there's a check")
 }
 
-// `foot_levels` says how many loaded levels are on each of the panel's feet.
+// `foot_levels` says how many levels are on each of the panel's feet when its rack is loaded.
 pub fn Survey.new(floor: Floor, panel: Panel, foot_levels: [Int], cases: [Case]) -> Survey {
-  // Every case is checked.
-  claim result.checks.size == cases.size
-  claim every i, check in result.checks { check.case == cases[i] }
-
-  // A check passes just when the panel carries that case.
-  spec loads = feet_on(floor, panel, foot_levels)
-  claim every i, check in result.checks {
-    check.passes() == panel_carries(floor, panel, loads, cases[i])
+  // Every case is checked, and a check passes just when the panel carries its filling and case.
+  claim every case in cases {
+    any check in result.checks { check.case == case }
   }
 
-  claim result.passes() == every case in cases { panel_carries(floor, panel, loads, case) }
-
-  // The envelope hides nothing from any case, and shows no failure unless there is one.
-  claim every case in cases { result.envelope.shows(floor, panel, loads, case) }
-  claim if result.passes() { result.envelope.holds(floor.strengths.flexural) }
-
-  feet = feet_on(floor, panel, foot_levels)
-  model = floor.models[panel.model]
-  racks = model.loaded(model.unloaded(), contacts(panel, feet))
-  (first, first_envelope) = solve(floor, panel, feet, racks, cases[0])
-  var checks: List<Check> = [first], envelope = first_envelope
-  while checks.size < cases.size {
-    invariant every i in 0..checks.size { envelope.shows(floor, panel, feet, cases[i]) }
-
-    batch = cases[checks.size..].first_items(batch_size)
-    solved = parallel.map(batch, case => solve(floor, panel, feet, racks, case))
-    envelope.include_all(solved)
-    checks.append(solved.map(((check, _)) => check))
+  claim every check in result.checks {
+    cases.has(check.case)
+      and check.passes() == panel_carries(floor, panel, foot_levels, check.filling, check.case)
   }
 
-  Survey { checks, envelope }
-}
+  claim result.passes() == every case in cases {
+    every filling: Filling { panel_carries(floor, panel, foot_levels, filling, case) }
+  }
 
-fn Envelope.include_all(edit self, solved: [(Check, Envelope)]) {
-  claim @covers(old self) and every (_, more) in solved { @covers(more) }
-  claim every strength: F64 {
-    if (old self).holds(strength) and every (_, more) in solved { more.holds(strength) } {
-      @holds(strength)
+  // The envelope hides nothing from any filling or case, and shows no failure unless there is one.
+  claim every case in cases {
+    every filling: Filling {
+      result.envelope.shows(floor, panel, foot_levels, filling, case)
     }
   }
 
-  for (_, more) in solved { @include(more) }
+  claim if result.passes() { result.envelope.holds(floor.strengths.flexural) }
+
+  Survey.in_fillings(
+    floor,
+    panel,
+    foot_levels,
+    distinct_fillings(panel.racks(), foot_levels),
+    cases,
+  )
+}
+
+pub fn Survey.in_fillings(
+  floor: Floor,
+  panel: Panel,
+  foot_levels: [Int],
+  fillings: [Filling],
+  cases: [Case],
+) -> Survey {
+  claim result.is_truthful(floor, panel, foot_levels)
+  claim every check in result.checks { cases.has(check.case) }
+  claim every case in cases {
+    every filling in fillings { result.has(floor, panel, foot_levels, filling, case) }
+  }
+
+  filled = parallel.map(fillings, filling => Filled(floor, panel, foot_levels, filling))
+  var survey = survey_case(floor, panel, foot_levels, filled, cases[0]), done = 1
+  while done < cases.size {
+    invariant survey.is_truthful(floor, panel, foot_levels)
+    invariant every check in survey.checks { cases.has(check.case) }
+    invariant every i in 0..done {
+      every filling in fillings { survey.has(floor, panel, foot_levels, filling, cases[i]) }
+    }
+
+    batch = cases[done..].first_items(batch_size)
+    survey.include_all(
+      parallel.map(batch, case => survey_case(floor, panel, foot_levels, filled, case))
+    )
+    done += batch.size
+  }
+
+  survey
+}
+
+spec fn Filled.is_of(self, floor: Floor, panel: Panel, foot_levels: [Int]) -> Bool {
+  model = floor.models.get(panel.model) else return false
+  feet = feet_in(floor, panel, foot_levels, @filling)
+  identical(@racks, model.loaded(model.unloaded(), contacts(panel, feet)))
+}
+
+fn Filled.new(floor: Floor, panel: Panel, foot_levels: [Int], filling: Filling) -> Filled {
+  model = floor.models[panel.model]
+  feet = feet_in(floor, panel, foot_levels, filling)
+  Filled { filling, racks: model.loaded(model.unloaded(), contacts(panel, feet)) }
+}
+
+fn survey_case(
+  floor: Floor,
+  panel: Panel,
+  foot_levels: [Int],
+  filled: [Filled],
+  case: Case,
+) -> Survey {
+  proved require every each in filled { each.is_of(floor, panel, foot_levels) }
+  claim result.is_truthful(floor, panel, foot_levels)
+  claim every check in result.checks { check.case == case }
+  claim every each in filled { result.has(floor, panel, foot_levels, each.filling, case) }
+
+  visit = Visit(floor, panel, foot_levels, case)
+  var survey = solve(floor, panel, foot_levels, filled[0], visit)
+  for i in 1..filled.size {
+    invariant survey.is_truthful(floor, panel, foot_levels)
+    invariant every check in survey.checks { check.case == case }
+    invariant every done in 0..i {
+      survey.has(floor, panel, foot_levels, filled[done].filling, case)
+    }
+
+    survey.include(solve(floor, panel, foot_levels, filled[i], visit))
+  }
+
+  survey
+}
+
+fn Visit.new(floor: Floor, panel: Panel, foot_levels: [Int], case: Case) -> Visit {
+  feet = feet_on(floor, panel, foot_levels)
+  wheels = wheels_on(floor, panel, case)
+  punchings = check_feet(feet, wheels, panel.area, floor.strengths)
+  Visit {
+    case,
+    wheels: contacts(panel, wheels),
+    punching: punching_demand(feet, punchings),
+    punchings,
+  }
+}
+
+fn Survey.include_all(edit self, others: [Survey]) {
+  claim identical(@checks, old @checks + others.flat_map(other => other.checks))
+  claim @envelope.covers(old @envelope)
+    and every other in others { @envelope.covers(other.envelope) }
+  claim every strength: F64 {
+    if (old @envelope).holds(strength)
+        and every other in others { other.envelope.holds(strength) } {
+      @envelope.holds(strength)
+    }
+  }
+
+  for other in others { @include(other) }
+}
+
+fn Survey.include(edit self, other: Survey) {
+  @checks.extend(other.checks)
+  @envelope.include(other.envelope)
 }
 
 simd fn Envelope.include(edit self, other: Envelope) {
@@ -152,33 +292,23 @@ simd fn Envelope.include(edit self, other: Envelope) {
   for i, edit punching in @punchings { punching = punching.or_worse(other.punchings[i]) }
 }
 
-fn solve(
-  floor: Floor,
-  panel: Panel,
-  feet: [Load],
-  racks: Loading,
-  case: Case,
-) -> (Check, Envelope) {
-  proved require panel.model < floor.models.size
-  proved require identical(
-    racks,
-    floor.models[panel.model].loaded(floor.models[panel.model].unloaded(), contacts(panel, feet)),
-  )
-  claim result.0.case == case
-  claim result.0.passes() == panel_carries(floor, panel, feet, case)
-  claim result.1.shows(floor, panel, feet, case)
-  claim if result.0.passes() { result.1.holds(floor.strengths.flexural) }
+fn solve(floor: Floor, panel: Panel, foot_levels: [Int], filled: Filled, visit: Visit) -> Survey {
+  proved require filled.is_of(floor, panel, foot_levels)
+  proved require identical(visit, Visit(floor, panel, foot_levels, visit.case))
+  claim result.is_truthful(floor, panel, foot_levels)
+  claim every check in result.checks { check.case == visit.case }
+  claim result.has(floor, panel, foot_levels, filled.filling, visit.case)
 
-  wheels = wheels_on(floor, panel, case)
-  punchings = check_feet(feet, wheels, panel.area, floor.strengths)
-  punching = punching_demand(feet, punchings)
+  Filled { filling, racks } = filled
+  Visit { case, wheels, punching, punchings } = visit
   model = floor.models[panel.model]
-  bent = model.solve(model.loaded(racks, contacts(panel, wheels))) else {
-    tipped = Check { case, bending: tipping(panel), punching }
-    return (tipped, Envelope { field: model.even_field(F64.infinity()), punchings })
+  bent = model.solve(model.loaded(racks, wheels)) else return Survey {
+    checks: [Check { filling, case, bending: tipping(panel), punching }],
+    envelope: Envelope { field: model.even_field(F64.infinity()), punchings },
   }
 
   check = Check {
+    filling,
     case,
     bending: bending_demand(floor, panel, bent.peak),
     punching,
@@ -187,7 +317,7 @@ fn solve(
     contact: Contact { pressure: bent.ground_pressure, lifted_share: bent.lifted_share },
   }
 
-  (check, Envelope { field: bent.field, punchings })
+  Survey { checks: [check], envelope: Envelope { field: bent.field, punchings } }
 }
 
 fn punching_demand(feet: [Load], punchings: [Punching]) -> Demand? {

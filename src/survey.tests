@@ -35,7 +35,7 @@ test "the envelope is the worst of the cases, over several batches" {
   whole = Survey(floor, panel, [2, 1], panel.cases)
   singles = panel.cases.map(case => Survey(floor, panel, [2, 1], [case]))
   expect panel.cases.size > batch_size + 1
-  expect whole.checks == singles.map(single => single.checks[0])
+  expect whole.checks == singles.flat_map(single => single.checks)
   for i, stress in whole.envelope.field.stresses {
     expect singles.map(single => single.envelope.field.stresses[i]).max_by(each => each) == stress
   }
@@ -57,6 +57,7 @@ test "a wheel beside a foot adds to its punching" {
 
 fn check_using(bending: F64, punching: F64, lift: F64, pressure: F64) -> Check {
   Check {
+    filling: :all_loaded,
     case: :away,
     bending: Demand { limit: :bending(:top), usage: bending, x: 0.0, y: 0.0 },
     punching: Demand { limit: :punching, usage: punching, x: 0.0, y: 0.0 },
@@ -88,4 +89,9 @@ test "ties go to bending, punching, lift and pressure, and tipping outranks them
     5,
     i => worst_by(checks[..i + 1], check => check.governing()).governing().limit,
   ) == [:pressure(1.0), :lift(1.0), :punching, :bending(:top), :tipping]
+}
+
+test "a check that only just fails is worse than one that just passes in an earlier filling" {
+  failing = Check { ..check_using(1.0 + F64.epsilon(), 0.0, 0.0, 0.0), filling: :all_empty }
+  expect worst_by([check_using(1.0, 0.0, 0.0, 0.0), failing], check => check.governing()) == failing
 }

@@ -1,0 +1,61 @@
+// Which racks are loaded, and which are empty. One rack's load can relieve the slab under another,
+// so a floor isn't always at its worst when they're all full.
+//
+// Here `racks` lists the rack that each of a panel's feet belongs to, and `foot_levels` says how
+// many levels are on each foot when its rack is loaded.
+
+// A rack is a position in the job's list of racks.
+pub type Filling = all_loaded | all_empty | one_empty(rack: Size) | only_loaded(rack: Size)
+
+pub fn Filling.loads(self, rack: Size) -> Bool {
+  match self {
+    :all_loaded => true
+    :all_empty => false
+    :one_empty(empty) => rack != empty
+    :only_loaded(loaded) => rack == loaded
+  }
+}
+
+// Of two fillings that are as bad, the one that comes first here is reported.
+pub fn Filling.precedence(self) -> (Int, Int) {
+  match self {
+    :all_loaded => (0, 0)
+    :all_empty => (1, 0)
+    :one_empty(rack) => (2, rack)
+    :only_loaded(rack) => (3, rack)
+  }
+}
+
+// The levels that it leaves on each foot.
+pub fn Filling.apply(self, racks: [Size], foot_levels: [Int]) -> List<Int> {
+  claim result.size == racks.size
+  claim every foot, rack in racks {
+    result[foot] == if @loads(rack) { foot_levels[foot] } else { 0 }
+  }
+
+  List.filled_by(racks.size, foot => if @loads(racks[foot]) { foot_levels[foot] } else { 0 })
+}
+
+// The fillings of one panel in order, but for any that loads it just as an earlier one does.
+pub fn distinct_fillings(racks: [Size], foot_levels: [Int]) -> List<Filling> {
+  // Any filling of the whole floor loads the panel as one of these does.
+  claim every filling: Filling {
+    any listed in result {
+      listed.apply(racks, foot_levels) == filling.apply(racks, foot_levels)
+    }
+  }
+
+  standing = Set.of(racks).keys().sorted()
+  var all: List<Filling> = [:all_loaded, :all_empty]
+  all.append(standing.map(rack => Filling.one_empty(rack)))
+  all.append(standing.map(rack => Filling.only_loaded(rack)))
+  var distinct = List<Filling>()
+  for filling in all {
+    levels = filling.apply(racks, foot_levels)
+    if not distinct.any(earlier => earlier.apply(racks, foot_levels) == levels) {
+      distinct.push(filling)
+    }
+  }
+
+  distinct
+}
