@@ -24,6 +24,10 @@ data Window { plate: Plate, gauges: Gauges }
 // Loads that have been placed on a model, with their detail.
 pub type Loading { patches: List<Patch>, detail: Curvatures }
 
+// One tile of a load, solved on both meshes of the window that starts at the given cell. That's
+// slow, so one that's to go on several loadings is kept.
+pub type Imprint { tile: Patch, x_cell: Int, y_cell: Int, fine: Curvatures, coarse: Curvatures }
+
 pub type Face = top | bottom
 
 // The greatest tensile stress in a panel, in MPa, and where it is.
@@ -96,9 +100,7 @@ pub fn Model.unloaded(self) -> Loading {
 pub fn Model.place(self, edit loading: Loading, contact: Patch) {
   claim identical(loading.patches, old loading.patches + @spread(contact))
 
-  spread = @spread(contact)
-  for tile in spread { @add_detail(edit loading.detail, tile) }
-  loading.patches.extend(spread)
+  for tile in @spread(contact) { @add(edit loading, @imprint(tile)) }
 }
 
 pub fn Model.loaded(self, take loading: Loading, contacts: [Patch]) -> Loading {
@@ -109,6 +111,23 @@ pub fn Model.loaded(self, take loading: Loading, contacts: [Patch]) -> Loading {
   )
 
   for contact in contacts { @place(edit loading, contact) }
+  loading
+}
+
+pub fn Model.imprints(self, contacts: [Patch]) -> List<Imprint> {
+  claim identical(
+    result.map(imprint => imprint.tile),
+    contacts.flat_map(contact => @spread(contact)),
+  )
+
+  contacts.flat_map(contact => @spread(contact)).map(tile => @imprint(tile))
+}
+
+// This is `loaded`, for contacts whose imprints are already made.
+pub fn Model.imprinted(self, take loading: Loading, imprints: [Imprint]) -> Loading {
+  claim identical(result.patches, old loading.patches + imprints.map(imprint => imprint.tile))
+
+  for imprint in imprints { @add(edit loading, imprint) }
   loading
 }
 
@@ -138,7 +157,7 @@ fn tiles(interval: Interval, axis: Axis) -> List<Interval> {
   List.filled_by(count, i => Interval.around(interval.low + (F64(i) + 0.5) * length, length))
 }
 
-fn Model.add_detail(self, edit detail: Curvatures, tile: Patch) {
+fn Model.imprint(self, tile: Patch) -> Imprint {
   mesh = @ground.plate.mesh
   x_cell = window_start(mesh.x, tile.x.middle())
   y_cell = window_start(mesh.y, tile.y.middle())
@@ -148,8 +167,13 @@ fn Model.add_detail(self, edit detail: Curvatures, tile: Patch) {
     force: tile.force,
   }
 
-  @paste(edit detail, x_cell, y_cell, 1.0, @fine.bend(in_window))
-  @paste(edit detail, x_cell, y_cell, -1.0, @coarse.bend(in_window))
+  Imprint { tile, x_cell, y_cell, fine: @fine.bend(in_window), coarse: @coarse.bend(in_window) }
+}
+
+fn Model.add(self, edit loading: Loading, imprint: Imprint) {
+  @paste(edit loading.detail, imprint.x_cell, imprint.y_cell, 1.0, imprint.fine)
+  @paste(edit loading.detail, imprint.x_cell, imprint.y_cell, -1.0, imprint.coarse)
+  loading.patches.push(imprint.tile)
 }
 
 // Adds a multiple of the curvatures in the window that starts at the given cell.

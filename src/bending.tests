@@ -133,3 +133,10 @@ test "a contact's tiles have its force and its centre, and are on the panel" (fe
     expect spread.all(tile => -1e-9 < tile.y.low and tile.y.high < 750.0 + 1e-9)
   }
 }
+
+test "imprints load a panel just as their contacts do" {
+  model = Model(3000.0, 2250.0, typical)
+  racks = model.loaded(model.unloaded(), [square_patch(900.0, 700.0, 100.0, force)])
+  wheels = [square_patch(1200.0, 900.0, 600.0, force), square_patch(2950.0, 50.0, 100.0, force)]
+  expect model.imprinted(racks, model.imprints(wheels)) == model.loaded(racks, wheels)
+}

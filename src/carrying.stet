@@ -51,7 +51,8 @@ pub spec fn panel_carries(
 pub spec fn bending_in(floor: Floor, panel: Panel, feet: [Load], case: Case) -> Bending? {
   model = try floor.models.get(panel.model)
   racks = model.loaded(model.unloaded(), contacts(panel, feet))
-  model.solve(model.loaded(racks, contacts(panel, wheels_on(floor, panel, case))))
+  wheels = model.imprints(contacts(panel, wheels_on(floor, panel, case)))
+  model.solve(model.imprinted(racks, wheels))
 }
 
 pub spec fn punchings_in(floor: Floor, panel: Panel, feet: [Load], case: Case) -> [Punching] {

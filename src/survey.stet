@@ -1,14 +1,13 @@
 // Checks one panel against every limit, in each filling of its racks, with the forklift at each of
 // a list of places.
 import parallel
-import ./bending { Bending, Face, Field, Loading, Peak }
+import ./bending { Bending, Face, Field, Imprint, Loading, Peak }
 import ./carrying { bending_in, panel_carries, punchings_in }
 import ./concrete
 import ./fillings { Filling, distinct_fillings }
 import ./floor { Case, Floor, Panel }
 import ./geometry { Load }
 import ./loads { contacts, feet_in, feet_on, wheels_on }
-import ./mesh { Patch }
 import ./punching { Punching, check_feet }
 
 // Cases are solved this many at a time, so that only so many stress fields are in memory.
@@ -57,7 +56,7 @@ pub data Survey { checks: List<Check>, envelope: Envelope }
 data Filled { filling: Filling, racks: Loading }
 
 // What's worked out once for a case, whatever the filling.
-data Visit { case: Case, wheels: List<Patch>, punching: Demand?, punchings: List<Punching> }
+data Visit { case: Case, wheels: List<Imprint>, punching: Demand?, punchings: List<Punching> }
 
 pub spec fn Envelope.holds(self, flexural_strength: F64) -> Bool {
   every stress in @field.stresses { stress <= flexural_strength }
@@ -256,7 +255,7 @@ fn Visit.new(floor: Floor, panel: Panel, foot_levels: [Int], case: Case) -> Visi
   punchings = check_feet(feet, wheels, panel.area, floor.strengths)
   Visit {
     case,
-    wheels: contacts(panel, wheels),
+    wheels: floor.models[panel.model].imprints(contacts(panel, wheels)),
     punching: punching_demand(feet, punchings),
     punchings,
   }
@@ -302,7 +301,7 @@ fn solve(floor: Floor, panel: Panel, foot_levels: [Int], filled: Filled, visit: 
   Filled { filling, racks } = filled
   Visit { case, wheels, punching, punchings } = visit
   model = floor.models[panel.model]
-  bent = model.solve(model.loaded(racks, wheels)) else return Survey {
+  bent = model.solve(model.imprinted(racks, wheels)) else return Survey {
     checks: [Check { filling, case, bending: tipping(panel), punching }],
     envelope: Envelope { field: model.even_field(F64.infinity()), punchings },
   }
