@@ -5,6 +5,7 @@
 // fails, the worst position in each filling joins the suspects, and the search runs again.
 import parallel
 import ./carrying { carries, carries_case, panel_carries }
+import ./fillings { distinct_fillings }
 import ./floor { Case, Floor, Panel }
 import ./layout { PanelId }
 import ./levels { highest, on_feet, one_more }
@@ -170,7 +171,10 @@ pub fn Assessment.obstacle(self, floor: Floor, rack: Size) -> Obstacle? {
 
     if not panel.racks().has(rack) { continue }
     foot_levels = on_feet(panel.racks(), one_more(levels, rack))
-    check = Survey(floor, panel, foot_levels, panel.cases).worst()
+
+    // The fillings that leave this rack empty are as they were, so they still pass.
+    changed = distinct_fillings(panel.racks(), foot_levels).filter(filling => filling.loads(rack))
+    check = Survey.in_fillings(floor, panel, foot_levels, changed, panel.cases).worst()
     if not check.passes() { failures.push(Obstacle { panel: panel.id, check }) }
   }
 
