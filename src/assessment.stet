@@ -62,6 +62,7 @@ pub fn Assessment.new(floor: Floor) -> Assessment {
   }
 
   feet = floor.panels.map(panel => panel.racks())
+  prove every number, panel in floor.panels { feet[number] == panel.racks() }
   var suspects = empty.map(survey => first_suspects(survey))
   loop {
     invariant suspects.size == floor.panels.size
@@ -80,8 +81,14 @@ pub fn Assessment.new(floor: Floor) -> Assessment {
           floor.panels[panel],
           on_feet(feet[panel], one_more(proposed, rack)),
           suspects[panel],
-        ) is not none {
-          not carries(floor, one_more(proposed, rack))
+        ) is some(check) {
+          not carries_case(
+            floor,
+            floor.panels[panel],
+            one_more(proposed, rack),
+            check.filling,
+            check.case,
+          ) and not carries(floor, one_more(proposed, rack))
         }
       }
     }
@@ -109,6 +116,10 @@ fn failing_check(floor: Floor, panel: Panel, foot_levels: [Int], cases: [Case]) 
 
 // The worst case of each filling that fails.
 fn worst_failures(survey: Survey) -> List<Case> {
+  claim every case in result {
+    any check in survey.checks { check.case == case }
+  }
+
   var cases = List<Case>()
   for _, checks in survey.checks
       .filter(check => not check.passes())

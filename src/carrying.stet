@@ -38,6 +38,7 @@ pub spec fn panel_carries(
   filling: Filling,
   case: Case,
 ) -> Bool {
+  opaque
   bending_in(floor, panel, feet_in(floor, panel, foot_levels, filling), case) is some(bending)
     and bending.lift <= F64(floor.job.limits.lift_mm)
     and (floor.job.limits.ground_kpa is not some(limit) or bending.ground_kpa() <= F64(limit))

@@ -28,6 +28,7 @@ pub fn Filling.precedence(self) -> (Int, Int) {
 
 // The levels that it leaves on each foot.
 pub fn Filling.apply(self, racks: [Size], foot_levels: [Int]) -> List<Int> {
+  require foot_levels.size == racks.size
   claim result.size == racks.size
   claim every foot, rack in racks {
     result[foot] == if @loads(rack) { foot_levels[foot] } else { 0 }
@@ -38,6 +39,9 @@ pub fn Filling.apply(self, racks: [Size], foot_levels: [Int]) -> List<Int> {
 
 // The fillings of one panel in order, but for any that loads it just as an earlier one does.
 pub fn distinct_fillings(racks: [Size], foot_levels: [Int]) -> List<Filling> {
+  require foot_levels.size == racks.size
+  claim not result.is_empty()
+
   // Any filling of the whole floor loads the panel as one of these does.
   claim every filling: Filling {
     any listed in result {
@@ -49,8 +53,26 @@ pub fn distinct_fillings(racks: [Size], foot_levels: [Int]) -> List<Filling> {
   var all: List<Filling> = [:all_loaded, :all_empty]
   all.append(standing.map(rack => Filling.one_empty(rack)))
   all.append(standing.map(rack => Filling.only_loaded(rack)))
+  prove every rack in racks { standing.has(rack) }
+  prove every i, rack in standing {
+    all[2 + i] == :one_empty(rack) and all[2 + standing.size + i] == :only_loaded(rack)
+  }
+
+  prove every rack in racks { all.has(:one_empty(rack)) and all.has(:only_loaded(rack)) }
+  prove every filling: Filling {
+    all.has(filling)
+      or filling.apply(racks, foot_levels) == all[0].apply(racks, foot_levels)
+      or filling.apply(racks, foot_levels) == all[1].apply(racks, foot_levels)
+  }
+
   var distinct = List<Filling>()
-  for filling in all {
+  for done, filling in all {
+    invariant every i in 0..done {
+      any listed in distinct {
+        listed.apply(racks, foot_levels) == all[i].apply(racks, foot_levels)
+      }
+    }
+
     levels = filling.apply(racks, foot_levels)
     if not distinct.any(earlier => earlier.apply(racks, foot_levels) == levels) {
       distinct.push(filling)

@@ -1,5 +1,7 @@
 // Checks one panel against every limit, in each filling of its racks, with the forklift at each of
 // a list of places.
+part proofs/survey
+
 import parallel
 import ./bending { Bending, Face, Field, Imprint, Loading, Peak }
 import ./carrying { bending_in, panel_carries, punchings_in }
@@ -88,12 +90,14 @@ spec fn Survey.has(
   filling: Filling,
   case: Case,
 ) -> Bool {
+  opaque
   @envelope.shows(floor, panel, foot_levels, filling, case)
     and any check in @checks { check.filling == filling and check.case == case }
 }
 
 // Each check passes just when it should, and the envelope shows no failure unless one of them does.
 spec fn Survey.is_truthful(self, floor: Floor, panel: Panel, foot_levels: [Int]) -> Bool {
+  opaque
   (not @passes() or @envelope.holds(floor.strengths.flexural)) and every check in @checks {
     check.passes() == panel_carries(floor, panel, foot_levels, check.filling, check.case)
   }
@@ -169,13 +173,16 @@ pub fn Survey.new(floor: Floor, panel: Panel, foot_levels: [Int], cases: [Case])
 
   claim if result.passes() { result.envelope.holds(floor.strengths.flexural) }
 
-  Survey.in_fillings(
-    floor,
-    panel,
-    foot_levels,
-    distinct_fillings(panel.racks(), foot_levels),
-    cases,
-  )
+  fillings = distinct_fillings(panel.racks(), foot_levels)
+  survey = Survey.in_fillings(floor, panel, foot_levels, fillings, cases)
+  prove every case in cases { survey.has(floor, panel, foot_levels, fillings[0], case) }
+  prove if survey.passes() {
+    every case in cases {
+      every filling in fillings { panel_carries(floor, panel, foot_levels, filling, case) }
+    }
+  }
+
+  survey
 }
 
 pub fn Survey.in_fillings(
@@ -201,9 +208,11 @@ pub fn Survey.in_fillings(
     }
 
     batch = cases[done..].first_items(batch_size)
-    survey.include_all(
-      parallel.map(batch, case => survey_case(floor, panel, foot_levels, filled, case))
-    )
+    solved =
+      parallel.filled_by(batch.size, i => survey_case(floor, panel, foot_levels, filled, batch[i]))
+    spec before = survey
+    survey.include_all(solved)
+    proof keeps_everything(floor, panel, foot_levels, survey, before, solved)
     done += batch.size
   }
 
@@ -217,6 +226,8 @@ spec fn Filled.is_of(self, floor: Floor, panel: Panel, foot_levels: [Int]) -> Bo
 }
 
 fn Filled.new(floor: Floor, panel: Panel, foot_levels: [Int], filling: Filling) -> Filled {
+  claim result.filling == filling and result.is_of(floor, panel, foot_levels)
+
   model = floor.models[panel.model]
   feet = feet_in(floor, panel, foot_levels, filling)
   Filled { filling, racks: model.loaded(model.unloaded(), contacts(panel, feet)) }
@@ -249,7 +260,16 @@ fn survey_case(
   survey
 }
 
+spec fn Visit.is_of(self, floor: Floor, panel: Panel, foot_levels: [Int]) -> Bool {
+  model = floor.models.get(panel.model) else return false
+  identical(@wheels, model.imprints(contacts(panel, wheels_on(floor, panel, @case))))
+    and identical(@punchings, punchings_in(floor, panel, feet_on(floor, panel, foot_levels), @case))
+    and is_met(@punching) == every punching in @punchings { punching.holds() }
+}
+
 fn Visit.new(floor: Floor, panel: Panel, foot_levels: [Int], case: Case) -> Visit {
+  claim result.case == case and result.is_of(floor, panel, foot_levels)
+
   feet = feet_on(floor, panel, foot_levels)
   wheels = wheels_on(floor, panel, case)
   punchings = check_feet(feet, wheels, panel.area, floor.strengths)
@@ -261,16 +281,20 @@ fn Visit.new(floor: Floor, panel: Panel, foot_levels: [Int], case: Case) -> Visi
   }
 }
 
-fn Survey.include_all(edit self, others: [Survey]) {
-  claim identical(@checks, old @checks + others.flat_map(other => other.checks))
-  claim @envelope.covers(old @envelope)
+spec fn Survey.joins(self, first: Survey, others: [Survey]) -> Bool {
+  identical(@checks, first.checks + others.flat_map(other => other.checks))
+    and @envelope.covers(first.envelope)
     and every other in others { @envelope.covers(other.envelope) }
-  claim every strength: F64 {
-    if (old @envelope).holds(strength)
-        and every other in others { other.envelope.holds(strength) } {
-      @envelope.holds(strength)
+    and every strength: F64 {
+      if first.envelope.holds(strength)
+          and every other in others { other.envelope.holds(strength) } {
+        @envelope.holds(strength)
+      }
     }
-  }
+}
+
+fn Survey.include_all(edit self, others: [Survey]) {
+  claim @joins(old self, others)
 
   for other in others { @include(other) }
 }
@@ -293,7 +317,7 @@ simd fn Envelope.include(edit self, other: Envelope) {
 
 fn solve(floor: Floor, panel: Panel, foot_levels: [Int], filled: Filled, visit: Visit) -> Survey {
   proved require filled.is_of(floor, panel, foot_levels)
-  proved require identical(visit, Visit(floor, panel, foot_levels, visit.case))
+  proved require visit.is_of(floor, panel, foot_levels)
   claim result.is_truthful(floor, panel, foot_levels)
   claim every check in result.checks { check.case == visit.case }
   claim result.has(floor, panel, foot_levels, filled.filling, visit.case)
