@@ -53,6 +53,8 @@ pub fn distinct_fillings(racks: [Size], foot_levels: [Int]) -> List<Filling> {
   var all: List<Filling> = [:all_loaded, :all_empty]
   all.append(standing.map(rack => Filling.one_empty(rack)))
   all.append(standing.map(rack => Filling.only_loaded(rack)))
+
+  // A filling that names a rack which isn't on the panel leaves it all loaded or all empty.
   prove every rack in racks { standing.has(rack) }
   prove every i, rack in standing {
     all[2 + i] == :one_empty(rack) and all[2 + standing.size + i] == :only_loaded(rack)

@@ -201,6 +201,7 @@ pub fn Survey.in_fillings(
   filled = parallel.map(fillings, filling => Filled(floor, panel, foot_levels, filling))
   var survey = survey_case(floor, panel, foot_levels, filled, cases[0]), done = 1
   while done < cases.size {
+    // The claims hold of the cases that are done.
     invariant survey.is_truthful(floor, panel, foot_levels)
     invariant every check in survey.checks { cases.has(check.case) }
     invariant every i in 0..done {
@@ -248,8 +249,9 @@ fn survey_case(
   visit = Visit(floor, panel, foot_levels, case)
   var survey = solve(floor, panel, foot_levels, filled[0], visit)
   for i in 1..filled.size {
-    invariant survey.is_truthful(floor, panel, foot_levels)
+    // The claims hold of the fillings that are done.
     invariant every check in survey.checks { check.case == case }
+    invariant survey.is_truthful(floor, panel, foot_levels)
     invariant every done in 0..i {
       survey.has(floor, panel, foot_levels, filled[done].filling, case)
     }
