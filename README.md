@@ -77,10 +77,11 @@ two empty, or single empty bays. It leaves out reinforcement, dowels and curling
 
 ## How far to trust it
 
-The floor *carries* some levels if, with all racks loaded together, no panel tips and every computed
-stress and punching force is within its strength. That has to hold with no forklift, and at every
-tested position that puts a wheel on the panel. Each foot has the factored load of its own rack's
-levels, and the panel has its factored part of every wheel. The definition is in
+The floor *carries* some levels if, in every filling, no panel tips, every computed stress is within
+its strength, and the computed lift and ground pressure are within the job's limits. Every punching
+force must be within its strength with all racks loaded. That has to hold with no forklift, and at
+every tested position that puts a wheel on the panel. Each foot has the factored load of its own
+rack, loaded or empty, and the panel has its factored part of every wheel. The definition is in
 [src/carrying.stet](src/carrying.stet).
 
 **Proved,** for every run that finishes, from the job as it was read:
@@ -94,15 +95,17 @@ levels, and the panel has its factored part of every wheel. The definition is in
   Placing the feet refuses nothing else but a joint that's off the slab or a panel that's too narrow.
 - **Ground.** Its pressure is never negative, and is zero at each spring where the settled shape has
   lifted. The stresses are taken from that same shape, plus a local correction around each load.
+  No spring lifts further or presses harder than the numbers that are held to the limits, but for
+  rounding the pressure to a pascal.
 - **Forklift.** Every position has all of the job's wheels, with their loads, inside its aisle. It's
   driven both ways along every aisle. For any place where it fits, facing along x or y, it's tried
   with that heading less than a step away along the aisle.
 - **Wheels at joints.** The panels' parts of a wheel add up to exactly its area, and each part has
   its area's share of the load, but for rounding.
 - **Report.** The numbers behind the map and the punching rows are those at the allowable levels, or
-  with the racks empty if there are none. Each is at least as bad as at any tested position, and none
-  is a failure if there are levels. After a report, the exit code is 0 only if the floor carries all
-  that was asked for.
+  with the racks empty if there are none. Each is at least as bad as at any tested position, and the
+  map's as in any filling. None is a failure if there are levels. After a report, the exit code is 0
+  only if the floor carries all that was asked for.
 
 **Checked on every solve** of a panel that doesn't tip. The run stops if one doesn't hold:
 - The ground's push balances the loads, in force and in moment, to 0.1%.
@@ -116,11 +119,14 @@ levels, and the panel has its factored part of every wheel. The definition is in
   That last test covers the local correction, which is worked out on attached springs. Lifting
   matches the exact answers for a rigid footing and a weightless beam, and tipping the footing's. On a
   small panel that's mostly off the ground, a stress can be out by 10 to 15% either way.
+- That the computed lift and pressure are right. The levels that they allow on a rigid footing match
+  its formulas to 10% of the limit.
+- That emptying a rack never makes punching worse, which is why that's only worked out all loaded.
 - The strengths and the punching perimeters, against the code's table and hand calculations. Which
   loads share a perimeter, against a version that tries every choice of them.
 - The floor's other forklift stops: across an aisle, at its ends, at joints and in line with feet.
 - Reading the job, and refusing an aisle or a panel that's too large only when it should be.
 - Turning the numbers into the map and the tables. On random floors of four panels, the printed
-  levels, stresses and punching checks match a plain version's, and so does the worst check with one
-  more level.
+  levels, stresses, fillings and punching checks match a plain version's, and so does the worst check
+  with one more level.
 - That a run finishes, and isn't stopped by one of the checks above.
