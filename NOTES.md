@@ -1,7 +1,7 @@
 # Notes
 
 ## Open questions about the spec
-None.
+- **Is 40 minutes too long for a 30 m panel with ten limited racks?** The fillings add a quarter to a half on 6 m panels, but make that one seven times slower. "With one more level" tries every position in every filling that loads the rack, so its work grows with the square of the racks on a panel. The alternative is to try only the likeliest for that column. The levels would be the same, but the column could understate an overload.
 
 ## Rules that must always hold
 1. The ground never pulls the slab down, and what it pushes up balances the loads.

@@ -25,9 +25,19 @@ With no file it reads standard input, and `--map-size 300` draws a larger map. I
 every rack gets the levels that were asked for, 1 if not, 2 if the job is refused, and 3 if the
 report couldn't be written. A closed pipe ends it with 141.
 
-On four cores, the example takes two seconds, and a floor of 120 m by 60 m in 6 m panels about a
-minute. Large panels are slower: one that's 30 m square takes about five minutes. So does a panel
-with a hundred feet that are out of line with each other, and close enough to punch through together.
+These times are on four cores, with most or all of the racks limited. The fillings add little to a
+panel with two racks, but each further rack brings two more of them.
+
+| Floor | Racks on a panel | Time | Against all loaded alone |
+|-|-:|-:|-:|
+| The example | 2 | 3 s | 1.25 times |
+| 120 m by 60 m, in 6 m panels | 2 | 45 s | 1.5 times |
+| One panel, 12 m square | 4 | 15 s | 3 times |
+| One panel, 18 m square | 6 | 2.5 min | 4 times |
+| One panel, 30 m square | 10 | 40 min | 7 times |
+
+The last takes five minutes if no rack is limited. Many feet that are out of line with each other,
+and close enough to punch through together, are slow too: fifty on a panel take 100 s.
 
 ## The job file
 
