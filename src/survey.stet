@@ -256,7 +256,10 @@ fn survey_case(
       survey.has(floor, panel, foot_levels, filled[done].filling, case)
     }
 
-    survey.include(solve(floor, panel, foot_levels, filled[i], visit))
+    solved = solve(floor, panel, foot_levels, filled[i], visit)
+    spec before = survey
+    survey.include(solved)
+    proof keeps_everything(floor, panel, foot_levels, survey, before, [solved])
   }
 
   survey
