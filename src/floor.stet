@@ -7,6 +7,7 @@ import ./concrete { Strengths }
 import ./forklift { Heading, Position, is_clear, is_in_aisle, is_tried }
 import ./geometry { Edges, Mm, Rect }
 import ./job { Job, Refused }
+import ./joints { Joint, named_joints }
 import ./layout { Foot, Layout, PanelId, entries }
 import ./plate { Properties }
 
@@ -23,6 +24,7 @@ pub data Panel { id: PanelId, area: Rect, model: Size, feet: List<Foot>, cases: 
 pub type Floor {
   pub readonly job: Job,
   pub readonly layout: Layout,
+  pub readonly joints: List<Joint>,  // Those that pass load.
   pub readonly properties: Properties,
   pub readonly strengths: Strengths,
   pub readonly positions: List<Position>,
@@ -137,6 +139,7 @@ pub fn Floor.new(take job: Job) -> Floor {
   }
 
   layout = Layout(job)
+  joints = named_joints(job.joints)
   properties = concrete.properties(job)
   positions = forklift.positions(job, layout)
   var panels = List<Panel>(), sizes = List<(Mm, Mm)>()
@@ -171,7 +174,7 @@ pub fn Floor.new(take job: Job) -> Floor {
   }
 
   models = parallel.map(sizes, ((length, width)) => Model(F64(length), F64(width), properties))
-  Floor { strengths: Strengths(job), job, layout, properties, positions, panels, models }
+  Floor { strengths: Strengths(job), job, layout, joints, properties, positions, panels, models }
 }
 
 spec fn is_cut_from(layout: Layout, panel: Panel) -> Bool {

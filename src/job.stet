@@ -12,6 +12,8 @@ pub type Thickness = Int where 50 <= it <= 1000
 pub type Levels = Int where 1 <= it <= 100
 pub type LiftLimit = Int where 1 <= it <= 25
 pub type PressureLimit = Int where 1 <= it <= 10_000
+pub type TransferPercent = Int where 1 <= it <= 25
+pub type ShearCapacity = Int where 1 <= it <= 1000
 pub type Kilonewtons = F64 where 0.0 <= it <= 1000.0, "must be 0 to 1000"
 pub type Strength = F64 where 12.0 <= it <= 90.0, "must be 12 to 90"
 pub type FlexuralStrength = F64 where 1.0 <= it <= 15.0, "must be 1 to 15"
@@ -38,7 +40,21 @@ pub data Slab is Json {
 }
 
 // Each joint runs right across the slab, at the given x or y.
-pub data Joints is Json { x_mm: List<Coordinate> = [], y_mm: List<Coordinate> = [] }
+pub data Joints is Json {
+  x_mm: List<Coordinate> = [],
+  y_mm: List<Coordinate> = [],
+  transfer: List<Transfer> = [],
+}
+
+// Joints that pass load alike. Any number is read as a place, so that a refusal can name it.
+pub data Transfer {
+  x_mm: List<Int> = [],
+  y_mm: List<Int> = [],
+  percent: TransferPercent,
+  capacity_kn_per_m: ShearCapacity? = none,
+} where not x_mm.is_empty() or not y_mm.is_empty(), "must name at least one joint"
+
+pub Transfer is Json { null_is_none = false }
 
 pub data Rack is Json { name: Name, levels: Levels, feet: List<Feet> }
 

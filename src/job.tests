@@ -53,6 +53,40 @@ test "a limit that isn't a number is refused, and isn't taken as left out" {
   expect read_limits("\{\"{field}\": {value}}").starts_with("\"limits.{field}\": ")
 }
 
+fn read_transfer(transfer: Str) -> Text {
+  refusal_after(`"x_mm": [2000]`, "\"x_mm\": [2000], \"transfer\": {transfer}")
+    .trim_prefix(`"joints.transfer`)
+}
+
+test read_transfer {
+  `[]`                                        => "accepted"
+  `[{"x_mm": [2000], "percent": 1, "capacity_kn_per_m": 1}]` => "accepted"
+  `[{"x_mm": [2000], "y_mm": [], "percent": 25, "capacity_kn_per_m": 1000}]` => "accepted"
+  `[{"x_mm": [2000], "percent": 0}]`          => `[0].percent": must be 1 to 25`
+  `[{"x_mm": [2000], "percent": 26}]`         => `[0].percent": must be 1 to 25`
+  `[{"x_mm": [2000], "percent": 2.5}]`        => `[0].percent": must be a whole number`
+  `[{"percent": 25}]`                         => `[0]": must name at least one joint`
+  `[{"x_mm": [], "y_mm": [], "percent": 25}]` => `[0]": must name at least one joint`
+}
+
+test "a capacity is a whole number from 1 to 1000, and nothing else is taken as left out" {
+  value = each("0", "1001", "2.5", "null", `"5"`)
+  expect read_transfer("[\{\"x_mm\": [2000], \"percent\": 25, \"capacity_kn_per_m\": {value}}]")
+    .starts_with(`[0].capacity_kn_per_m": `)
+}
+
+test "a transfer of any other shape is refused" {
+  transfer = each(
+    "null",
+    `{"x_mm": [2000], "percent": 25}`,
+    `[{"x_mm": [2000]}]`,
+    `[{"x_mm": [2000], "y_mm": null, "percent": 25}]`,
+    `[{"x_mm": [2000], "percent": 25, "capacity": 40}]`,
+  )
+
+  expect read_transfer(transfer) != "accepted"
+}
+
 test "nothing that would be checked can be left empty" {
   job = small_job()
   expect refusal(json.encode(Job { ..job, racks: [] })) == "there must be at least one rack"
