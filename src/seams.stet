@@ -1,0 +1,100 @@
+// What a load passes across a joint. This is a design rule, and not a solution of joined panels.
+//
+// A *seam* is the stretch of a named joint between two panels. Both panels work from the same seam
+// and the same passes, so what one gives, the other gets.
+import ./concrete
+import ./geometry { Load, Mm, Rect, Span }
+import ./job { Job }
+import ./joints { Joint }
+import ./layout { Layout }
+
+// `before` and `after` are the two panels' spans across the joint, and `along` is the one they
+// share.
+pub data Seam { joint: Joint, before: Span, after: Span, along: Span }
+
+pub type Side = before | after
+
+// The slab's thickness sizes the strips. Its radius of relative stiffness is the gap at which a
+// load passes nothing.
+pub data Reach { thickness: Mm, radius: F64 }
+
+// A force in newtons that goes from the panel before the joint to the one after it, spread evenly
+// along part of a seam. It's negative if it goes the other way.
+pub data Pass { along: Span, force: F64 }
+
+pub fn Reach.new(job: Job) -> Reach {
+  Reach {
+    thickness: Mm(job.slab.thickness_mm),
+    radius: concrete.properties(job).stiffness_radius(),
+  }
+}
+
+// In the order of the joints, and from the origin along each.
+pub fn seams_of(joints: [Joint], layout: Layout) -> List<Seam> {
+  joints.flat_map(joint => seams_along(joint, layout))
+}
+
+fn seams_along(joint: Joint, layout: Layout) -> List<Seam> {
+  across = if joint.axis is :x { layout.columns } else { layout.rows }
+  along = if joint.axis is :x { layout.rows } else { layout.columns }
+  edge = across.edges.find(Mm(joint.at)) else panic("every joint divides the slab")
+  (before, after) = (across.strip(edge - 1), across.strip(edge))
+  List.filled_by(along.count(), i => Seam { joint, before, after, along: along.strip(i) })
+}
+
+fn Seam.rect(self, across: Span, along: Span) -> Rect {
+  if @joint.axis is :x { Rect { x: across, y: along } } else { Rect { x: along, y: across } }
+}
+
+// An area's spans across the joint and along it.
+fn Seam.spans(self, area: Rect) -> (Span, Span) {
+  if @joint.axis is :x { (area.x, area.y) } else { (area.y, area.x) }
+}
+
+pub fn Seam.panel(self, side: Side) -> Rect {
+  @rect(if side is :before { @before } else { @after }, @along)
+}
+
+pub fn Seam.borders(self, panel: Rect) -> Bool {
+  panel == @panel(:before) or panel == @panel(:after)
+}
+
+// The clear gap from the joint to an area that's on one side of it.
+fn Seam.gap(self, area: Rect) -> Mm {
+  (across, _) = @spans(area)
+  max(@before.high - across.high, across.low - @after.low)
+}
+
+// Whether a load on this area passes anything across the seam.
+pub fn Seam.takes(self, area: Rect, reach: Reach) -> Bool {
+  (@panel(:before).holds(area) or @panel(:after).holds(area)) and F64(@gap(area)) < reach.radius
+}
+
+pub fn Seam.pass(self, load: Load, reach: Reach) -> Pass? {
+  if not @takes(load.area, reach) { return none }
+  gap = @gap(load.area)
+  (_, along) = @spans(load.area)
+  margin = gap + reach.thickness
+  force = load.force * F64(@joint.percent) / 100.0 * (1.0 - F64(gap) / reach.radius)
+  Pass {
+    along: Span {
+      low: max(along.low - margin, @along.low),
+      high: min(along.high + margin, @along.high),
+    },
+    force: if @panel(:before).holds(load.area) { force } else { -force },
+  }
+}
+
+// The strip that a pass puts on one of the seam's two panels.
+pub fn Seam.strip(self, pass: Pass, panel: Rect, reach: Reach) -> Load {
+  require @borders(panel)
+
+  width = reach.thickness.div(2, :half_even)
+  if panel == @panel(:before) {
+    across = Span { low: @before.high - width, high: @before.high }
+    Load { area: @rect(across, pass.along), force: -pass.force }
+  } else {
+    across = Span { low: @after.low, high: @after.low + width }
+    Load { area: @rect(across, pass.along), force: pass.force }
+  }
+}
