@@ -96,7 +96,7 @@ pub fn Model.unloaded(self) -> Loading {
   Loading { patches: [], detail: Curvatures { xx: zeros, yy: zeros, xy: zeros } }
 }
 
-// Adds a load that presses on the top of the panel, and lies wholly inside it.
+// Adds a load that lies wholly inside the panel.
 pub fn Model.place(self, edit loading: Loading, contact: Patch) {
   claim identical(loading.patches, old loading.patches + @spread(contact))
 

@@ -5,7 +5,7 @@ import ./fillings { Filling }
 import ./floor { Case, Floor, Panel }
 import ./geometry { Load }
 import ./levels { on_feet }
-import ./loads { contacts, feet_in, feet_on, wheels_on }
+import ./loads { contacts, feet_on, forklift_loads, rack_loads, wheels_on }
 import ./punching { Punching, check_feet }
 
 // In every filling of the racks, every panel carries every one of its cases.
@@ -39,7 +39,7 @@ pub spec fn panel_carries(
   case: Case,
 ) -> Bool {
   opaque
-  bending_in(floor, panel, feet_in(floor, panel, foot_levels, filling), case) is some(bending)
+  bending_in(floor, panel, filling.apply(panel.racks(), foot_levels), case) is some(bending)
     and bending.lift <= F64(floor.job.limits.lift_mm)
     and (floor.job.limits.ground_kpa is not some(limit) or bending.ground_kpa() <= F64(limit))
     and every stress in bending.field.stresses { stress <= floor.strengths.flexural }
@@ -48,14 +48,14 @@ pub spec fn panel_carries(
     }
 }
 
-// This is none if the panel tips.
-pub spec fn bending_in(floor: Floor, panel: Panel, feet: [Load], case: Case) -> Bending? {
+// This counts what's passed across the panel's seams. It's none if the panel tips.
+pub spec fn bending_in(floor: Floor, panel: Panel, foot_levels: [Int], case: Case) -> Bending? {
   model = try floor.models.get(panel.model)
-  racks = model.loaded(model.unloaded(), contacts(panel, feet))
-  wheels = model.imprints(contacts(panel, wheels_on(floor, panel, case)))
+  racks = model.loaded(model.unloaded(), contacts(panel, rack_loads(floor, panel, foot_levels)))
+  wheels = model.imprints(contacts(panel, forklift_loads(floor, panel, case)))
   model.solve(model.imprinted(racks, wheels))
 }
 
 pub spec fn punchings_in(floor: Floor, panel: Panel, feet: [Load], case: Case) -> [Punching] {
-  check_feet(feet, wheels_on(floor, panel, case), panel.area, floor.strengths)
+  check_feet(feet, wheels_on(floor, panel.area, case), panel.area, floor.strengths)
 }

@@ -1,8 +1,8 @@
 // Which racks are loaded, and which are empty. One rack's load can relieve the slab under another,
 // so a floor isn't always at its worst when they're all full.
 //
-// Here `racks` lists the rack that each of a panel's feet belongs to, and `foot_levels` says how
-// many levels are on each foot when its rack is loaded.
+// Here `racks` lists the rack of each foot that stands on a panel or passes load to it, and
+// `foot_levels` says how many levels are on each foot when its rack is loaded.
 
 // A rack is a position in the job's list of racks.
 pub type Filling = all_loaded | all_empty | one_empty(rack: Size) | only_loaded(rack: Size)

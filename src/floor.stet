@@ -10,6 +10,7 @@ import ./job { Job, Refused }
 import ./joints { Joint, named_joints }
 import ./layout { Foot, Layout, PanelId, entries }
 import ./plate { Properties }
+import ./seams { Reach, Seam, seams_of }
 
 // This is a 200 mm panel that's about 140 m square, which is far beyond any that's poured.
 const max_model_bytes = 4e9
@@ -17,14 +18,22 @@ const max_model_bytes = 4e9
 // Where the forklift is, from one panel's point of view. It's `at` one of the floor's positions.
 pub type Case = away | at(Size)
 
-// `cases` has the forklift away, and then at each position where a wheel is on this panel.
-pub data Panel { id: PanelId, area: Rect, model: Size, feet: List<Foot>, cases: List<Case> }
+pub data Panel {
+  id: PanelId,
+  area: Rect,
+  model: Size,
+  feet: List<Foot>,
+  seams: List<Seam>,
+  passing_feet: List<Foot>,  // Those that pass load across its seams, from either side.
+  cases: List<Case>,  // Away, and then each position where a wheel is on it or passes load to it.
+}
 
 // Only `Floor.new` can make one, so what it claims is true of every floor.
 pub type Floor {
   pub readonly job: Job,
   pub readonly layout: Layout,
   pub readonly joints: List<Joint>,  // Those that pass load.
+  pub readonly reach: Reach,
   pub readonly properties: Properties,
   pub readonly strengths: Strengths,
   pub readonly positions: List<Position>,
@@ -35,6 +44,7 @@ pub type Floor {
   claim every panel in @panels { has_every_case(panel, @positions) }
   claim every panel in @panels {
     every foot in panel.feet { foot.rack < @job.racks.size }
+      and every foot in panel.passing_feet { foot.rack < @job.racks.size }
   }
 
 spec fn has_every_case(panel: Panel, positions: [Position]) -> Bool {
@@ -44,11 +54,13 @@ spec fn has_every_case(panel: Panel, positions: [Position]) -> Bool {
   }
 }
 
-// The rack that each foot belongs to.
+// The rack that each foot belongs to: its own feet, and then the passing ones.
 pub fn Panel.racks(self) -> List<Size> {
-  claim result.size == @feet.size and every i, foot in @feet { result[i] == foot.rack }
+  claim result.size == @feet.size + @passing_feet.size
+  claim every i, foot in @feet { result[i] == foot.rack }
+  claim every i, foot in @passing_feet { result[@feet.size + i] == foot.rack }
 
-  @feet.map(foot => foot.rack)
+  @feet.map(foot => foot.rack) + @passing_feet.map(foot => foot.rack)
 }
 
 spec fn stands_only_on(foot: Foot, panels: [Panel], own: Int) -> Bool {
@@ -135,11 +147,15 @@ pub fn Floor.new(take job: Job) -> Floor {
 
   // Each panel has a case for every forklift position that loads it.
   claim if succeeds {
-    every panel in result.panels { panel.cases == cases_on(panel.area, result.positions) }
+    every panel in result.panels {
+      panel.cases == cases_on(panel.area, panel.seams, result.reach, result.positions)
+    }
   }
 
   layout = Layout(job)
   joints = named_joints(job.joints)
+  all_seams = seams_of(joints, layout)
+  reach = Reach(job)
   properties = concrete.properties(job)
   positions = forklift.positions(job, layout)
   var panels = List<Panel>(), sizes = List<(Mm, Mm)>()
@@ -160,7 +176,10 @@ pub fn Floor.new(take job: Job) -> Floor {
     sizes.push_unique(size)
     model = sizes.find(size) else panic("the size was just added")
     feet = layout.feet.filter(foot => foot.panel == id)
-    panels.push(Panel { id, area, model, feet, cases: cases_on(area, positions) })
+    seams = all_seams.filter(seam => seam.borders(area))
+    passing_feet = layout.feet.filter(foot => seams.any(seam => seam.takes(foot.plate, reach)))
+    cases = cases_on(area, seams, reach, positions)
+    panels.push(Panel { id, area, model, feet, seams, passing_feet, cases })
   }
 
   prove every foot in layout.feet { stands_only_on(foot, panels, layout.place_of(foot.panel)) } by {
@@ -174,7 +193,17 @@ pub fn Floor.new(take job: Job) -> Floor {
   }
 
   models = parallel.map(sizes, ((length, width)) => Model(F64(length), F64(width), properties))
-  Floor { strengths: Strengths(job), job, layout, joints, properties, positions, panels, models }
+  Floor {
+    strengths: Strengths(job),
+    job,
+    layout,
+    joints,
+    reach,
+    properties,
+    positions,
+    panels,
+    models,
+  }
 }
 
 spec fn is_cut_from(layout: Layout, panel: Panel) -> Bool {
@@ -186,16 +215,21 @@ spec fn is_cut_from(layout: Layout, panel: Panel) -> Bool {
     and identical(panel.feet, layout.feet.filter(foot => foot.panel == id))
 }
 
-fn cases_on(area: Rect, positions: [Position]) -> List<Case> {
+fn cases_on(area: Rect, seams: [Seam], reach: Reach, positions: [Position]) -> List<Case> {
   // A position is left out only if it puts no load on the panel.
   claim result.has(:away)
   claim every number, position in positions {
-    result.has(:at(number)) or not position.wheels.any(wheel => wheel.area.overlaps(area))
+    result.has(:at(number))
+      or (not position.wheels.any(wheel => wheel.area.overlaps(area))
+        and not seams.any(seam => seam.takes_any(position.wheels, reach)))
   }
 
   var cases: List<Case> = [:away]
   for number, position in positions {
-    if position.wheels.any(wheel => wheel.area.overlaps(area)) { cases.push(:at(number)) }
+    if position.wheels.any(wheel => wheel.area.overlaps(area))
+        or seams.any(seam => seam.takes_any(position.wheels, reach)) {
+      cases.push(:at(number))
+    }
   }
 
   cases

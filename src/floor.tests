@@ -1,10 +1,27 @@
-import ./job { Joints, Slab }
+import ./job { Joints, Slab, Transfer }
 import ./samples { small_job }
 
 test "each panel has its own feet, and the positions that touch it" {
   floor = Floor(small_job())
   expect floor.models.size == 1 and floor.positions.size == 20
   expect floor.panels.map(panel => (panel.feet.size, panel.cases.size)) == [(1, 15), (2, 15)]
+}
+
+test "a panel also has the racks and the positions that pass load to it" {
+  var job = small_job()
+  job.joints.transfer = [Transfer { x_mm: [2000], percent: 25 }]
+  job.racks[1].feet[0].x_mm = [2900, 3400]
+  job.forklift.truncate(1)
+  floor = Floor(job)
+
+  // The radius of stiffness is 975 mm, which only the foot at x = 3400 is beyond.
+  expect floor.panels.map(panel => panel.racks()) == [[0, 0, 0, 1], [0, 1, 1, 0, 0, 1]]
+
+  // The wheel is 120 mm long.
+  for number, position in floor.positions {
+    expect floor.panels[0].cases.has(:at(number)) == (position.x < 3035)
+    expect floor.panels[1].cases.has(:at(number)) == (position.x > 965)
+  }
 }
 
 test "panels of different sizes get their own models" {

@@ -1,8 +1,8 @@
 // Searches for the racks' levels. All that it knows of the floor is a test for each panel.
 //
-// Here `feet` lists, for each panel, the rack that each of its feet belongs to. `holds` takes a
-// panel's number and the levels on each of its feet. More load isn't assumed to be worse, since one
-// rack can relieve the bending under another.
+// Here `feet` lists, for each panel, the rack of each foot that loads it. `holds` takes a
+// panel's number and the levels on each of those feet. More load isn't assumed to be worse, since
+// one rack can relieve the bending under another.
 import parallel
 
 pub fn on_feet(racks: [Size], levels: [Int]) -> List<Int> {

@@ -1,45 +1,79 @@
 // The factored loads on one panel.
-import ./fillings { Filling }
 import ./floor { Case, Floor, Panel }
-import ./geometry { Load, Span }
+import ./geometry { Load, Rect, Span }
+import ./layout { Foot }
 import ./mesh { Interval, Patch }
+import ./seams { Pass, Seam }
 
-// `foot_levels` says how many loaded levels are on each of the panel's feet.
+// What the racks put on the panel: its own feet, and the strips of all that feet pass across its
+// seams. `foot_levels` says how many loaded levels are on each foot, in the order of
+// `panel.racks()`.
+pub fn rack_loads(floor: Floor, panel: Panel, foot_levels: [Int]) -> List<Load> {
+  feet_on(floor, panel, foot_levels) + panel.seams.flat_map(
+    seam => strips(floor, panel, seam, foot_passes(floor, panel, seam, foot_levels))
+  )
+}
+
+// The same for the forklift's wheels.
+pub fn forklift_loads(floor: Floor, panel: Panel, case: Case) -> List<Load> {
+  wheels_on(floor, panel.area, case)
+    + panel.seams.flat_map(seam => strips(floor, panel, seam, wheel_passes(floor, seam, case)))
+}
+
+fn strips(floor: Floor, panel: Panel, seam: Seam, passes: [Pass]) -> List<Load> {
+  passes.map(pass => seam.strip(pass, panel.area, floor.reach))
+}
+
+pub fn foot_passes(floor: Floor, panel: Panel, seam: Seam, foot_levels: [Int]) -> List<Pass> {
+  feet = factored(floor, panel.passing_feet, foot_levels[panel.feet.size..])
+  feet.filter_map(foot => seam.pass(foot, floor.reach))
+}
+
+pub fn wheel_passes(floor: Floor, seam: Seam, case: Case) -> List<Pass> {
+  parts = wheels_on(floor, seam.panel(:before), case) + wheels_on(floor, seam.panel(:after), case)
+  parts.filter_map(part => seam.pass(part, floor.reach))
+}
+
 pub fn feet_on(floor: Floor, panel: Panel, foot_levels: [Int]) -> List<Load> {
-  claim result.size == panel.feet.size
-  claim every i, foot in panel.feet {
-    result[i].area == foot.plate
-      and identical(
-        result[i].force,
-        floor.job.factors.rack * (1000.0 * (foot.empty_kn + foot.level_kn * F64(foot_levels[i]))),
-      )
-  }
+  claim are_loaded(result, panel.feet, foot_levels, floor.job.factors.rack)
 
-  List.filled_by(panel.feet.size, i => {
-    foot = panel.feet[i]
+  factored(floor, panel.feet, foot_levels)
+}
+
+fn factored(floor: Floor, feet: [Foot], foot_levels: [Int]) -> List<Load> {
+  claim are_loaded(result, feet, foot_levels, floor.job.factors.rack)
+
+  List.filled_by(feet.size, i => {
+    foot = feet[i]
     kilonewtons = foot.empty_kn + F64(foot_levels[i]) * foot.level_kn
     Load { area: foot.plate, force: 1000.0 * kilonewtons * floor.job.factors.rack }
   })
 }
 
-// The feet of the racks that the filling empties keep just their empty load.
-pub fn feet_in(floor: Floor, panel: Panel, foot_levels: [Int], filling: Filling) -> List<Load> {
-  feet_on(floor, panel, filling.apply(panel.racks(), foot_levels))
+spec fn are_loaded(loads: [Load], feet: [Foot], foot_levels: [Int], factor: F64) -> Bool {
+  loads.size == feet.size and every i, foot in feet {
+    loads[i].area == foot.plate
+      and foot_levels.get(i) is some(levels)
+      and identical(
+        loads[i].force,
+        factor * (1000.0 * (foot.empty_kn + foot.level_kn * F64(levels))),
+      )
+  }
 }
 
 // A wheel that's across a joint is shared by area.
-pub fn wheels_on(floor: Floor, panel: Panel, case: Case) -> List<Load> {
+pub fn wheels_on(floor: Floor, panel: Rect, case: Case) -> List<Load> {
   claim match case {
     :away => result.is_empty()
     :at(number) => are_factored(
       result,
-      floor.positions[number].wheels.filter_map(wheel => wheel.part_on(panel.area)),
+      floor.positions[number].wheels.filter_map(wheel => wheel.part_on(panel)),
       floor.job.factors.forklift,
     )
   }
 
   :at(position) = case else return []
-  parts = floor.positions[position].wheels.filter_map(wheel => wheel.part_on(panel.area))
+  parts = floor.positions[position].wheels.filter_map(wheel => wheel.part_on(panel))
   parts.map(load => Load { ..load, force: load.force * floor.job.factors.forklift })
 }
 

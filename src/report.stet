@@ -44,6 +44,7 @@ fn basis(floor: Floor, assessment: Assessment) -> Text {
   slab = floor.job.slab
   factors = floor.job.factors
   panels = floor.panels.size.with_noun("panel", "panels")
+  edges = if floor.joints.is_empty() { "free edges" } else { "load transfer" }
   modulus = (floor.properties.elastic_modulus / 1000.0).to_fixed(1)
   strength = floor.strengths.flexural.to_fixed(2)
   radius = floor.properties.stiffness_radius().to_fixed(0)
@@ -57,7 +58,7 @@ fn basis(floor: Floor, assessment: Assessment) -> Text {
 
   """
     FLOOR SLAB CHECK
-    Slab      {slab.size_mm.0} x {slab.size_mm.1} x {slab.thickness_mm} mm, in {panels} with free edges
+    Slab      {slab.size_mm.0} x {slab.size_mm.1} x {slab.thickness_mm} mm, in {panels} with {edges}
     Concrete  fck {slab.concrete_mpa} MPa, E {modulus} GPa, design flexural strength {strength} MPa
     Ground    k {floor.job.ground_mpa_per_m} MPa/m, radius of relative stiffness {radius} mm
     Factors   racks {factors.rack}, forklift {factors.forklift}, concrete {factors.concrete}

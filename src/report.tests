@@ -1,9 +1,9 @@
 // Compares what's printed for random floors with a plain version, which works from the job's own
 // numbers. It shares only the plate solver, the strengths, one case's punching and the positions.
 import random
-import ./bending { Bending, Model }
+import ./bending { Bending, Imprint, Model }
 import ./geometry { Load, Mm, Rect, Span }
-import ./job { Aisle, Factors, Feet, Job, Joints, Limits, Rack, Slab, Wheel }
+import ./job { Aisle, Factors, Feet, Job, Joints, Limits, Rack, Slab, Transfer, Wheel }
 import ./mesh { Interval, Patch }
 import ./samples { small_job }
 
@@ -71,6 +71,20 @@ fn crowded_job(seed: u64) -> Job {
   job
 }
 
+// One joint or both pass load, each at its own rate.
+fn with_transfer(take job: Job, seed: u64) -> Job {
+  var rng = random.new(~seed)
+  across_x = Transfer { x_mm: [job.joints.x_mm[0]], percent: 1 + rng.below(25) }
+  across_y = Transfer { y_mm: [job.joints.y_mm[0]], percent: 1 + rng.below(25) }
+  job.joints.transfer = match rng.below(4) {
+    0 => [across_x]
+    1 => [across_y]
+    else => [across_y, across_x]
+  }
+
+  job
+}
+
 // One panel in one case. `aisle` is none if the forklift is away. `filling` is blank if all the
 // racks are loaded.
 data Trial {
@@ -84,6 +98,9 @@ data Trial {
 
 // A share of a limit, and the number that the report would give for it.
 data Use { share: F64, printed: Text }
+
+// The forklift's wheels on one panel, and the imprints of those and of their strips.
+data Stop { aisle: Size?, wheels: List<Load>, imprints: List<Imprint> }
 
 // Each filling's name and levels, in the order in which they win a tie.
 fn plain_fillings(job: Job, levels: [Int]) -> List<(Text, List<Int>)> {
@@ -104,30 +121,111 @@ fn plain_fillings(job: Job, levels: [Int]) -> List<(Text, List<Int>)> {
   all
 }
 
-fn try_everything(floor: Floor, levels: [Int]) -> List<Trial> {
-  job = floor.job
+fn plain_area(job: Job, column: Int, row: Int) -> Rect {
   xs = [0, Mm(job.joints.x_mm[0]), Mm(job.slab.size_mm.0)]
   ys = [0, Mm(job.joints.y_mm[0]), Mm(job.slab.size_mm.1)]
-  filled = plain_fillings(job, levels)
-  var trials = List<Trial>()
-  for (column, row) in [(0, 0), (0, 1), (1, 0), (1, 1)] {
-    area = Rect {
-      x: Span { low: xs[column], high: xs[column + 1] },
-      y: Span { low: ys[row], high: ys[row + 1] },
+  Rect {
+    x: Span { low: xs[column], high: xs[column + 1] },
+    y: Span { low: ys[row], high: ys[row + 1] },
+  }
+}
+
+// The strips on a panel. `loads_on` gives the feet or the wheels that are on any panel.
+fn plain_strips(
+  floor: Floor,
+  column: Int,
+  row: Int,
+  loads_on: fn(Rect) -> List<Load>,
+) -> List<Load> {
+  own = plain_area(floor.job, column, row)
+  var strips = List<Load>()
+  for transfer in floor.job.joints.transfer {
+    for x in transfer.x_mm {
+      other = plain_area(floor.job, 1 - column, row)
+      for (panel, sign) in [(own, -1.0), (other, 1.0)] {
+        strips.append(
+          loads_on(panel)
+            .filter_map(load => plain_strip(floor, load, Mm(x), own, sign * F64(transfer.percent)))
+        )
+      }
     }
 
+    for y in transfer.y_mm {
+      other = plain_area(floor.job, column, 1 - row)
+      for (panel, sign) in [(own, -1.0), (other, 1.0)] {
+        for load in loads_on(panel) {
+          turned = Load { ..load, area: flipped(load.area) }
+          strip = plain_strip(floor, turned, Mm(y), flipped(own), sign * F64(transfer.percent))
+            else continue
+          strips.push(Load { ..strip, area: flipped(strip.area) })
+        }
+      }
+    }
+  }
+
+  strips
+}
+
+fn flipped(area: Rect) -> Rect { Rect { x: area.y, y: area.x } }
+
+fn plain_strip(floor: Floor, load: Load, joint_x: Mm, panel: Rect, percent: F64) -> Load? {
+  gap = min((load.area.x.low - joint_x).abs(), (load.area.x.high - joint_x).abs())
+  radius = floor.properties.stiffness_radius()
+  if F64(gap) >= radius { return none }
+  thickness = floor.job.slab.thickness_mm
+  x = Span.around(joint_x.to_int(:half_even), thickness)
+  y = Span {
+    low: load.area.y.low - gap - Mm(thickness),
+    high: load.area.y.high + gap + Mm(thickness),
+  }
+
+  area = clipped(Load { ..load, area: Rect { x, y } }, panel, 1.0)?.area
+    else panic("it's beside the joint")
+  Load { area, force: load.force * percent / 100.0 * (radius - F64(gap)) / radius }
+}
+
+fn try_everything(floor: Floor, levels: [Int]) -> List<Trial> {
+  filled = plain_fillings(floor.job, levels)
+  var trials = List<Trial>()
+  for (column, row) in [(0, 0), (0, 1), (1, 0), (1, 1)] {
+    area = plain_area(floor.job, column, row)
     model = Model(F64(area.x.length()), F64(area.y.length()), floor.properties)
+    cases = plain_cases(floor, model, column, row)
     var tried = List<List<Load>>()
     for (filling, its_levels) in filled {
       panel = "{column + 1}-{row + 1}"
       (feet, labels) = labelled_feet(floor, its_levels, panel, area)
-      if tried.has(feet) { continue }
-      trials.append(try_panel(floor, model, area, panel, filling, feet, labels))
-      tried.push(feet)
+      strips = plain_strips(floor, column, row, on => labelled_feet(floor, its_levels, "", on).0)
+      if tried.has(feet + strips) { continue }
+      trials.append(try_panel(floor, model, area, panel, filling, feet, strips, labels, cases))
+      tried.push(feet + strips)
     }
   }
 
   filled.flat_map(((filling, _)) => trials.filter(trial => trial.filling == filling))
+}
+
+// The forklift away, and then each position that loads the panel.
+fn plain_cases(floor: Floor, model: Model, column: Int, row: Int) -> List<Stop> {
+  area = plain_area(floor.job, column, row)
+  var cases: List<Stop> = [Stop { aisle: none, wheels: [], imprints: [] }]
+  for position in floor.positions {
+    wheels = plain_wheels(floor, position.wheels, area)
+    loads =
+      wheels + plain_strips(floor, column, row, on => plain_wheels(floor, position.wheels, on))
+    if loads.is_empty() { continue }
+    cases.push(Stop {
+      aisle: position.aisle,
+      wheels,
+      imprints: model.imprints(patches(area, loads)),
+    })
+  }
+
+  cases
+}
+
+fn plain_wheels(floor: Floor, wheels: [Load], panel: Rect) -> List<Load> {
+  wheels.filter_map(wheel => clipped(wheel, panel, floor.job.factors.forklift))
 }
 
 fn labelled_feet(floor: Floor, levels: [Int], panel: Str, area: Rect) -> (List<Load>, List<Text>) {
@@ -151,18 +249,16 @@ fn try_panel(
   panel: Str,
   filling: Str,
   feet: [Load],
+  strips: [Load],
   labels: [Text],
+  cases: [Stop],
 ) -> List<Trial> {
-  var cases: List<(Size?, List<Load>)> = [(none, feet)]
-  for position in floor.positions {
-    wheels = position.wheels.filter_map(wheel => clipped(wheel, area, floor.job.factors.forklift))
-    if not wheels.is_empty() { cases.push((position.aisle, copy feet + wheels)) }
-  }
-
-  cases.map(((aisle, loads)) => {
-    checks = punching.check_feet(feet, loads[feet.size..], area, floor.strengths)
+  racks = model.loaded(model.unloaded(), patches(area, feet + strips))
+  cases.map(case => {
+    aisle = case.aisle
+    checks = punching.check_feet(feet, case.wheels, area, floor.strengths)
     punchings = List.filled_by(feet.size, foot => (copy labels[foot], checks[foot]))
-    bent = bend(model, area, loads)
+    bent = model.solve(model.imprinted(racks, case.imprints))
       else return Trial { panel, aisle, filling, stress: F64.infinity(), ground: [], punchings }
     Trial {
       panel,
@@ -185,16 +281,13 @@ fn clipped(wheel: Load, panel: Rect, factor: F64) -> Load? {
   Load { area, force: factor * share * wheel.force }
 }
 
-fn bend(model: Model, panel: Rect, loads: [Load]) -> Bending? {
-  var loading = model.unloaded()
-  for load in loads {
+fn patches(panel: Rect, loads: [Load]) -> List<Patch> {
+  loads.map(load => {
     area = load.area.moved(-panel.x.low, -panel.y.low)
     x = Interval { low: F64(area.x.low), high: F64(area.x.high) }
     y = Interval { low: F64(area.y.low), high: F64(area.y.high) }
-    model.place(edit loading, Patch { x, y, force: load.force })
-  }
-
-  model.solve(loading)
+    Patch { x, y, force: load.force }
+  })
 }
 
 fn ground_uses(limits: Limits, bent: Bending) -> List<Use> {
@@ -261,6 +354,16 @@ test "the printed levels, stresses and punching checks are the plain version's" 
 test "the report is the plain version's with three or four racks on a panel too" (seed: u64) {
   set_time_limit(120s)
   expect_plain_report(Floor(crowded_job(seed)))
+}
+
+test "the report is the plain version's when joints pass load" (seed: u64) {
+  set_time_limit(120s)
+  expect_plain_report(Floor(with_transfer(random_job(seed), seed)))
+}
+
+test "racks that pass load to a panel count in its fillings as in the plain version's" (seed: u64) {
+  set_time_limit(120s)
+  expect_plain_report(Floor(with_transfer(crowded_job(seed), seed)))
 }
 
 fn expect_plain_report(floor: Floor) {

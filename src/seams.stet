@@ -70,6 +70,15 @@ pub fn Seam.takes(self, area: Rect, reach: Reach) -> Bool {
   (@panel(:before).holds(area) or @panel(:after).holds(area)) and F64(@gap(area)) < reach.radius
 }
 
+// Whether either panel's part of one of these wheels does.
+pub fn Seam.takes_any(self, wheels: [Load], reach: Reach) -> Bool {
+  wheels.any(
+    wheel => Side.all.any(
+      side => wheel.part_on(@panel(side)) is some(part) and @takes(part.area, reach)
+    )
+  )
+}
+
 pub fn Seam.pass(self, load: Load, reach: Reach) -> Pass? {
   if not @takes(load.area, reach) { return none }
   gap = @gap(load.area)

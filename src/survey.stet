@@ -9,7 +9,7 @@ import ./concrete
 import ./fillings { Filling, distinct_fillings }
 import ./floor { Case, Floor, Panel }
 import ./geometry { Load }
-import ./loads { contacts, feet_in, feet_on, wheels_on }
+import ./loads { contacts, feet_on, forklift_loads, rack_loads, wheels_on }
 import ./punching { Punching, check_feet }
 
 // Cases are solved this many at a time, so that only so many stress fields are in memory.
@@ -74,7 +74,7 @@ pub spec fn Envelope.shows(
   filling: Filling,
   case: Case,
 ) -> Bool {
-  (bending_in(floor, panel, feet_in(floor, panel, foot_levels, filling), case) is not some(bending)
+  (bending_in(floor, panel, filling.apply(panel.racks(), foot_levels), case) is not some(bending)
       or are_no_lower(@field.stresses, bending.field.stresses))
     and are_no_better(
       @punchings,
@@ -148,7 +148,7 @@ pub fn worst_by(checks: [Check], demand: fn(Check) -> Demand) -> Check {
   checks.min_by(check => check.rank(demand(check))) else panic("there's a check")
 }
 
-// `foot_levels` says how many levels are on each of the panel's feet when its rack is loaded.
+// `foot_levels` says how many levels are on each foot in `panel.racks()` when its rack is loaded.
 pub fn Survey.new(floor: Floor, panel: Panel, foot_levels: [Int], cases: [Case]) -> Survey {
   // Every case is checked, and a check passes just when the panel carries its filling and case.
   claim every case in cases {
@@ -222,16 +222,16 @@ pub fn Survey.in_fillings(
 
 spec fn Filled.is_of(self, floor: Floor, panel: Panel, foot_levels: [Int]) -> Bool {
   model = floor.models.get(panel.model) else return false
-  feet = feet_in(floor, panel, foot_levels, @filling)
-  identical(@racks, model.loaded(model.unloaded(), contacts(panel, feet)))
+  loads = rack_loads(floor, panel, @filling.apply(panel.racks(), foot_levels))
+  identical(@racks, model.loaded(model.unloaded(), contacts(panel, loads)))
 }
 
 fn Filled.new(floor: Floor, panel: Panel, foot_levels: [Int], filling: Filling) -> Filled {
   claim result.filling == filling and result.is_of(floor, panel, foot_levels)
 
   model = floor.models[panel.model]
-  feet = feet_in(floor, panel, foot_levels, filling)
-  Filled { filling, racks: model.loaded(model.unloaded(), contacts(panel, feet)) }
+  loads = rack_loads(floor, panel, filling.apply(panel.racks(), foot_levels))
+  Filled { filling, racks: model.loaded(model.unloaded(), contacts(panel, loads)) }
 }
 
 fn survey_case(
@@ -267,7 +267,7 @@ fn survey_case(
 
 spec fn Visit.is_of(self, floor: Floor, panel: Panel, foot_levels: [Int]) -> Bool {
   model = floor.models.get(panel.model) else return false
-  identical(@wheels, model.imprints(contacts(panel, wheels_on(floor, panel, @case))))
+  identical(@wheels, model.imprints(contacts(panel, forklift_loads(floor, panel, @case))))
     and identical(@punchings, punchings_in(floor, panel, feet_on(floor, panel, foot_levels), @case))
     and is_met(@punching) == every punching in @punchings { punching.holds() }
 }
@@ -276,11 +276,10 @@ fn Visit.new(floor: Floor, panel: Panel, foot_levels: [Int], case: Case) -> Visi
   claim result.case == case and result.is_of(floor, panel, foot_levels)
 
   feet = feet_on(floor, panel, foot_levels)
-  wheels = wheels_on(floor, panel, case)
-  punchings = check_feet(feet, wheels, panel.area, floor.strengths)
+  punchings = check_feet(feet, wheels_on(floor, panel.area, case), panel.area, floor.strengths)
   Visit {
     case,
-    wheels: floor.models[panel.model].imprints(contacts(panel, wheels)),
+    wheels: floor.models[panel.model].imprints(contacts(panel, forklift_loads(floor, panel, case))),
     punching: punching_demand(feet, punchings),
     punchings,
   }
