@@ -3,10 +3,11 @@
 import ./bending { Bending }
 import ./fillings { Filling }
 import ./floor { Case, Floor, Panel }
-import ./geometry { Load }
+import ./geometry { Load, Mm }
 import ./levels { on_feet }
-import ./loads { contacts, feet_on, forklift_loads, rack_loads, wheels_on }
+import ./loads { contacts, feet_on, forklift_loads, passes, rack_loads, wheels_on }
 import ./punching { Punching, check_feet }
+import ./seams { Pass, Seam, Shear, shear_at }
 
 // In every filling of the racks, every panel carries every one of its cases.
 pub spec fn carries(floor: Floor, levels: [Int]) -> Bool {
@@ -28,9 +29,9 @@ pub spec fn carries_case(
   panel_carries(floor, panel, on_feet(panel.racks(), levels), filling, case)
 }
 
-// The panel doesn't tip, its lift and ground pressure are within the job's limits, and every stress
-// and punching force is within its strength. Punching is taken with all the racks loaded whatever
-// the filling, since emptying one only takes force off a section.
+// The panel doesn't tip, its lift and ground pressure are within the job's limits, and every
+// stress, punching force and joint's shear is within its strength. Punching is taken with all the
+// racks loaded whatever the filling, since emptying one only takes force off a section.
 pub spec fn panel_carries(
   floor: Floor,
   panel: Panel,
@@ -46,6 +47,14 @@ pub spec fn panel_carries(
     and every punching in punchings_in(floor, panel, feet_on(floor, panel, foot_levels), case) {
       punching.force <= punching.capacity
     }
+    and every seam in panel.seams {
+      bears(seam, passes(floor, panel, seam, filling.apply(panel.racks(), foot_levels), case))
+    }
+}
+
+pub spec fn bears(seam: Seam, passed: [Pass]) -> Bool {
+  seam.joint.capacity is not some(capacity)
+    or every point: Mm { shear_at(passed, point) <= Shear(capacity) }
 }
 
 // This counts what's passed across the panel's seams. It's none if the panel tips.

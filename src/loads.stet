@@ -20,16 +20,27 @@ pub fn forklift_loads(floor: Floor, panel: Panel, case: Case) -> List<Load> {
     + panel.seams.flat_map(seam => strips(floor, panel, seam, wheel_passes(floor, seam, case)))
 }
 
-fn strips(floor: Floor, panel: Panel, seam: Seam, passes: [Pass]) -> List<Load> {
-  passes.map(pass => seam.strip(pass, panel.area, floor.reach))
+fn strips(floor: Floor, panel: Panel, seam: Seam, passed: [Pass]) -> List<Load> {
+  passed.map(pass => seam.strip(pass, panel.area, floor.reach))
 }
 
-pub fn foot_passes(floor: Floor, panel: Panel, seam: Seam, foot_levels: [Int]) -> List<Pass> {
+// All that crosses one of the panel's seams.
+pub fn passes(
+  floor: Floor,
+  panel: Panel,
+  seam: Seam,
+  foot_levels: [Int],
+  case: Case,
+) -> List<Pass> {
+  foot_passes(floor, panel, seam, foot_levels) + wheel_passes(floor, seam, case)
+}
+
+fn foot_passes(floor: Floor, panel: Panel, seam: Seam, foot_levels: [Int]) -> List<Pass> {
   feet = factored(floor, panel.passing_feet, foot_levels[panel.feet.size..])
   feet.filter_map(foot => seam.pass(foot, floor.reach))
 }
 
-pub fn wheel_passes(floor: Floor, seam: Seam, case: Case) -> List<Pass> {
+fn wheel_passes(floor: Floor, seam: Seam, case: Case) -> List<Pass> {
   parts = wheels_on(floor, seam.panel(:before), case) + wheels_on(floor, seam.panel(:after), case)
   parts.filter_map(part => seam.pass(part, floor.reach))
 }

@@ -15,6 +15,7 @@ table limit_text(limit: Limit) -> Str {
   :punching         => "punching"
   :lift(_)          => "lift"
   :pressure(_)      => "ground pressure"
+  :shear(_, _)      => "shear"
   :tipping          => "tipping"
 }
 
@@ -197,7 +198,7 @@ fn nothing_allowed(floor: Floor, assessment: Assessment) -> Text {
 }
 
 fn obstacle_text(floor: Floor, obstacle: Obstacle) -> Text {
-  excess = demand_text(obstacle.check.governing())
+  excess = demand_text(floor, obstacle.check.governing())
   forklift = case_text(floor, obstacle.check.case)
   "panel {obstacle.panel.name()}, {excess}, forklift {forklift}"
     + filling_suffix(floor, obstacle.check.filling)
@@ -212,12 +213,14 @@ fn filling_suffix(floor: Floor, filling: Filling) -> Text {
   }
 }
 
-fn demand_text(demand: Demand) -> Text {
+fn demand_text(floor: Floor, demand: Demand) -> Text {
   name = limit_text(demand.limit)
   match demand.limit {
     :bending(_) | :punching => "{name} {percent(demand.usage)} at {place_text(demand)}"
     :lift(mm) => "{name} {rounded_up(mm)} mm"
     :pressure(kpa) => "{name} {rounded_up(kpa)} kPa"
+    :shear(shear, joint) =>
+      "{name} {shear.to_int(:ceiling)} kN/m at joint {floor.joints[joint].name()}"
     :tipping => name
   }
 }

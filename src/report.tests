@@ -71,7 +71,7 @@ fn crowded_job(seed: u64) -> Job {
   job
 }
 
-// One joint or both pass load, each at its own rate.
+// One joint or both pass load, each at its own rate and perhaps with a capacity.
 fn with_transfer(take job: Job, seed: u64) -> Job {
   var rng = random.new(~seed)
   across_x = Transfer { x_mm: [job.joints.x_mm[0]], percent: 1 + rng.below(25) }
@@ -80,6 +80,10 @@ fn with_transfer(take job: Job, seed: u64) -> Job {
     0 => [across_x]
     1 => [across_y]
     else => [across_y, across_x]
+  }
+
+  for edit transfer in job.joints.transfer {
+    if rng.below(4) > 0 { transfer.capacity_kn_per_m = 1 + rng.below(transfer.percent) }
   }
 
   job
@@ -93,14 +97,20 @@ data Trial {
   filling: Text,
   stress: F64,
   ground: List<Use>,
+  shears: List<Sheared>,
   punchings: List<(Text, Punching)>,
 }
 
 // A share of a limit, and the number that the report would give for it.
 data Use { share: F64, printed: Text }
 
-// The forklift's wheels on one panel, and the imprints of those and of their strips.
-data Stop { aisle: Size?, wheels: List<Load>, imprints: List<Imprint> }
+// The greatest shear along one joint, in kN/m.
+data Sheared { joint: Transfer, shear: F64 }
+
+data Strip { joint: Transfer, load: Load }
+
+// The forklift's wheels and strips on one panel, and the imprints of both.
+data Stop { aisle: Size?, wheels: List<Load>, strips: List<Strip>, imprints: List<Imprint> }
 
 // Each filling's name and levels, in the order in which they win a tie.
 fn plain_fillings(job: Job, levels: [Int]) -> List<(Text, List<Int>)> {
@@ -136,29 +146,23 @@ fn plain_strips(
   column: Int,
   row: Int,
   loads_on: fn(Rect) -> List<Load>,
-) -> List<Load> {
+) -> List<Strip> {
   own = plain_area(floor.job, column, row)
-  var strips = List<Load>()
-  for transfer in floor.job.joints.transfer {
-    for x in transfer.x_mm {
-      other = plain_area(floor.job, 1 - column, row)
-      for (panel, sign) in [(own, -1.0), (other, 1.0)] {
-        strips.append(
-          loads_on(panel)
-            .filter_map(load => plain_strip(floor, load, Mm(x), own, sign * F64(transfer.percent)))
-        )
-      }
+  var strips = List<Strip>()
+  for joint in floor.job.joints.transfer {
+    other = if is_at_x(joint) {
+      plain_area(floor.job, 1 - column, row)
+    } else {
+      plain_area(floor.job, column, 1 - row)
     }
 
-    for y in transfer.y_mm {
-      other = plain_area(floor.job, column, 1 - row)
-      for (panel, sign) in [(own, -1.0), (other, 1.0)] {
-        for load in loads_on(panel) {
-          turned = Load { ..load, area: flipped(load.area) }
-          strip = plain_strip(floor, turned, Mm(y), flipped(own), sign * F64(transfer.percent))
-            else continue
-          strips.push(Load { ..strip, area: flipped(strip.area) })
-        }
+    at = Mm((joint.x_mm + joint.y_mm)[0])
+    for (panel, sign) in [(own, -1.0), (other, 1.0)] {
+      for load in loads_on(panel) {
+        turned = Load { ..load, area: facing(joint, load.area) }
+        strip = plain_strip(floor, turned, at, facing(joint, own), sign * F64(joint.percent))
+          else continue
+        strips.push(Strip { joint, load: Load { ..strip, area: facing(joint, strip.area) } })
       }
     }
   }
@@ -166,7 +170,13 @@ fn plain_strips(
   strips
 }
 
-fn flipped(area: Rect) -> Rect { Rect { x: area.y, y: area.x } }
+// Here each entry names one joint.
+fn is_at_x(joint: Transfer) -> Bool { joint.y_mm.is_empty() }
+
+// Swaps x and y for a joint at a y, so that every joint runs along y.
+fn facing(joint: Transfer, area: Rect) -> Rect {
+  if is_at_x(joint) { area } else { Rect { x: area.y, y: area.x } }
+}
 
 fn plain_strip(floor: Floor, load: Load, joint_x: Mm, panel: Rect, percent: F64) -> Load? {
   gap = min((load.area.x.low - joint_x).abs(), (load.area.x.high - joint_x).abs())
@@ -184,6 +194,26 @@ fn plain_strip(floor: Floor, load: Load, joint_x: Mm, panel: Rect, percent: F64)
   Load { area, force: load.force * percent / 100.0 * (radius - F64(gap)) / radius }
 }
 
+// Looks halfway between each two neighbouring ends of strips.
+fn plain_shear(joint: Transfer, strips: [Strip]) -> Sheared {
+  lines = strips
+    .filter(strip => strip.joint == joint)
+    .map(strip => (facing(joint, strip.load.area).y, strip.load.force))
+  ends = Set.of(lines.flat_map(((span, _)) => [span.low, span.high])).keys().sorted()
+  var shear = 0.0
+  for i in 1..ends.size {
+    middle = F64(ends[i - 1] + ends[i]) / 2.0
+    var net = 0.0
+    for (span, force) in lines {
+      if F64(span.low) < middle < F64(span.high) { net += force / F64(span.length()) }
+    }
+
+    shear = max(shear, net.abs())
+  }
+
+  Sheared { joint, shear: (shear * 1e6).round() / 1e6 }
+}
+
 fn try_everything(floor: Floor, levels: [Int]) -> List<Trial> {
   filled = plain_fillings(floor.job, levels)
   var trials = List<Trial>()
@@ -196,9 +226,10 @@ fn try_everything(floor: Floor, levels: [Int]) -> List<Trial> {
       panel = "{column + 1}-{row + 1}"
       (feet, labels) = labelled_feet(floor, its_levels, panel, area)
       strips = plain_strips(floor, column, row, on => labelled_feet(floor, its_levels, "", on).0)
-      if tried.has(feet + strips) { continue }
+      loads = feet + strips.map(strip => strip.load)
+      if tried.has(loads) { continue }
       trials.append(try_panel(floor, model, area, panel, filling, feet, strips, labels, cases))
-      tried.push(feet + strips)
+      tried.push(loads)
     }
   }
 
@@ -208,15 +239,16 @@ fn try_everything(floor: Floor, levels: [Int]) -> List<Trial> {
 // The forklift away, and then each position that loads the panel.
 fn plain_cases(floor: Floor, model: Model, column: Int, row: Int) -> List<Stop> {
   area = plain_area(floor.job, column, row)
-  var cases: List<Stop> = [Stop { aisle: none, wheels: [], imprints: [] }]
+  var cases: List<Stop> = [Stop { aisle: none, wheels: [], strips: [], imprints: [] }]
   for position in floor.positions {
     wheels = plain_wheels(floor, position.wheels, area)
-    loads =
-      wheels + plain_strips(floor, column, row, on => plain_wheels(floor, position.wheels, on))
+    strips = plain_strips(floor, column, row, on => plain_wheels(floor, position.wheels, on))
+    loads = wheels + strips.map(strip => strip.load)
     if loads.is_empty() { continue }
     cases.push(Stop {
       aisle: position.aisle,
       wheels,
+      strips,
       imprints: model.imprints(patches(area, loads)),
     })
   }
@@ -249,23 +281,33 @@ fn try_panel(
   panel: Str,
   filling: Str,
   feet: [Load],
-  strips: [Load],
+  strips: [Strip],
   labels: [Text],
   cases: [Stop],
 ) -> List<Trial> {
-  racks = model.loaded(model.unloaded(), patches(area, feet + strips))
+  racks = model.loaded(model.unloaded(), patches(area, feet + strips.map(strip => strip.load)))
   cases.map(case => {
     aisle = case.aisle
     checks = punching.check_feet(feet, case.wheels, area, floor.strengths)
     punchings = List.filled_by(feet.size, foot => (copy labels[foot], checks[foot]))
-    bent = model.solve(model.imprinted(racks, case.imprints))
-      else return Trial { panel, aisle, filling, stress: F64.infinity(), ground: [], punchings }
+    shears = floor.job.joints.transfer.map(joint => plain_shear(joint, strips + case.strips))
+    bent = model.solve(model.imprinted(racks, case.imprints)) else return Trial {
+      panel,
+      aisle,
+      filling,
+      stress: F64.infinity(),
+      ground: [],
+      shears,
+      punchings,
+    }
+
     Trial {
       panel,
       aisle,
       filling,
       stress: bent.peak.stress,
       ground: ground_uses(floor.job.limits, bent),
+      shears,
       punchings,
     }
   })
@@ -301,10 +343,17 @@ fn ground_uses(limits: Limits, bent: Bending) -> List<Use> {
   all
 }
 
+fn Trial.shear_uses(self) -> List<Use> {
+  @shears.filter_map(sheared => Use {
+    share: sheared.shear / F64(try sheared.joint.capacity_kn_per_m),
+    printed: "{sheared.shear.ceil()}",
+  })
+}
+
 fn all_pass(floor: Floor, trials: [Trial]) -> Bool {
   trials.all(
     trial => trial.stress <= floor.strengths.flexural
-      and trial.ground.all(used => used.share <= 1.0)
+      and (trial.ground + trial.shear_uses()).all(used => used.share <= 1.0)
       and trial.punchings.all(((_, check)) => check.force <= check.capacity)
   )
 }
@@ -335,7 +384,7 @@ fn expect_worst_stress(job: Job, row: [Text], trials: [Trial]) {
 fn Trial.worst_use(self, floor: Floor) -> Use {
   shares = @punchings.map(((_, check)) => check.force / check.capacity)
     + [@stress / floor.strengths.flexural]
-  all = shares.map(share => Use { share, printed: percent(share) }) + @ground
+  all = shares.map(share => Use { share, printed: percent(share) }) + @ground + @shear_uses()
   all.max_by(used => used.share) else panic("there's a stress")
 }
 
@@ -499,4 +548,57 @@ test "a tie between panels goes to the earlier filling, and not to the earlier p
     } else {
       "1 0 panel 3-1, tipping, forklift away"
     }
+}
+
+// One foot stands against the joint, and each level on it adds 3 kN/m. The wheels have no load.
+fn sheared_job(x: Int, capacity: Int) -> Job {
+  var job = small_job()
+  job.slab.flexural_mpa = 15.0
+  job.forklift = job.forklift.map(wheel => Wheel { ..wheel, load_kn: 0.0 })
+  job.joints.transfer = [Transfer { x_mm: [2000], percent: 25, capacity_kn_per_m: capacity }]
+  feet = Feet { x_mm: [x], y_mm: [800], plate_mm: (100, 100), empty_kn: 0.0, level_kn: 6.0 }
+  job.racks = [Rack { name: "A", levels: 9, feet: [feet] }]
+  job
+}
+
+fn report_of(job: Job) -> Text {
+  floor = Floor(job)
+  write(floor, Assessment(floor), 90)
+}
+
+test "a joint may reach its capacity, and the first of its panels is named when it fails" {
+  report = report_of(sheared_job(each(1950, 2050), each(9, 11)))
+  expect cells(report, "ALLOWABLE", "A").join(" ")
+    == "9 3 panel 1-1, shear 12 kN/m at joint x = 2000, forklift away"
+}
+
+test "a rack isn't given a level that needs the rack across the joint to cancel its shear" {
+  var job = sheared_job(1950, 9)
+  job.racks.push(Rack { ..sheared_job(2050, 9).racks[0], name: "B" })
+  report = report_of(job)
+  expect cells(report, "ALLOWABLE", "A").join(" ")
+    == "9 3 panel 1-1, shear 12 kN/m at joint x = 2000, forklift away, B empty"
+  expect cells(report, "ALLOWABLE", "B").join(" ")
+    == "9 3 panel 1-1, shear 12 kN/m at joint x = 2000, forklift away, A empty"
+}
+
+test "a joint that fails with the racks empty fails both of its panels" {
+  var job = sheared_job(2050, 9)
+  job.racks[0].feet[0].empty_kn = 18.001
+  expect report_of(job).ends_with("""
+    With the racks empty:
+    panel 1-1, shear 10 kN/m at joint x = 2000, forklift away
+    panel 2-1, shear 10 kN/m at joint x = 2000, forklift away
+
+    FAIL: the floor is overloaded even with the racks empty.
+
+    """)
+}
+
+test "of two joints that fail alike, the one at an x is named" {
+  var job = sheared_job(1950, 9)
+  job.joints.y_mm = [850]
+  job.joints.transfer[0].y_mm = [850]
+  expect cells(report_of(job), "ALLOWABLE", "A").join(" ")
+    == "9 1 panel 1-1, shear 11 kN/m at joint x = 2000, forklift away"
 }

@@ -2,6 +2,7 @@
 //
 // A *seam* is the stretch of a named joint between two panels. Both panels work from the same seam
 // and the same passes, so what one gives, the other gets.
+import math
 import ./concrete
 import ./geometry { Load, Mm, Rect, Span }
 import ./job { Job }
@@ -21,6 +22,9 @@ pub data Reach { thickness: Mm, radius: F64 }
 // A force in newtons that goes from the panel before the joint to the one after it, spread evenly
 // along part of a seam. It's negative if it goes the other way.
 pub data Pass { along: Span, force: F64 }
+
+// In kN/m. Rounding to this many places keeps a joint that's just at its capacity from failing.
+pub type Shear = Decimal(6)
 
 pub fn Reach.new(job: Job) -> Reach {
   Reach {
@@ -106,4 +110,23 @@ pub fn Seam.strip(self, pass: Pass, panel: Rect, reach: Reach) -> Load {
     across = Span { low: @after.low, high: @after.low + width }
     Load { area: @rect(across, pass.along), force: pass.force }
   }
+}
+
+// Passes that only meet end to end cover no point together.
+fn Pass.covers(self, point: Mm) -> Bool { @along.low <= point < @along.high }
+
+// The size of the net force per metre at a point of the seam.
+pub fn shear_at(passes: [Pass], point: Mm) -> Shear {
+  net_shear(passes.filter(pass => pass.covers(point)))
+}
+
+fn net_shear(passes: [Pass]) -> Shear {
+  net = math.sum_of(passes, pass => pass.force / F64(pass.along.length()))
+  Shear.from_float(net.abs(), :half_even) else panic("a job's loads are limited")
+}
+
+// Shear only changes where a pass begins or ends.
+pub fn greatest_shear(passes: [Pass]) -> Shear {
+  ends = passes.map(pass => pass.along.low) + passes.map(pass => pass.along.high)
+  ends.map(end => shear_at(passes, end)).max() else 0
 }

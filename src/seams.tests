@@ -63,3 +63,19 @@ test "a named joint has a seam between each pair of panels that it divides" {
     (rect(3000, 4000, 0, 2000), rect(3000, 4000, 2000, 2500)),
   ]
 }
+
+test "passes add where they overlap, and not where they only meet" {
+  expect greatest_shear([]) == 0
+  expect greatest_shear([pass_on(0, 500, 5000.0), pass_on(499.5, 749.5, 1000.0)]) == 14
+  expect greatest_shear([pass_on(0, 500, 5000.0), pass_on(500, 750, 1000.0)]) == 10
+}
+
+test "opposite passes cancel only where they overlap" {
+  expect greatest_shear([pass_on(0, 500, -5000.0), pass_on(0, 500, 4000.0)]) == 2
+  expect greatest_shear([pass_on(0, 500, -5000.0), pass_on(0, 400, 4000.0)]) == 10
+}
+
+test "rounding doesn't lift a shear above a whole number" {
+  shear = each(1..30)
+  expect greatest_shear(List.filled(3 * shear, pass_on(0, 300, 100.0))) == Shear(shear)
+}

@@ -9,8 +9,9 @@ import ./concrete
 import ./fillings { Filling, distinct_fillings }
 import ./floor { Case, Floor, Panel }
 import ./geometry { Load }
-import ./loads { contacts, feet_on, forklift_loads, rack_loads, wheels_on }
+import ./loads { contacts, feet_on, forklift_loads, passes, rack_loads, wheels_on }
 import ./punching { Punching, check_feet }
+import ./seams { Seam, Shear, greatest_shear }
 
 // Cases are solved this many at a time, so that only so many stress fields are in memory.
 const batch_size = 32
@@ -18,7 +19,14 @@ const batch_size = 32
 // Usages that agree to eight places are tied, since mirror images differ by the solver's rounding.
 const tie_scale = 1e8
 
-pub type Limit = bending(Face) | punching | lift(mm: F64) | pressure(kpa: F64) | tipping
+// A joint is a position in the floor's list of them.
+pub type Limit =
+  | bending(Face)
+  | punching
+  | lift(mm: F64)
+  | pressure(kpa: F64)
+  | shear(kn_per_m: Shear, joint: Size)
+  | tipping
 
 // Of two demands that use as much, the one that comes first here is the worse.
 table precedence(limit: Limit) -> Int {
@@ -27,6 +35,7 @@ table precedence(limit: Limit) -> Int {
   :punching    => 2
   :lift(_)     => 3
   :pressure(_) => 4
+  :shear(_, _) => 5
 }
 
 // How much of a limit the slab uses, and where. It fails above 1. What's judged for a whole panel
@@ -38,7 +47,8 @@ pub data Contact { pressure: F64, lifted_share: F64 }
 
 // The worst that happens to a panel in one filling and case. Punching is always that with all racks
 // loaded, which is its worst. There's no punching on a panel without feet, no pressure unless the
-// job limits it, and nothing to say of the ground under a panel that tips.
+// job limits it, no shear unless one of its joints has a capacity, and nothing to say of the ground
+// under a panel that tips.
 pub data Check {
   filling: Filling,
   case: Case,
@@ -46,6 +56,7 @@ pub data Check {
   punching: Demand?,
   lift: Demand? = none,
   pressure: Demand? = none,
+  shear: Demand? = none,
   contact: Contact? = none,
 }
 
@@ -120,11 +131,11 @@ spec fn are_no_better(punchings: [Punching], others: [Punching]) -> Bool {
 fn is_met(demand: Demand?) -> Bool { demand is not some(made) or made.usage <= 1.0 }
 
 pub fn Check.passes(self) -> Bool {
-  is_met(@bending) and is_met(@punching) and is_met(@lift) and is_met(@pressure)
+  is_met(@bending) and is_met(@punching) and is_met(@lift) and is_met(@pressure) and is_met(@shear)
 }
 
 pub fn Check.governing(self) -> Demand {
-  @bending.or_worse(@punching).or_worse(@lift).or_worse(@pressure)
+  @bending.or_worse(@punching).or_worse(@lift).or_worse(@pressure).or_worse(@shear)
 }
 
 fn Demand.or_worse(self, other: Demand?) -> Demand {
@@ -328,9 +339,11 @@ fn solve(floor: Floor, panel: Panel, foot_levels: [Int], filled: Filled, visit: 
 
   Filled { filling, racks } = filled
   Visit { case, wheels, punching, punchings } = visit
+  shears = shears_in(floor, panel, filling.apply(panel.racks(), foot_levels), case)
+  shear = shear_demand(floor, panel, shears)
   model = floor.models[panel.model]
   bent = model.solve(model.imprinted(racks, wheels)) else return Survey {
-    checks: [Check { filling, case, bending: tipping(panel), punching }],
+    checks: [Check { filling, case, bending: tipping(panel), punching, shear }],
     envelope: Envelope { field: model.even_field(F64.infinity()), punchings },
   }
 
@@ -341,6 +354,7 @@ fn solve(floor: Floor, panel: Panel, foot_levels: [Int], filled: Filled, visit: 
     punching,
     lift: lift_demand(floor, panel, bent),
     pressure: pressure_demand(floor, panel, bent),
+    shear,
     contact: Contact { pressure: bent.ground_pressure, lifted_share: bent.lifted_share },
   }
 
@@ -376,6 +390,22 @@ fn lift_demand(floor: Floor, panel: Panel, bent: Bending) -> Demand {
 fn pressure_demand(floor: Floor, panel: Panel, bent: Bending) -> Demand? {
   limit = try floor.job.limits.ground_kpa
   on_whole(panel, :pressure(bent.ground_kpa()), concrete.usage(bent.ground_kpa(), F64(limit)))
+}
+
+// The greatest shear along each of the panel's seams.
+fn shears_in(floor: Floor, panel: Panel, foot_levels: [Int], case: Case) -> List<Shear> {
+  panel.seams.map(seam => greatest_shear(passes(floor, panel, seam, foot_levels, case)))
+}
+
+fn shear_demand(floor: Floor, panel: Panel, shears: [Shear]) -> Demand? {
+  demands = List.filled_by(shears.size, i => seam_demand(floor, panel, panel.seams[i], shears[i]))
+  demands.filter_map(demand => demand).max_by(demand => demand.usage)
+}
+
+fn seam_demand(floor: Floor, panel: Panel, seam: Seam, shear: Shear) -> Demand? {
+  capacity = Shear(try seam.joint.capacity)
+  joint = floor.joints.find(seam.joint) else panic("a seam is part of a named joint")
+  on_whole(panel, :shear(shear, joint), concrete.usage(F64(shear.units), F64(capacity.units)))
 }
 
 // No strength is enough for a panel that tips.

@@ -91,6 +91,14 @@ test "ties go to bending, punching, lift and pressure, and tipping outranks them
   ) == [:pressure(1.0), :lift(1.0), :punching, :bending(:top), :tipping]
 }
 
+test "a joint's shear competes by its share, and comes last in a tie" {
+  usage = each(1.0, 1.5, 1.501)
+  shear = Demand { limit: :shear(30, 0), usage, x: 0.0, y: 0.0 }
+  expect Check { ..check_using(0.0, 0.0, 0.0, 0.0), shear }.passes() == (usage == 1.0)
+  expect Check { ..check_using(0.0, 0.0, 0.0, 1.5), shear }.governing().limit
+    == if usage > 1.5 { shear.limit } else { :pressure(1.0) }
+}
+
 test "a check that only just fails is worse than one that just passes in an earlier filling" {
   failing = Check { ..check_using(1.0 + F64.epsilon(), 0.0, 0.0, 0.0), filling: :all_empty }
   expect worst_by([check_using(1.0, 0.0, 0.0, 0.0), failing], check => check.governing()) == failing
