@@ -4,8 +4,10 @@ import ./assessment { Assessment, Obstacle }
 import ./fillings { Filling }
 import ./floor { Case, Floor }
 import ./geometry { point_text }
+import ./joints { Joint }
 import ./layout { Foot }
 import ./punching { Punching }
+import ./seams { Shear }
 import ./stress_map { MapSize }
 import ./survey { Check, Demand, Limit, Survey, worst_by }
 
@@ -34,11 +36,12 @@ pub fn write(floor: Floor, assessment: Assessment, map_size: MapSize) -> Text {
     basis(floor, assessment),
     map_section(floor, assessment.surveys, map_size),
     panel_table(floor, assessment.surveys),
+    joint_table(floor, assessment.surveys),
     forklift_table(floor, assessment.surveys),
     punching_table(floor, assessment.surveys),
     verdict(floor, assessment),
   ]
-  sections.join("\n")
+  sections.filter(section => not section.is_empty()).join("\n")
 }
 
 fn basis(floor: Floor, assessment: Assessment) -> Text {
@@ -100,6 +103,32 @@ fn contact_cells(survey: Survey) -> List<Text> {
   }
 
   [(1000.0 * pressure).to_fixed(0), percent(lifted)]
+}
+
+// This is empty if no joint passes load.
+fn joint_table(floor: Floor, surveys: [Survey]) -> Text {
+  if floor.joints.is_empty() { return "" }
+  var greatest = Map<Joint, Shear>()
+  for number, panel in floor.panels {
+    for i, seam in panel.seams {
+      edit shear = greatest.get_or_insert(seam.joint, 0)
+      shear = max(shear, surveys[number].envelope.shears[i])
+    }
+  }
+
+  var rows: List<List<Text>> = [["Joint", "Transfer", "Shear kN/m", "Capacity kN/m", "Used"]]
+  rows.append(floor.joints.map(joint => joint_row(joint, greatest[joint])))
+  body = format_table(rows, [:left, :right, :right, :right, :right])
+  "JOINTS (the worst of all forklift positions)\n{body}"
+}
+
+fn joint_row(joint: Joint, shear: Shear) -> List<Text> {
+  cells: List<Text> = [joint.name(), "{joint.percent}%", F64(shear).to_fixed(1)]
+  capacity = joint.capacity else return cells + ["-", "-"]
+
+  // In floats, 14 of 25 would round up to 57%.
+  used = (100 * shear.units).ceil_div(Shear(capacity).units)
+  cells + ["{capacity}", "{used}%"]
 }
 
 fn forklift_table(floor: Floor, surveys: [Survey]) -> Text {

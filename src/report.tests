@@ -381,6 +381,14 @@ fn expect_worst_stress(job: Job, row: [Text], trials: [Trial]) {
   expect named_filling(job, row) == worst.filling
 }
 
+fn expect_greatest_shear(report: Str, joint: Transfer, shears: [F64]) {
+  name = if is_at_x(joint) { "x = {joint.x_mm[0]}" } else { "y = {joint.y_mm[0]}" }
+  shear = shears.max() else panic("there's a trial")
+  used = joint.capacity_kn_per_m.map(capacity => "{capacity} {percent(shear / F64(capacity))}")
+  expect cells(report, "JOINTS", name).join(" ")
+    == "{joint.percent}% {shear.to_fixed(1)} {used else "- -"}"
+}
+
 fn Trial.worst_use(self, floor: Floor) -> Use {
   shares = @punchings.map(((_, check)) => check.force / check.capacity)
     + [@stress / floor.strengths.flexural]
@@ -438,6 +446,11 @@ fn expect_plain_report(floor: Floor) {
 
   for panel, on_panel in trials.group_by(trial => trial.panel) {
     expect_worst_stress(floor.job, cells(report, "PANELS", panel), on_panel)
+  }
+
+  expect report.contains("\nJOINTS ") == not floor.job.joints.transfer.is_empty()
+  for number, joint in floor.job.joints.transfer {
+    expect_greatest_shear(report, joint, trials.map(trial => trial.shears[number].shear))
   }
 
   for number, aisle in floor.job.aisles {
@@ -567,7 +580,9 @@ fn report_of(job: Job) -> Text {
 }
 
 test "a joint may reach its capacity, and the first of its panels is named when it fails" {
-  report = report_of(sheared_job(each(1950, 2050), each(9, 11)))
+  (capacity, used) = each((9, "100%"), (11, "82%"))
+  report = report_of(sheared_job(each(1950, 2050), capacity))
+  expect cells(report, "JOINTS", "x = 2000").join(" ") == "25% 9.0 {capacity} {used}"
   expect cells(report, "ALLOWABLE", "A").join(" ")
     == "9 3 panel 1-1, shear 12 kN/m at joint x = 2000, forklift away"
 }
@@ -601,4 +616,10 @@ test "of two joints that fail alike, the one at an x is named" {
   job.joints.transfer[0].y_mm = [850]
   expect cells(report_of(job), "ALLOWABLE", "A").join(" ")
     == "9 1 panel 1-1, shear 11 kN/m at joint x = 2000, forklift away"
+}
+
+test "a joint's share is rounded up, unless it's a whole percentage" {
+  joint = Joint { axis: :y, at: 3000, percent: 15, capacity: 25 }
+  expect joint_row(joint, 14) == ["y = 3000", "15%", "14.0", "25", "56%"]
+  expect joint_row(joint, 14.000001) == ["y = 3000", "15%", "14.0", "25", "57%"]
 }

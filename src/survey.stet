@@ -60,8 +60,9 @@ pub data Check {
   contact: Contact? = none,
 }
 
-// The worst stress at each point, and the worst punching under each of the panel's feet.
-pub data Envelope { field: Field, punchings: List<Punching> }
+// The worst stress at each point, the worst punching under each of the panel's feet, and the
+// greatest shear along each of its seams.
+pub data Envelope { field: Field, punchings: List<Punching>, shears: List<Shear> }
 
 pub data Survey { checks: List<Check>, envelope: Envelope }
 
@@ -76,7 +77,7 @@ pub spec fn Envelope.holds(self, flexural_strength: F64) -> Bool {
     and every punching in @punchings { punching.holds() }
 }
 
-// It's at least as bad at each point, and under each foot.
+// It's at least as bad at each point, under each foot and along each seam.
 pub spec fn Envelope.shows(
   self,
   floor: Floor,
@@ -90,6 +91,10 @@ pub spec fn Envelope.shows(
     and are_no_better(
       @punchings,
       punchings_in(floor, panel, feet_on(floor, panel, foot_levels), case),
+    )
+    and are_no_less(
+      @shears,
+      shears_in(floor, panel, filling.apply(panel.racks(), foot_levels), case),
     )
 }
 
@@ -115,7 +120,9 @@ spec fn Survey.is_truthful(self, floor: Floor, panel: Panel, foot_levels: [Int])
 }
 
 spec fn Envelope.covers(self, other: Envelope) -> Bool {
-  are_no_lower(@field.stresses, other.field.stresses) and are_no_better(@punchings, other.punchings)
+  are_no_lower(@field.stresses, other.field.stresses)
+    and are_no_better(@punchings, other.punchings)
+    and are_no_less(@shears, other.shears)
 }
 
 spec fn are_no_lower(stresses: [F64], others: [F64]) -> Bool {
@@ -126,6 +133,10 @@ spec fn are_no_lower(stresses: [F64], others: [F64]) -> Bool {
 spec fn are_no_better(punchings: [Punching], others: [Punching]) -> Bool {
   punchings.size == others.size
     and every i, punching in punchings { punching.usage() >= others[i].usage() }
+}
+
+spec fn are_no_less(shears: [Shear], others: [Shear]) -> Bool {
+  shears.size == others.size and every i, shear in shears { shear >= others[i] }
 }
 
 fn is_met(demand: Demand?) -> Bool { demand is not some(made) or made.usage <= 1.0 }
@@ -321,6 +332,7 @@ fn Survey.include(edit self, other: Survey) {
 
 simd fn Envelope.include(edit self, other: Envelope) {
   require other.field.stresses.size == @field.stresses.size, other.punchings.size == @punchings.size
+  require other.shears.size == @shears.size
   claim @covers(old self) and @covers(other)
   claim every strength: F64 {
     if (old self).holds(strength) and other.holds(strength) { @holds(strength) }
@@ -328,6 +340,7 @@ simd fn Envelope.include(edit self, other: Envelope) {
 
   for i, edit stress in @field.stresses { stress = max(stress, other.field.stresses[i]) }
   for i, edit punching in @punchings { punching = punching.or_worse(other.punchings[i]) }
+  for i, edit shear in @shears { shear = max(shear, other.shears[i]) }
 }
 
 fn solve(floor: Floor, panel: Panel, foot_levels: [Int], filled: Filled, visit: Visit) -> Survey {
@@ -344,7 +357,7 @@ fn solve(floor: Floor, panel: Panel, foot_levels: [Int], filled: Filled, visit: 
   model = floor.models[panel.model]
   bent = model.solve(model.imprinted(racks, wheels)) else return Survey {
     checks: [Check { filling, case, bending: tipping(panel), punching, shear }],
-    envelope: Envelope { field: model.even_field(F64.infinity()), punchings },
+    envelope: Envelope { field: model.even_field(F64.infinity()), punchings, shears },
   }
 
   check = Check {
@@ -358,7 +371,7 @@ fn solve(floor: Floor, panel: Panel, foot_levels: [Int], filled: Filled, visit: 
     contact: Contact { pressure: bent.ground_pressure, lifted_share: bent.lifted_share },
   }
 
-  Survey { checks: [check], envelope: Envelope { field: bent.field, punchings } }
+  Survey { checks: [check], envelope: Envelope { field: bent.field, punchings, shears } }
 }
 
 fn punching_demand(feet: [Load], punchings: [Punching]) -> Demand? {
