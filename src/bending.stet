@@ -5,6 +5,7 @@
 // solved on both that mesh and a fine one, and their difference, the *detail*, is added in.
 import math
 import ./banded { add_scaled }
+import ./bands { Band }
 import ./ground { Ground }
 import ./mesh { Interval, Mesh, Patch }
 import ./plate { Curvatures, FaceStresses, Gauges, Plate, Properties }
@@ -19,7 +20,7 @@ const refinement = 6
 // What's worked out once for a panel's size.
 pub type Model { ground: Ground, gauges: Gauges, coarse: Window, fine: Window }
 
-data Window { plate: Plate, gauges: Gauges }
+data Window { plate: Plate, gauges: Gauges, bands: List<Band> = [] }
 
 // Loads that have been placed on a model, with their detail.
 pub type Loading { patches: List<Patch>, detail: Curvatures }
@@ -62,16 +63,37 @@ pub fn model_bytes(length: F64, width: F64, properties: Properties) -> F64 {
   8.0 * F64(mesh.unknowns()) * F64(mesh.reach())
 }
 
-pub fn Model.new(length: F64, width: F64, properties: Properties) -> Model {
+// If loads of one width will lie along its edges, `strip_width` has it solve those faster.
+pub fn Model.new(
+  length: F64,
+  width: F64,
+  properties: Properties,
+  strip_width: F64? = none,
+) -> Model {
   mesh = coarse_mesh(length, width, properties)
   coarse = Mesh { x: window_axis(mesh.x, 1), y: window_axis(mesh.y, 1) }
   fine = Mesh { x: window_axis(mesh.x, refinement), y: window_axis(mesh.y, refinement) }
-  Model {
+  var model = Model {
     ground: Ground(Plate(mesh, properties)),
     gauges: Gauges(mesh, refinement),
     coarse: Window { plate: Plate(coarse, properties), gauges: Gauges(coarse, refinement) },
     fine: Window { plate: Plate(fine, properties), gauges: Gauges(fine, 1) },
   }
+
+  if strip_width is some(wide) {
+    model.fine.bands = model.edge_bands(true, wide) + model.edge_bands(false, wide)
+  }
+
+  model
+}
+
+// The fine window's bands for the tiles of strips, along two opposite edges of the panel.
+fn Model.edge_bands(self, runs_along_x: Bool, width: F64) -> List<Band> {
+  axis = if runs_along_x { @ground.plate.mesh.y } else { @ground.plate.mesh.x }
+  thickness = @ground.plate.properties.thickness
+  [Interval { low: 0.0, high: width }, Interval { low: axis.length - width, high: axis.length }]
+    .flat_map(strip => tiles(equivalent_interval(strip, axis.length, thickness), axis))
+    .map(tile => Band(@fine.plate, runs_along_x, in_window(tile, axis)))
 }
 
 fn window_axis(axis: Axis, divisions: Size) -> Axis {
@@ -84,10 +106,19 @@ fn window_start(axis: Axis, at: F64) -> Int {
   (axis.cell_at(at) - window_cells / 2).clamp(0, max(axis.cells - window_cells, 0))
 }
 
+// A tile's side, measured from the start of its window.
+fn in_window(tile: Interval, axis: Axis) -> Interval {
+  start = F64(window_start(axis, tile.middle())) * axis.cell_length()
+  Interval.around(tile.middle() - start, tile.length())
+}
+
 fn gauge_count(axis: Axis) -> Size { axis.cells * refinement + 1 }
 
 fn Window.bend(self, patch: Patch) -> Curvatures {
-  @gauges.measure(@plate.deflect(@plate.mesh.forces([patch])))
+  @gauges.measure(match @bands.first_where(band => band.fits(patch)) {
+    some(band) => band.deflect(@plate, patch)
+    none => @plate.deflect(@plate.mesh.forces([patch]))
+  })
 }
 
 pub fn Model.unloaded(self) -> Loading {
@@ -161,13 +192,8 @@ fn Model.imprint(self, tile: Patch) -> Imprint {
   mesh = @ground.plate.mesh
   x_cell = window_start(mesh.x, tile.x.middle())
   y_cell = window_start(mesh.y, tile.y.middle())
-  in_window = Patch {
-    x: Interval.around(tile.x.middle() - F64(x_cell) * mesh.x.cell_length(), tile.x.length()),
-    y: Interval.around(tile.y.middle() - F64(y_cell) * mesh.y.cell_length(), tile.y.length()),
-    force: tile.force,
-  }
-
-  Imprint { tile, x_cell, y_cell, fine: @fine.bend(in_window), coarse: @coarse.bend(in_window) }
+  local = Patch { x: in_window(tile.x, mesh.x), y: in_window(tile.y, mesh.y), force: tile.force }
+  Imprint { tile, x_cell, y_cell, fine: @fine.bend(local), coarse: @coarse.bend(local) }
 }
 
 fn Model.add(self, edit loading: Loading, imprint: Imprint) {

@@ -140,3 +140,31 @@ test "imprints load a panel just as their contacts do" {
   wheels = [square_patch(1200.0, 900.0, 600.0, force), square_patch(2950.0, 50.0, 100.0, force)]
   expect model.imprinted(racks, model.imprints(wheels)) == model.loaded(racks, wheels)
 }
+
+// On stiff ground a cell is narrower than a strip, which is then tiled both ways.
+test "a strip along any edge is solved from a band, and bends the panel like any other contact" {
+  set_time_limit(120s)
+  properties = Properties { ..typical, ground_stiffness: each(0.05, 5.0) }
+  (length, width) = (2300.0, 450.0)
+  plain = Model(length, width, properties)
+  banded = Model(length, width, properties, strip_width: 100.0)
+  along_x = Interval { low: 310.5, high: length }
+  along_y = Interval { low: 0.0, high: 420.0 }
+  strips = [
+    Patch { x: along_x, y: Interval.around(50.0, 100.0), force },
+    Patch { x: along_x, y: Interval.around(width - 50.0, 100.0), force },
+    Patch { x: Interval.around(50.0, 100.0), y: along_y, force: -force },
+    Patch { x: Interval.around(length - 50.0, 100.0), y: along_y, force },
+  ]
+  mesh = banded.ground.plate.mesh
+  for tile in strips.flat_map(strip => banded.spread(strip)) {
+    local = Patch { ..tile, x: in_window(tile.x, mesh.x), y: in_window(tile.y, mesh.y) }
+    expect banded.fine.bands.any(band => band.fits(local))
+  }
+
+  slow = plain.loaded(plain.unloaded(), strips).detail
+  quick = banded.loaded(banded.unloaded(), strips).detail
+  (expected, found) = (slow.xx + slow.yy + slow.xy, quick.xx + quick.yy + quick.xy)
+  largest = expected.map(curvature => curvature.abs()).max() else panic("there are gauges")
+  for i, curvature in found { expect curvature.is_near(expected[i], 1e-6 * largest) }
+}

@@ -97,7 +97,12 @@ pub fn Floor.new(take job: Job) -> Floor {
         and panel.model < result.models.size
         and identical(
           result.models[panel.model],
-          Model(F64(panel.area.x.length()), F64(panel.area.y.length()), result.properties),
+          Model(
+            F64(panel.area.x.length()),
+            F64(panel.area.y.length()),
+            result.properties,
+            strip_width(result.joints, result.reach),
+          ),
         )
     }
   }
@@ -192,7 +197,10 @@ pub fn Floor.new(take job: Job) -> Floor {
     panels_cover(wheel.area.edges(), layout, panels)
   }
 
-  models = parallel.map(sizes, ((length, width)) => Model(F64(length), F64(width), properties))
+  models = parallel.map(
+    sizes,
+    ((length, width)) => Model(F64(length), F64(width), properties, strip_width(joints, reach)),
+  )
   Floor {
     strengths: Strengths(job),
     job,
@@ -204,6 +212,10 @@ pub fn Floor.new(take job: Job) -> Floor {
     panels,
     models,
   }
+}
+
+fn strip_width(joints: [Joint], reach: Reach) -> F64? {
+  if joints.is_empty() { none } else { F64(reach.strip_width()) }
 }
 
 spec fn is_cut_from(layout: Layout, panel: Panel) -> Bool {

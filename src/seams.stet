@@ -33,6 +33,8 @@ pub fn Reach.new(job: Job) -> Reach {
   }
 }
 
+pub fn Reach.strip_width(self) -> Mm { @thickness.div(2, :half_even) }
+
 // In the order of the joints, and from the origin along each.
 pub fn seams_of(joints: [Joint], layout: Layout) -> List<Seam> {
   joints.flat_map(joint => seams_along(joint, layout))
@@ -102,7 +104,7 @@ pub fn Seam.pass(self, load: Load, reach: Reach) -> Pass? {
 pub fn Seam.strip(self, pass: Pass, panel: Rect, reach: Reach) -> Load {
   require @borders(panel)
 
-  width = reach.thickness.div(2, :half_even)
+  width = reach.strip_width()
   if panel == @panel(:before) {
     across = Span { low: @before.high - width, high: @before.high }
     Load { area: @rect(across, pass.along), force: -pass.force }
