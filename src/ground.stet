@@ -128,8 +128,9 @@ fn Ground.settlements(self, shape: [F64]) -> List<F64> { @plate.mesh.evaluate(@g
 
 // Whether the pressures match the loads in total force, and in moment about both axes.
 fn Ground.balances(self, pressures: [F64], loads: [Patch]) -> Bool {
-  total = math.sum_of(loads, load => load.force)
-  var force = total
+  // Upward strips can cancel nearly all of a load, but not the solver's error under it.
+  total = math.sum_of(loads, load => load.force.abs())
+  var force = math.sum_of(loads, load => load.force)
   var x_moment = math.sum_of(loads, load => load.force * load.x.middle())
   var y_moment = math.sum_of(loads, load => load.force * load.y.middle())
   for i, spring in @springs {

@@ -64,3 +64,13 @@ test "a panel that tips fails" with scenarios {
     expect not run.stdout.contains("inf")
   })
 }
+
+// Random jobs found this one. The foot covers the middle panel, and passes all its load on.
+const passes_all: Str = embed "../test/passes_all.json"
+
+test "a panel whose strips cancel a huge load is still solved" with scenarios {
+  with_tool(() => {
+    run = run_command("", input: passes_all)
+    expect run.exit_code == 1 and run.stdout.contains("\nFAIL: ")
+  })
+}
