@@ -5,7 +5,7 @@ import ./fillings { Filling }
 import ./floor { Case, Floor, Panel }
 import ./geometry { Load, Mm }
 import ./levels { on_feet }
-import ./loads { contacts, feet_on, forklift_loads, passes, rack_loads, wheels_on }
+import ./loads { contacts, feet_on, forklift_loads, levels_in, passes, rack_loads, wheels_on }
 import ./punching { Punching, check_feet }
 import ./seams { Pass, Seam, Shear, shear_at }
 
@@ -40,18 +40,22 @@ pub spec fn panel_carries(
   case: Case,
 ) -> Bool {
   opaque
-  bending_in(floor, panel, filling.apply(panel.racks(), foot_levels), case) is some(bending)
+  bending_in(floor, panel, levels_in(panel, foot_levels, filling), case) is some(bending)
     and bending.lift <= F64(floor.job.limits.lift_mm)
     and (floor.job.limits.ground_kpa is not some(limit) or bending.ground_kpa() <= F64(limit))
     and every stress in bending.field.stresses { stress <= floor.strengths.flexural }
     and every punching in punchings_in(floor, panel, feet_on(floor, panel, foot_levels), case) {
       punching.force <= punching.capacity
     }
-    and every seam in panel.seams {
-      bears(seam, passes(floor, panel, seam, filling.apply(panel.racks(), foot_levels), case))
-    }
+    and joints_hold(floor, panel, levels_in(panel, foot_levels, filling), case)
 }
 
+pub spec fn joints_hold(floor: Floor, panel: Panel, foot_levels: [Int], case: Case) -> Bool {
+  opaque
+  every seam in panel.seams { bears(seam, passes(floor, panel, seam, foot_levels, case)) }
+}
+
+// At no point does the shear exceed the joint's capacity.
 pub spec fn bears(seam: Seam, passed: [Pass]) -> Bool {
   seam.joint.capacity is not some(capacity)
     or every point: Mm { shear_at(passed, point) <= Shear(capacity) }

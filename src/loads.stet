@@ -1,9 +1,15 @@
 // The factored loads on one panel.
+import ./fillings { Filling }
 import ./floor { Case, Floor, Panel }
 import ./geometry { Load, Rect, Span }
 import ./layout { Foot }
 import ./mesh { Interval, Patch }
 import ./seams { Pass, Seam }
+
+// The feet of the racks that the filling empties keep just their empty load.
+pub fn levels_in(panel: Panel, foot_levels: [Int], filling: Filling) -> List<Int> {
+  filling.apply(panel.racks(), foot_levels)
+}
 
 // What the racks put on the panel: its own feet, and the strips of all that feet pass across its
 // seams. `foot_levels` says how many loaded levels are on each foot, in the order of

@@ -123,12 +123,43 @@ pub fn shear_at(passes: [Pass], point: Mm) -> Shear {
 }
 
 fn net_shear(passes: [Pass]) -> Shear {
+  claim if passes.is_empty() { result == 0 }
+
+  if passes.is_empty() { return 0 }
   net = math.sum_of(passes, pass => pass.force / F64(pass.along.length()))
   Shear.from_float(net.abs(), :half_even) else panic("a job's loads are limited")
 }
 
 // Shear only changes where a pass begins or ends.
 pub fn greatest_shear(passes: [Pass]) -> Shear {
+  claim every point: Mm { shear_at(passes, point) <= result }
+  claim result == 0 or any point: Mm { shear_at(passes, point) == result }
+
   ends = passes.map(pass => pass.along.low) + passes.map(pass => pass.along.high)
-  ends.map(end => shear_at(passes, end)).max() else 0
+  var greatest: Shear = 0
+  for done, end in ends {
+    invariant greatest >= 0 and every i in 0..done { shear_at(passes, ends[i]) <= greatest }
+    invariant greatest == 0 or any point: Mm { shear_at(passes, point) == greatest }
+
+    greatest = max(greatest, shear_at(passes, end))
+  }
+
+  prove every point: Mm { shear_at(passes, point) <= greatest } by {
+    same_as_last_end(passes, ends, point)
+  }
+
+  greatest
+}
+
+proof fn same_as_last_end(passes: [Pass], ends: [Mm], point: Mm) {
+  require every pass in passes { ends.has(pass.along.low) and ends.has(pass.along.high) }
+  claim passes.filter(pass => pass.covers(point)).size == 0 or any end in ends {
+    identical(passes.filter(pass => pass.covers(point)), passes.filter(pass => pass.covers(end)))
+  }
+
+  if ends.filter(end => end <= point).max() is some(last) {
+    filter_same(passes, pass => pass.covers(point), pass => pass.covers(last))
+  } else {
+    filter_none(passes, pass => pass.covers(point))
+  }
 }

@@ -4,12 +4,12 @@ part proofs/survey
 
 import parallel
 import ./bending { Bending, Face, Field, Imprint, Loading, Peak }
-import ./carrying { bending_in, panel_carries, punchings_in }
+import ./carrying { bears, bending_in, joints_hold, panel_carries, punchings_in }
 import ./concrete
 import ./fillings { Filling, distinct_fillings }
 import ./floor { Case, Floor, Panel }
 import ./geometry { Load }
-import ./loads { contacts, feet_on, forklift_loads, passes, rack_loads, wheels_on }
+import ./loads { contacts, feet_on, forklift_loads, levels_in, passes, rack_loads, wheels_on }
 import ./punching { Punching, check_feet }
 import ./seams { Seam, Shear, greatest_shear }
 
@@ -86,16 +86,13 @@ pub spec fn Envelope.shows(
   filling: Filling,
   case: Case,
 ) -> Bool {
-  (bending_in(floor, panel, filling.apply(panel.racks(), foot_levels), case) is not some(bending)
+  (bending_in(floor, panel, levels_in(panel, foot_levels, filling), case) is not some(bending)
       or are_no_lower(@field.stresses, bending.field.stresses))
     and are_no_better(
       @punchings,
       punchings_in(floor, panel, feet_on(floor, panel, foot_levels), case),
     )
-    and are_no_less(
-      @shears,
-      shears_in(floor, panel, filling.apply(panel.racks(), foot_levels), case),
-    )
+    and are_no_less(@shears, shears_in(floor, panel, levels_in(panel, foot_levels, filling), case))
 }
 
 spec fn Survey.has(
@@ -244,7 +241,7 @@ pub fn Survey.in_fillings(
 
 spec fn Filled.is_of(self, floor: Floor, panel: Panel, foot_levels: [Int]) -> Bool {
   model = floor.models.get(panel.model) else return false
-  loads = rack_loads(floor, panel, @filling.apply(panel.racks(), foot_levels))
+  loads = rack_loads(floor, panel, levels_in(panel, foot_levels, @filling))
   identical(@racks, model.loaded(model.unloaded(), contacts(panel, loads)))
 }
 
@@ -252,7 +249,7 @@ fn Filled.new(floor: Floor, panel: Panel, foot_levels: [Int], filling: Filling) 
   claim result.filling == filling and result.is_of(floor, panel, foot_levels)
 
   model = floor.models[panel.model]
-  loads = rack_loads(floor, panel, filling.apply(panel.racks(), foot_levels))
+  loads = rack_loads(floor, panel, levels_in(panel, foot_levels, filling))
   Filled { filling, racks: model.loaded(model.unloaded(), contacts(panel, loads)) }
 }
 
@@ -352,8 +349,9 @@ fn solve(floor: Floor, panel: Panel, foot_levels: [Int], filled: Filled, visit: 
 
   Filled { filling, racks } = filled
   Visit { case, wheels, punching, punchings } = visit
-  shears = shears_in(floor, panel, filling.apply(panel.racks(), foot_levels), case)
+  shears = shears_in(floor, panel, levels_in(panel, foot_levels, filling), case)
   shear = shear_demand(floor, panel, shears)
+  prove is_met(shear) == joints_hold(floor, panel, levels_in(panel, foot_levels, filling), case)
   model = floor.models[panel.model]
   bent = model.solve(model.imprinted(racks, wheels)) else return Survey {
     checks: [Check { filling, case, bending: tipping(panel), punching, shear }],
@@ -407,15 +405,30 @@ fn pressure_demand(floor: Floor, panel: Panel, bent: Bending) -> Demand? {
 
 // The greatest shear along each of the panel's seams.
 fn shears_in(floor: Floor, panel: Panel, foot_levels: [Int], case: Case) -> List<Shear> {
+  claim result.size == panel.seams.size
+  claim every i, seam in panel.seams {
+    is_within(seam, result[i]) == bears(seam, passes(floor, panel, seam, foot_levels, case))
+  }
+
   panel.seams.map(seam => greatest_shear(passes(floor, panel, seam, foot_levels, case)))
 }
 
+spec fn is_within(seam: Seam, shear: Shear) -> Bool {
+  seam.joint.capacity is not some(capacity) or shear <= Shear(capacity)
+}
+
 fn shear_demand(floor: Floor, panel: Panel, shears: [Shear]) -> Demand? {
+  require shears.size == panel.seams.size
+  claim is_met(result) == every i, seam in panel.seams { is_within(seam, shears[i]) }
+
   demands = List.filled_by(shears.size, i => seam_demand(floor, panel, panel.seams[i], shears[i]))
   demands.filter_map(demand => demand).max_by(demand => demand.usage)
 }
 
 fn seam_demand(floor: Floor, panel: Panel, seam: Seam, shear: Shear) -> Demand? {
+  claim is_met(result) == is_within(seam, shear)
+  claim if result is some(demand) { not demand.usage.is_nan() }
+
   capacity = Shear(try seam.joint.capacity)
   joint = floor.joints.find(seam.joint) else panic("a seam is part of a named joint")
   on_whole(panel, :shear(shear, joint), concrete.usage(F64(shear.units), F64(capacity.units)))
