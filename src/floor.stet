@@ -7,10 +7,10 @@ import ./concrete { Strengths }
 import ./forklift { Heading, Position, is_clear, is_in_aisle, is_tried }
 import ./geometry { Edges, Mm, Rect }
 import ./job { Job, Refused }
-import ./joints { Joint, named_joints }
+import ./joints { Joint, are_named, named_joints }
 import ./layout { Foot, Layout, PanelId, entries }
 import ./plate { Properties }
-import ./seams { Reach, Seam, seams_of }
+import ./seams { Reach, Seam, Side, is_joined, is_strip, seams_of }
 
 // This is a 200 mm panel that's about 140 m square, which is far beyond any that's poured.
 const max_model_bytes = 4e9
@@ -33,6 +33,7 @@ pub type Floor {
   pub readonly job: Job,
   pub readonly layout: Layout,
   pub readonly joints: List<Joint>,  // Those that pass load.
+  pub readonly seams: List<Seam>,
   pub readonly reach: Reach,
   pub readonly properties: Properties,
   pub readonly strengths: Strengths,
@@ -42,6 +43,10 @@ pub type Floor {
 }
   // Every panel is checked with no forklift, and with it at each position that puts a wheel there.
   claim every panel in @panels { has_every_case(panel, @positions) }
+  // It has every seam along it, and every foot and position that passes load across one.
+  claim every panel in @panels {
+    has_all_passing(panel, @seams, @layout.feet, @positions, @reach)
+  }
   claim every panel in @panels {
     every foot in panel.feet { foot.rack < @job.racks.size }
       and every foot in panel.passing_feet { foot.rack < @job.racks.size }
@@ -52,6 +57,21 @@ spec fn has_every_case(panel: Panel, positions: [Position]) -> Bool {
     panel.cases.has(:at(number))
       or every wheel in position.wheels { not wheel.area.edges().overlap(panel.area.edges()) }
   }
+}
+
+pub spec fn has_all_passing(
+  panel: Panel,
+  seams: [Seam],
+  feet: [Foot],
+  positions: [Position],
+  reach: Reach,
+) -> Bool {
+  identical(panel.seams, seams.filter(seam => seam.borders(panel.area)))
+    and identical(panel.passing_feet, feet_passing(feet, panel.seams, reach))
+    and every number, position in positions {
+      panel.cases.has(:at(number))
+        or every seam in panel.seams { not seam.takes_any(position.wheels, reach) }
+    }
 }
 
 // The rack that each foot belongs to: its own feet, and then the passing ones.
@@ -84,6 +104,23 @@ pub fn Floor.new(take job: Job) -> Floor {
       and identical(result.layout, Layout(result.job))
       and identical(result.properties, concrete.properties(result.job))
       and identical(result.strengths, Strengths(result.job))
+  }
+
+  // Seams run the whole length of the joints that the job names, and along no other.
+  claim if succeeds {
+    are_named(result.joints, result.job.joints)
+      and identical(result.reach, Reach(result.job))
+      and every joint in result.joints { is_joined(result.seams, joint, result.layout) }
+      and every seam in result.seams { result.joints.has(seam.joint) and seam.is_on(result.layout) }
+  }
+
+  // Each seam has a panel on both sides.
+  claim if succeeds {
+    every seam in result.seams {
+      every side: Side {
+        any panel in result.panels { panel.area == seam.panel(side) }
+      }
+    }
   }
 
   // Every panel is there once, and is solved at its own size.
@@ -169,6 +206,10 @@ pub fn Floor.new(take job: Job) -> Floor {
     invariant panels.map(panel => panel.id) == ids[..done]
     invariant every panel in panels { is_cut_from(layout, panel) }
     invariant every panel in panels {
+      has_all_passing(panel, all_seams, layout.feet, positions, reach)
+    }
+
+    invariant every panel in panels {
       sizes.get(panel.model) == (panel.area.x.length(), panel.area.y.length())
     }
 
@@ -182,7 +223,7 @@ pub fn Floor.new(take job: Job) -> Floor {
     model = sizes.find(size) else panic("the size was just added")
     feet = layout.feet.filter(foot => foot.panel == id)
     seams = all_seams.filter(seam => seam.borders(area))
-    passing_feet = layout.feet.filter(foot => seams.any(seam => seam.takes(foot.plate, reach)))
+    passing_feet = feet_passing(layout.feet, seams, reach)
     cases = cases_on(area, seams, reach, positions)
     panels.push(Panel { id, area, model, feet, seams, passing_feet, cases })
   }
@@ -197,6 +238,14 @@ pub fn Floor.new(take job: Job) -> Floor {
     panels_cover(wheel.area.edges(), layout, panels)
   }
 
+  prove every seam in all_seams {
+    every side: Side {
+      any panel in panels { panel.area == seam.panel(side) }
+    }
+  } by {
+    has_panel_at(seam.panel(side), layout, panels)
+  }
+
   models = parallel.map(
     sizes,
     ((length, width)) => Model(F64(length), F64(width), properties, strip_width(joints, reach)),
@@ -206,6 +255,7 @@ pub fn Floor.new(take job: Job) -> Floor {
     job,
     layout,
     joints,
+    seams: all_seams,
     reach,
     properties,
     positions,
@@ -225,6 +275,10 @@ spec fn is_cut_from(layout: Layout, panel: Panel) -> Bool {
     and ys.get(id.row) == panel.area.y.low
     and ys.get(id.row + 1) == panel.area.y.high
     and identical(panel.feet, layout.feet.filter(foot => foot.panel == id))
+}
+
+pub fn feet_passing(feet: [Foot], seams: [Seam], reach: Reach) -> List<Foot> {
+  feet.filter(foot => seams.any(seam => seam.takes(foot.plate, reach)))
 }
 
 fn cases_on(area: Rect, seams: [Seam], reach: Reach, positions: [Position]) -> List<Case> {

@@ -8,6 +8,7 @@ import ./geometry { Load, Mm, Rect, Span }
 import ./job { Job }
 import ./joints { Joint }
 import ./layout { Layout }
+import ./strips { Strips }
 
 // `before` and `after` are the two panels' spans across the joint, and `along` is the one they
 // share.
@@ -35,12 +36,45 @@ pub fn Reach.new(job: Job) -> Reach {
 
 pub fn Reach.strip_width(self) -> Mm { @thickness.div(2, :half_even) }
 
+pub spec fn is_strip(strips: Strips, span: Span) -> Bool {
+  any i in 0..strips.edges.size - 1 {
+    strips.edges[i] == span.low and strips.edges[i + 1] == span.high
+  }
+}
+
+// It lies on its joint, between two of the layout's panels.
+pub spec fn Seam.is_on(self, layout: Layout) -> Bool {
+  across = if @joint.axis is :x { layout.columns } else { layout.rows }
+  along = if @joint.axis is :x { layout.rows } else { layout.columns }
+  @before.high == Mm(@joint.at)
+    and @after.low == Mm(@joint.at)
+    and is_strip(across, @before)
+    and is_strip(across, @after)
+    and is_strip(along, @along)
+}
+
+// The joint has a seam for each strip that it crosses.
+pub spec fn is_joined(seams: [Seam], joint: Joint, layout: Layout) -> Bool {
+  edges = (if joint.axis is :x { layout.rows } else { layout.columns }).edges
+  every i in 0..edges.size - 1 {
+    any seam in seams {
+      seam.joint == joint and seam.along.low == edges[i] and seam.along.high == edges[i + 1]
+    }
+  }
+}
+
 // In the order of the joints, and from the origin along each.
 pub fn seams_of(joints: [Joint], layout: Layout) -> List<Seam> {
+  claim every seam in result { joints.has(seam.joint) and seam.is_on(layout) }
+  claim every joint in joints { is_joined(result, joint, layout) }
+
   joints.flat_map(joint => seams_along(joint, layout))
 }
 
 fn seams_along(joint: Joint, layout: Layout) -> List<Seam> {
+  claim every seam in result { seam.joint == joint and seam.is_on(layout) }
+  claim is_joined(result, joint, layout)
+
   across = if joint.axis is :x { layout.columns } else { layout.rows }
   along = if joint.axis is :x { layout.rows } else { layout.columns }
   edge = across.edges.find(Mm(joint.at)) else panic("every joint divides the slab")

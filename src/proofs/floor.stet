@@ -81,3 +81,17 @@ proof fn panels_cover(wheel: Edges, layout: Layout, panels: [Panel]) {
 
   adds_up_to(wheel, layout, panels, 0, layout.rows.count(), panels.size)
 }
+
+proof fn has_panel_at(area: Rect, layout: Layout, panels: [Panel]) {
+  require is_strip(layout.columns, area.x), is_strip(layout.rows, area.y)
+  require panels.map(panel => panel.id) == layout.panels()
+  require every panel in panels { is_cut_from(layout, panel) }
+  claim any panel in panels { panel.area == area }
+
+  (xs, ys) = (layout.columns.edges, layout.rows.edges)
+  prove every column in 0..xs.size - 1 {
+    every row in 0..ys.size - 1 {
+      panels.get(layout.place_of(PanelId { column, row }))?.id == PanelId { column, row }
+    }
+  }
+}
