@@ -70,7 +70,7 @@ pub spec fn has_all_passing(
     and identical(panel.passing_feet, feet_passing(feet, panel.seams, reach))
     and every number, position in positions {
       panel.cases.has(:at(number))
-        or every seam in panel.seams { not seam.takes_any(position.wheels, reach) }
+        or every seam in panel.seams { seam.takes_none(position.wheels, reach) }
     }
 }
 
@@ -287,7 +287,7 @@ fn cases_on(area: Rect, seams: [Seam], reach: Reach, positions: [Position]) -> L
   claim every number, position in positions {
     result.has(:at(number))
       or (not position.wheels.any(wheel => wheel.area.overlaps(area))
-        and not seams.any(seam => seam.takes_any(position.wheels, reach)))
+        and every seam in seams { seam.takes_none(position.wheels, reach) })
   }
 
   var cases: List<Case> = [:away]

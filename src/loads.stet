@@ -1,8 +1,12 @@
 // The factored loads on one panel.
+part proofs/loads
+
+import ./carrying { bears, carries, carries_case, joints_hold }
 import ./fillings { Filling }
-import ./floor { Case, Floor, Panel }
+import ./floor { Case, Floor, Panel, feet_passing }
 import ./geometry { Load, Rect, Span }
 import ./layout { Foot }
+import ./levels { on_feet }
 import ./mesh { Interval, Patch }
 import ./seams { Pass, Seam }
 
@@ -27,6 +31,9 @@ pub fn forklift_loads(floor: Floor, panel: Panel, case: Case) -> List<Load> {
 }
 
 fn strips(floor: Floor, panel: Panel, seam: Seam, passed: [Pass]) -> List<Load> {
+  claim result.size == passed.size
+    and every i, pass in passed { seam.is_strip_for(pass, panel.area, result[i]) }
+
   passed.map(pass => seam.strip(pass, panel.area, floor.reach))
 }
 
@@ -47,6 +54,10 @@ fn foot_passes(floor: Floor, panel: Panel, seam: Seam, foot_levels: [Int]) -> Li
 }
 
 fn wheel_passes(floor: Floor, seam: Seam, case: Case) -> List<Pass> {
+  claim result.is_empty()
+    or (case is :at(number) and not seam.takes_none(floor.positions[number].wheels, floor.reach))
+
+  if case is :away { return [] }
   parts = wheels_on(floor, seam.panel(:before), case) + wheels_on(floor, seam.panel(:after), case)
   parts.filter_map(part => seam.pass(part, floor.reach))
 }
@@ -60,11 +71,12 @@ pub fn feet_on(floor: Floor, panel: Panel, foot_levels: [Int]) -> List<Load> {
 fn factored(floor: Floor, feet: [Foot], foot_levels: [Int]) -> List<Load> {
   claim are_loaded(result, feet, foot_levels, floor.job.factors.rack)
 
-  List.filled_by(feet.size, i => {
-    foot = feet[i]
-    kilonewtons = foot.empty_kn + F64(foot_levels[i]) * foot.level_kn
-    Load { area: foot.plate, force: 1000.0 * kilonewtons * floor.job.factors.rack }
-  })
+  List.filled_by(feet.size, i => foot_load(floor, feet[i], foot_levels[i]))
+}
+
+fn foot_load(floor: Floor, foot: Foot, levels: Int) -> Load {
+  kilonewtons = foot.empty_kn + F64(levels) * foot.level_kn
+  Load { area: foot.plate, force: 1000.0 * kilonewtons * floor.job.factors.rack }
 }
 
 spec fn are_loaded(loads: [Load], feet: [Foot], foot_levels: [Int], factor: F64) -> Bool {

@@ -13,6 +13,7 @@ import ./strips { Strips }
 // `before` and `after` are the two panels' spans across the joint, and `along` is the one they
 // share.
 pub data Seam { joint: Joint, before: Span, after: Span, along: Span }
+  where 0 <= before.low and before.high == after.low
 
 pub type Side = before | after
 
@@ -112,14 +113,28 @@ pub fn Seam.takes(self, area: Rect, reach: Reach) -> Bool {
 
 // Whether either panel's part of one of these wheels does.
 pub fn Seam.takes_any(self, wheels: [Load], reach: Reach) -> Bool {
-  wheels.any(
-    wheel => Side.all.any(
-      side => wheel.part_on(@panel(side)) is some(part) and @takes(part.area, reach)
-    )
-  )
+  claim result or @takes_none(wheels, reach)
+
+  wheels.any(wheel => @takes_part(wheel, :before, reach) or @takes_part(wheel, :after, reach))
+}
+
+fn Seam.takes_part(self, wheel: Load, side: Side, reach: Reach) -> Bool {
+  wheel.part_on(@panel(side)) is some(part) and @takes(part.area, reach)
+}
+
+pub spec fn Seam.takes_none(self, wheels: [Load], reach: Reach) -> Bool {
+  every part in wheels.filter_map(wheel => wheel.part_on(@panel(:before))) {
+    not @takes(part.area, reach)
+  }
+    and every part in wheels.filter_map(wheel => wheel.part_on(@panel(:after))) {
+      not @takes(part.area, reach)
+    }
 }
 
 pub fn Seam.pass(self, load: Load, reach: Reach) -> Pass? {
+  // No part of it falls beyond the panels' ends.
+  claim if result is some(pass) { @along.holds(pass.along) }
+
   if not @takes(load.area, reach) { return none }
   gap = @gap(load.area)
   (_, along) = @spans(load.area)
@@ -134,9 +149,21 @@ pub fn Seam.pass(self, load: Load, reach: Reach) -> Pass? {
   }
 }
 
+// The strip has the pass's whole force, up on one side of the joint and down on the other.
+pub spec fn Seam.is_strip_for(self, pass: Pass, panel: Rect, strip: Load) -> Bool {
+  (across, along) = @spans(strip.area)
+  along == pass.along
+    and if panel == @panel(:before) {
+      across.high == @before.high and identical(strip.force, -pass.force)
+    } else {
+      across.low == @before.high and identical(strip.force, pass.force)
+    }
+}
+
 // The strip that a pass puts on one of the seam's two panels.
 pub fn Seam.strip(self, pass: Pass, panel: Rect, reach: Reach) -> Load {
   require @borders(panel)
+  claim @is_strip_for(pass, panel, result)
 
   width = reach.strip_width()
   if panel == @panel(:before) {

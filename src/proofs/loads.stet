@@ -1,0 +1,212 @@
+// Why the two panels of a seam agree on what crosses it, though each only knows the loads near it.
+part of loads
+
+// The foot with the levels of its own rack, unless the filling empties that.
+fn load_in(floor: Floor, foot: Foot, levels: [Int], filling: Filling) -> Load {
+  foot_load(
+    floor,
+    foot,
+    if filling.loads(foot.rack) and levels.get(foot.rack) is some(loaded) { loaded } else { 0 },
+  )
+}
+
+// What all of these feet pass across the seam.
+spec fn passed_by(
+  floor: Floor,
+  feet: [Foot],
+  seam: Seam,
+  levels: [Int],
+  filling: Filling,
+) -> [Pass] {
+  feet
+    .map(foot => load_in(floor, foot, levels, filling))
+    .filter_map(load => seam.pass(load, floor.reach))
+}
+
+spec fn is_side_of(floor: Floor, panel: Panel, seam: Seam) -> Bool {
+  floor.seams.has(seam)
+    and seam.borders(panel.area)
+    and any listed in floor.panels { identical(listed, panel) }
+}
+
+proof fn others_pass_nothing(
+  floor: Floor,
+  feet: [Foot],
+  seams: [Seam],
+  seam: Seam,
+  levels: [Int],
+  filling: Filling,
+) {
+  require seams.has(seam)
+  claim identical(
+    passed_by(floor, feet_passing(feet, seams, floor.reach), seam, levels, filling),
+    passed_by(floor, feet, seam, levels, filling),
+  )
+
+  if feet.last() is some(last) {
+    rest = feet[..feet.size - 1]
+    others_pass_nothing(floor, rest, seams, seam, levels, filling)
+    prove identical(feet, rest + [last])
+    prove identical(
+      feet_passing(feet, seams, floor.reach),
+      feet_passing(rest, seams, floor.reach) + feet_passing([last], seams, floor.reach),
+    )
+    passed_by_both(floor, rest, [last], seam, levels, filling)
+    passed_by_both(
+      floor,
+      feet_passing(rest, seams, floor.reach),
+      feet_passing([last], seams, floor.reach),
+      seam,
+      levels,
+      filling,
+    )
+    prove seam.takes(last.plate, floor.reach)
+      or passed_by(floor, [last], seam, levels, filling).size == 0
+  }
+}
+
+proof fn passed_by_both(
+  floor: Floor,
+  first: [Foot],
+  second: [Foot],
+  seam: Seam,
+  levels: [Int],
+  filling: Filling,
+) {
+  claim identical(
+    passed_by(floor, first + second, seam, levels, filling),
+    passed_by(floor, first, seam, levels, filling)
+      + passed_by(floor, second, seam, levels, filling),
+  )
+}
+
+// A panel counts what every foot on the floor passes across its seam.
+proof fn counts_every_foot(
+  floor: Floor,
+  panel: Panel,
+  seam: Seam,
+  levels: [Int],
+  filling: Filling,
+) {
+  require is_side_of(floor, panel, seam), levels.size == floor.job.racks.size
+  claim if foot_passes(
+    floor,
+    panel,
+    seam,
+    levels_in(panel, on_feet(panel.racks(), levels), filling),
+  ) returns passed {
+    identical(passed, passed_by(floor, floor.layout.feet, seam, levels, filling))
+  }
+
+  others_pass_nothing(floor, floor.layout.feet, panel.seams, seam, levels, filling)
+  if levels_in(panel, on_feet(panel.racks(), levels), filling) returns filled {
+    prove filled.size == panel.feet.size + panel.passing_feet.size
+    prove every i, foot in panel.passing_feet {
+      filled[panel.feet.size + i] == if filling.loads(foot.rack) { levels[foot.rack] } else { 0 }
+    }
+
+    if factored(floor, panel.passing_feet, filled[panel.feet.size..]) returns loads {
+      prove every i, foot in panel.passing_feet {
+        identical(loads[i], load_in(floor, foot, levels, filling))
+      }
+
+      prove identical(loads, panel.passing_feet.map(foot => load_in(floor, foot, levels, filling)))
+      prove identical(
+        loads.filter_map(load => seam.pass(load, floor.reach)),
+        passed_by(floor, panel.passing_feet, seam, levels, filling),
+      )
+    }
+  }
+}
+
+fn passes_in(
+  floor: Floor,
+  panel: Panel,
+  seam: Seam,
+  levels: [Int],
+  filling: Filling,
+  case: Case,
+) -> List<Pass> {
+  passes(floor, panel, seam, levels_in(panel, on_feet(panel.racks(), levels), filling), case)
+}
+
+// What one panel passes across a seam, the other receives, and that's all that any foot or wheel
+// passes.
+pub proof fn panels_agree(
+  floor: Floor,
+  before: Panel,
+  after: Panel,
+  seam: Seam,
+  levels: [Int],
+  filling: Filling,
+  case: Case,
+) {
+  require is_side_of(floor, before, seam),
+    is_side_of(floor, after, seam),
+    levels.size == floor.job.racks.size
+  claim if passes_in(floor, before, seam, levels, filling, case) returns given
+      and passes_in(floor, after, seam, levels, filling, case) returns received {
+    identical(given, received)
+      and identical(
+        given,
+        passed_by(floor, floor.layout.feet, seam, levels, filling)
+          + wheel_passes(floor, seam, case),
+      )
+  }
+
+  counts_every_foot(floor, before, seam, levels, filling)
+  counts_every_foot(floor, after, seam, levels, filling)
+}
+
+// At levels that the floor carries, no joint's shear exceeds its capacity. That's so at every
+// position, and not just at those that the panel is checked at.
+pub proof fn no_joint_is_overloaded(
+  floor: Floor,
+  panel: Panel,
+  seam: Seam,
+  levels: [Int],
+  filling: Filling,
+  case: Case,
+) {
+  require carries(floor, levels), is_side_of(floor, panel, seam)
+  require case is not :at(number) or number < floor.positions.size
+  claim if passes_in(floor, panel, seam, levels, filling, case) returns passed {
+    bears(seam, passed)
+  }
+
+  checked = if panel.cases.has(case) { case } else { Case.away }
+  prove carries_case(floor, panel, levels, filling, checked)
+  prove joints_hold(
+    floor,
+    panel,
+    levels_in(panel, on_feet(panel.racks(), levels), filling),
+    checked,
+  )
+  if levels_in(panel, on_feet(panel.racks(), levels), filling) returns filled {
+    holds_unchecked(floor, panel, seam, filled, case)
+  }
+}
+
+// A position that isn't among a panel's cases passes nothing across its seams, so it's like none.
+proof fn holds_unchecked(floor: Floor, panel: Panel, seam: Seam, filled: [Int], case: Case) {
+  require is_side_of(floor, panel, seam)
+  require case is not :at(number) or number < floor.positions.size
+  claim if joints_hold(floor, panel, filled, if panel.cases.has(case) { case } else { Case.away })
+      and passes(floor, panel, seam, filled, case) returns passed {
+    bears(seam, passed)
+  }
+
+  prove panel.seams.has(seam)
+
+  if not panel.cases.has(case) and wheel_passes(floor, seam, case) returns unchecked {
+    prove case is :at(number) and seam.takes_none(floor.positions[number].wheels, floor.reach)
+    prove unchecked.size == 0
+    prove wheel_passes(floor, seam, :away).size == 0
+    if foot_passes(floor, panel, seam, filled) returns by_feet {
+      prove identical(by_feet + unchecked, by_feet)
+      prove wheel_passes(floor, seam, :away) returns _
+      prove passes(floor, panel, seam, filled, :away) returns _
+      prove identical(passes(floor, panel, seam, filled, :away), by_feet)
+    }
+  }
+}
