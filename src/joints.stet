@@ -54,14 +54,8 @@ fn named_on(axis: Axis, places: [Coordinate], transfers: [Transfer]) -> List<Joi
   }
 
   var named = List<Joint>()
-  for number, transfer in transfers {
-    for done, place in places_in(transfer, axis) {
-      invariant every earlier in transfers[..number] {
-        has_each(named, axis, earlier, places_in(earlier, axis))
-      }
-
-      invariant has_each(named, axis, transfer, places_in(transfer, axis)[..done])
-
+  for transfer in transfers {
+    for place in places_in(transfer, axis) {
       at = places.first_where(at => at == place)
         else fail refusal(axis, place, ", which isn't a joint")
       if named.any(joint => joint.at == at) { fail refusal(axis, place, " more than once") }

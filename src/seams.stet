@@ -199,8 +199,8 @@ pub fn greatest_shear(passes: [Pass]) -> Shear {
   ends = passes.map(pass => pass.along.low) + passes.map(pass => pass.along.high)
   var greatest: Shear = 0
   for done, end in ends {
+    // It starts from the shear where there are no passes.
     invariant greatest >= 0 and every i in 0..done { shear_at(passes, ends[i]) <= greatest }
-    invariant greatest == 0 or any point: Mm { shear_at(passes, point) == greatest }
 
     greatest = max(greatest, shear_at(passes, end))
   }

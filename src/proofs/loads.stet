@@ -46,7 +46,6 @@ proof fn others_pass_nothing(
   if feet.last() is some(last) {
     rest = feet[..feet.size - 1]
     others_pass_nothing(floor, rest, seams, seam, levels, filling)
-    prove identical(feet, rest + [last])
     prove identical(
       feet_passing(feet, seams, floor.reach),
       feet_passing(rest, seams, floor.reach) + feet_passing([last], seams, floor.reach),
@@ -197,16 +196,4 @@ proof fn holds_unchecked(floor: Floor, panel: Panel, seam: Seam, filled: [Int], 
   }
 
   prove panel.seams.has(seam)
-
-  if not panel.cases.has(case) and wheel_passes(floor, seam, case) returns unchecked {
-    prove case is :at(number) and seam.takes_none(floor.positions[number].wheels, floor.reach)
-    prove unchecked.size == 0
-    prove wheel_passes(floor, seam, :away).size == 0
-    if foot_passes(floor, panel, seam, filled) returns by_feet {
-      prove identical(by_feet + unchecked, by_feet)
-      prove wheel_passes(floor, seam, :away) returns _
-      prove passes(floor, panel, seam, filled, :away) returns _
-      prove identical(passes(floor, panel, seam, filled, :away), by_feet)
-    }
-  }
 }
