@@ -1,7 +1,8 @@
 # Notes
 
 ## Open questions about the spec
-None.
+- **Is the extra time small enough when racks run along a named joint?** Naming the joints that the aisles cross adds up to a half. Naming those with racks back to back along them too makes the example three times slower, and the 120 m floor five times, at 10 minutes. Those racks count in the next panel's fillings and can be limited by it, which is nearly four times as many solves there. None is skipped, so the answers stay exact.
+- **Should the forklift also stop in line with feet that only share a joint with it?** A wheel's strip can overlap that of a foot that's more than a step from the aisle. The tested positions are the same with and without `transfer`, so a greater shear could lie between two of them. A smaller `step_mm` narrows that along the aisle.
 
 ## Rules that must always hold
 1. The ground never pulls the slab down, and what it pushes up balances the loads.

@@ -39,6 +39,15 @@ panel with two racks, but each further rack brings two more of them.
 The last takes five minutes if no rack is limited. Many feet that are out of line with each other,
 and close enough to punch through together, are slow too: fifty on a panel take 100 s.
 
+Joints that pass load add the times below, at 25 percent. The extra is small where only wheels and
+a few feet are near the named joints. A rack that runs along one adds two fillings to each panel
+across it, and both of these floors have racks back to back along every joint at a y.
+
+| Floor | No transfer | Joints at an x named | Every joint named |
+|-|-:|-:|-:|
+| The example | 3 s | 4.3 s | 9 s |
+| 120 m by 60 m, as in [slow/transfer.sh](slow/transfer.sh) | 2 min | 2 min | 10 min |
+
 ## The job file
 
 Start from [examples/warehouse.json](examples/warehouse.json). Lengths are whole millimetres from
@@ -50,6 +59,9 @@ one corner of the slab, and loads are unfactored.
 | `slab.concrete_mpa` | The characteristic **cylinder** strength, such as 32 for C32/40 |
 | `slab.flexural_mpa` | Optional: a measured flexural strength, in place of the code's |
 | `joints.x_mm`, `y_mm` | Where joints cross the slab. Write `"joints": {}` for none |
+| `joints.transfer[].x_mm`, `y_mm` | Optional: joints that pass load. An entry names at least one, and no joint is named twice |
+| `joints.transfer[].percent` | How much a load at the joint passes, a whole number from 1 to 25 |
+| `joints.transfer[].capacity_kn_per_m` | Optional: the greatest shear, a whole number from 1 to 1000. Without it, shear is only printed |
 | `ground_mpa_per_m` | The modulus of subgrade reaction. 0.05 N/mm³ is 50 |
 | `racks[].name`, `levels` | A rack, and how many loaded levels are wanted on it, up to 100 |
 | `racks[].feet[].x_mm`, `y_mm` | A foot is centred at every pairing of an x and a y |
@@ -63,35 +75,60 @@ one corner of the slab, and loads are unfactored.
 | `limits.lift_mm` | Optional: how far a panel may rise clear of the ground. A whole number from 1 to 25, and 5 by default |
 | `limits.ground_kpa` | Optional: the greatest ground pressure, a whole number from 1 to 10000. Without it, pressure isn't checked |
 
+## Joints that pass load
+
+A joint is a free edge unless `transfer` names it:
+
+    "joints": {
+      "x_mm": [6000, 12000], "y_mm": [6000],
+      "transfer": [{"x_mm": [6000], "y_mm": [6000], "percent": 25, "capacity_kn_per_m": 40}]
+    }
+
+We suggest **15 percent for interlock, and 25 for sound dowels.** A foot or a wheel at the joint
+passes that share of its force to the panel across it. The share falls evenly to nothing at a clear
+gap of one radius of relative stiffness. It acts on a strip each side of the joint, up on the load's
+own panel and down on the other. [NOTES.md](NOTES.md) has the details.
+
+**This is a design rule, not a solution of joined panels.** At 25 percent, on 100 layouts, the
+project's owner found its peak stress from 13% below to 15% above that of panels tied by shear
+springs, and typically 5% above.
+
+The report gains a JOINTS table, with each named joint's greatest shear.
+
 ## What it checks
 
 - **Bending.** The principal tension on both faces must stay within the design flexural strength of
-  plain concrete. Joints are free edges. Small contacts get Westergaard's equivalent size.
+  plain concrete. The strips along joints count as contacts. Small contacts get Westergaard's
+  equivalent size.
 - **Punching.** Each foot is checked at its face and on the perimeter at 2d, as in Eurocode 2. Edges
   shorten those. Feet and wheels whose perimeters overlap are also checked together, in every
   combination, and a foot's row shows the worst one that it's in.
 - **Lift and ground pressure.** Under the factored loads, a panel may reach the job's limits, but
   fails if it exceeds one.
-- **Fillings.** One rack's load can relieve the slab under another. So each panel is checked with the
-  racks that have a foot on it all loaded, `all empty`, each one empty (`B empty`) and each one loaded
-  alone (`only B loaded`). An empty rack keeps its `empty_kn`. The map and the tables show the worst
-  of these. The `At` cells and the last column name it, unless it's all loaded.
+- **Shear in joints.** The net force per metre of the strips may reach a joint's capacity. If it
+  exceeds that anywhere, both panels there fail.
+- **Fillings.** One rack's load can relieve the slab under another. So each panel is checked with
+  the racks that stand on it or pass load to it all loaded, `all empty`, each one empty (`B empty`)
+  and each one loaded alone (`only B loaded`). An empty rack keeps its `empty_kn`. The map and the
+  tables show the worst of these. The `At` cells and the last column name it, unless it's all
+  loaded.
 - **Forklift positions.** Along an aisle it stops at each step and at both ends. Across it, it takes
   both sides and the middle. Each wheel is also put on both sides of each joint, and in line with each
   nearby foot, whether that's beside the aisle or beyond its end. It faces both ways, and toward the
   racks where it fits.
 
 **It doesn't check** other combinations of four or more racks on one panel, such as two loaded and
-two empty, or single empty bays. It leaves out reinforcement, dowels and curling. Read the rules in
-[NOTES.md](NOTES.md) before relying on a result.
+two empty, or single empty bays. It leaves out reinforcement and curling, and works out no joint's
+capacity. Read the rules in [NOTES.md](NOTES.md) before relying on a result.
 
 ## How far to trust it
 
 The floor *carries* some levels if, in every filling, no panel tips, every computed stress is within
-its strength, and the computed lift and ground pressure are within the job's limits. Every punching
-force must be within its strength with all racks loaded. That has to hold with no forklift, and at
-every tested position that puts a wheel on the panel. Each foot has the factored load of its own
-rack, loaded or empty, and the panel has its factored part of every wheel. The definition is in
+its strength, the computed lift and ground pressure are within the job's limits, and every joint's
+shear is within any capacity. Every punching force must be within its strength with all racks
+loaded. That has to hold with no forklift, and at every tested position where a wheel is on the
+panel or passes load to it. Each foot has the factored load of its own rack, loaded or empty, and
+the panel has its factored part of every wheel, and its strips. The definition is in
 [src/carrying.stet](src/carrying.stet).
 
 **Proved,** for every run that finishes, from the job as it was read:
@@ -112,13 +149,18 @@ rack, loaded or empty, and the panel has its factored part of every wheel. The d
   with that heading less than a step away along the aisle.
 - **Wheels at joints.** The panels' parts of a wheel add up to exactly its area, and each part has
   its area's share of the load, but for rounding.
+- **Passed loads.** Load is passed along the whole of each named joint, and no other. The two panels
+  there work from the same passed forces, which leave out no foot or wheel. Each force has a strip
+  beside the joint that pushes up on one panel just as hard as its twin pushes down on the other.
+- **Shear in joints.** At the allowable levels, it's within the capacity at every point, in every
+  filling and at every tested position, but for rounding to a millionth of a kN/m.
 - **Report.** The numbers behind the map and the punching rows are those at the allowable levels, or
   with the racks empty if there are none. Each is at least as bad as at any tested position, and the
   map's as in any filling. None is a failure if there are levels. After a report, the exit code is 0
   only if the floor carries all that was asked for.
 
 **Checked on every solve** of a panel that doesn't tip. The run stops if one doesn't hold:
-- The ground's push balances the loads, in force and in moment, to 0.1%.
+- The ground's push balances the loads, in force and in moment, to 0.1% of their total size.
 - No spring has to pull to hold the settled shape. The slab's bending and the ground's push meet the
   load all over the panel, to 0.01% of the largest force or else to a billionth of the load's energy.
 - Every stress is a number.
@@ -134,9 +176,12 @@ rack, loaded or empty, and the panel has its factored part of every wheel. The d
 - That emptying a rack never makes punching worse, which is why that's only worked out all loaded.
 - The strengths and the punching perimeters, against the code's table and hand calculations. Which
   loads share a perimeter, against a version that tries every choice of them.
+- Which loads are near enough to pass, how much they pass, the size of their strips, and adding
+  those up to a shear. These match hand calculations and the plain version below. That joined panels
+  bear, in all, just what stands on them. That the quick way to solve a strip matches the usual one.
 - The floor's other forklift stops: across an aisle, at its ends, at joints and in line with feet.
 - Reading the job, and refusing an aisle or a panel that's too large only when it should be.
-- Turning the numbers into the map and the tables. On random floors of four panels, the printed
-  levels, stresses, fillings and punching checks match a plain version's, and so does the worst check
-  with one more level.
+- Turning the numbers into the map and the tables. On random floors of four panels, with and without
+  transfer, the printed levels, stresses, shears, fillings and punching checks match a plain
+  version's, and so does the worst check with one more level.
 - That a run finishes, and isn't stopped by one of the checks above.
