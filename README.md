@@ -149,9 +149,10 @@ the panel has its factored part of every wheel, and its strips. The definition i
   with that heading less than a step away along the aisle.
 - **Wheels at joints.** The panels' parts of a wheel add up to exactly its area, and each part has
   its area's share of the load, but for rounding.
-- **Passed loads.** Load is passed along the whole of each named joint, and no other. The two panels
-  there work from the same passed forces, which leave out no foot or wheel. Each force has a strip
-  beside the joint that pushes up on one panel just as hard as its twin pushes down on the other.
+- **Passed loads.** Load can cross the whole length of each named joint, and no other. The two
+  panels there work from the same passed forces, which leave out no foot that's near enough. The
+  strip that's made for a force pushes up on one side just as hard as its twin pushes down on the
+  other. Putting those on the panels is only tested.
 - **Shear in joints.** At the allowable levels, it's within the capacity at every point, in every
   filling and at every tested position, but for rounding to a millionth of a kN/m.
 - **Report.** The numbers behind the map and the punching rows are those at the allowable levels, or
@@ -176,9 +177,10 @@ the panel has its factored part of every wheel, and its strips. The definition i
 - That emptying a rack never makes punching worse, which is why that's only worked out all loaded.
 - The strengths and the punching perimeters, against the code's table and hand calculations. Which
   loads share a perimeter, against a version that tries every choice of them.
-- Which loads are near enough to pass, how much they pass, the size of their strips, and adding
-  those up to a shear. These match hand calculations and the plain version below. That joined panels
-  bear, in all, just what stands on them. That the quick way to solve a strip matches the usual one.
+- Which feet and wheels are near enough to pass load, how much they pass, the size of their strips,
+  and adding those up to a shear. These match hand calculations and the plain version below.
+- That each strip is put on its panel once, so that joined panels bear just what stands on them. The
+  quick way to solve a strip matches the usual one.
 - The floor's other forklift stops: across an aisle, at its ends, at joints and in line with feet.
 - Reading the job, and refusing an aisle or a panel that's too large only when it should be.
 - Turning the numbers into the map and the tables. On random floors of four panels, with and without
