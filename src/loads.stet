@@ -19,6 +19,8 @@ pub fn levels_in(panel: Panel, foot_levels: [Int], filling: Filling) -> List<Int
 // seams. `foot_levels` says how many loaded levels are on each foot, in the order of
 // `panel.racks()`.
 pub fn rack_loads(floor: Floor, panel: Panel, foot_levels: [Int]) -> List<Load> {
+  claim are_whole(result, feet_on(floor, panel, foot_levels), panel)
+
   feet_on(floor, panel, foot_levels) + panel.seams.flat_map(
     seam => strips(floor, panel, seam, foot_passes(floor, panel, seam, foot_levels))
   )
@@ -26,8 +28,17 @@ pub fn rack_loads(floor: Floor, panel: Panel, foot_levels: [Int]) -> List<Load> 
 
 // The same for the forklift's wheels.
 pub fn forklift_loads(floor: Floor, panel: Panel, case: Case) -> List<Load> {
+  claim are_whole(result, wheels_on(floor, panel.area, case), panel)
+
   wheels_on(floor, panel.area, case)
     + panel.seams.flat_map(seam => strips(floor, panel, seam, wheel_passes(floor, seam, case)))
+}
+
+// The panel's own loads stay whole, and a panel with no seam has no others.
+spec fn are_whole(loads: [Load], own: [Load], panel: Panel) -> Bool {
+  own.size <= loads.size
+    and identical(loads[..own.size], own)
+    and (panel.seams.size > 0 or loads.size == own.size)
 }
 
 fn strips(floor: Floor, panel: Panel, seam: Seam, passed: [Pass]) -> List<Load> {
