@@ -93,7 +93,11 @@ own panel and down on the other. [NOTES.md](NOTES.md) has the details.
 project's owner found its peak stress from 13% below to 15% above that of panels tied by shear
 springs, and typically 5% above.
 
-The report gains a JOINTS table, with each named joint's greatest shear.
+The report gains a JOINTS table, with each named joint's greatest shear at the tested positions.
+
+**A joint's greatest shear can lie between the forklift's stops.** For a last check against a
+capacity, set each aisle's `step_mm` to 50. On 39 joints, against a step of 10, the project's owner
+found the default step up to 36% low, and more than 10% low on seven. A step of 50 was at most 5% low.
 
 ## What it checks
 
