@@ -10,6 +10,7 @@ pub type Offset = Int where -1_000_000 <= it <= 1_000_000
 pub type Length = Int where 1 <= it <= 1_000_000
 pub type Thickness = Int where 50 <= it <= 1000
 pub type Levels = Int where 1 <= it <= 100
+pub type ExistingLevels = Int where 0 <= it <= 100
 pub type LiftLimit = Int where 1 <= it <= 25
 pub type PressureLimit = Int where 1 <= it <= 10_000
 pub type TransferPercent = Int where 1 <= it <= 25
@@ -56,7 +57,13 @@ pub data Transfer {
 
 pub Transfer is Json { null_is_none = false }
 
-pub data Rack is Json { name: Name, levels: Levels, feet: List<Feet> }
+// `levels` is the total that's wanted, including those that are loaded today.
+pub data Rack is Json {
+  name: Name,
+  levels: Levels,
+  existing_levels: ExistingLevels = 0,
+  feet: List<Feet>,
+} where existing_levels <= levels, "existing_levels can't be more than levels"
 
 // Feet that are alike, with one centred at every pairing of an x and a y. The loads are for each.
 pub data Feet is Json {

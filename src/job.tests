@@ -11,6 +11,7 @@ test "a job is read, with defaults for what it leaves out" {
   job = parse(small_text.replace(`, "step_mm": 1000`, ""))
   expect job.slab == Slab { size_mm: (4000, 2500), thickness_mm: 250, concrete_mpa: 32.0 }
   expect job.joints == Joints { x_mm: [2000], y_mm: [] }
+  expect job.racks.all(rack => rack.existing_levels == 0)
   expect job.aisles[0].step_mm == 500
   expect job.factors == Factors { rack: 1.2, forklift: 1.6, concrete: 1.5 }
   expect job.limits == Limits { lift_mm: 5, ground_kpa: none }
@@ -26,6 +27,26 @@ test refusal_after {
   `[3400]`, `[]`                              => `"racks[1].feet[0]": needs at least one x and one y`
   `"Main"`, `"a\nb"`                          => `"aisles[0].name": can't be blank or hold control characters`
   `"Short"`, `"Long"`                         => "more than one rack is named Long"
+}
+
+fn read_existing(value: Str) -> Text {
+  text = small_text.replace(`"levels": 8`, "\"levels\": 8, \"existing_levels\": {value}")
+  job = parse(text) catch e { return e.reason }
+  "{job.racks[0].existing_levels} of {job.racks[0].levels}"
+}
+
+test read_existing {
+  "0"   => "0 of 8"
+  "8"   => "8 of 8"
+  "9"   => `"racks[0]": existing_levels can't be more than levels`
+  "101" => `"racks[0].existing_levels": must be 0 to 100`
+  "-1"  => `"racks[0].existing_levels": must be 0 to 100`
+  "2.5" => `"racks[0].existing_levels": must be a whole number`
+}
+
+test "existing levels that aren't a number are refused, and aren't taken as left out" {
+  expect read_existing(each("null", `"5"`, "true", "[5]"))
+    .starts_with(`"racks[0].existing_levels": `)
 }
 
 fn read_limits(limits: Str) -> Text {
