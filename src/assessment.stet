@@ -15,9 +15,10 @@ import ./survey { Check, Survey, worst_by }
 pub data Obstacle { panel: PanelId, check: Check }
 
 pub type Assessment {
-  // This is none if the floor fails even with the racks empty.
+  // This is none if the floor fails with the racks empty, or at their existing levels.
   pub readonly allowable: List<Int>?,
-  // Each panel's survey at the allowable levels, or else with the racks empty.
+  pub readonly fails_empty: Bool = false,
+  // Each panel's survey at the allowable levels, or else at those that fail.
   pub readonly surveys: List<Survey>,
 }
 
@@ -35,9 +36,11 @@ pub fn Assessment.new(floor: Floor) -> Assessment {
     every survey in result.surveys { survey.envelope.holds(floor.strengths.flexural) }
   }
 
-  // There are no levels only if it doesn't carry the empty racks.
+  // There are levels just when it carries the racks both empty and as they are today.
   spec no_levels = List.filled(floor.job.racks.size, 0)
-  claim (result.allowable is none) == not carries(floor, no_levels)
+  claim (result.allowable is not none)
+    == (carries(floor, no_levels) and carries(floor, floor.job.existing_levels()))
+  claim result.fails_empty == not carries(floor, no_levels)
 
   // No rack is denied a level that the floor could carry.
   claim if result.allowable is some(levels) {
@@ -46,8 +49,14 @@ pub fn Assessment.new(floor: Floor) -> Assessment {
     }
   }
 
-  // The surveys are those at the allowable levels, or else with the racks empty.
-  claim are_surveys(result.surveys, floor, result.allowable else no_levels)
+  // The surveys are those at the allowable levels, or else at those that fail.
+  spec failing_levels = if carries(floor, no_levels) {
+    floor.job.existing_levels()
+  } else {
+    no_levels
+  }
+
+  claim are_surveys(result.surveys, floor, result.allowable else failing_levels)
 
   // No rack gets more than was asked for.
   claim if result.allowable is some(levels) {
@@ -58,12 +67,18 @@ pub fn Assessment.new(floor: Floor) -> Assessment {
   wanted = floor.job.racks.map(rack => Size(rack.levels))
   empty = survey_all(floor, List.filled(wanted.size, 0))
   if not empty.all(survey => survey.passes()) {
-    return Assessment { allowable: none, surveys: empty }
+    return Assessment { allowable: none, fails_empty: true, surveys: empty }
+  }
+
+  existing = floor.job.existing_levels()
+  today = if floor.job.has_existing_levels() { survey_all(floor, existing) } else { empty }
+  if not today.all(survey => survey.passes()) {
+    return Assessment { allowable: none, surveys: today }
   }
 
   feet = floor.panels.map(panel => panel.racks())
   prove every number, panel in floor.panels { feet[number] == panel.racks() }
-  var suspects = empty.map(survey => first_suspects(survey))
+  var suspects = today.map(survey => first_suspects(survey))
   loop {
     invariant suspects.size == floor.panels.size
     invariant every panel, cases in suspects {
@@ -130,9 +145,9 @@ fn worst_failures(survey: Survey) -> List<Case> {
   cases
 }
 
-fn first_suspects(empty: Survey) -> List<Case> {
+fn first_suspects(today: Survey) -> List<Case> {
   var suspects: List<Case> = [:away]
-  suspects.push_unique(empty.worst().case)
+  suspects.push_unique(today.worst().case)
   suspects
 }
 

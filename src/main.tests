@@ -39,6 +39,21 @@ test "a floor that can't carry the forklift is given no levels" with scenarios {
   })
 }
 
+test "a rack that's already too heavy doesn't pass, though it has all that's asked" with scenarios {
+  with_tool(() => {
+    run = run_edited(`"levels": 8`, `"levels": 8, "existing_levels": 8`)
+    expect run.exit_code == 1
+    expect run.stdout.ends_with("\nFAIL: the floor is overloaded at the racks' existing levels.\n")
+  })
+}
+
+test "existing levels of 0 give the same report as leaving them out" with scenarios {
+  with_tool(() => {
+    expect run_edited(`"levels":`, `"existing_levels": 0, "levels":`)
+      == CommandResult { exit_code: 1, stdout: small_report }
+  })
+}
+
 test "a job that's refused prints only the reason, and exits with 2" with scenarios {
   with_tool(() => {
     straddles = "slabcheck: rack Long: the foot at (2070, 400) straddles the joint at x = 2000\n"

@@ -54,8 +54,10 @@ fn basis(floor: Floor, assessment: Assessment) -> Text {
   radius = floor.properties.stiffness_radius().to_fixed(0)
   limits = floor.job.limits
   pressure = limits.ground_kpa.map(limit => "{limit} kPa") else "not checked"
-  racks = if assessment.allowable is none {
+  racks = if assessment.fails_empty {
     "all racks empty"
+  } else if assessment.allowable is none {
+    "racks at their existing levels or empty"
   } else {
     "racks at their allowable levels or empty"
   }
@@ -216,14 +218,20 @@ fn verdict(floor: Floor, assessment: Assessment) -> Text {
 }
 
 fn nothing_allowed(floor: Floor, assessment: Assessment) -> Text {
-  var text = "ALLOWABLE LOADED LEVELS\nNone, for any rack. With the racks empty:\n"
+  (heading, state) = if assessment.fails_empty {
+    ("With the racks empty", "even with the racks empty")
+  } else {
+    ("At the existing levels", "at the racks' existing levels")
+  }
+
+  var text = "ALLOWABLE LOADED LEVELS\nNone, for any rack. {heading}:\n"
   for number, survey in assessment.surveys {
     if survey.passes() { continue }
     obstacle = Obstacle { panel: floor.panels[number].id, check: survey.worst() }
     text.add("{obstacle_text(floor, obstacle)}\n")
   }
 
-  text + "\nFAIL: the floor is overloaded even with the racks empty.\n"
+  text + "\nFAIL: the floor is overloaded {state}.\n"
 }
 
 fn obstacle_text(floor: Floor, obstacle: Obstacle) -> Text {

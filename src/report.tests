@@ -597,6 +597,40 @@ test "a rack isn't given a level that needs the rack across the joint to cancel 
     == "9 3 panel 1-1, shear 12 kN/m at joint x = 2000, forklift away, A empty"
 }
 
+test "a floor that doesn't carry its existing levels is given none, and is shown as it stands" {
+  var job = sheared_job(1950, 9)
+  job.racks[0].existing_levels = 4
+  report = report_of(job)
+  expect report.contains("\nLoading   racks at their existing levels or empty, ")
+  expect cells(report, "JOINTS", "x = 2000").join(" ") == "25% 12.0 9 134%"
+  expect report.ends_with("""
+    None, for any rack. At the existing levels:
+    panel 1-1, shear 12 kN/m at joint x = 2000, forklift away
+    panel 2-1, shear 12 kN/m at joint x = 2000, forklift away
+
+    FAIL: the floor is overloaded at the racks' existing levels.
+
+    """)
+}
+
+test "existing levels fail if they need another rack to stay full, and the filling is named" {
+  var job = sheared_job(1950, 9)
+  job.racks.push(Rack { ..sheared_job(2050, 9).racks[0], name: "B" })
+  for edit rack in job.racks { rack.existing_levels = 4 }
+  expect report_of(job).contains("""
+    At the existing levels:
+    panel 1-1, shear 12 kN/m at joint x = 2000, forklift away, A empty
+    """)
+}
+
+test "a floor that fails with the racks empty gets the same report whatever its existing levels" {
+  var job = sheared_job(2050, 9)
+  job.racks[0].feet[0].empty_kn = 18.001
+  from_empty = report_of(job)
+  job.racks[0].existing_levels = 2
+  expect report_of(job) == from_empty
+}
+
 test "a joint that fails with the racks empty fails both of its panels" {
   var job = sheared_job(2050, 9)
   job.racks[0].feet[0].empty_kn = 18.001
