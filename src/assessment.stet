@@ -64,6 +64,11 @@ pub fn Assessment.new(floor: Floor) -> Assessment {
       and every number, rack in floor.job.racks { 0 <= levels[number] <= rack.levels }
   }
 
+  // Nothing that's loaded today has to be unloaded.
+  claim if result.allowable is some(levels) {
+    every number, rack in floor.job.racks { levels[number] >= rack.existing_levels }
+  }
+
   wanted = floor.job.racks.map(rack => Size(rack.levels))
   empty = survey_all(floor, List.filled(wanted.size, 0))
   if not empty.all(survey => survey.passes()) {
@@ -85,7 +90,7 @@ pub fn Assessment.new(floor: Floor) -> Assessment {
       every case in cases { floor.panels[panel].cases.has(case) }
     }
 
-    proposed = highest(wanted, feet, (panel, foot_levels) => {
+    proposed = highest(existing, wanted, feet, (panel, foot_levels) => {
       failing_check(floor, floor.panels[panel], foot_levels, suspects[panel]) is none
     })
 

@@ -121,6 +121,20 @@ test "a rack isn't given a level that needs its neighbour to stay full" {
   expect Assessment(Floor(parse(one_empty))).allowable == [5, 4]
 }
 
+test "a rack keeps its existing levels, and its neighbour gets what's left" {
+  set_time_limit(120s)
+  var job = small_job()
+  job.racks[1] = Rack { ..job.racks[0], name: "Old" }
+  job.racks[1].feet[0].y_mm = [600]
+  even = Assessment(Floor(job)).allowable else panic("it carries the forklift")
+  job.racks[1].existing_levels = even[1] + 2
+  floor = Floor(job)
+  levels = Assessment(floor).allowable else panic("it carries the old rack")
+  expect levels[0] < even[0] and levels[1] >= even[1] + 2
+  expect plainly_carries(floor, levels)
+  for rack in 0..2 { expect not plainly_carries(floor, one_more(levels, rack)) }
+}
+
 const rocking: Str = embed "../test/reports/rocking.json"
 
 test "a rack on the corner of a small panel is limited by how far that rocks" {

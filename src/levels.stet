@@ -23,15 +23,20 @@ pub fn one_more(levels: [Int], rack: Int) -> List<Int> {
   raised
 }
 
-// Fills the racks from empty, a level at a time, so that those on one panel share it evenly.
+// Raises the racks from their existing levels, a level at a time, so that those on one panel share
+// what's left of it evenly.
 pub fn highest(
+  existing: [Int],
   wanted: [Size],
   feet: [List<Size>],
   holds: pure fn(Int, [Int]) -> Bool,
 ) -> List<Int> {
-  // No rack gets more than was asked for.
+  require existing.size == wanted.size
+  proved require every rack in 0..wanted.size { existing[rack] <= wanted[rack] }
+
+  // No rack loses a level, or gets more than was asked for.
   claim result.size == wanted.size
-  claim every rack in 0..wanted.size { 0 <= result[rack] <= wanted[rack] }
+  claim every rack in 0..wanted.size { existing[rack] <= result[rack] <= wanted[rack] }
 
   // A rack gets less only if one more level would overload a panel.
   claim every rack in 0..wanted.size {
@@ -40,9 +45,9 @@ pub fn highest(
     }
   }
 
-  var levels = List.filled(wanted.size, 0)
+  var levels = copy existing
   loop {
-    invariant every rack in 0..wanted.size { 0 <= levels[rack] <= wanted[rack] }
+    invariant every rack in 0..wanted.size { existing[rack] <= levels[rack] <= wanted[rack] }
 
     together = List.filled_by(wanted.size, rack => min(levels[rack] + 1, wanted[rack]))
     if together != levels and can_change(levels, together, feet, holds) {
