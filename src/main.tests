@@ -61,6 +61,9 @@ test "a job that's refused prints only the reason, and exits with 2" with scenar
     too_high = "slabcheck: \"limits.lift_mm\": must be 1 to 25\n"
     expect run_edited(`"racks":`, `"limits": {"lift_mm": 26}, "racks":`)
       == CommandResult { exit_code: 2, stderr: too_high }
+    too_many = "slabcheck: \"racks[1]\": existing_levels can't be more than levels\n"
+    expect run_edited(`"levels": 2`, `"levels": 3, "existing_levels": 4`)
+      == CommandResult { exit_code: 2, stderr: too_many }
     no_joint = "slabcheck: joints.transfer names x = 3300, which isn't a joint\n"
     expect run_edited("[2000]", `[2000], "transfer": [{"x_mm": [3300], "percent": 25}]`)
       == CommandResult { exit_code: 2, stderr: no_joint }

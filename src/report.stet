@@ -202,10 +202,23 @@ fn punching_row(floor: Floor, foot: Foot, punching: Punching) -> List<Text> {
 
 fn verdict(floor: Floor, assessment: Assessment) -> Text {
   levels = assessment.allowable else return nothing_allowed(floor, assessment)
-  var rows: List<List<Text>> = [["Rack", "Wanted", "Allowable", "With one more level"]]
+  var rows: List<List<Text>> = [["Rack", "Existing", "Wanted", "Allowable", "With one more level"]]
   for number, rack in floor.job.racks {
     why = assessment.obstacle(floor, number).map(obstacle => obstacle_text(floor, obstacle))
-    rows.push([rack.name, "{rack.levels}", "{levels[number]}", why else "-"])
+    rows.push([
+      rack.name,
+      "{rack.existing_levels}",
+      "{rack.levels}",
+      "{levels[number]}",
+      why else "-",
+    ])
+  }
+
+  body = if floor.job.has_existing_levels() {
+    format_table(rows, [:left, :right, :right, :right])
+  } else {
+    for edit row in rows { _ = row.remove(1) }
+    format_table(rows, [:left, :right, :right])
   }
 
   summary = if assessment.allows_all(floor) {
@@ -214,7 +227,7 @@ fn verdict(floor: Floor, assessment: Assessment) -> Text {
     "LIMITED: not every rack can have the levels that were asked for."
   }
 
-  "ALLOWABLE LOADED LEVELS\n{format_table(rows, [:left, :right, :right])}\n{summary}\n"
+  "ALLOWABLE LOADED LEVELS\n{body}\n{summary}\n"
 }
 
 fn nothing_allowed(floor: Floor, assessment: Assessment) -> Text {
