@@ -89,6 +89,16 @@ fn with_transfer(take job: Job, seed: u64) -> Job {
   job
 }
 
+// About half of the racks are in use, perhaps with more than the floor carries.
+fn with_existing(take job: Job, seed: u64) -> Job {
+  var rng = random.new(seed +% 1)
+  for edit rack in job.racks {
+    if rng.below(2) == 0 { rack.existing_levels = 1 + rng.below(rack.levels) }
+  }
+
+  job
+}
+
 // One panel in one case. `aisle` is none if the forklift is away. `filling` is blank if all the
 // racks are loaded.
 data Trial {
@@ -423,13 +433,42 @@ test "racks that pass load to a panel count in its fillings as in the plain vers
   expect_plain_report(Floor(with_transfer(crowded_job(seed), seed)))
 }
 
+test "the report is the plain version's when racks have existing levels" (
+  seed: u64,
+  is_crowded: Bool,
+) {
+  set_time_limit(120s)
+  job = if is_crowded { crowded_job(seed) } else { with_transfer(random_job(seed), seed) }
+  expect_plain_report(Floor(with_existing(job, seed)))
+}
+
+// Reads a rack's allowable levels, and checks the cells before them.
+fn printed_levels(job: Job, report: Str, rack: Rack) -> Int {
+  var row = cells(report, "ALLOWABLE", rack.name)
+  if job.racks.any(other => other.existing_levels > 0) {
+    expect row.remove(0) == "{rack.existing_levels}"
+  }
+
+  expect row[0] == "{rack.levels}"
+  allowable = row[1].to_int() else panic("levels are whole numbers")
+  expect rack.existing_levels <= allowable <= rack.levels
+  allowable
+}
+
 fn expect_plain_report(floor: Floor) {
   report = write(floor, Assessment(floor), 90)
   has_levels = not report.contains("\nFAIL: ")
-  levels = floor.job.racks.map(rack => {
-    if not has_levels { return 0 }
-    cells(report, "ALLOWABLE", rack.name)[1].to_int() else panic("levels are whole numbers")
-  })
+  empty = floor.job.racks.map(_ => 0)
+  existing = floor.job.racks.map(rack => Int(rack.existing_levels))
+  levels = if has_levels {
+    expect existing == empty or all_pass(floor, try_everything(floor, existing))
+    floor.job.racks.map(rack => printed_levels(floor.job, report, rack))
+  } else if report.ends_with("even with the racks empty.\n") {
+    empty
+  } else {
+    expect all_pass(floor, try_everything(floor, empty))
+    existing
+  }
 
   trials = try_everything(floor, levels)
   expect all_pass(floor, trials) == has_levels
@@ -621,6 +660,19 @@ test "existing levels fail if they need another rack to stay full, and the filli
     At the existing levels:
     panel 1-1, shear 12 kN/m at joint x = 2000, forklift away, A empty
     """)
+}
+
+test "existing levels that fail aren't passed because new racks would relieve them" {
+  var job = sheared_job(1950, 10)
+  alike = job.racks[0].feet[0]
+  job.racks = [("A", 1950, 800), ("B", 1950, 900), ("C", 2050, 800), ("D", 2050, 900)].map(
+    ((name, x, y)) => Rack { name, levels: 2, feet: [Feet { ..alike, x_mm: [x], y_mm: [y] }] }
+  )
+
+  // Facing feet cancel, so the listed fillings leave at most one rack's 6 kN/m.
+  expect report_of(job).contains("\nPASS: ")
+  for rack in 0..2 { job.racks[rack].existing_levels = 2 }
+  expect report_of(job).contains("At the existing levels:\npanel 1-1, shear 12 kN/m")
 }
 
 test "a floor that fails with the racks empty gets the same report whatever its existing levels" {
