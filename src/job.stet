@@ -108,7 +108,12 @@ pub spec data FootEntry { rack: Int, edges: Edges, empty_kn: F64, level_kn: F64 
 
 pub spec fn Job.wanted_levels(self) -> [Int] { @racks.map(rack => Int(rack.levels)) }
 
-pub fn Job.existing_levels(self) -> List<Int> { @racks.map(rack => Int(rack.existing_levels)) }
+pub fn Job.existing_levels(self) -> List<Int> {
+  claim result.size == @racks.size
+  claim every number, rack in @racks { result[number] == rack.existing_levels }
+
+  @racks.map(rack => Int(rack.existing_levels))
+}
 
 pub fn Job.has_existing_levels(self) -> Bool { @racks.any(rack => rack.existing_levels > 0) }
 
