@@ -63,7 +63,8 @@ one corner of the slab, and loads are unfactored.
 | `joints.transfer[].percent` | How much a load at the joint passes, a whole number from 1 to 25 |
 | `joints.transfer[].capacity_kn_per_m` | Optional: the greatest shear, a whole number from 1 to 1000. Without it, shear is only printed |
 | `ground_mpa_per_m` | The modulus of subgrade reaction. 0.05 N/mm³ is 50 |
-| `racks[].name`, `levels` | A rack, and how many loaded levels are wanted on it, up to 100 |
+| `racks[].name`, `levels` | A rack, and how many loaded levels are wanted on it in all, up to 100 |
+| `racks[].existing_levels` | Optional: the loaded levels that it has today. A whole number from 0 to its `levels`, and 0 by default |
 | `racks[].feet[].x_mm`, `y_mm` | A foot is centred at every pairing of an x and a y |
 | `racks[].feet[].plate_mm` | The base plate's size along x and y |
 | `racks[].feet[].empty_kn`, `level_kn` | The load **on each foot** from the empty rack, and from each level |
@@ -74,6 +75,20 @@ one corner of the slab, and loads are unfactored.
 | `factors.rack`, `forklift`, `concrete` | Optional: safety factors, 1.2, 1.6 and 1.5 by default |
 | `limits.lift_mm` | Optional: how far a panel may rise clear of the ground. A whole number from 1 to 25, and 5 by default |
 | `limits.ground_kpa` | Optional: the greatest ground pressure, a whole number from 1 to 10000. Without it, pressure isn't checked |
+
+## Racks that are already in use
+
+Give a rack its `existing_levels` to see what can be added without unloading it. Each rack keeps
+those and rises from there: all by one level together while they can, and then singly, in the order
+listed. Wanted and Allowable are still totals. If any rack has existing levels, the table shows them:
+
+    Rack  Existing  Wanted  Allowable  With one more level
+    New          0       6          0  panel 1-1, bottom-face bending 103% at (2500, 1583), forklift at (2500, 2700) facing +x
+    Old          6       6          6  -
+
+**If the floor doesn't carry the existing levels, no rack is given a number.** The report shows the
+floor at those levels, lists each panel that fails and ends with FAIL, and the exit code is 1. A
+floor that fails even with the racks empty is shown empty.
 
 ## Joints that pass load
 
@@ -136,10 +151,10 @@ the panel has its factored part of every wheel, and its strips. The definition i
 [src/carrying.stet](src/carrying.stet).
 
 **Proved,** for every run that finishes, from the job as it was read:
-- **Levels.** They're whole numbers, from 0 to what was asked for, and the floor carries them. If a
-  rack gets fewer, the floor doesn't carry one more on that rack with the others as they are. There
-  are no levels just when it doesn't carry the empty racks. The total may not be the greatest
-  possible.
+- **Levels.** They're whole numbers, from each rack's existing levels to what was asked for, and the
+  floor carries them. If a rack gets fewer than it asked for, the floor doesn't carry one more on
+  that rack with the others as they are. There are levels just when it carries both the empty racks
+  and their existing levels. The total may not be the greatest possible.
 - **Feet and panels.** The job's joints divide the slab, and each panel is listed once and solved at
   its own size. Each of the job's feet is placed once, with its own rack, plate and loads, wholly on
   one panel. A job is refused if a foot straddles a joint, hangs off the slab or overlaps another.
@@ -159,10 +174,11 @@ the panel has its factored part of every wheel, and its strips. The definition i
   other. Putting those on the panels is only tested.
 - **Shear in joints.** At the allowable levels, it's within the capacity at every point, in every
   filling and at every tested position, but for rounding to a millionth of a kN/m.
-- **Report.** The numbers behind the map and the punching rows are those at the allowable levels, or
-  with the racks empty if there are none. Each is at least as bad as at any tested position, and the
-  map's as in any filling. None is a failure if there are levels. After a report, the exit code is 0
-  only if the floor carries all that was asked for.
+- **Report.** The numbers behind the map and the punching rows are those at the allowable levels.
+  If there are none, they're those with the racks empty if that fails, and else at the existing
+  levels. Each is at least as bad as at any tested position, and the map's as in any filling. None is
+  a failure if there are levels. After a report, the exit code is 0 only if the floor carries all
+  that was asked for.
 
 **Checked on every solve** of a panel that doesn't tip. The run stops if one doesn't hold:
 - The ground's push balances the loads, in force and in moment, to 0.1% of their total size.
@@ -178,6 +194,7 @@ the panel has its factored part of every wheel, and its strips. The definition i
   small panel that's mostly off the ground, a stress can be out by 10 to 15% either way.
 - That the computed lift and pressure are right. The levels that they allow on a rigid footing match
   its formulas to 10% of the limit.
+- The order in which racks rise, and that `existing_levels` of 0 is the same as leaving it out.
 - That emptying a rack never makes punching worse, which is why that's only worked out all loaded.
 - The strengths and the punching perimeters, against the code's table and hand calculations. Which
   loads share a perimeter, against a version that tries every choice of them.
@@ -188,6 +205,6 @@ the panel has its factored part of every wheel, and its strips. The definition i
 - The floor's other forklift stops: across an aisle, at its ends, at joints and in line with feet.
 - Reading the job, and refusing an aisle or a panel that's too large only when it should be.
 - Turning the numbers into the map and the tables. On random floors of four panels, with and without
-  transfer, the printed levels, stresses, shears, fillings and punching checks match a plain
-  version's, and so does the worst check with one more level.
+  transfer and existing levels, the printed levels, stresses, shears, fillings and punching checks
+  match a plain version's, and so does the worst check with one more level.
 - That a run finishes, and isn't stopped by one of the checks above.
