@@ -90,6 +90,9 @@ listed. Wanted and Allowable are still totals. If any rack has existing levels, 
 floor at those levels, lists each panel that fails and ends with FAIL, and the exit code is 1. A
 floor that fails even with the racks empty is shown empty.
 
+Checking the floor as it stands takes one more pass over every position. On the floor of 120 m by
+60 m with no transfer, and half of its racks in use, that adds about a third to the time.
+
 ## Joints that pass load
 
 A joint is a free edge unless `transfer` names it:
