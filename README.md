@@ -117,6 +117,9 @@ The report gains a JOINTS table, with each named joint's greatest shear at the t
 capacity, set each aisle's `step_mm` to 50. On 39 joints, against a step of 10, the project's owner
 found the default step up to 36% low, and more than 10% low on seven. A step of 50 was at most 5% low.
 
+**A smaller step adds no stops across an aisle,** so it can still miss the greatest shear in a joint
+that runs along one. [REVIEWS.md](REVIEWS.md) has a case that's 25% low at steps of 500, 50 and 10.
+
 ## What it checks
 
 - **Bending.** The principal tension on both faces must stay within the design flexural strength of
@@ -145,42 +148,48 @@ capacity. Read the rules in [NOTES.md](NOTES.md) before relying on a result.
 
 ## How far to trust it
 
-The floor *carries* some levels if, in every filling, no panel tips, every computed stress is within
-its strength, the computed lift and ground pressure are within the job's limits, and every joint's
-shear is within any capacity. Every punching force must be within its strength with all racks
-loaded. That has to hold with no forklift, and at every tested position where a wheel is on the
-panel or passes load to it. Each foot has the factored load of its own rack, loaded or empty, and
-the panel has its factored part of every wheel, and its strips. The definition is in
-[src/carrying.stet](src/carrying.stet).
+The floor *carries* some levels if all of this holds, under the factored loads of the feet, the
+wheels and their strips:
+- No panel tips, and every computed stress is within its strength.
+- The computed lift and ground pressure are within the job's limits.
+- Every joint's shear is within any capacity.
+- With all racks loaded, every punching force is within its strength.
+
+That has to hold in every filling, with no forklift and at every tested position where a wheel is on
+the panel or passes load to it. The definition is in [src/carrying.stet](src/carrying.stet).
+
+**The proofs cover only the fillings and positions that are listed above.** A floor that passes can
+still be overloaded with two of four racks empty, with one bay empty, or with the forklift between
+its stops. [REVIEWS.md](REVIEWS.md) has examples.
 
 **Proved,** for every run that finishes, from the job as it was read:
 - **Levels.** They're whole numbers, from each rack's existing levels to what was asked for, and the
   floor carries them. If a rack gets fewer than it asked for, the floor doesn't carry one more on
-  that rack with the others as they are. There are levels just when it carries both the empty racks
-  and their existing levels. The total may not be the greatest possible.
+  that rack with the others as they are. Levels are given if the floor carries the racks both empty
+  and at their existing levels, and otherwise none are. The total may not be the greatest possible.
 - **Feet and panels.** The job's joints divide the slab, and each panel is listed once and solved at
   its own size. Each of the job's feet is placed once, with its own rack, plate and loads, wholly on
   one panel. A job is refused if a foot straddles a joint, hangs off the slab or overlaps another.
   Placing the feet refuses nothing else but a joint that's off the slab or a panel that's too narrow.
 - **Ground.** Its pressure is never negative, and is zero at each spring where the settled shape has
   lifted. The stresses are taken from that same shape, plus a local correction around each load.
-  No spring lifts further or presses harder than the numbers that are held to the limits, but for
-  rounding the pressure to a pascal.
+  The lift and pressure that are checked against the limits are at least those at every spring.
+  Converting that pressure to kPa, to the nearest pascal, is only tested.
 - **Forklift.** Every position has all of the job's wheels, with their loads, inside its aisle. It's
   driven both ways along every aisle. For any place where it fits, facing along x or y, it's tried
-  with that heading less than a step away along the aisle.
+  with that heading less than a step away along the aisle. Across the aisle, it may be much further.
 - **Wheels at joints.** The panels' parts of a wheel add up to exactly its area, and each part has
   its area's share of the load, but for rounding.
 - **Passed loads.** Load can cross the whole length of each named joint, and no other. The two
-  panels there work from the same passed forces, which leave out no foot that's near enough. The
-  strip that's made for a force pushes up on one side just as hard as its twin pushes down on the
-  other. Putting those on the panels is only tested.
-- **Shear in joints.** At the allowable levels, it's within the capacity at every point, in every
-  filling and at every tested position, but for rounding to a millionth of a kN/m.
-- **Report.** The numbers behind the map and the punching rows are those at the allowable levels.
-  If there are none, they're those with the racks empty if that fails, and else at the existing
-  levels. Each is at least as bad as at any tested position, and the map's as in any filling. None is
-  a failure if there are levels. After a report, the exit code is 0 only if the floor carries all
+  panels there work from the same passed forces, which leave out no foot that's near enough. Each
+  force has two strips, and one pushes up just as hard as the other pushes down. Putting those on
+  the panels is only tested.
+- **Shear in joints.** At the allowable levels, the computed shear is within the capacity all along
+  the joint, but for rounding to a millionth of a kN/m.
+- **Report.** The map and the punching rows are made from the results at the allowable levels, and
+  none of those is a failure. If no levels are given, they're made from the state that fails: the
+  empty racks, or else the existing levels. No tested position is worse than those results, and no
+  filling is worse than the map's. After a report, the exit code is 0 only if the floor carries all
   that was asked for.
 
 **Checked on every solve** of a panel that doesn't tip. The run stops if one doesn't hold:
@@ -195,9 +204,12 @@ the panel has its factored part of every wheel, and its strips. The definition i
   That last test covers the local correction, which is worked out on attached springs. Lifting
   matches the exact answers for a rigid footing and a weightless beam, and tipping the footing's. On a
   small panel that's mostly off the ground, a stress can be out by 10 to 15% either way.
+- That a load keeps its force and its centre when it's resized for the solver. The checks on every
+  solve use the resized loads, so they wouldn't notice a loss there.
 - That the computed lift and pressure are right. The levels that they allow on a rigid footing match
   its formulas to 10% of the limit.
 - The order in which racks rise, and that `existing_levels` of 0 is the same as leaving it out.
+- That each filling empties the racks that its name says.
 - That emptying a rack never makes punching worse, which is why that's only worked out all loaded.
 - The strengths and the punching perimeters, against the code's table and hand calculations. Which
   loads share a perimeter, against a version that tries every choice of them.
