@@ -94,6 +94,15 @@ test "a light rack around a heavy one doesn't win it more levels" {
   expect Assessment(Floor(job)).allowable == [12, 1]
 }
 
+const shelving: Str = embed "../test/shelving.json"
+
+test "shelving along an edge keeps its levels on a thicker slab" {
+  set_time_limit(120s)
+  var job = parse(shelving)
+  job.slab.thickness_mm = each(230, 250)
+  expect Assessment(Floor(job)).allowable == [6]
+}
+
 test "widening an aisle doesn't win more levels for the rack at its end" {
   set_time_limit(120s)
   var job = with_level_loads(0.0, 2.0)
