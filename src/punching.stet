@@ -41,9 +41,15 @@ pub fn check_feet(
   // No neighbour makes a foot pass that would punch through alone.
   claim every i, foot in feet { not result[i].holds() or resists(foot, panel, strengths) }
 
-  // Otherwise it fails just when a group that it's in does.
+  // Otherwise it fails just when the perimeter of a group that it's in does.
   claim every i, foot in feet {
     result[i].holds() == is_safe_in(foot, groups(feet + wheels, strengths.depth), panel, strengths)
+  }
+
+  // A face only ever bears its own foot's load.
+  claim every i, foot in feet {
+    result[i].section is :perimeter
+      or (result[i].loads == 1 and identical(result[i].force, foot.force))
   }
 
   all = groups(feet + wheels, strengths.depth)
@@ -68,7 +74,7 @@ fn worst_with(foot: Load, alone: Punching, all: [Group], checks: [Punching]) -> 
 
 spec fn is_safe_in(foot: Load, all: [Group], panel: Rect, strengths: Strengths) -> Bool {
   resists(foot, panel, strengths) and every group in all {
-    not group.load.area.holds(foot.area) or resists(group.load, panel, strengths)
+    not group.load.area.holds(foot.area) or perimeter_resists(group.load, panel, strengths)
   }
 }
 
@@ -109,10 +115,14 @@ fn widened(outline: Rect, areas: [Rect], depth: F64) -> List<Rect> {
 
 // The force is within the capacity of both the face and the perimeter.
 spec fn resists(load: Load, panel: Rect, strengths: Strengths) -> Bool {
-  (around, depth) = (sides(load.area, panel), strengths.depth)
-  load.force <= strengths.face_shear * face_length(around, depth) * depth
-    and (perimeter_length(around, depth) is not some(length)
-      or load.force <= strengths.perimeter_shear * length * depth)
+  depth = strengths.depth
+  load.force <= strengths.face_shear * face_length(sides(load.area, panel), depth) * depth
+    and perimeter_resists(load, panel, strengths)
+}
+
+spec fn perimeter_resists(load: Load, panel: Rect, strengths: Strengths) -> Bool {
+  perimeter_length(sides(load.area, panel), strengths.depth) is not some(length)
+    or load.force <= strengths.perimeter_shear * length * strengths.depth
 }
 
 fn check_group(group: Load, loads: Size, panel: Rect, strengths: Strengths) -> Punching {

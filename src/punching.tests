@@ -94,6 +94,9 @@ type Spot = Int where 0 <= it <= 14
 data Weight { x: Spot, y: Spot, is_wide: Bool, kilonewtons: u8 }
 type Weights = List<Weight> where it.size <= 6
 
+// This just holds them all, so a group can reach every edge.
+const small_panel = Rect { x: Span { low: 0, high: 1700 }, y: Span { low: 0, high: 1700 } }
+
 fn Weight.load(self) -> Load {
   area = foot_at(150 + 100 * @x, 150 + 100 * @y, if @is_wide { 300 } else { 80 }).area
   Load { area, force: 1000.0 * F64(@kilonewtons) }
@@ -116,9 +119,11 @@ fn joined(members: [Load]) -> Load? {
   none
 }
 
-// The plain way to check a foot: with every choice of the other loads.
-fn plain_usage(foot: Int, loads: [Load]) -> F64 {
-  var worst = 0.0
+// The plain way to check a foot: at its own face, and on the perimeter with every choice of the
+// other loads.
+fn plain_usage(foot: Int, loads: [Load], on: Rect, face_shear: F64) -> F64 {
+  face = face_length(sides(loads[foot].area, on), 150.0)
+  var worst = loads[foot].force / (face_shear * face * 150.0)
   for choice in 0..1 << loads.size {
     if (choice >> foot) % 2 == 0 { continue }
     var members = List<Load>()
@@ -127,7 +132,8 @@ fn plain_usage(foot: Int, loads: [Load]) -> F64 {
     }
 
     group = joined(members) else continue
-    worst = max(worst, check_group(group, members.size, panel, strengths).usage())
+    perimeter = perimeter_length(sides(group.area, on), 150.0) else continue
+    worst = max(worst, group.force / (0.5 * perimeter * 150.0))
   }
 
   worst
@@ -139,9 +145,10 @@ test "a foot's check is the worst of every group that it could punch through in"
 ) {
   loads = weights.map(weight => weight.load())
   feet = loads.size - Int(wheel_count) % (loads.size + 1)
-  checks = check_feet(loads[..feet], loads[feet..], panel, strengths)
+  (on, face_shear) = (each(panel, small_panel), each(5.0, 1.0))
+  checks = check_feet(loads[..feet], loads[feet..], on, Strengths { ..strengths, face_shear })
   expect checks.map(check => check.usage())
-    == List.filled_by(feet, foot => plain_usage(foot, loads))
+    == List.filled_by(feet, foot => plain_usage(foot, loads, on, face_shear))
 }
 
 test "no further load makes any foot look safer" (weights: Weights, further: Weight) {
