@@ -125,9 +125,9 @@ that runs along one. [REVIEWS.md](REVIEWS.md) has a case that's 25% low at steps
 - **Bending.** The principal tension on both faces must stay within the design flexural strength of
   plain concrete. The strips along joints count as contacts. Small contacts get Westergaard's
   equivalent size.
-- **Punching.** Each foot is checked at its face and on the perimeter at 2d, as in Eurocode 2. Edges
-  shorten those. Feet and wheels whose perimeters overlap are also checked together, in every
-  combination, and a foot's row shows the worst one that it's in.
+- **Punching.** Each foot is checked alone at its face and on the perimeter at 2d, as in Eurocode 2.
+  Edges shorten those. Feet and wheels whose perimeters overlap are also checked together, on the
+  perimeter only, in every combination. A foot's row shows the worst check that it's in.
 - **Lift and ground pressure.** Under the factored loads, a panel may reach the job's limits, but
   fails if it exceeds one.
 - **Shear in joints.** The net force per metre of the strips may reach a joint's capacity. If it

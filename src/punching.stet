@@ -29,7 +29,7 @@ pub fn Punching.or_worse(self, other: Punching) -> Punching {
 }
 
 // Returns the governing check for each foot. Loads whose perimeters overlap can punch through
-// together, so a foot is checked alone, and in every group that it could be part of.
+// together, so a foot is checked alone, and on the perimeter of every group that it could be in.
 pub fn check_feet(
   feet: [Load],
   wheels: [Load],
@@ -53,20 +53,25 @@ pub fn check_feet(
   }
 
   all = groups(feet + wheels, strengths.depth)
-  together = all.map(group => check_group(group.load, group.size, panel, strengths))
-  feet.map(foot => worst_with(foot, check_group(foot, 1, panel, strengths), all, together))
+  together = all.map(group => check_perimeter(group.load, group.size, panel, strengths))
+  feet.map(foot => worst_with(foot, check_alone(foot, panel, strengths), all, together))
 }
 
 // The worst of the foot's own check and those of the groups that it's in.
-fn worst_with(foot: Load, alone: Punching, all: [Group], checks: [Punching]) -> Punching {
+fn worst_with(foot: Load, alone: Punching, all: [Group], checks: [Punching?]) -> Punching {
   require checks.size == all.size
+  claim identical(result, alone)
+    or any check in checks { check is some(its) and identical(result, its) }
   claim result.holds()
-    == (alone.holds()
-      and every i, group in all { not group.load.area.holds(foot.area) or checks[i].holds() })
+    == (alone.holds() and every i, group in all {
+      not group.load.area.holds(foot.area) or checks[i] is not some(check) or check.holds()
+    })
 
   var worst = alone
   for i, group in all {
-    if group.load.area.holds(foot.area) { worst = worst.or_worse(checks[i]) }
+    if group.load.area.holds(foot.area) and checks[i] is some(check) {
+      worst = worst.or_worse(check)
+    }
   }
 
   worst
@@ -125,20 +130,23 @@ spec fn perimeter_resists(load: Load, panel: Rect, strengths: Strengths) -> Bool
     or load.force <= strengths.perimeter_shear * length * strengths.depth
 }
 
-fn check_group(group: Load, loads: Size, panel: Rect, strengths: Strengths) -> Punching {
-  claim identical(result.force, group.force)
-  claim result.holds() == resists(group, panel, strengths)
+fn check_alone(foot: Load, panel: Rect, strengths: Strengths) -> Punching {
+  claim result.loads == 1 and identical(result.force, foot.force)
+  claim result.holds() == resists(foot, panel, strengths)
 
-  around = sides(group.area, panel)
   depth = strengths.depth
-  capacity = strengths.face_shear * face_length(around, depth) * depth
-  at_face = Punching { section: :face, loads, force: group.force, capacity }
-  length = perimeter_length(around, depth) else return at_face
-  at_face.or_worse(Punching {
-    ..at_face,
-    section: :perimeter,
-    capacity: strengths.perimeter_shear * length * depth,
-  })
+  capacity = strengths.face_shear * face_length(sides(foot.area, panel), depth) * depth
+  at_face = Punching { section: :face, loads: 1, force: foot.force, capacity }
+  at_face.or_worse(check_perimeter(foot, 1, panel, strengths) else return at_face)
+}
+
+fn check_perimeter(load: Load, loads: Size, panel: Rect, strengths: Strengths) -> Punching? {
+  claim (result is not some(check) or check.holds()) == perimeter_resists(load, panel, strengths)
+  claim if result is some(check) { check.section is :perimeter }
+
+  length = try perimeter_length(sides(load.area, panel), strengths.depth)
+  capacity = strengths.perimeter_shear * length * strengths.depth
+  Punching { section: :perimeter, loads, force: load.force, capacity }
 }
 
 // In order around the area.
