@@ -8,7 +8,8 @@ pub data Strengths {
   flexural: F64,
   face_shear: F64,
   perimeter_shear: F64,
-  depth: F64,  // The effective depth for shear.
+  depth: F64,        // The effective depth for shear.
+  group_limit: F64,  // Loads can only punch through together within this length, along x and y.
 }
 
 pub fn properties(job: Job) -> Properties {
@@ -33,6 +34,7 @@ pub fn Strengths.new(job: Job) -> Strengths {
     face_shear: 0.3 * (1.0 - cylinder / 250.0) * cylinder / job.factors.concrete,  // 6.4.5(3)
     perimeter_shear: 0.035 * size_effect.pow(1.5) * cylinder.sqrt(),               // 6.4.4(1)
     depth,
+    group_limit: 2.0 * properties(job).stiffness_radius(),  // This isn't from the code.
   }
 }
 

@@ -41,7 +41,7 @@ pub fn check_feet(
   // No neighbour makes a foot pass that would punch through alone.
   claim every i, foot in feet { not result[i].holds() or resists(foot, panel, strengths) }
 
-  // Otherwise it fails just when the perimeter of a group that it's in does.
+  // Otherwise it fails just when the perimeter of a compact group that it's in does.
   claim every i, foot in feet {
     result[i].holds() == is_safe_in(foot, groups(feet + wheels, strengths.depth), panel, strengths)
   }
@@ -79,8 +79,15 @@ fn worst_with(foot: Load, alone: Punching, all: [Group], checks: [Punching?]) ->
 
 spec fn is_safe_in(foot: Load, all: [Group], panel: Rect, strengths: Strengths) -> Bool {
   resists(foot, panel, strengths) and every group in all {
-    not group.load.area.holds(foot.area) or perimeter_resists(group.load, panel, strengths)
+    not group.load.area.holds(foot.area)
+      or not is_compact(group.load.area, strengths)
+      or perimeter_resists(group.load, panel, strengths)
   }
+}
+
+// Over a greater length, the ground takes much of a load before it can reach the perimeter.
+fn is_compact(outline: Rect, strengths: Strengths) -> Bool {
+  F64(max(outline.x.length(), outline.y.length())) <= strengths.group_limit
 }
 
 // Groups with the same outline have the same capacity, so only the heaviest of them is listed.

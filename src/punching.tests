@@ -1,7 +1,14 @@
-import ./geometry { Span }
+import ./geometry { Mm, Span }
 
 const panel = Rect { x: Span { low: 0, high: 6000 }, y: Span { low: 0, high: 5000 } }
-const strengths = Strengths { flexural: 3.0, face_shear: 5.0, perimeter_shear: 0.5, depth: 150.0 }
+
+const strengths = Strengths {
+  flexural: 3.0,
+  face_shear: 5.0,
+  perimeter_shear: 0.5,
+  depth: 150.0,
+  group_limit: 2000.0,
+}
 
 fn foot_at(x: Int, y: Int, side: Int) -> Load {
   Load { area: Rect { x: Span.around(x, side), y: Span.around(y, side) }, force: 100_000.0 }
@@ -94,6 +101,11 @@ type Spot = Int where 0 <= it <= 14
 data Weight { x: Spot, y: Spot, is_wide: Bool, kilonewtons: u8 }
 type Weights = List<Weight> where it.size <= 6
 
+// From less than a wide plate to more than the length of them all.
+type Tens = Int where 20 <= it <= 180
+
+fn limited_to(tens: Tens) -> Strengths { Strengths { ..strengths, group_limit: F64(10 * tens) } }
+
 // This just holds them all, so a group can reach every edge.
 const small_panel = Rect { x: Span { low: 0, high: 1700 }, y: Span { low: 0, high: 1700 } }
 
@@ -120,10 +132,10 @@ fn joined(members: [Load]) -> Load? {
 }
 
 // The plain way to check a foot: at its own face, and on the perimeter with every choice of the
-// other loads.
-fn plain_usage(foot: Int, loads: [Load], on: Rect, face_shear: F64) -> F64 {
+// other loads that's within the limit.
+fn plain_usage(foot: Int, loads: [Load], on: Rect, drawn: Strengths) -> F64 {
   face = face_length(sides(loads[foot].area, on), 150.0)
-  var worst = loads[foot].force / (face_shear * face * 150.0)
+  var worst = loads[foot].force / (drawn.face_shear * face * 150.0)
   for choice in 0..1 << loads.size {
     if (choice >> foot) % 2 == 0 { continue }
     var members = List<Load>()
@@ -132,6 +144,8 @@ fn plain_usage(foot: Int, loads: [Load], on: Rect, face_shear: F64) -> F64 {
     }
 
     group = joined(members) else continue
+    lengths = [group.area.x.length(), group.area.y.length()]
+    if members.size > 1 and lengths.any(length => F64(length) > drawn.group_limit) { continue }
     perimeter = perimeter_length(sides(group.area, on), 150.0) else continue
     worst = max(worst, group.force / (0.5 * perimeter * 150.0))
   }
@@ -142,32 +156,52 @@ fn plain_usage(foot: Int, loads: [Load], on: Rect, face_shear: F64) -> F64 {
 test "a foot's check is the worst of every group that it could punch through in" (
   weights: Weights,
   wheel_count: u8,
+  limit: Tens,
 ) {
   loads = weights.map(weight => weight.load())
   feet = loads.size - Int(wheel_count) % (loads.size + 1)
-  (on, face_shear) = (each(panel, small_panel), each(5.0, 1.0))
-  checks = check_feet(loads[..feet], loads[feet..], on, Strengths { ..strengths, face_shear })
+  on = each(panel, small_panel)
+  drawn = Strengths { ..limited_to(limit), face_shear: each(5.0, 1.0) }
+  checks = check_feet(loads[..feet], loads[feet..], on, drawn)
   expect checks.map(check => check.usage())
-    == List.filled_by(feet, foot => plain_usage(foot, loads, on, face_shear))
+    == List.filled_by(feet, foot => plain_usage(foot, loads, on, drawn))
 }
 
-test "no further load makes any foot look safer" (weights: Weights, further: Weight) {
+test "no further load makes any foot look safer" (weights: Weights, further: Weight, limit: Tens) {
   feet = weights.map(weight => weight.load())
-  before = check_feet(feet, [], panel, strengths)
-  after = check_feet(feet, [further.load()], panel, strengths)
-  for foot, check in before { expect after[foot].usage() >= check.usage() }
+  (on, drawn) = (each(panel, small_panel), limited_to(limit))
+  before = check_feet(feet, [], on, drawn)
+  with_wheel = check_feet(feet, [further.load()], on, drawn)
+  with_foot = check_feet([further.load()] + feet, [], on, drawn)
+  for foot, check in before {
+    expect with_wheel[foot].usage() >= check.usage()
+    expect with_foot[1 + foot].usage() >= check.usage()
+  }
+}
+
+type Pitch = Int where 250 <= it <= 700
+
+test "a row's far end doesn't add to the punching at its near end" (pitch: Pitch, limit: Tens) {
+  row = List.filled_by(4500 / pitch, i => foot_at(300 + pitch * i, 300, 100))
+  near = row.filter(foot => foot.area.x.low < row[0].area.x.high + Mm(10 * limit))
+  expect check_feet(row, [], panel, limited_to(limit))[0]
+    == check_feet(near, [], panel, limited_to(limit))[0]
 }
 
 // A survey relies on this, to check punching only with all the racks loaded.
-test "taking load off any feet makes none of them worse" (weights: Weights, kept: [u8; 6]) {
+test "taking load off any feet makes none of them worse" (
+  weights: Weights,
+  kept: [u8; 6],
+  limit: Tens,
+) {
   feet = weights.map(weight => weight.load())
   lighter = List.filled_by(feet.size, i => Load {
     ..feet[i],
     force: feet[i].force * (F64(kept[i]) / 255.0),
   })
 
-  after = check_feet(lighter, [], panel, strengths)
-  for foot, check in check_feet(feet, [], panel, strengths) {
+  after = check_feet(lighter, [], panel, limited_to(limit))
+  for foot, check in check_feet(feet, [], panel, limited_to(limit)) {
     expect after[foot].usage() <= check.usage()
   }
 }
