@@ -42,6 +42,7 @@
 - The slab weighs 24 kN/m³, unfactored. Its Poisson's ratio is 0.2, and its depth for shear is 0.75 of its thickness.
 - The concrete factor applies to bending and to shear at a foot's face. The code's strength on the perimeter is already a design value.
 - The face is checked for each foot alone, under its own load. Loads are checked together only on the perimeter, so not at all where the panel has no room for one around them.
+- Loads are checked together only if the rectangle around them is at most 2l along x and at most 2l along y. Every combination that fits counts, and a foot is checked alone whatever its size.
 - On a narrow panel, the punching perimeter may be one straight line across it. The ground's push inside a perimeter is left out.
 - A foot may touch a joint, an aisle or another foot. It's refused if it overlaps one, or hangs off the slab.
 - A job needs a rack, a wheel and an aisle. An aisle must be on the slab, with room for the forklift to drive along it.

@@ -127,7 +127,10 @@ that runs along one. [REVIEWS.md](REVIEWS.md) has a case that's 25% low at steps
   equivalent size.
 - **Punching.** Each foot is checked alone at its face and on the perimeter at 2d, as in Eurocode 2.
   Edges shorten those. Feet and wheels whose perimeters overlap are also checked together, on the
-  perimeter only, in every combination. A foot's row shows the worst check that it's in.
+  perimeter only. That's done for every combination whose rectangle is at most 2l along x and at
+  most 2l along y, where l is the radius of relative stiffness. A foot's row shows the worst check
+  that it's in. The ground's push inside a perimeter is left out, so closely packed feet still err on
+  the safe side, and **a thicker slab can sometimes get fewer levels.**
 - **Lift and ground pressure.** Under the factored loads, a panel may reach the job's limits, but
   fails if it exceeds one.
 - **Shear in joints.** The net force per metre of the strips may reach a joint's capacity. If it

@@ -94,7 +94,7 @@ test "a light rack around a heavy one doesn't win it more levels" {
   expect Assessment(Floor(job)).allowable == [12, 1]
 }
 
-const shelving: Str = embed "../test/shelving.json"
+const shelving: Str = embed "../test/reports/shelving.json"
 
 test "shelving along an edge keeps its levels on a thicker slab" {
   set_time_limit(120s)

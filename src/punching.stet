@@ -1,5 +1,5 @@
 // Checks whether a foot would punch through its panel, by Eurocode 2's section 6.4. The ground's
-// push inside the perimeter would help a little, and is left out.
+// push inside the perimeter would help, and is left out.
 import math { pi }
 import ./concrete { Strengths }
 import ./geometry { Load, Rect }
@@ -43,7 +43,7 @@ pub fn check_feet(
 
   // Otherwise it fails just when the perimeter of a compact group that it's in does.
   claim every i, foot in feet {
-    result[i].holds() == is_safe_in(foot, groups(feet + wheels, strengths.depth), panel, strengths)
+    result[i].holds() == is_safe_in(foot, groups(feet + wheels, strengths), panel, strengths)
   }
 
   // A face only ever bears its own foot's load.
@@ -52,7 +52,7 @@ pub fn check_feet(
       or (result[i].loads == 1 and identical(result[i].force, foot.force))
   }
 
-  all = groups(feet + wheels, strengths.depth)
+  all = groups(feet + wheels, strengths)
   together = all.map(group => check_perimeter(group.load, group.size, panel, strengths))
   feet.map(foot => worst_with(foot, check_alone(foot, panel, strengths), all, together))
 }
@@ -85,44 +85,56 @@ spec fn is_safe_in(foot: Load, all: [Group], panel: Rect, strengths: Strengths) 
   }
 }
 
-// Over a greater length, the ground takes much of a load before it can reach the perimeter.
-fn is_compact(outline: Rect, strengths: Strengths) -> Bool {
-  F64(max(outline.x.length(), outline.y.length())) <= strengths.group_limit
-}
-
 // Groups with the same outline have the same capacity, so only the heaviest of them is listed.
-fn groups(loads: [Load], depth: F64) -> List<Group> {
-  outlines(loads.map(load => load.area), depth).map(area => {
+fn groups(loads: [Load], strengths: Strengths) -> List<Group> {
+  claim every group in result { is_compact(group.load.area, strengths) }
+
+  outlines(loads.map(load => load.area), strengths).map(area => {
     inside = loads.filter(load => area.holds(load.area))
     Group { load: Load { area, force: math.sum_of(inside, load => load.force) }, size: inside.size }
   })
 }
 
-// The rectangle around each set of areas that can be joined up by their perimeters. Joining only
-// the nearest wouldn't do, since a light neighbour lengthens the perimeter and hides a heavy one.
-fn outlines(areas: [Rect], depth: F64) -> List<Rect> {
-  // Each area starts a group, and each group is tried with each area that could join it.
-  claim every area in areas { result.has(area) }
+// The rectangle around each compact set of areas that can be joined up by their perimeters. Joining
+// only the nearest wouldn't do, since a light neighbour lengthens the perimeter and hides a heavy
+// one. An outline only grows, so one that's too long can't lead to one that isn't.
+fn outlines(areas: [Rect], strengths: Strengths) -> List<Rect> {
+  claim every outline in result { is_compact(outline, strengths) }
+
+  // Each compact area starts a group, and each group is tried with each area that could join it.
+  claim every area in areas { not is_compact(area, strengths) or result.has(area) }
   claim every outline in result {
-    every larger in widened(outline, areas, depth) { result.has(larger) }
+    every larger in widened(outline, areas, strengths) { result.has(larger) }
   }
 
-  var found = Set.of(areas), done = 0
+  var found = Set.of(areas.filter(area => is_compact(area, strengths))), done = 0
   while done < found.size {
+    invariant every outline in found { is_compact(outline, strengths) }
+    invariant every area in areas { not is_compact(area, strengths) or found.has(area) }
     invariant every i in 0..done {
-      every larger in widened(found.keys()[i], areas, depth) { found.has(larger) }
+      every larger in widened(found.keys()[i], areas, strengths) { found.has(larger) }
     }
 
-    found.extend(widened(found.key_at(done), areas, depth))
+    found.extend(widened(found.key_at(done), areas, strengths))
     done += 1
   }
 
   found.keys()
 }
 
-// What an outline becomes as each area joins it, if their perimeters overlap.
-fn widened(outline: Rect, areas: [Rect], depth: F64) -> List<Rect> {
-  areas.filter(area => area.distance(outline) < 4.0 * depth).map(area => outline.hull(area))
+// What an outline becomes as each area joins it, if their perimeters overlap and it stays compact.
+fn widened(outline: Rect, areas: [Rect], strengths: Strengths) -> List<Rect> {
+  claim every larger in result { is_compact(larger, strengths) }
+
+  areas
+    .filter(area => area.distance(outline) < 4.0 * strengths.depth)
+    .map(area => outline.hull(area))
+    .filter(larger => is_compact(larger, strengths))
+}
+
+// Over a greater length, the ground takes much of a load before it can reach the perimeter.
+fn is_compact(outline: Rect, strengths: Strengths) -> Bool {
+  F64(max(outline.x.length(), outline.y.length())) <= strengths.group_limit
 }
 
 // The force is within the capacity of both the face and the perimeter.

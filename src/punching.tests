@@ -58,6 +58,17 @@ test "loads share a perimeter just when theirs overlap, even diagonally" {
   expect check_foot(0, [foot_at(3000, 2500, 100), foot_at(x, y, 100)], panel).loads == sharing
 }
 
+test "loads are checked together up to the limit, both along x and along y" {
+  (x, y, sharing) = each((3400, 2900, 2), (3401, 2900, 1), (3400, 2901, 1))
+  loads = [foot_at(3000, 2500, 100), foot_at(x, y, 100)]
+  expect check_feet(loads, [], panel, limited_to(50))[0].loads == sharing
+}
+
+test "a foot that's wider than the limit is still checked on its own perimeter" {
+  check = check_feet([foot_at(3000, 2500, 600)], [], panel, limited_to(50))[0]
+  expect check.section == :perimeter and check.capacity.is_near(321_372.0, 1.0)
+}
+
 test "a pad has a perimeter as soon as one fits on it" {
   expect perimeter_length(sides(foot_at(350, 350, 100).area, foot_at(350, 350, 699).area), 150.0)
     is none
