@@ -49,6 +49,18 @@ pub fn distinct_fillings(racks: [Size], foot_levels: [Int]) -> List<Filling> {
     }
   }
 
+  // With up to four racks, so does any choice of which are loaded.
+  claim if Set.of(racks).size <= 4 {
+    every loaded: Set<Size> {
+      any listed in result {
+        every foot, rack in racks {
+          listed.apply(racks, foot_levels)[foot]
+            == if loaded.has(rack) { foot_levels[foot] } else { 0 }
+        }
+      }
+    }
+  }
+
   standing = Set.of(racks).keys().sorted()
   var all: List<Filling> = [:all_loaded, :all_empty]
   all.append(standing.map(rack => Filling.one_empty(rack)))

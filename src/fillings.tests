@@ -13,3 +13,14 @@ test "three racks have all eight fillings, in the order in which they win a tie"
     == [[2, 3, 1], [0, 0, 0], [0, 3, 1], [2, 0, 1], [2, 3, 0], [2, 0, 0], [0, 3, 0], [0, 0, 1]]
   expect all.reversed().sorted_by(filling => filling.precedence()) == all
 }
+
+type FewRacks = List<u8> where it.size <= 4
+
+test "up to four racks are tried whichever of them are loaded" (drawn: FewRacks, levels: [u8; 4]) {
+  racks = Set.of(drawn).keys().map(rack => Size(rack))
+  foot_levels = List.filled_by(racks.size, foot => Int(levels[foot]))
+  tried = distinct_fillings(racks, foot_levels).map(filling => filling.apply(racks, foot_levels))
+  for choice in 0..1 << racks.size {
+    expect tried.has(List.filled_by(racks.size, foot => foot_levels[foot] * ((choice >> foot) % 2)))
+  }
+}
