@@ -16,6 +16,7 @@
 10. At the allowable levels, no joint's shear exceeds its capacity, in any filling or position.
 11. No rack gains a level at the cost of one that another rack already has: no rack's allowable levels are below its existing ones.
 12. A job with every `existing_levels` at 0 gets the same report as one without the field.
+13. On a panel with up to four racks, the floor carries the allowable levels whichever of those racks are loaded or empty.
 
 ## Other rules
 - The slab is plain concrete that must not crack, with strengths and punching from Eurocode 2 as Concrete Society TR34 applies it to floors. Bars and fibres earn nothing.
@@ -23,6 +24,7 @@
 - Each foot, and each panel's part of a wheel, passes load across each named joint of its own panel. With a clear gap g that's less than the radius of relative stiffness l, it passes its factored force × percent/100 × (1 − g/l), and itself stays whole.
 - The passed force pushes up on its own panel and down on the one directly across, on a strip each side of the joint. A strip is half the slab's thickness wide. It covers the load plus g plus one thickness at each end, and is cut off at the panel's ends without losing force. It bends the panel like any other contact, passes nothing further, and is left out of punching.
 - A rack that passes load to a panel counts in its fillings, and a panel is checked wherever a wheel passes load to it. The gap alone decides that, even for a load of 0 kN.
+- Pairs are checked only where exactly four racks stand on a panel or pass load to it, counting any that has no levels. The panel across a joint keeps its own fillings. In a tie, pairs go by their first rack and then their second.
 - No solve is skipped for racks that run along a named joint. The owner accepts the extra time.
 - The forklift's stops are the same with and without `transfer`. None is added in line with a foot that only shares a joint with the aisle, though a joint's greatest shear can lie between two stops.
 - A joint's shear is the size of the net force per metre of the strips at a point. Strips that only meet end to end don't add. It's judged to a millionth of a kN/m, so that rounding doesn't fail a joint that just reaches its capacity.

@@ -137,16 +137,17 @@ that runs along one. [REVIEWS.md](REVIEWS.md) has a case that's 25% low at steps
   exceeds that anywhere, both panels there fail.
 - **Fillings.** One rack's load can relieve the slab under another. So each panel is checked with
   the racks that stand on it or pass load to it all loaded, `all empty`, each one empty (`B empty`)
-  and each one loaded alone (`only B loaded`). An empty rack keeps its `empty_kn`. The map and the
-  tables show the worst of these. The `At` cells and the last column name it, unless it's all
-  loaded.
+  and each one loaded alone (`only B loaded`). Where there are exactly four, it's also checked with
+  each pair loaded alone (`only C and D loaded`), so up to four racks are tried in every combination.
+  An empty rack keeps its `empty_kn`. The map and the tables show the worst of these. The `At` cells
+  and the last column name it, unless it's all loaded.
 - **Forklift positions.** Along an aisle it stops at each step and at both ends. Across it, it takes
   both sides and the middle. Each wheel is also put on both sides of each joint, and in line with each
   nearby foot, whether that's beside the aisle or beyond its end. It faces both ways, and toward the
   racks where it fits.
 
-**It doesn't check** other combinations of four or more racks on one panel, such as two loaded and
-two empty, or single empty bays. It leaves out reinforcement and curling, and works out no joint's
+**Some combinations of five or more racks on one panel go unchecked,** such as two loaded and three
+empty. So do single empty bays. It leaves out reinforcement and curling, and works out no joint's
 capacity. Read the rules in [NOTES.md](NOTES.md) before relying on a result.
 
 ## How far to trust it
@@ -162,8 +163,8 @@ That has to hold in every filling, with no forklift and at every tested position
 the panel or passes load to it. The definition is in [src/carrying.stet](src/carrying.stet).
 
 **The proofs cover only the fillings and positions that are listed above.** A floor that passes can
-still be overloaded with two of four racks empty, with one bay empty, or with the forklift between
-its stops. [REVIEWS.md](REVIEWS.md) has examples.
+still be overloaded with two of five racks empty, with one bay empty, or with the forklift between
+its stops. [REVIEWS.md](REVIEWS.md) has examples of the last two.
 
 **Proved,** for every run that finishes, from the job as it was read:
 - **Levels.** They're whole numbers, from each rack's existing levels to what was asked for, and the

@@ -128,6 +128,7 @@ pub fn Assessment.new(floor: Floor) -> Assessment {
 fn failing_check(floor: Floor, panel: Panel, foot_levels: [Int], cases: [Case]) -> Check? {
   claim if result is some(check) {
     cases.has(check.case)
+      and check.filling.is_checked(panel.racks())
       and not panel_carries(floor, panel, foot_levels, check.filling, check.case)
   }
 
@@ -206,6 +207,7 @@ pub fn Assessment.obstacle(self, floor: Floor, rack: Size) -> Obstacle? {
     // The fillings that leave this rack empty are as they were, so they still pass.
     changed = distinct_fillings(panel.racks(), foot_levels).filter(filling => filling.loads(rack))
     check = Survey.in_fillings(floor, panel, foot_levels, changed, panel.cases).worst()
+    prove changed.has(check.filling) and check.filling.is_checked(panel.racks())
     if not check.passes() { failures.push(Obstacle { panel: panel.id, check }) }
   }
 
@@ -216,6 +218,7 @@ pub fn Assessment.obstacle(self, floor: Floor, rack: Size) -> Obstacle? {
 spec fn rules_out(obstacle: Obstacle, floor: Floor, levels: [Int]) -> Bool {
   any panel in floor.panels {
     panel.id == obstacle.panel
+      and obstacle.check.filling.is_checked(panel.racks())
       and not carries_case(floor, panel, levels, obstacle.check.filling, obstacle.check.case)
   }
 }

@@ -1,7 +1,7 @@
 // What it means for a floor to carry its racks. Only claims use this. It takes one case
 // at a time, and compares every number with its strength, where a survey only keeps the worst.
 import ./bending { Bending }
-import ./fillings { Filling }
+import ./fillings { Filling, filling_for }
 import ./floor { Case, Floor, Panel }
 import ./geometry { Load, Mm }
 import ./levels { on_feet }
@@ -9,13 +9,33 @@ import ./loads { contacts, feet_on, forklift_loads, levels_in, passes, rack_load
 import ./punching { Punching, check_feet }
 import ./seams { Pass, Seam, Shear, shear_at }
 
-// In every filling of the racks, every panel carries every one of its cases.
+// Every panel carries every one of its cases, in every filling that's checked on it.
 pub spec fn carries(floor: Floor, levels: [Int]) -> Bool {
   every panel in floor.panels {
     every case in panel.cases {
-      every filling: Filling { carries_case(floor, panel, levels, filling, case) }
+      every filling: Filling {
+        not filling.is_checked(panel.racks()) or carries_case(floor, panel, levels, filling, case)
+      }
     }
   }
+}
+
+// On a panel with up to four racks, it doesn't matter which of them are loaded.
+pub proof fn carries_any_choice(
+  floor: Floor,
+  levels: [Int],
+  panel: Panel,
+  case: Case,
+  loaded: [Size],
+) {
+  require carries(floor, levels), any listed in floor.panels { identical(listed, panel) }
+  require panel.cases.has(case), Set.of(panel.racks()).size <= 4
+  claim any filling: Filling {
+    carries_case(floor, panel, levels, filling, case)
+      and every rack in panel.racks() { filling.loads(rack) == loaded.has(rack) }
+  }
+
+  prove carries_case(floor, panel, levels, filling_for(panel.racks(), loaded), case)
 }
 
 // Each foot of a loaded rack has the factored load of its own rack's levels.

@@ -5,7 +5,12 @@
 // `foot_levels` says how many levels are on each foot when its rack is loaded.
 
 // A rack is a position in the job's list of racks.
-pub type Filling = all_loaded | all_empty | one_empty(rack: Size) | only_loaded(rack: Size)
+pub type Filling =
+  | all_loaded
+  | all_empty
+  | one_empty(rack: Size)
+  | only_loaded(rack: Size)
+  | only_pair(first: Size, second: Size)
 
 pub fn Filling.loads(self, rack: Size) -> Bool {
   match self {
@@ -13,16 +18,23 @@ pub fn Filling.loads(self, rack: Size) -> Bool {
     :all_empty => false
     :one_empty(empty) => rack != empty
     :only_loaded(loaded) => rack == loaded
+    :only_pair(first, second) => rack == first or rack == second
   }
 }
 
+// Pairs aren't checked among five racks or more.
+pub spec fn Filling.is_checked(self, racks: [Size]) -> Bool {
+  self is not :only_pair(_, _) or Set.of(racks).size <= 4
+}
+
 // Of two fillings that are as bad, the one that comes first here is reported.
-pub fn Filling.precedence(self) -> (Int, Int) {
+pub fn Filling.precedence(self) -> (Int, Int, Int) {
   match self {
-    :all_loaded => (0, 0)
-    :all_empty => (1, 0)
-    :one_empty(rack) => (2, rack)
-    :only_loaded(rack) => (3, rack)
+    :all_loaded => (0, 0, 0)
+    :all_empty => (1, 0, 0)
+    :one_empty(rack) => (2, rack, 0)
+    :only_loaded(rack) => (3, rack, 0)
+    :only_pair(first, second) => (4, first, second)
   }
 }
 
@@ -40,18 +52,18 @@ pub fn Filling.apply(self, racks: [Size], foot_levels: [Int]) -> List<Int> {
 // The fillings of one panel in order, but for any that loads it just as an earlier one does.
 pub fn distinct_fillings(racks: [Size], foot_levels: [Int]) -> List<Filling> {
   require foot_levels.size == racks.size
-  claim not result.is_empty()
+  claim not result.is_empty() and every listed in result { listed.is_checked(racks) }
 
-  // Any filling of the whole floor loads the panel as one of these does.
+  // Any filling of the whole floor that's checked here loads the panel as one of these does.
   claim every filling: Filling {
-    any listed in result {
+    not filling.is_checked(racks) or any listed in result {
       listed.apply(racks, foot_levels) == filling.apply(racks, foot_levels)
     }
   }
 
   // With up to four racks, so does any choice of which are loaded.
   claim if Set.of(racks).size <= 4 {
-    every loaded: Set<Size> {
+    every loaded: List<Size> {
       any listed in result {
         every foot, rack in racks {
           listed.apply(racks, foot_levels)[foot]
@@ -61,22 +73,13 @@ pub fn distinct_fillings(racks: [Size], foot_levels: [Int]) -> List<Filling> {
     }
   }
 
-  standing = Set.of(racks).keys().sorted()
-  var all: List<Filling> = [:all_loaded, :all_empty]
-  all.append(standing.map(rack => Filling.one_empty(rack)))
-  all.append(standing.map(rack => Filling.only_loaded(rack)))
-
-  // A filling that names a rack which isn't on the panel leaves it all loaded or all empty.
-  prove every rack in racks { standing.has(rack) }
-  prove every i, rack in standing {
-    all[2 + i] == :one_empty(rack) and all[2 + standing.size + i] == :only_loaded(rack)
-  }
-
-  prove every rack in racks { all.has(:one_empty(rack)) and all.has(:only_loaded(rack)) }
-  prove every filling: Filling {
-    all.has(filling)
-      or filling.apply(racks, foot_levels) == all[0].apply(racks, foot_levels)
-      or filling.apply(racks, foot_levels) == all[1].apply(racks, foot_levels)
+  all = listed_fillings(racks)
+  prove every listed in all {
+    every filling: Filling {
+      if every rack in racks { listed.loads(rack) == filling.loads(rack) } {
+        listed.apply(racks, foot_levels) == filling.apply(racks, foot_levels)
+      }
+    }
   }
 
   var distinct = List<Filling>()
@@ -94,4 +97,85 @@ pub fn distinct_fillings(racks: [Size], foot_levels: [Int]) -> List<Filling> {
   }
 
   distinct
+}
+
+fn listed_fillings(racks: [Size]) -> List<Filling> {
+  claim result.has(:all_loaded) and every listed in result { listed.is_checked(racks) }
+  claim if Set.of(racks).size <= 4 {
+    every loaded: List<Size> { result.has(filling_for(racks, loaded)) }
+  }
+
+  claim every filling: Filling {
+    not filling.is_checked(racks) or any listed in result {
+      every rack in racks { listed.loads(rack) == filling.loads(rack) }
+    }
+  }
+
+  standing = Set.of(racks).keys().sorted()
+  var all: List<Filling> = [:all_loaded, :all_empty]
+  all.append(standing.map(rack => Filling.one_empty(rack)))
+  all.append(standing.map(rack => Filling.only_loaded(rack)))
+  if standing.size == 4 { all.append(pairs(standing)) }
+
+  // A filling that names a rack which isn't on the panel leaves it all loaded or all empty.
+  prove every rack in racks { standing.has(rack) }
+  prove every i, rack in standing {
+    all[2 + i] == :one_empty(rack) and all[2 + standing.size + i] == :only_loaded(rack)
+  }
+
+  prove every rack in racks { all.has(:one_empty(rack)) and all.has(:only_loaded(rack)) }
+  prove every first in racks {
+    every second in racks {
+      standing.size != 4 or first >= second or all.has(:only_pair(first, second))
+    }
+  }
+
+  prove standing.size == Set.of(racks).size
+  prove if Set.of(racks).size <= 4 {
+    every loaded: List<Size> { all.has(filling_for(racks, loaded)) }
+  }
+
+  prove every filling: Filling {
+    if filling is :only_pair(first, second) and Set.of(racks).size <= 4 {
+      all.has(filling_for(racks, [first, second])) and every rack in racks {
+        filling_for(racks, [first, second]).loads(rack) == filling.loads(rack)
+      }
+    }
+  }
+
+  all
+}
+
+// By their first rack and then their second, if the racks are in order.
+fn pairs(racks: [Size]) -> List<Filling> {
+  claim every first in racks {
+    every second in racks { first >= second or result.has(:only_pair(first, second)) }
+  }
+
+  racks.flat_map(first => {
+    racks.filter(second => first < second).map(second => Filling.only_pair(first, second))
+  })
+}
+
+// The filling that loads just these of up to four racks.
+pub spec fn filling_for(racks: [Size], loaded: [Size]) -> Filling {
+  claim if Set.of(racks).size <= 4 {
+    every rack in racks { result.loads(rack) == loaded.has(rack) }
+  }
+
+  claim match result {
+    :all_loaded | :all_empty => true
+    :one_empty(rack) | :only_loaded(rack) => racks.has(rack)
+    :only_pair(first, second) =>
+      racks.has(first) and racks.has(second) and first < second and Set.of(racks).size >= 4
+  }
+
+  standing = Set.of(racks).keys()
+  full = standing.filter(rack => loaded.has(rack))
+  empty = standing.filter(rack => not loaded.has(rack))
+  if empty.size == 0 { return :all_loaded }
+  if full.size == 0 { return :all_empty }
+  if empty.size == 1 { return :one_empty(empty[0]) }
+  if full.size == 1 { return :only_loaded(full[0]) }
+  :only_pair(min(full[0], full[1]), max(full[0], full[1]))
 }

@@ -14,6 +14,19 @@ test "three racks have all eight fillings, in the order in which they win a tie"
   expect all.reversed().sorted_by(filling => filling.precedence()) == all
 }
 
+test "four racks also have each pair loaded alone, after the others and in the racks' order" {
+  all = distinct_fillings([7, 0, 5, 2, 0], [1, 1, 1, 1, 1])
+  expect all[10..] == [(0, 2), (0, 5), (0, 7), (2, 5), (2, 7), (5, 7)].map(
+    ((first, second)) => Filling.only_pair(first, second)
+  )
+  expect all.reversed().sorted_by(filling => filling.precedence()) == all
+}
+
+test "five racks have no pairs, even if one of them has no levels" {
+  all = distinct_fillings([0, 1, 2, 3, 4], [1, 1, 1, 1, each(0, 1)])
+  expect not all.any(filling => filling is :only_pair(_, _))
+}
+
 type FewRacks = List<u8> where it.size <= 4
 
 test "up to four racks are tried whichever of them are loaded" (drawn: FewRacks, levels: [u8; 4]) {

@@ -260,6 +260,8 @@ fn filling_suffix(floor: Floor, filling: Filling) -> Text {
     :all_empty => ", all empty"
     :one_empty(rack) => ", {floor.job.racks[rack].name} empty"
     :only_loaded(rack) => ", only {floor.job.racks[rack].name} loaded"
+    :only_pair(first, second) =>
+      ", only {floor.job.racks[first].name} and {floor.job.racks[second].name} loaded"
   }
 }
 

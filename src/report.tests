@@ -138,6 +138,15 @@ fn plain_fillings(job: Job, levels: [Int]) -> List<(Text, List<Int>)> {
     all.push(("only {rack.name} loaded", alone))
   }
 
+  // No job here has more than four racks. On a panel with fewer, a pair repeats an earlier filling.
+  for first, rack in job.racks {
+    for second in first + 1..job.racks.size {
+      var pair = copy zeros
+      for number in [first, second] { pair[number] = levels[number] }
+      all.push(("only {rack.name} and {job.racks[second].name} loaded", pair))
+    }
+  }
+
   all
 }
 
@@ -662,12 +671,32 @@ test "existing levels fail if they need another rack to stay full, and the filli
     """)
 }
 
-test "existing levels that fail aren't passed because new racks would relieve them" {
+// Each rack has one foot against the joint. A and B face C and D, and E is well away from them.
+fn facing_job(racks: Int) -> Job {
   var job = sheared_job(1950, 10)
   alike = job.racks[0].feet[0]
-  job.racks = [("A", 1950, 800), ("B", 1950, 900), ("C", 2050, 800), ("D", 2050, 900)].map(
-    ((name, x, y)) => Rack { name, levels: 2, feet: [Feet { ..alike, x_mm: [x], y_mm: [y] }] }
-  )
+  all = [("A", 1950, 800), ("B", 1950, 900), ("C", 2050, 800), ("D", 2050, 900), ("E", 1950, 2000)]
+  job.racks = all[..racks].map(((name, x, y)) => Rack {
+    name,
+    levels: 2,
+    feet: [Feet { ..alike, x_mm: [x], y_mm: [y] }],
+  })
+
+  job
+}
+
+test "racks that pass load count toward a panel's four, and the first of two pairs is named" {
+  var job = facing_job(4)
+  for edit rack in job.racks { rack.existing_levels = 2 }
+  expect report_of(job).contains("""
+    At the existing levels:
+    panel 1-1, shear 12 kN/m at joint x = 2000, forklift away, only A and B loaded
+    panel 2-1, shear 12 kN/m at joint x = 2000, forklift away, only A and B loaded
+    """)
+}
+
+test "existing levels that fail aren't passed because new racks would relieve them" {
+  var job = facing_job(5)
 
   // Facing feet cancel, so the listed fillings leave at most one rack's 6 kN/m.
   expect report_of(job).contains("\nPASS: ")

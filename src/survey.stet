@@ -155,7 +155,7 @@ fn Demand.or_worse(self, other: Demand?) -> Demand {
 fn Demand.rank(self) -> (F64, Int) { (-(@usage * tie_scale).ceil(), precedence(@limit)) }
 
 // How the check ranks by one of its demands.
-pub fn Check.rank(self, demand: Demand) -> ((F64, Int), (Int, Int), F64) {
+pub fn Check.rank(self, demand: Demand) -> ((F64, Int), (Int, Int, Int), F64) {
   (demand.rank(), @filling.precedence(), -demand.usage)
 }
 
@@ -176,17 +176,22 @@ pub fn Survey.new(floor: Floor, panel: Panel, foot_levels: [Int], cases: [Case])
 
   claim every check in result.checks {
     cases.has(check.case)
+      and check.filling.is_checked(panel.racks())
       and check.passes() == panel_carries(floor, panel, foot_levels, check.filling, check.case)
   }
 
   claim result.passes() == every case in cases {
-    every filling: Filling { panel_carries(floor, panel, foot_levels, filling, case) }
+    every filling: Filling {
+      not filling.is_checked(panel.racks())
+        or panel_carries(floor, panel, foot_levels, filling, case)
+    }
   }
 
   // The envelope hides nothing from any filling or case, and shows no failure unless there is one.
   claim every case in cases {
     every filling: Filling {
-      result.envelope.shows(floor, panel, foot_levels, filling, case)
+      not filling.is_checked(panel.racks())
+        or result.envelope.shows(floor, panel, foot_levels, filling, case)
     }
   }
 
@@ -212,7 +217,7 @@ pub fn Survey.in_fillings(
   cases: [Case],
 ) -> Survey {
   claim result.is_truthful(floor, panel, foot_levels)
-  claim every check in result.checks { cases.has(check.case) }
+  claim every check in result.checks { cases.has(check.case) and fillings.has(check.filling) }
   claim every case in cases {
     every filling in fillings { result.has(floor, panel, foot_levels, filling, case) }
   }
@@ -222,7 +227,7 @@ pub fn Survey.in_fillings(
   while done < cases.size {
     // The claims hold of the cases that are done.
     invariant survey.is_truthful(floor, panel, foot_levels)
-    invariant every check in survey.checks { cases.has(check.case) }
+    invariant every check in survey.checks { cases.has(check.case) and fillings.has(check.filling) }
     invariant every i in 0..done {
       every filling in fillings { survey.has(floor, panel, foot_levels, filling, cases[i]) }
     }
@@ -262,14 +267,20 @@ fn survey_case(
 ) -> Survey {
   proved require every each in filled { each.is_of(floor, panel, foot_levels) }
   claim result.is_truthful(floor, panel, foot_levels)
-  claim every check in result.checks { check.case == case }
+  claim every check in result.checks {
+    check.case == case and any each in filled { each.filling == check.filling }
+  }
+
   claim every each in filled { result.has(floor, panel, foot_levels, each.filling, case) }
 
   visit = Visit(floor, panel, foot_levels, case)
   var survey = solve(floor, panel, foot_levels, filled[0], visit)
   for i in 1..filled.size {
     // The claims hold of the fillings that are done.
-    invariant every check in survey.checks { check.case == case }
+    invariant every check in survey.checks {
+      check.case == case and any each in filled { each.filling == check.filling }
+    }
+
     invariant survey.is_truthful(floor, panel, foot_levels)
     invariant every done in 0..i {
       survey.has(floor, panel, foot_levels, filled[done].filling, case)
@@ -344,7 +355,10 @@ fn solve(floor: Floor, panel: Panel, foot_levels: [Int], filled: Filled, visit: 
   proved require filled.is_of(floor, panel, foot_levels)
   proved require visit.is_of(floor, panel, foot_levels)
   claim result.is_truthful(floor, panel, foot_levels)
-  claim every check in result.checks { check.case == visit.case }
+  claim every check in result.checks {
+    check.case == visit.case and check.filling == filled.filling
+  }
+
   claim result.has(floor, panel, foot_levels, filled.filling, visit.case)
 
   Filled { filling, racks } = filled

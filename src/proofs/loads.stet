@@ -167,7 +167,7 @@ pub proof fn no_joint_is_overloaded(
   filling: Filling,
   case: Case,
 ) {
-  require carries(floor, levels), is_side_of(floor, panel, seam)
+  require carries(floor, levels), is_side_of(floor, panel, seam), filling.is_checked(panel.racks())
   require case is not :at(number) or number < floor.positions.size
   claim if passes_in(floor, panel, seam, levels, filling, case) returns passed {
     bears(seam, passed)
