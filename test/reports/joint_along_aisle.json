@@ -1,0 +1,14 @@
+{
+  "slab": {"size_mm": [6000, 12000], "thickness_mm": 300, "concrete_mpa": 32},
+  "joints": {"y_mm": [6000], "transfer": [{"y_mm": [6000], "percent": 25, "capacity_kn_per_m": 11}]},
+  "ground_mpa_per_m": 50,
+  "racks": [
+    {"name": "A", "levels": 3, "feet": [{"x_mm": [1500, 4200], "y_mm": [9000, 10100], "plate_mm": [140, 140], "empty_kn": 1, "level_kn": 10}]}
+  ],
+  "forklift": [
+    {"ahead_mm": 0, "left_mm": 480, "contact_mm": [120, 180], "load_kn": 18},
+    {"ahead_mm": 0, "left_mm": -480, "contact_mm": [120, 180], "load_kn": 18},
+    {"ahead_mm": -1400, "left_mm": 0, "contact_mm": [100, 150], "load_kn": 6}
+  ],
+  "aisles": [{"name": "Main", "x_mm": [1000, 5000], "y_mm": [6000, 8500], "step_mm": 100}]
+}
