@@ -1,6 +1,6 @@
 import random
 import ./job { Aisle, Feet, Job, Joints, LiftLimit, Limits, Rack, Slab, Wheel, parse }
-import ./samples { small_job }
+import ./samples { small_job, with_axes_swapped }
 
 // The plain way to check some levels: every position on every panel, one at a time. The plain
 // version in report.tests has its own list of fillings too.
@@ -205,20 +205,6 @@ test "a rigid footing gets just the levels that keep it within both limits" (
 }
 
 // The small job's wheels are all on its centre line, so the forklift is its own mirror image.
-fn with_axes_swapped(take job: Job) -> Job {
-  job.slab.size_mm = (job.slab.size_mm.1, job.slab.size_mm.0)
-  job.joints = Joints { x_mm: job.joints.y_mm, y_mm: job.joints.x_mm }
-  for edit aisle in job.aisles { swap(edit aisle.x_mm, edit aisle.y_mm) }
-  for edit rack in job.racks {
-    for edit feet in rack.feet {
-      swap(edit feet.x_mm, edit feet.y_mm)
-      feet.plate_mm = (feet.plate_mm.1, feet.plate_mm.0)
-    }
-  }
-
-  job
-}
-
 test "swapping x and y changes nothing else" {
   straight = Assessment(Floor(small_job()))
   swapped = Assessment(Floor(with_axes_swapped(small_job())))

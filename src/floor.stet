@@ -171,11 +171,11 @@ pub fn Floor.new(take job: Job) -> Floor {
     every aisle in result.job.aisles { is_clear(aisle, result.layout) }
   }
 
-  // It's driven both ways along the whole of every aisle.
+  // It's driven both ways along the whole of every aisle, and across each that follows a joint.
   claim if succeeds {
     every number, aisle in result.job.aisles {
       every heading: Heading {
-        is_tried(result.positions, result.job.forklift, aisle, number, heading)
+        is_tried(result.positions, result.job, aisle, number, heading)
       }
     }
   }

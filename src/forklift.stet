@@ -2,6 +2,7 @@
 import ./geometry { Edges, Load, Mm, Rect, Span }
 import ./job { Aisle, Job, Refused, Wheel }
 import ./layout { Layout }
+import ./seams { Reach }
 
 // The sine and cosine are of the angle from the x axis.
 pub table Heading | text: Str | cosine: Int | sine: Int {
@@ -50,30 +51,32 @@ pub spec fn is_in_aisle(job: Job, position: Position) -> Bool {
     }
 }
 
-// Wherever the forklift could stand in the aisle, it's tried less than a step away along it.
+// Wherever the forklift could stand in the aisle, it's tried less than a step away along it. If the
+// aisle follows a named joint, that position is less than a step away across it too.
 pub spec fn covers(
   positions: [Position],
-  forklift: [Wheel],
+  job: Job,
   aisle: Aisle,
   number: Int,
   heading: Heading,
 ) -> Bool {
   every place: (Int, Int) {
-    if every wheel in forklift {
+    if every wheel in job.forklift {
       aisle.edges().surround(wheel_edges(wheel, heading, place.0, place.1))
     } {
       any position in positions {
         position.aisle == number
           and position.heading == heading
-          and is_within_step(aisle, position, place.0, place.1)
+          and is_within_step(job, aisle, position, place.0, place.1)
       }
     }
   }
 }
 
-spec fn is_within_step(aisle: Aisle, position: Position, x: Int, y: Int) -> Bool {
-  gap = if drives_along(aisle, :east) { x - position.x.units } else { y - position.y.units }
-  gap.abs() < 10 * aisle.step_mm
+spec fn is_within_step(job: Job, aisle: Aisle, position: Position, x: Int, y: Int) -> Bool {
+  (in_x, in_y) = ((x - position.x.units).abs(), (y - position.y.units).abs())
+  (along, across) = if drives_along(aisle, :east) { (in_x, in_y) } else { (in_y, in_x) }
+  along < 10 * aisle.step_mm and (across < 10 * aisle.step_mm or not follows_joint(job, aisle))
 }
 
 pub spec fn drives_along(aisle: Aisle, heading: Heading) -> Bool {
@@ -83,12 +86,12 @@ pub spec fn drives_along(aisle: Aisle, heading: Heading) -> Bool {
 // The forklift is tried all along the aisle with this heading, unless it has no room to turn so.
 pub spec fn is_tried(
   positions: [Position],
-  forklift: [Wheel],
+  job: Job,
   aisle: Aisle,
   number: Int,
   heading: Heading,
 ) -> Bool {
-  covers(positions, forklift, aisle, number, heading)
+  covers(positions, job, aisle, number, heading)
     and (not drives_along(aisle, heading)
       or any position in positions { position.aisle == number and position.heading == heading })
 }
@@ -104,7 +107,7 @@ pub fn positions(job: Job, layout: Layout) -> List<Position> {
 
   claim if succeeds {
     every number, aisle in job.aisles {
-      every heading: Heading { is_tried(result, job.forklift, aisle, number, heading) }
+      every heading: Heading { is_tried(result, job, aisle, number, heading) }
     }
   }
 
@@ -113,16 +116,14 @@ pub fn positions(job: Job, layout: Layout) -> List<Position> {
     check_clear(aisle, layout)
     for done, heading in Heading.all {
       invariant every earlier in 0..number {
-        every other: Heading {
-          is_tried(all, job.forklift, job.aisles[earlier], earlier, other)
-        }
+        every other: Heading { is_tried(all, job, job.aisles[earlier], earlier, other) }
       }
 
       invariant every other: Heading {
-        Int(other) >= done or is_tried(all, job.forklift, aisle, number, other)
+        Int(other) >= done or is_tried(all, job, aisle, number, other)
       }
 
-      found = positions_in(aisle, number, heading, job.forklift, layout)
+      found = positions_in(aisle, number, heading, job, layout)
       is_driving = (heading.sine == 0) == runs_along_x(aisle)
       if is_driving and found.is_empty() {
         fail Refused { reason: "the forklift doesn't fit in aisle {aisle.name}" }
@@ -156,6 +157,17 @@ fn check_clear(aisle: Aisle, layout: Layout) {
 
 fn runs_along_x(aisle: Aisle) -> Bool { aisle.area().x.length() >= aisle.area().y.length() }
 
+// Whether a named joint runs the same way as the aisle, in it or near enough to be passed load.
+fn follows_joint(job: Job, aisle: Aisle) -> Bool {
+  is_along_x = runs_along_x(aisle)
+  (low, high) = if is_along_x { aisle.y_mm } else { aisle.x_mm }
+  radius = Reach(job).radius
+  job.joints.transfer.any(transfer => {
+    places = if is_along_x { transfer.y_mm } else { transfer.x_mm }
+    places.any(at => F64(low) - F64(at) < radius and F64(at) - F64(high) < radius)
+  })
+}
+
 // The feet that are so near the aisle that this direction's regular stops could miss their worst
 // stress. No step closes the gaps across an aisle, which are up to half its width.
 fn feet_near(aisle: Aisle, layout: Layout, direction: Direction) -> List<Rect> {
@@ -186,20 +198,20 @@ fn positions_in(
   aisle: Aisle,
   number: Size,
   heading: Heading,
-  forklift: [Wheel],
+  job: Job,
   layout: Layout,
 ) -> List<Position> {
   // The forklift has all its wheels, and they're all in the aisle.
   claim every position in result {
     position.aisle == number
       and position.heading == heading
-      and are_wheels(position.wheels, forklift, heading, position.x.units, position.y.units)
+      and are_wheels(position.wheels, job.forklift, heading, position.x.units, position.y.units)
       and every wheel in position.wheels { aisle.edges().surround(wheel.area.edges()) }
   }
 
-  claim covers(result, forklift, aisle, number, heading)
+  claim covers(result, job, aisle, number, heading)
 
-  wheels = forklift.map(wheel => turned(wheel, heading))
+  wheels = job.forklift.map(wheel => turned(wheel, heading))
   along = Direction.along(Mm(aisle.step_mm))
   across = Direction.across
   (in_x, in_y) = if runs_along_x(aisle) { (along, across) } else { (across, along) }
@@ -219,7 +231,7 @@ fn positions_in(
   }
 
   prove every place: (Int, Int) {
-    if every wheel in forklift {
+    if every wheel in job.forklift {
       aisle.edges().surround(wheel_edges(wheel, heading, place.0, place.1))
     } {
       fits(aisle.area().x, wheels.map(wheel => wheel.area.x), place.0)

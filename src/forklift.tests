@@ -1,6 +1,6 @@
 import math
-import ./job { Joints, Slab }
-import ./samples { small_job }
+import ./job { Joints, Slab, Transfer }
+import ./samples { small_job, with_axes_swapped }
 
 fn positions_of(job: Job) -> List<Position> { positions(job, Layout(job)) }
 
@@ -142,4 +142,58 @@ test "each wheel comes as near as it can to a foot by any side of the aisle" (
 fn gap_to(point: Mm, others: [Mm]) -> F64 {
   sorted = others.sorted()
   F64(max(max(sorted[0] - point, point - sorted[sorted.size - 1]), 0))
+}
+
+// The aisle spans 2000 to 3700 across, and a free joint runs the same way. A foot stands 700 mm
+// beyond the aisle's end, clear of the joint. The radius of relative stiffness is 975.2 mm.
+fn job_with_joint(is_along_x: Bool, at: Int, step_mm: Int) -> Job {
+  var job = small_job()
+  job.slab.size_mm = (6000, 6000)
+  job.joints = Joints { y_mm: [at] }
+  job.aisles = [Aisle { name: "A", x_mm: (1000, 4000), y_mm: (2000, 3700), step_mm }]
+  job.racks.remove(0)
+  job.racks[0].feet[0].x_mm = [4750]
+  job.racks[0].feet[0].y_mm = [at + 111]
+  if is_along_x { job } else { with_axes_swapped(job) }
+}
+
+fn with_joints_named(take job: Job) -> Job {
+  (xs, ys) = (job.joints.x_mm.map(x => Int(x)), job.joints.y_mm.map(y => Int(y)))
+  job.joints.transfer = [Transfer { x_mm: xs, y_mm: ys, percent: 25 }]
+  job
+}
+
+// For each stop along the aisle, those across it, from the lowest.
+fn stops_across(found: [Position], heading: Heading, is_along_x: Bool) -> List<List<Mm>> {
+  places = found
+    .filter(position => position.heading == heading)
+    .map(position => if is_along_x { (position.x, position.y) } else { (position.y, position.x) })
+  places.group_by(place => place.0).values().map(row => row.map(place => place.1))
+}
+
+type JointAt = Int where 800 <= it <= 4900
+type ShortStep = Int where 150 <= it <= 1000
+
+test "naming a joint adds each step across an aisle that's near it, and takes no stop away" (
+  drawn: JointAt,
+  step_mm: ShortStep,
+) {
+  (is_along_x, at) = (each(true, false), each(Int(drawn), 1024, 1025, 4675, 4676))
+  free = job_with_joint(is_along_x, at, step_mm)
+  (before, after) = (positions_of(free), positions_of(with_joints_named(free)))
+  expect Set.of(after.map(position => (position.heading, position.x, position.y)))
+    .has_all(Set.of(before.map(position => (position.heading, position.x, position.y))))
+
+  for heading in Heading.all {
+    expect stops_across(after, heading, is_along_x)
+      == stops_across(before, heading, is_along_x).map(row => {
+        var all = Set.of(row), next = row[0]
+        while 1025 <= at <= 4675 and next <= row[row.size - 1] {
+          all.add(next)
+          next += Mm(step_mm)
+        }
+
+        all.keys().sorted()
+      })
+  }
 }

@@ -1,5 +1,5 @@
 // Values that several modules' tests start from.
-import ./job { Job, parse }
+import ./job { Job, Joints, parse }
 import ./mesh { Interval, Patch }
 import ./plate { Properties }
 
@@ -20,3 +20,18 @@ pub fn square_patch(x: F64, y: F64, side: F64, force: F64) -> Patch {
 pub const small_text: Str = embed "../test/small.json"
 
 pub fn small_job() -> Job { parse(small_text) }
+
+// This leaves the forklift as it is, and frees every joint.
+pub fn with_axes_swapped(take job: Job) -> Job {
+  job.slab.size_mm = (job.slab.size_mm.1, job.slab.size_mm.0)
+  job.joints = Joints { x_mm: job.joints.y_mm, y_mm: job.joints.x_mm }
+  for edit aisle in job.aisles { swap(edit aisle.x_mm, edit aisle.y_mm) }
+  for edit rack in job.racks {
+    for edit feet in rack.feet {
+      swap(edit feet.x_mm, edit feet.y_mm)
+      feet.plate_mm = (feet.plate_mm.1, feet.plate_mm.0)
+    }
+  }
+
+  job
+}
