@@ -17,6 +17,7 @@
 11. No rack gains a level at the cost of one that another rack already has: no rack's allowable levels are below its existing ones.
 12. A job with every `existing_levels` at 0 gets the same report as one without the field.
 13. On a panel with up to four racks, the floor carries the allowable levels whichever of those racks are loaded or empty.
+14. Naming a joint never takes a forklift stop away.
 
 ## Other rules
 - The slab is plain concrete that must not crack, with strengths and punching from Eurocode 2 as Concrete Society TR34 applies it to floors. Bars and fibres earn nothing.
@@ -26,7 +27,8 @@
 - A rack that passes load to a panel counts in its fillings, and a panel is checked wherever a wheel passes load to it. The gap alone decides that, even for a load of 0 kN.
 - Pairs are checked only where exactly four racks stand on a panel or pass load to it, counting any that has no levels. The panel across a joint keeps its own fillings. In a tie, pairs go by their first rack and then their second.
 - No solve is skipped for racks that run along a named joint. The owner accepts the extra time.
-- The forklift's stops are the same with and without `transfer`. None is added in line with a foot that only shares a joint with the aisle, though a joint's greatest shear can lie between two stops.
+- If a named joint runs the same way as an aisle, and is in it or less than l from its side, the forklift also stops at each `step_mm` across that whole aisle, counted from the lowest place where it fits. That's so at every heading, and those stops get every check. The owner accepts the extra time. A square aisle runs along x.
+- `transfer` adds no other stops. None is added in line with a foot that only shares a joint with the aisle, though a joint's greatest shear can lie between two stops.
 - A joint's shear is the size of the net force per metre of the strips at a point. Strips that only meet end to end don't add. It's judged to a millionth of a kN/m, so that rounding doesn't fail a joint that just reaches its capacity.
 - Too much shear fails both panels. "With one more level" names the first of them, and a floor that fails empty lists each. Of a panel's joints that tie, the first in JOINTS is named.
 - "With one more level" is exact: it tries every position in every filling that loads the rack. The owner accepts the time that this takes on large panels.

@@ -48,6 +48,19 @@ across it, and both of these floors have racks back to back along every joint at
 | The example | 3 s | 4.3 s | 9 s |
 | 120 m by 60 m, as in [slow/transfer.sh](slow/transfer.sh) | 2 min | 2 min | 10 min |
 
+An aisle that follows a named joint has stops across it too, so halving its `step_mm` can take up to
+four times as long. These times are from a slower machine, on which the example takes 6 s. The second
+floor is the example with its joint at a y replaced by a named one down the middle of each aisle.
+
+| Floor | `step_mm` | Time | Against no steps across |
+|-|-:|-:|-:|
+| One aisle of 4 m, as in [joint_along_aisle.json](test/reports/joint_along_aisle.json) | 500 | 0.5 s | 1.3 times |
+| | 100 | 3.5 s | 4 times |
+| | 50 | 13 s | 8 times |
+| Two aisles of 17 m | 500 | 30 s | 1.3 times |
+| | 100 | 3.5 min | 3 times |
+| | 50 | 13 min | 5 times |
+
 ## The job file
 
 Start from [examples/warehouse.json](examples/warehouse.json). Lengths are whole millimetres from
@@ -117,8 +130,8 @@ The report gains a JOINTS table, with each named joint's greatest shear at the t
 capacity, set each aisle's `step_mm` to 50. On 39 joints, against a step of 10, the project's owner
 found the default step up to 36% low, and more than 10% low on seven. A step of 50 was at most 5% low.
 
-**A smaller step adds no stops across an aisle,** so it can still miss the greatest shear in a joint
-that runs along one. [REVIEWS.md](REVIEWS.md) has a case that's 25% low at steps of 500, 50 and 10.
+An aisle *follows* a named joint that runs the same way, and is in it or less than one radius of
+relative stiffness from its side. There the forklift also stops at each step across the aisle.
 
 ## What it checks
 
@@ -142,9 +155,9 @@ that runs along one. [REVIEWS.md](REVIEWS.md) has a case that's 25% low at steps
   An empty rack keeps its `empty_kn`. The map and the tables show the worst of these. The `At` cells
   and the last column name it, unless it's all loaded.
 - **Forklift positions.** Along an aisle it stops at each step and at both ends. Across it, it takes
-  both sides and the middle. Each wheel is also put on both sides of each joint, and in line with each
-  nearby foot, whether that's beside the aisle or beyond its end. It faces both ways, and toward the
-  racks where it fits.
+  both sides and the middle, and each step too if the aisle follows a named joint. Each wheel is also
+  put on both sides of each joint, and in line with each nearby foot, whether that's beside the aisle
+  or beyond its end. It faces both ways, and toward the racks where it fits.
 
 **Some combinations of five or more racks on one panel go unchecked,** such as two loaded and three
 empty. So do single empty bays. It leaves out reinforcement and curling, and works out no joint's
@@ -181,7 +194,9 @@ its stops. [REVIEWS.md](REVIEWS.md) has examples of the last two.
   Converting that pressure to kPa, to the nearest pascal, is only tested.
 - **Forklift.** Every position has all of the job's wheels, with their loads, inside its aisle. It's
   driven both ways along every aisle. For any place where it fits, facing along x or y, it's tried
-  with that heading less than a step away along the aisle. Across the aisle, it may be much further.
+  with that heading less than a step away along the aisle. If the aisle follows a named joint, that
+  position is less than a step away across it too, and otherwise it may be much further. Finding
+  those aisles is only tested.
 - **Wheels at joints.** The panels' parts of a wheel add up to exactly its area, and each part has
   its area's share of the load, but for rounding.
 - **Passed loads.** Load can cross the whole length of each named joint, and no other. The two
@@ -221,7 +236,8 @@ its stops. [REVIEWS.md](REVIEWS.md) has examples of the last two.
   and adding those up to a shear. These match hand calculations and the plain version below.
 - That each strip is put on its panel once, so that joined panels bear just what stands on them. The
   quick way to solve a strip matches the usual one.
-- The floor's other forklift stops: across an aisle, at its ends, at joints and in line with feet.
+- The floor's other forklift stops: at an aisle's sides, middle and ends, at joints and in line with
+  feet. That steps are counted from the lowest place, and that naming a joint takes no stop away.
 - Reading the job, and refusing an aisle or a panel that's too large only when it should be.
 - Turning the numbers into the map and the tables. On random floors of four panels, with and without
   transfer and existing levels, the printed levels, stresses, shears, fillings and punching checks

@@ -15,10 +15,18 @@ pub table Heading | text: Str | cosine: Int | sine: Int {
 // `x` and `y` give the point that the wheels' offsets are from. The loads aren't factored.
 pub data Position { aisle: Size, heading: Heading, x: Mm, y: Mm, wheels: List<Load> }
 
-// Along an aisle, the forklift stops at each step. Across one, it stops in the middle.
-type Direction = along(step: Step) | across
+// Along an aisle, the forklift stops at each step. Across one, it stops in the middle, and at each
+// step too if there is one.
+type Direction = along(step: Step) | across(step: Step?)
 
 type Step = Mm where it > 0
+
+fn Direction.step(self) -> Step? {
+  match self {
+    :along(step) => step
+    :across(step) => step
+  }
+}
 
 // Where a wheel is, with the forklift at (x, y). Like `Edges`, those are in tenths of a millimetre.
 spec fn wheel_edges(wheel: Wheel, heading: Heading, x: Int, y: Int) -> Edges {
@@ -74,9 +82,13 @@ pub spec fn covers(
 }
 
 spec fn is_within_step(job: Job, aisle: Aisle, position: Position, x: Int, y: Int) -> Bool {
-  (in_x, in_y) = ((x - position.x.units).abs(), (y - position.y.units).abs())
-  (along, across) = if drives_along(aisle, :east) { (in_x, in_y) } else { (in_y, in_x) }
-  along < 10 * aisle.step_mm and (across < 10 * aisle.step_mm or not follows_joint(job, aisle))
+  is_small_gap(job, aisle, :east, x - position.x.units)
+    and is_small_gap(job, aisle, :north, y - position.y.units)
+}
+
+spec fn is_small_gap(job: Job, aisle: Aisle, toward: Heading, gap: Int) -> Bool {
+  opaque
+  gap.abs() < 10 * aisle.step_mm or not (drives_along(aisle, toward) or follows_joint(job, aisle))
 }
 
 pub spec fn drives_along(aisle: Aisle, heading: Heading) -> Bool {
@@ -168,12 +180,25 @@ fn follows_joint(job: Job, aisle: Aisle) -> Bool {
   })
 }
 
+fn direction_toward(job: Job, aisle: Aisle, toward: Heading) -> Direction {
+  claim every gap: Int {
+    if 0 <= gap and (result.step() is not some(step) or gap < step.units) {
+      is_small_gap(job, aisle, toward, gap)
+    }
+  }
+
+  step = Mm(aisle.step_mm)
+  if (toward.sine == 0) == runs_along_x(aisle) { return :along(step) }
+  :across(if follows_joint(job, aisle) { step } else { none })
+}
+
 // The feet that are so near the aisle that this direction's regular stops could miss their worst
-// stress. No step closes the gaps across an aisle, which are up to half its width.
+// stress. The gaps across an aisle can be half its width. A step across it only adds stops, so it
+// doesn't shorten this reach.
 fn feet_near(aisle: Aisle, layout: Layout, direction: Direction) -> List<Rect> {
   area = aisle.area()
   half_width = F64(min(area.x.length(), area.y.length())) / 2.0
-  reach = if direction is :across {
+  reach = if direction is :across(_) {
     max(F64(aisle.step_mm), half_width)
   } else {
     F64(aisle.step_mm)
@@ -212,13 +237,23 @@ fn positions_in(
   claim covers(result, job, aisle, number, heading)
 
   wheels = job.forklift.map(wheel => turned(wheel, heading))
-  along = Direction.along(Mm(aisle.step_mm))
-  across = Direction.across
-  (in_x, in_y) = if runs_along_x(aisle) { (along, across) } else { (across, along) }
+  (in_x, in_y) = (direction_toward(job, aisle, :east), direction_toward(job, aisle, :north))
   feet_x = feet_near(aisle, layout, in_x).map(plate => plate.x.middle())
   feet_y = feet_near(aisle, layout, in_y).map(plate => plate.y.middle())
   xs = stops(aisle.area().x, wheels.map(wheel => wheel.area.x), layout.columns.edges, feet_x, in_x)
   ys = stops(aisle.area().y, wheels.map(wheel => wheel.area.y), layout.rows.edges, feet_y, in_y)
+  prove every at: Int {
+    if fits(aisle.area().x, wheels.map(wheel => wheel.area.x), at) {
+      any x in xs { is_small_gap(job, aisle, :east, at - x.units) }
+    }
+  }
+
+  prove every at: Int {
+    if fits(aisle.area().y, wheels.map(wheel => wheel.area.y), at) {
+      any y in ys { is_small_gap(job, aisle, :north, at - y.units) }
+    }
+  }
+
   found = xs.flat_map(x => ys.map(y => {
     placed = wheels.map(wheel => Load { ..wheel, area: wheel.area.moved(x, y) })
     Position { aisle: number, heading, x, y, wheels: placed }
@@ -263,7 +298,7 @@ fn stops(aisle: Span, wheels: [Span], joints: [Mm], feet: [Mm], direction: Direc
   claim every at: Int {
     if fits(aisle, wheels, at) {
       any stop in result {
-        stop.units <= at and (direction is not :along(step) or at < stop.units + step.units)
+        stop.units <= at and (direction.step() is not some(step) or at < stop.units + step.units)
       }
     }
   }
@@ -292,11 +327,8 @@ fn stops(aisle: Span, wheels: [Span], joints: [Mm], feet: [Mm], direction: Direc
   last = aisle.high - (wheels.map(wheel => wheel.high).max() else panic("a forklift has wheels"))
   prove every at: Int { fits(aisle, wheels, at) == (first.units <= at <= last.units) }
   var found: List<Mm> = [first, last]
-  match direction {
-    :along(step) => found.append(steps(first, last, step))
-    :across => found.push((first + last).div(2, :half_even))
-  }
-
+  if direction.step() is some(step) { found.append(steps(first, last, step)) }
+  if direction is :across(_) { found.push((first + last).div(2, :half_even)) }
   found.append(lined_up(wheels.map(wheel => wheel.middle()), feet))
   found.append(lined_up(wheels.map(wheel => wheel.low), joints))
   found.append(lined_up(wheels.map(wheel => wheel.high), joints))
