@@ -1,7 +1,7 @@
 # Notes
 
 ## Open questions about the spec
-- **What should a floor get that doesn't carry its existing levels?** Keeping them as allowable would break rule 3, and cutting them would choose which rack to unload. So no rack is given a number, even on a sound panel. The report shows the floor at its existing levels, lists each panel that fails, ends with FAIL and exits with 1. That's so even if more levels on another rack would relieve it.
+None.
 
 ## Rules that must always hold
 1. The ground never pulls the slab down, and what it pushes up balances the loads.
@@ -34,6 +34,7 @@
 - "With one more level" is exact: it tries every position in every filling that loads the rack. The owner accepts the time that this takes on large panels.
 - Only lifting under load is solved. Curling, shrinkage and temperature are left out.
 - Racks rise from their existing levels, a level at a time, together while they can and then singly. Where two compete for a last level, the one that's listed first gets it. No single rack can take another level, but the total may not be the greatest possible.
+- If the floor doesn't carry the existing levels, no rack gets a number, even on a sound panel, and even if more levels on another rack would relieve it. The report shows the floor at those levels, lists each panel that fails, ends with FAIL and exits with 1.
 - If the floor fails with the racks empty, no rack is given any number, and the report shows that empty state, whatever their existing levels. It names no filling.
 - Shares of a limit that agree to eight decimal places are tied, so that the solver's rounding doesn't choose between mirror images. A tie is settled by the kind of check, then by the earlier filling in README.md's list, and then by the rack that's listed first, whichever panels they're on.
 - There's one forklift at a time, and its wheel loads are the same at every position.

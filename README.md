@@ -89,6 +89,15 @@ one corner of the slab, and loads are unfactored.
 | `limits.lift_mm` | Optional: how far a panel may rise clear of the ground. A whole number from 1 to 25, and 5 by default |
 | `limits.ground_kpa` | Optional: the greatest ground pressure, a whole number from 1 to 10000. Without it, pressure isn't checked |
 
+## A last check
+
+**For any job that's near a limit, run it again with each aisle's `step_mm` at 50.** Bending and a
+joint's shear can both peak between the default stops.
+- On 2 of 80 floors with one foot, a step of 50 allowed one level fewer than the default did. The
+  extra level was at 101%.
+- On 39 joints, against a step of 10, the project's owner found the default step's shear up to 36%
+  low, and more than 10% low on seven. A step of 50 was at most 5% low.
+
 ## Racks that are already in use
 
 Give a rack its `existing_levels` to see what can be added without unloading it. Each rack keeps
@@ -126,9 +135,8 @@ springs, and typically 5% above.
 
 The report gains a JOINTS table, with each named joint's greatest shear at the tested positions.
 
-**A joint's greatest shear can lie between the forklift's stops.** For a last check against a
-capacity, set each aisle's `step_mm` to 50. On 39 joints, against a step of 10, the project's owner
-found the default step up to 36% low, and more than 10% low on seven. A step of 50 was at most 5% low.
+**A joint's greatest shear can lie between the forklift's stops,** so make the
+[last check](#a-last-check) against a capacity.
 
 An aisle *follows* a named joint that runs the same way, and is in it or less than one radius of
 relative stiffness from its side. There the forklift also stops at each step across the aisle.
