@@ -74,14 +74,6 @@ pub fn distinct_fillings(racks: [Size], foot_levels: [Int]) -> List<Filling> {
   }
 
   all = listed_fillings(racks)
-  prove every listed in all {
-    every filling: Filling {
-      if every rack in racks { listed.loads(rack) == filling.loads(rack) } {
-        listed.apply(racks, foot_levels) == filling.apply(racks, foot_levels)
-      }
-    }
-  }
-
   var distinct = List<Filling>()
   for done, filling in all {
     invariant every i in 0..done {

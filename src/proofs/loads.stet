@@ -46,10 +46,6 @@ proof fn others_pass_nothing(
   if feet.last() is some(last) {
     rest = feet[..feet.size - 1]
     others_pass_nothing(floor, rest, seams, seam, levels, filling)
-    prove identical(
-      feet_passing(feet, seams, floor.reach),
-      feet_passing(rest, seams, floor.reach) + feet_passing([last], seams, floor.reach),
-    )
     passed_by_both(floor, rest, [last], seam, levels, filling)
     passed_by_both(
       floor,
