@@ -25,7 +25,7 @@ None.
 - Each foot, and each panel's part of a wheel, passes load across each named joint of its own panel. With a clear gap g that's less than the radius of relative stiffness l, it passes its factored force × percent/100 × (1 − g/l), and itself stays whole.
 - The passed force pushes up on its own panel and down on the one directly across, on a strip each side of the joint. A strip is half the slab's thickness wide. It covers the load plus g plus one thickness at each end, and is cut off at the panel's ends without losing force. It bends the panel like any other contact, passes nothing further, and is left out of punching.
 - A rack that passes load to a panel counts in its fillings, and a panel is checked wherever a wheel passes load to it. The gap alone decides that, even for a load of 0 kN.
-- Pairs are checked only where exactly four racks stand on a panel or pass load to it, counting any that has no levels. The panel across a joint keeps its own fillings. In a tie, pairs go by their first rack and then their second.
+- Pairs are checked only where exactly four racks stand on a panel or pass load to it, counting any that has no levels. The panel across a joint keeps its own fillings, so one with five racks or more isn't named for a pair's shear. In a tie, pairs go by their first rack and then their second.
 - No solve is skipped for racks that run along a named joint. The owner accepts the extra time.
 - If a named joint runs the same way as an aisle, and is in it or less than l from its side, the forklift also stops at each `step_mm` across that whole aisle, counted from the lowest place where it fits. That's so at every heading, and those stops get every check. The owner accepts the extra time. A square aisle runs along x.
 - `transfer` adds no other stops. None is added in line with a foot that only shares a joint with the aisle, though a joint's greatest shear can lie between two stops.

@@ -26,18 +26,19 @@ every rack gets the levels that were asked for, 1 if not, 2 if the job is refuse
 report couldn't be written. A closed pipe ends it with 141.
 
 These times are on four cores, with most or all of the racks limited. The fillings add little to a
-panel with two racks, but each further rack brings two more of them.
+panel with two racks, but each further rack brings two more of them. A panel with exactly four has
+six pairs as well, which add about half to its time.
 
 | Floor | Racks on a panel | Time | Against all loaded alone |
 |-|-:|-:|-:|
 | The example | 2 | 3 s | 1.25 times |
 | 120 m by 60 m, in 6 m panels | 2 | 45 s | 1.5 times |
-| One panel, 12 m square | 4 | 15 s | 3 times |
+| One panel, 12 m square | 4 | 23 s | 4.5 times |
 | One panel, 18 m square | 6 | 2.5 min | 4 times |
 | One panel, 30 m square | 10 | 40 min | 7 times |
 
 The last takes five minutes if no rack is limited. Many feet that are out of line with each other,
-and close enough to punch through together, are slow too: fifty on a panel take 100 s.
+and close enough to punch through together, add time too: fifty on a panel take a few seconds.
 
 Joints that pass load add the times below, at 25 percent. The extra is small where only wheels and
 a few feet are near the named joints. A rack that runs along one adds two fillings to each panel
@@ -180,8 +181,9 @@ wheels and their strips:
 - Every joint's shear is within any capacity.
 - With all racks loaded, every punching force is within its strength.
 
-That has to hold in every filling, with no forklift and at every tested position where a wheel is on
-the panel or passes load to it. The definition is in [src/carrying.stet](src/carrying.stet).
+That has to hold in each of a panel's fillings, with no forklift and at every tested position where a
+wheel is on the panel or passes load to it. The definition is in
+[src/carrying.stet](src/carrying.stet).
 
 **The proofs cover only the fillings and positions that are listed above.** A floor that passes can
 still be overloaded with two of five racks empty, with one bay empty, or with the forklift between
@@ -192,6 +194,11 @@ its stops. [REVIEWS.md](REVIEWS.md) has examples of the last two.
   floor carries them. If a rack gets fewer than it asked for, the floor doesn't carry one more on
   that rack with the others as they are. Levels are given if the floor carries the racks both empty
   and at their existing levels, and otherwise none are. The total may not be the greatest possible.
+- **Fillings.** If up to four racks stand on a panel or pass load to it, it carries the allowable
+  levels whichever of them are loaded or empty.
+- **Punching.** A foot's face bears only its own load. A foot fails just when it does alone, or on
+  the perimeter of a group that was found around it, and no such group is longer than the limit.
+  Finding the groups, and that the limit is 2l, are only tested.
 - **Feet and panels.** The job's joints divide the slab, and each panel is listed once and solved at
   its own size. Each of the job's feet is placed once, with its own rack, plate and loads, wholly on
   one panel. A job is refused if a foot straddles a joint, hangs off the slab or overlaps another.
@@ -240,6 +247,7 @@ its stops. [REVIEWS.md](REVIEWS.md) has examples of the last two.
 - That emptying a rack never makes punching worse, which is why that's only worked out all loaded.
 - The strengths and the punching perimeters, against the code's table and hand calculations. Which
   loads share a perimeter, against a version that tries every choice of them.
+- That a further foot or wheel never makes a foot's punching look safer.
 - Which feet and wheels are near enough to pass load, how much they pass, the size of their strips,
   and adding those up to a shear. These match hand calculations and the plain version below.
 - That each strip is put on its panel once, so that joined panels bear just what stands on them. The
