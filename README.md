@@ -169,8 +169,8 @@ relative stiffness from its side. There the forklift also stops at each step acr
   or beyond its end. It faces both ways, and toward the racks where it fits.
 
 **Some combinations of five or more racks on one panel go unchecked,** such as two loaded and three
-empty. So do single empty bays. It leaves out reinforcement and curling, and works out no joint's
-capacity. Read the rules in [NOTES.md](NOTES.md) before relying on a result.
+empty. So do single empty bays. It leaves out bars, fibres, curling, shrinkage and temperature, and
+works out no joint's capacity. Read the rules in [NOTES.md](NOTES.md) before relying on a result.
 
 ## How far to trust it
 
@@ -187,7 +187,7 @@ wheel is on the panel or passes load to it. The definition is in
 
 **The proofs cover only the fillings and positions that are listed above.** A floor that passes can
 still be overloaded with two of five racks empty, with one bay empty, or with the forklift between
-its stops. [REVIEWS.md](REVIEWS.md) has examples of the last two.
+its stops.
 
 **Proved,** for every run that finishes, from the job as it was read:
 - **Levels.** They're whole numbers, from each rack's existing levels to what was asked for, and the
