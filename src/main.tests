@@ -72,6 +72,23 @@ test "a job that's refused prints only the reason, and exits with 2" with scenar
   })
 }
 
+const own_factors: Str = embed "../test/reports/own_factors.json"
+
+test "a joint under a plate's edge is refused, and so is an aisle 1 mm too narrow" with scenarios {
+  (before, after, reason) = each(
+    (
+      `"joints": {}`,
+      `"joints": {"x_mm": [2950]}`,
+      "rack B: the foot at (2900, 1000) straddles the joint at x = 2950",
+    ),
+    ("[2000, 2200]", "[2000, 2199]", "the forklift doesn't fit in aisle Main"),
+  )
+  with_tool(() => {
+    expect run_command("", input: own_factors.replace(before, after))
+      == CommandResult { exit_code: 2, stderr: "slabcheck: {reason}\n" }
+  })
+}
+
 // Random jobs found this one, in which a sliver of floor lifted so far that rounding unbalanced it.
 const sliver: Str = embed "../test/sliver.json"
 

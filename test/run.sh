@@ -8,6 +8,12 @@ code=0
 [ "$code" = 1 ]
 diff "$here/small.out" out
 
+# One of these aisles follows a named joint, and the other is too far from it.
+code=0
+"$PROGRAM" < "$here/aisles_along_y.json" > out || code=$?
+[ "$code" = 1 ]
+diff "$here/aisles_along_y.out" out
+
 # Rack A loses its sixth level only with a wheel abreast of a foot, between two steps.
 code=0
 "$PROGRAM" "$here/../examples/warehouse.json" > out || code=$?
