@@ -5,11 +5,12 @@
 // fails, the worst position in each filling joins the suspects, and the search runs again.
 import parallel
 import ./carrying { carries, carries_case, panel_carries }
+import ./checks { Check, worst_by }
 import ./fillings { distinct_fillings }
 import ./floor { Case, Floor, Panel }
 import ./layout { PanelId }
 import ./levels { highest, on_feet, one_more }
-import ./survey { Check, Survey, worst_by }
+import ./survey { Survey }
 
 // The check that fails worst if the rack is given one more level.
 pub data Obstacle { panel: PanelId, check: Check }

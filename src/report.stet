@@ -1,6 +1,8 @@
 // The text that the command prints. The verdict comes last, where a terminal leaves it in view.
 import unicode { format_table }
 import ./assessment { Assessment, Obstacle }
+import ./checks { Check, worst_by }
+import ./demands { Demand, Limit }
 import ./fillings { Filling }
 import ./floor { Case, Floor }
 import ./geometry { point_text }
@@ -9,7 +11,7 @@ import ./layout { Foot }
 import ./punching { Punching }
 import ./seams { Shear }
 import ./stress_map { MapSize }
-import ./survey { Check, Demand, Limit, Survey, worst_by }
+import ./survey { Survey }
 
 table limit_text(limit: Limit) -> Str {
   :bending(:top)    => "top-face bending"
