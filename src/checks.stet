@@ -1,6 +1,6 @@
 // What one solve of a panel finds, and which of several findings is the worst.
 import ./demands { Demand, Limit, is_met }
-import ./fillings { Filling }
+import ./fillings { Filling, Precedence }
 import ./floor { Case }
 
 // Usages that agree to eight places are tied, since mirror images differ by the solver's rounding.
@@ -15,6 +15,19 @@ table precedence(limit: Limit) -> Int {
   :pressure(_) => 4
   :shear(_, _) => 5
 }
+
+// The worst ranks first, so the usages are negated. Each field settles the ties of those above it.
+pub type Rank {
+  // This is rounded up, so that a demand that fails never ties with one that passes.
+  rounded_usage: F64,
+  limit: Int,
+  filling: Precedence,
+  // Only the forklift's position or the panel can still differ. No rule orders those, so the one
+  // that really uses most is reported.
+  exact_usage: F64,
+}
+
+Rank is Ordered
 
 // The ground's greatest pressure, in MPa, and how much of the panel is off it.
 pub data Contact { pressure: F64, lifted_share: F64 }
@@ -40,18 +53,17 @@ pub fn Check.passes(self) -> Bool {
 
 pub fn Check.governing(self) -> Demand {
   others = [@punching, @lift, @pressure, @shear].filter_map(demand => demand)
-  ([@bending] + others).min_by(demand => demand_rank(demand)) else panic("there's a demand")
-}
-
-// The worst ranks first. This rounds up, so that a demand that fails never ties with one that
-// passes.
-fn demand_rank(demand: Demand) -> (F64, Int) {
-  (-(demand.usage * tie_scale).ceil(), precedence(demand.limit))
+  ([@bending] + others).min_by(demand => @rank(demand)) else panic("there's a demand")
 }
 
 // How the check ranks by one of its demands.
-pub fn Check.rank(self, demand: Demand) -> ((F64, Int), (Int, Int, Int), F64) {
-  (demand_rank(demand), @filling.precedence(), -demand.usage)
+pub fn Check.rank(self, demand: Demand) -> Rank {
+  Rank {
+    rounded_usage: -(demand.usage * tie_scale).ceil(),
+    limit: precedence(demand.limit),
+    filling: @filling.precedence(),
+    exact_usage: -demand.usage,
+  }
 }
 
 pub fn worst_by(checks: [Check], demand: fn(Check) -> Demand) -> Check {

@@ -46,3 +46,11 @@ test "a check that only just fails is worse than one that just passes in an earl
   failing = Check { ..check_using(1.0 + F64.epsilon(), 0.0, 0.0, 0.0), filling: :all_empty }
   expect worst_by([check_using(1.0, 0.0, 0.0, 0.0), failing], check => check.governing()) == failing
 }
+
+test "the last places of a usage choose between positions, and not between fillings" {
+  first = check_using(0.500_000_001, 0.0, 0.0, 0.0)
+  higher = Check { ..check_using(0.500_000_002, 0.0, 0.0, 0.0), case: :at(0) }
+  expect worst_by([first, higher], check => check.governing()) == higher
+  expect worst_by([Check { ..higher, filling: :all_empty }, first], check => check.governing())
+    == first
+}

@@ -27,14 +27,18 @@ pub spec fn Filling.is_checked(self, racks: [Size]) -> Bool {
   self is not :only_pair(_, _) or Set.of(racks).size <= 4
 }
 
-// Of two fillings that are as bad, the one that comes first here is reported.
-pub fn Filling.precedence(self) -> (Int, Int, Int) {
+// Of two fillings that are as bad, the one that comes first by this is reported.
+pub type Precedence { kind: Int, first_rack: Size = 0, second_rack: Size = 0 }
+
+Precedence is Ordered
+
+pub fn Filling.precedence(self) -> Precedence {
   match self {
-    :all_loaded => (0, 0, 0)
-    :all_empty => (1, 0, 0)
-    :one_empty(rack) => (2, rack, 0)
-    :only_loaded(rack) => (3, rack, 0)
-    :only_pair(first, second) => (4, first, second)
+    :all_loaded => Precedence { kind: 0 }
+    :all_empty => Precedence { kind: 1 }
+    :one_empty(rack) => Precedence { kind: 2, first_rack: rack }
+    :only_loaded(rack) => Precedence { kind: 3, first_rack: rack }
+    :only_pair(first_rack, second_rack) => Precedence { kind: 4, first_rack, second_rack }
   }
 }
 
