@@ -11,7 +11,7 @@ fn plainly_carries(floor: Floor, levels: [Int]) -> Bool {
     envelope = survey.envelope
     envelope.field.stresses.all(stress => stress <= floor.strengths.flexural)
       and envelope.punchings.all(punching => punching.force <= punching.capacity)
-      and survey.checks.all(check => check.lift?.limit is some(:lift(mm)) and mm <= 5.0)
+      and survey.checks.all(check => check.settled()?.lift.limit is some(:lift(mm)) and mm <= 5.0)
   }))
 }
 
@@ -211,8 +211,9 @@ test "swapping x and y changes nothing else" {
   expect straight.allowable == swapped.allowable
   for panel in 0..2 {
     (a, b) = (straight.surveys[panel], swapped.surveys[panel])
-    expect a.worst().bending.usage.is_near(b.worst().bending.usage, 1e-5)
-    expect a.worst().bending.x == b.worst().bending.y
+    (bent_a, bent_b) = (a.worst().bending_or_tipping(), b.worst().bending_or_tipping())
+    expect bent_a.usage.is_near(bent_b.usage, 1e-5)
+    expect bent_a.x == bent_b.y
     for i, punching in a.envelope.punchings {
       expect punching.usage().is_near(b.envelope.punchings[i].usage(), 1e-9)
     }

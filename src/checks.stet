@@ -29,31 +29,59 @@ pub type Rank {
 
 Rank is Ordered
 
-// The ground's greatest pressure, in MPa, and how much of the panel is off it.
-pub data Contact { pressure: F64, lifted_share: F64 }
+// What's found in a panel that comes to rest on the ground. There's no `pressure` unless the job
+// limits it.
+pub data Settled {
+  bending: Demand,
+  lift: Demand,
+  pressure: Demand?,
+  ground_mpa: F64,    // The ground's greatest pressure.
+  lifted_share: F64,  // How much of the panel is off the ground.
+}
+
+pub type Movement = settles(Settled) | tips(Demand)
 
 // The worst that happens to a panel in one filling and case. Punching is always that with all racks
-// loaded, which is its worst. There's no punching on a panel without feet, no pressure unless the
-// job limits it, no shear unless one of its joints has a capacity, and nothing to say of the ground
-// under a panel that tips.
+// loaded, which is its worst. There's no punching on a panel without feet, and no shear unless one
+// of its joints has a capacity.
 pub data Check {
   filling: Filling,
   case: Case,
-  bending: Demand,
+  movement: Movement,
   punching: Demand?,
-  lift: Demand? = none,
-  pressure: Demand? = none,
-  shear: Demand? = none,
-  contact: Contact? = none,
+  shear: Demand?,
+}
+
+// This is none if the panel tips.
+pub fn Check.settled(self) -> Settled? {
+  if @movement is :settles(settled) { settled } else { none }
 }
 
 pub fn Check.passes(self) -> Bool {
-  is_met(@bending) and is_met(@punching) and is_met(@lift) and is_met(@pressure) and is_met(@shear)
+  @movement is :settles(settled)
+    and is_met(settled.bending)
+    and is_met(settled.lift)
+    and is_met(settled.pressure)
+    and is_met(@punching)
+    and is_met(@shear)
 }
 
 pub fn Check.governing(self) -> Demand {
-  others = [@punching, @lift, @pressure, @shear].filter_map(demand => demand)
-  ([@bending] + others).min_by(demand => @rank(demand)) else panic("there's a demand")
+  match @movement {
+    :tips(tipping) => tipping
+    :settles(settled) => {
+      demands: [Demand?; 5] = [settled.bending, @punching, settled.lift, settled.pressure, @shear]
+      demands.filter_map(demand => demand).min_by(demand => @rank(demand))
+        else panic("there's a demand")
+    }
+  }
+}
+
+pub fn Check.bending_or_tipping(self) -> Demand {
+  match @movement {
+    :settles(settled) => settled.bending
+    :tips(tipping) => tipping
+  }
 }
 
 // How the check ranks by one of its demands.

@@ -1,11 +1,20 @@
+fn demand_of(limit: Limit, usage: F64) -> Demand { Demand { limit, usage, x: 0.0, y: 0.0 } }
+
 fn check_using(bending: F64, punching: F64, lift: F64, pressure: F64) -> Check {
+  settled = Settled {
+    bending: demand_of(:bending(:top), bending),
+    lift: demand_of(:lift(1.0), lift),
+    pressure: demand_of(:pressure(1.0), pressure),
+    ground_mpa: 0.001,
+    lifted_share: 0.0,
+  }
+
   Check {
     filling: :all_loaded,
     case: :away,
-    bending: Demand { limit: :bending(:top), usage: bending, x: 0.0, y: 0.0 },
-    punching: Demand { limit: :punching, usage: punching, x: 0.0, y: 0.0 },
-    lift: Demand { limit: :lift(1.0), usage: lift, x: 0.0, y: 0.0 },
-    pressure: Demand { limit: :pressure(1.0), usage: pressure, x: 0.0, y: 0.0 },
+    movement: :settles(settled),
+    punching: demand_of(:punching, punching),
+    shear: none,
   }
 }
 
@@ -20,13 +29,13 @@ test "a check passes up to the whole of each limit" {
 
 test "ties go to bending, punching, lift and pressure, and tipping outranks them all" {
   most = each(1.5, F64.infinity())
-  tipped = Demand { limit: :tipping, usage: F64.infinity(), x: 0.0, y: 0.0 }
+  tipped = demand_of(:tipping, F64.infinity())
   checks = [
     check_using(0.0, 0.0, 0.0, most),
     check_using(0.0, 0.0, most, most),
     check_using(0.0, most, most, most),
     check_using(most, most, most, most),
-    Check { ..check_using(most, most, most, most), bending: tipped },
+    Check { ..check_using(most, most, most, most), movement: :tips(tipped) },
   ]
   expect List.filled_by(
     5,
@@ -36,7 +45,7 @@ test "ties go to bending, punching, lift and pressure, and tipping outranks them
 
 test "a joint's shear competes by its share, and comes last in a tie" {
   usage = each(1.0, 1.5, 1.501)
-  shear = Demand { limit: :shear(30, 0), usage, x: 0.0, y: 0.0 }
+  shear = demand_of(:shear(30, 0), usage)
   expect Check { ..check_using(0.0, 0.0, 0.0, 0.0), shear }.passes() == (usage == 1.0)
   expect Check { ..check_using(0.0, 0.0, 0.0, 1.5), shear }.governing().limit
     == if usage > 1.5 { shear.limit } else { :pressure(1.0) }

@@ -87,7 +87,7 @@ fn map_section(floor: Floor, surveys: [Survey], size: MapSize) -> Text {
 fn panel_table(floor: Floor, surveys: [Survey]) -> Text {
   var rows: List<List<Text>> = [["Panel", "MPa", "Used", "In", "At", "Ground kPa", "Lifted"]]
   for number, survey in surveys {
-    worst = worst_by(survey.checks, check => check.bending)
+    worst = worst_by(survey.checks, check => check.bending_or_tipping())
     var row: List<Text> = [floor.panels[number].id.name()]
     row.append(bending_cells(floor, worst))
     row.append(contact_cells(survey))
@@ -101,9 +101,9 @@ fn panel_table(floor: Floor, surveys: [Survey]) -> Text {
 fn contact_cells(survey: Survey) -> List<Text> {
   var pressure = 0.0, lifted = 0.0
   for check in survey.checks {
-    contact = check.contact else return ["-", "-"]
-    pressure = max(pressure, contact.pressure)
-    lifted = max(lifted, contact.lifted_share)
+    settled = check.settled() else return ["-", "-"]
+    pressure = max(pressure, settled.ground_mpa)
+    lifted = max(lifted, settled.lifted_share)
   }
 
   [(1000.0 * pressure).to_fixed(0), percent(lifted)]
@@ -145,7 +145,7 @@ fn forklift_table(floor: Floor, surveys: [Survey]) -> Text {
 
   var rows: List<List<Text>> = [["Aisle", "Forklift", "MPa", "Used", "In", "At"]]
   for aisle, checks in by_aisle {
-    worst = worst_by(checks, check => check.bending)
+    worst = worst_by(checks, check => check.bending_or_tipping())
     place: List<Text> = [floor.job.aisles[aisle].name, case_text(floor, worst.case)]
     rows.push(place + bending_cells(floor, worst))
   }
@@ -154,8 +154,7 @@ fn forklift_table(floor: Floor, surveys: [Survey]) -> Text {
 }
 
 fn bending_cells(floor: Floor, check: Check) -> List<Text> {
-  bending = check.bending
-  if bending.limit is :tipping { return ["-", "-", limit_text(:tipping), "-"] }
+  bending = check.settled()?.bending else return ["-", "-", limit_text(:tipping), "-"]
   stress = bending.usage * floor.strengths.flexural
   place = place_text(bending) + filling_suffix(floor, check.filling)
   [stress.to_fixed(2), percent(bending.usage), limit_text(bending.limit), place]

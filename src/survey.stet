@@ -5,7 +5,7 @@ part proofs/survey
 import parallel
 import ./bending { Imprint, Loading }
 import ./carrying { joints_hold, panel_carries, punchings_in }
-import ./checks { Check, Contact, worst_by }
+import ./checks { Check, Settled, worst_by }
 import ./demands {
   Demand, bending_demand, is_met, lift_demand, pressure_demand, punching_demand, shear_demand,
   shears_in, tipping,
@@ -240,20 +240,20 @@ fn solve(floor: Floor, panel: Panel, foot_levels: [Int], filled: Filled, visit: 
   prove is_met(shear) == joints_hold(floor, panel, levels_in(panel, foot_levels, filling), case)
   model = floor.models[panel.model]
   bent = model.solve(model.imprinted(racks, wheels)) else return Survey {
-    checks: [Check { filling, case, bending: tipping(panel), punching, shear }],
+    checks: [Check { filling, case, movement: :tips(tipping(panel)), punching, shear }],
     envelope: Envelope { field: model.even_field(F64.infinity()), punchings, shears },
   }
 
-  check = Check {
-    filling,
-    case,
+  settled = Settled {
     bending: bending_demand(floor, panel, bent.peak),
-    punching,
     lift: lift_demand(floor, panel, bent),
     pressure: pressure_demand(floor, panel, bent),
-    shear,
-    contact: Contact { pressure: bent.ground_pressure, lifted_share: bent.lifted_share },
+    ground_mpa: bent.ground_pressure,
+    lifted_share: bent.lifted_share,
   }
 
-  Survey { checks: [check], envelope: Envelope { field: bent.field, punchings, shears } }
+  Survey {
+    checks: [Check { filling, case, movement: :settles(settled), punching, shear }],
+    envelope: Envelope { field: bent.field, punchings, shears },
+  }
 }

@@ -24,8 +24,9 @@ test "a check is the panel under its factored feet and wheels" {
   }
 
   peak = model.solve(loading)?.peak else panic("it doesn't tip")
-  expect (check.bending.usage * floor.strengths.flexural).is_near(peak.stress, 1e-9)
-  expect check.bending.x == 2000.0 + peak.x and check.bending.y == peak.y
+  bending = check.settled()?.bending else panic("it doesn't tip")
+  expect (bending.usage * floor.strengths.flexural).is_near(peak.stress, 1e-9)
+  expect bending.x == 2000.0 + peak.x and bending.y == peak.y
 }
 
 test "the envelope is the worst of the cases, over several batches" {
