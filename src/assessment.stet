@@ -4,12 +4,12 @@
 // just a few *suspects* on each panel, and its answer is then surveyed in full. Wherever that
 // fails, the worst position in each filling joins the suspects, and the search runs again.
 import parallel
-import ./carrying { carries, carries_case, panel_carries }
+import ./carrying { carries, panel_carries }
 import ./checks { Check, worst_by }
 import ./fillings { distinct_fillings }
 import ./floor { Case, Floor, Panel }
 import ./layout { PanelId }
-import ./levels { highest, on_feet, one_more }
+import ./levels { highest, one_more }
 import ./survey { Survey }
 
 // The check that fails worst if the rack is given one more level.
@@ -26,9 +26,7 @@ pub type Assessment {
 pub fn Assessment.new(floor: Floor) -> Assessment {
   // At the allowable levels, every panel passes in every filling and case.
   claim if result.allowable is some(levels) {
-    every panel in floor.panels {
-      Survey(floor, panel, on_feet(panel.racks(), levels), panel.cases).passes()
-    }
+    every panel in floor.panels { Survey(floor, panel, levels, panel.cases).passes() }
   }
 
   // So the floor carries them, and none of the stresses or punching forces to be printed fails.
@@ -82,8 +80,7 @@ pub fn Assessment.new(floor: Floor) -> Assessment {
     return Assessment { allowable: none, surveys: today }
   }
 
-  feet = floor.panels.map(panel => panel.racks())
-  prove every number, panel in floor.panels { feet[number] == panel.racks() }
+  panel_racks = floor.panels.map(panel => panel.racks())
   var suspects = today.map(survey => first_suspects(survey))
   loop {
     invariant suspects.size == floor.panels.size
@@ -91,19 +88,15 @@ pub fn Assessment.new(floor: Floor) -> Assessment {
       every case in cases { floor.panels[panel].cases.has(case) }
     }
 
-    proposed = highest(existing, wanted, feet, (panel, foot_levels) => {
-      failing_check(floor, floor.panels[panel], foot_levels, suspects[panel]) is none
+    proposed = highest(existing, wanted, panel_racks, (panel, levels) => {
+      failing_check(floor, floor.panels[panel], levels, suspects[panel]) is none
     })
 
     prove every rack in 0..wanted.size {
-      every panel in 0..feet.size {
-        if failing_check(
-          floor,
-          floor.panels[panel],
-          on_feet(feet[panel], one_more(proposed, rack)),
-          suspects[panel],
-        ) is some(check) {
-          not carries_case(
+      every panel in 0..panel_racks.size {
+        if failing_check(floor, floor.panels[panel], one_more(proposed, rack), suspects[panel])
+            is some(check) {
+          not panel_carries(
             floor,
             floor.panels[panel],
             one_more(proposed, rack),
@@ -126,14 +119,14 @@ pub fn Assessment.new(floor: Floor) -> Assessment {
 }
 
 // This names the check, where a Bool would do, so that a proof knows that the survey finished.
-fn failing_check(floor: Floor, panel: Panel, foot_levels: [Int], cases: [Case]) -> Check? {
+fn failing_check(floor: Floor, panel: Panel, levels: [Int], cases: [Case]) -> Check? {
   claim if result is some(check) {
     cases.has(check.case)
       and check.filling.is_checked(panel.racks())
-      and not panel_carries(floor, panel, foot_levels, check.filling, check.case)
+      and not panel_carries(floor, panel, levels, check.filling, check.case)
   }
 
-  Survey(floor, panel, foot_levels, cases).checks.first_where(check => not check.passes())
+  Survey(floor, panel, levels, cases).checks.first_where(check => not check.passes())
 }
 
 // The worst case of each filling that fails.
@@ -160,7 +153,7 @@ fn first_suspects(today: Survey) -> List<Case> {
 
 spec fn are_surveys(surveys: [Survey], floor: Floor, levels: [Int]) -> Bool {
   surveys.size == floor.panels.size and every number, panel in floor.panels {
-    identical(surveys[number], Survey(floor, panel, on_feet(panel.racks(), levels), panel.cases))
+    identical(surveys[number], Survey(floor, panel, levels, panel.cases))
   }
 }
 
@@ -175,10 +168,7 @@ fn survey_all(floor: Floor, levels: [Int]) -> List<Survey> {
     every check in survey.checks { floor.panels[panel].cases.has(check.case) }
   }
 
-  parallel.map(
-    floor.panels,
-    panel => Survey(floor, panel, on_feet(panel.racks(), levels), panel.cases),
-  )
+  parallel.map(floor.panels, panel => Survey(floor, panel, levels, panel.cases))
 }
 
 pub fn Assessment.allows_all(self, floor: Floor) -> Bool {
@@ -203,11 +193,11 @@ pub fn Assessment.obstacle(self, floor: Floor, rack: Size) -> Obstacle? {
     invariant every failure in failures { rules_out(failure, floor, one_more(levels, rack)) }
 
     if not panel.racks().has(rack) { continue }
-    foot_levels = on_feet(panel.racks(), one_more(levels, rack))
+    raised = one_more(levels, rack)
 
     // The fillings that leave this rack empty are as they were, so they still pass.
-    changed = distinct_fillings(panel.racks(), foot_levels).filter(filling => filling.loads(rack))
-    check = Survey.in_fillings(floor, panel, foot_levels, changed, panel.cases).worst()
+    changed = distinct_fillings(panel.racks(), raised).filter(filling => filling.loads(rack))
+    check = Survey.in_fillings(floor, panel, raised, changed, panel.cases).worst()
     prove changed.has(check.filling) and check.filling.is_checked(panel.racks())
     if not check.passes() { failures.push(Obstacle { panel: panel.id, check }) }
   }
@@ -220,6 +210,6 @@ spec fn rules_out(obstacle: Obstacle, floor: Floor, levels: [Int]) -> Bool {
   any panel in floor.panels {
     panel.id == obstacle.panel
       and obstacle.check.filling.is_checked(panel.racks())
-      and not carries_case(floor, panel, levels, obstacle.check.filling, obstacle.check.case)
+      and not panel_carries(floor, panel, levels, obstacle.check.filling, obstacle.check.case)
   }
 }

@@ -7,7 +7,7 @@ import ./samples { small_job, with_axes_swapped }
 fn plainly_carries(floor: Floor, levels: [Int]) -> Bool {
   cases = List.filled_by(floor.positions.size, number => Case.at(number)) + [Case.away]
   floor.panels.all(panel => cases.all(case => {
-    survey = Survey(floor, panel, panel.feet.map(foot => levels[foot.rack]), [case])
+    survey = Survey(floor, panel, levels, [case])
     envelope = survey.envelope
     envelope.field.stresses.all(stress => stress <= floor.strengths.flexural)
       and envelope.punchings.all(punching => punching.force <= punching.capacity)

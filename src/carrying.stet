@@ -4,8 +4,7 @@ import ./bending { Bending }
 import ./fillings { Filling, filling_for }
 import ./floor { Case, Floor, Panel }
 import ./geometry { Load, Mm }
-import ./levels { on_feet }
-import ./loads { contacts, feet_on, forklift_loads, levels_in, passes, rack_loads, wheels_on }
+import ./loads { FootLoads, contacts, foot_loads, forklift_loads, passes, rack_loads, wheels_on }
 import ./punching { Punching, check_feet }
 import ./seams { Pass, Seam, Shear, shear_at }
 
@@ -14,7 +13,7 @@ pub spec fn carries(floor: Floor, levels: [Int]) -> Bool {
   every panel in floor.panels {
     every case in panel.cases {
       every filling: Filling {
-        not filling.is_checked(panel.racks()) or carries_case(floor, panel, levels, filling, case)
+        not filling.is_checked(panel.racks()) or panel_carries(floor, panel, levels, filling, case)
       }
     }
   }
@@ -29,24 +28,13 @@ pub proof fn carries_any_choice(
   loaded: [Size],
 ) {
   require carries(floor, levels), any listed in floor.panels { identical(listed, panel) }
-  require panel.cases.has(case), Set.of(panel.racks()).size <= 4
+  require panel.cases.has(case), panel.racks().size <= 4
   claim any filling: Filling {
-    carries_case(floor, panel, levels, filling, case)
+    panel_carries(floor, panel, levels, filling, case)
       and every rack in panel.racks() { filling.loads(rack) == loaded.has(rack) }
   }
 
-  prove carries_case(floor, panel, levels, filling_for(panel.racks(), loaded), case)
-}
-
-// Each foot of a loaded rack has the factored load of its own rack's levels.
-pub spec fn carries_case(
-  floor: Floor,
-  panel: Panel,
-  levels: [Int],
-  filling: Filling,
-  case: Case,
-) -> Bool {
-  panel_carries(floor, panel, on_feet(panel.racks(), levels), filling, case)
+  prove panel_carries(floor, panel, levels, filling_for(panel.racks(), loaded), case)
 }
 
 // The panel doesn't tip, its lift and ground pressure are within the job's limits, and every
@@ -55,24 +43,29 @@ pub spec fn carries_case(
 pub spec fn panel_carries(
   floor: Floor,
   panel: Panel,
-  foot_levels: [Int],
+  levels: [Int],
   filling: Filling,
   case: Case,
 ) -> Bool {
   opaque
-  bending_in(floor, panel, levels_in(panel, foot_levels, filling), case) is some(bending)
+  bending_in(floor, panel, foot_loads(floor, panel, levels, filling), case) is some(bending)
     and bending.lift <= F64(floor.job.limits.lift_mm)
     and (floor.job.limits.ground_kpa is not some(limit) or bending.ground_kpa() <= F64(limit))
     and every stress in bending.field.stresses { stress <= floor.strengths.flexural }
-    and every punching in punchings_in(floor, panel, feet_on(floor, panel, foot_levels), case) {
+    and every punching in punchings_in(
+      floor,
+      panel,
+      foot_loads(floor, panel, levels, :all_loaded).own,
+      case,
+    ) {
       punching.force <= punching.capacity
     }
-    and joints_hold(floor, panel, levels_in(panel, foot_levels, filling), case)
+    and joints_hold(floor, panel, foot_loads(floor, panel, levels, filling), case)
 }
 
-pub spec fn joints_hold(floor: Floor, panel: Panel, foot_levels: [Int], case: Case) -> Bool {
+pub spec fn joints_hold(floor: Floor, panel: Panel, feet: FootLoads, case: Case) -> Bool {
   opaque
-  every seam in panel.seams { bears(seam, passes(floor, panel, seam, foot_levels, case)) }
+  every seam in panel.seams { bears(seam, passes(floor, seam, feet, case)) }
 }
 
 // At no point does the shear exceed the joint's capacity.
@@ -82,9 +75,9 @@ pub spec fn bears(seam: Seam, passed: [Pass]) -> Bool {
 }
 
 // This counts what's passed across the panel's seams. It's none if the panel tips.
-pub spec fn bending_in(floor: Floor, panel: Panel, foot_levels: [Int], case: Case) -> Bending? {
+pub spec fn bending_in(floor: Floor, panel: Panel, feet: FootLoads, case: Case) -> Bending? {
   model = try floor.models.get(panel.model)
-  racks = model.loaded(model.unloaded(), contacts(panel, rack_loads(floor, panel, foot_levels)))
+  racks = model.loaded(model.unloaded(), contacts(panel, rack_loads(floor, panel, feet)))
   wheels = model.imprints(contacts(panel, forklift_loads(floor, panel, case)))
   model.solve(model.imprinted(racks, wheels))
 }

@@ -4,7 +4,7 @@ import ./carrying { bears }
 import ./concrete
 import ./floor { Case, Floor, Panel }
 import ./geometry { Load }
-import ./loads { passes }
+import ./loads { FootLoads, passes }
 import ./punching { Punching }
 import ./seams { Seam, Shear, greatest_shear }
 
@@ -55,13 +55,13 @@ pub fn pressure_demand(floor: Floor, panel: Panel, bent: Bending) -> Demand? {
 }
 
 // The greatest shear along each of the panel's seams.
-pub fn shears_in(floor: Floor, panel: Panel, foot_levels: [Int], case: Case) -> List<Shear> {
+pub fn shears_in(floor: Floor, panel: Panel, feet: FootLoads, case: Case) -> List<Shear> {
   claim result.size == panel.seams.size
   claim every i, seam in panel.seams {
-    is_within(seam, result[i]) == bears(seam, passes(floor, panel, seam, foot_levels, case))
+    is_within(seam, result[i]) == bears(seam, passes(floor, seam, feet, case))
   }
 
-  panel.seams.map(seam => greatest_shear(passes(floor, panel, seam, foot_levels, case)))
+  panel.seams.map(seam => greatest_shear(passes(floor, seam, feet, case)))
 }
 
 spec fn is_within(seam: Seam, shear: Shear) -> Bool {

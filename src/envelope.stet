@@ -4,7 +4,7 @@ import ./carrying { bending_in, punchings_in }
 import ./demands { shears_in }
 import ./fillings { Filling }
 import ./floor { Case, Floor, Panel }
-import ./loads { feet_on, levels_in }
+import ./loads { foot_loads }
 import ./punching { Punching }
 import ./seams { Shear }
 
@@ -22,17 +22,20 @@ pub spec fn Envelope.shows(
   self,
   floor: Floor,
   panel: Panel,
-  foot_levels: [Int],
+  levels: [Int],
   filling: Filling,
   case: Case,
 ) -> Bool {
-  (bending_in(floor, panel, levels_in(panel, foot_levels, filling), case) is not some(bending)
+  (bending_in(floor, panel, foot_loads(floor, panel, levels, filling), case) is not some(bending)
       or are_no_lower(@field.stresses, bending.field.stresses))
     and are_no_better(
       @punchings,
-      punchings_in(floor, panel, feet_on(floor, panel, foot_levels), case),
+      punchings_in(floor, panel, foot_loads(floor, panel, levels, :all_loaded).own, case),
     )
-    and are_no_less(@shears, shears_in(floor, panel, levels_in(panel, foot_levels, filling), case))
+    and are_no_less(
+      @shears,
+      shears_in(floor, panel, foot_loads(floor, panel, levels, filling), case),
+    )
 }
 
 pub spec fn Envelope.covers(self, other: Envelope) -> Bool {

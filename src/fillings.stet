@@ -1,8 +1,8 @@
 // Which racks are loaded, and which are empty. One rack's load can relieve the slab under another,
 // so a floor isn't always at its worst when they're all full.
 //
-// Here `racks` lists the rack of each foot that stands on a panel or passes load to it, and
-// `foot_levels` says how many levels are on each foot when its rack is loaded.
+// Here `racks` are those that stand on a panel or pass load to it, and `levels` says how many each
+// of the job's racks has when it's loaded.
 
 // A rack is a position in the job's list of racks.
 pub type Filling =
@@ -23,8 +23,8 @@ pub fn Filling.loads(self, rack: Size) -> Bool {
 }
 
 // Pairs aren't checked among five racks or more.
-pub spec fn Filling.is_checked(self, racks: [Size]) -> Bool {
-  self is not :only_pair(_, _) or Set.of(racks).size <= 4
+pub spec fn Filling.is_checked(self, racks: Set<Size>) -> Bool {
+  self is not :only_pair(_, _) or racks.size <= 4
 }
 
 // Of two fillings that are as bad, the one that comes first by this is reported.
@@ -42,36 +42,35 @@ pub fn Filling.precedence(self) -> Precedence {
   }
 }
 
-// The levels that it leaves on each foot.
-pub fn Filling.apply(self, racks: [Size], foot_levels: [Int]) -> List<Int> {
-  require foot_levels.size == racks.size
-  claim result.size == racks.size
-  claim every foot, rack in racks {
-    result[foot] == if @loads(rack) { foot_levels[foot] } else { 0 }
-  }
+// The levels that it leaves on a rack.
+pub fn Filling.levels_on(self, rack: Size, levels: [Int]) -> Int {
+  if @loads(rack) { levels[rack] } else { 0 }
+}
 
-  List.filled_by(racks.size, foot => if @loads(racks[foot]) { foot_levels[foot] } else { 0 })
+pub fn Filling.loads_like(self, other: Filling, racks: Set<Size>, levels: [Int]) -> Bool {
+  require racks.all(rack => rack < levels.size)
+  claim result == every rack in racks { @loads(rack) == other.loads(rack) or levels[rack] == 0 }
+
+  racks.all(rack => @levels_on(rack, levels) == other.levels_on(rack, levels))
 }
 
 // The fillings of one panel in order, but for any that loads it just as an earlier one does.
-pub fn distinct_fillings(racks: [Size], foot_levels: [Int]) -> List<Filling> {
-  require foot_levels.size == racks.size
+pub fn distinct_fillings(racks: Set<Size>, levels: [Int]) -> List<Filling> {
+  require racks.all(rack => rack < levels.size)
   claim not result.is_empty() and every listed in result { listed.is_checked(racks) }
 
   // Any filling of the whole floor that's checked here loads the panel as one of these does.
   claim every filling: Filling {
-    not filling.is_checked(racks) or any listed in result {
-      listed.apply(racks, foot_levels) == filling.apply(racks, foot_levels)
-    }
+    not filling.is_checked(racks)
+      or any listed in result { listed.loads_like(filling, racks, levels) }
   }
 
   // With up to four racks, so does any choice of which are loaded.
-  claim if Set.of(racks).size <= 4 {
+  claim if racks.size <= 4 {
     every loaded: List<Size> {
       any listed in result {
-        every foot, rack in racks {
-          listed.apply(racks, foot_levels)[foot]
-            == if loaded.has(rack) { foot_levels[foot] } else { 0 }
+        every rack in racks {
+          listed.levels_on(rack, levels) == if loaded.has(rack) { levels[rack] } else { 0 }
         }
       }
     }
@@ -81,13 +80,10 @@ pub fn distinct_fillings(racks: [Size], foot_levels: [Int]) -> List<Filling> {
   var distinct = List<Filling>()
   for done, filling in all {
     invariant every i in 0..done {
-      any listed in distinct {
-        listed.apply(racks, foot_levels) == all[i].apply(racks, foot_levels)
-      }
+      any listed in distinct { listed.loads_like(all[i], racks, levels) }
     }
 
-    levels = filling.apply(racks, foot_levels)
-    if not distinct.any(earlier => earlier.apply(racks, foot_levels) == levels) {
+    if not distinct.any(earlier => earlier.loads_like(filling, racks, levels)) {
       distinct.push(filling)
     }
   }
@@ -95,9 +91,9 @@ pub fn distinct_fillings(racks: [Size], foot_levels: [Int]) -> List<Filling> {
   distinct
 }
 
-fn listed_fillings(racks: [Size]) -> List<Filling> {
+fn listed_fillings(racks: Set<Size>) -> List<Filling> {
   claim result.has(:all_loaded) and every listed in result { listed.is_checked(racks) }
-  claim if Set.of(racks).size <= 4 {
+  claim if racks.size <= 4 {
     every loaded: List<Size> { result.has(filling_for(racks, loaded)) }
   }
 
@@ -107,7 +103,7 @@ fn listed_fillings(racks: [Size]) -> List<Filling> {
     }
   }
 
-  standing = Set.of(racks).keys().sorted()
+  standing = racks.keys().sorted()
   var all: List<Filling> = [:all_loaded, :all_empty]
   all.append(standing.map(rack => Filling.one_empty(rack)))
   all.append(standing.map(rack => Filling.only_loaded(rack)))
@@ -126,13 +122,13 @@ fn listed_fillings(racks: [Size]) -> List<Filling> {
     }
   }
 
-  prove standing.size == Set.of(racks).size
-  prove if Set.of(racks).size <= 4 {
+  prove standing.size == racks.size
+  prove if racks.size <= 4 {
     every loaded: List<Size> { all.has(filling_for(racks, loaded)) }
   }
 
   prove every filling: Filling {
-    if filling is :only_pair(first, second) and Set.of(racks).size <= 4 {
+    if filling is :only_pair(first, second) and racks.size <= 4 {
       all.has(filling_for(racks, [first, second])) and every rack in racks {
         filling_for(racks, [first, second]).loads(rack) == filling.loads(rack)
       }
@@ -154,8 +150,8 @@ fn pairs(racks: [Size]) -> List<Filling> {
 }
 
 // The filling that loads just these of up to four racks.
-pub spec fn filling_for(racks: [Size], loaded: [Size]) -> Filling {
-  claim if Set.of(racks).size <= 4 {
+pub spec fn filling_for(racks: Set<Size>, loaded: [Size]) -> Filling {
+  claim if racks.size <= 4 {
     every rack in racks { result.loads(rack) == loaded.has(rack) }
   }
 
@@ -163,10 +159,10 @@ pub spec fn filling_for(racks: [Size], loaded: [Size]) -> Filling {
     :all_loaded | :all_empty => true
     :one_empty(rack) | :only_loaded(rack) => racks.has(rack)
     :only_pair(first, second) =>
-      racks.has(first) and racks.has(second) and first < second and Set.of(racks).size >= 4
+      racks.has(first) and racks.has(second) and first < second and racks.size >= 4
   }
 
-  standing = Set.of(racks).keys()
+  standing = racks.keys()
   full = standing.filter(rack => loaded.has(rack))
   empty = standing.filter(rack => not loaded.has(rack))
   if empty.size == 0 { return :all_loaded }

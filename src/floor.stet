@@ -74,13 +74,15 @@ pub spec fn has_all_passing(
     }
 }
 
-// The rack that each foot belongs to: its own feet, and then the passing ones.
-pub fn Panel.racks(self) -> List<Size> {
-  claim result.size == @feet.size + @passing_feet.size
-  claim every i, foot in @feet { result[i] == foot.rack }
-  claim every i, foot in @passing_feet { result[@feet.size + i] == foot.rack }
+// The racks that stand on it or pass load to it.
+pub fn Panel.racks(self) -> Set<Size> {
+  claim every rack: Size {
+    result.has(rack)
+      == (any foot in @feet { foot.rack == rack }
+        or any foot in @passing_feet { foot.rack == rack })
+  }
 
-  @feet.map(foot => foot.rack) + @passing_feet.map(foot => foot.rack)
+  Set.of(@feet.map(foot => foot.rack) + @passing_feet.map(foot => foot.rack))
 }
 
 spec fn stands_only_on(foot: Foot, panels: [Panel], own: Int) -> Bool {

@@ -15,7 +15,9 @@ test "a panel also has the racks and the positions that pass load to it" {
   floor = Floor(job)
 
   // The radius of stiffness is 975 mm, which only the foot at x = 3400 is beyond.
-  expect floor.panels.map(panel => panel.racks()) == [[0, 0, 0, 1], [0, 1, 1, 0, 0, 1]]
+  expect floor.panels.map(panel => panel.feet.map(foot => foot.rack)) == [[0], [0, 1, 1]]
+  expect floor.panels.all(panel => panel.passing_feet.map(foot => foot.rack) == [0, 0, 1])
+  expect floor.panels.all(panel => panel.racks().keys().sorted() == [0, 1])
 
   // The wheel is 120 mm long.
   for number, position in floor.positions {

@@ -1,16 +1,9 @@
 // Searches for the racks' levels. All that it knows of the floor is a test for each panel.
 //
-// Here `feet` lists, for each panel, the rack of each foot that loads it. `holds` takes a
-// panel's number and the levels on each of those feet. More load isn't assumed to be worse, since
-// one rack can relieve the bending under another.
+// Here `panel_racks` has the racks that load each panel. `holds` takes a panel's number and every
+// rack's levels, though only those of the panel's racks may matter to it. More load isn't assumed
+// to be worse, since one rack can relieve the bending under another.
 import parallel
-
-pub fn on_feet(racks: [Size], levels: [Int]) -> List<Int> {
-  // Each foot has the levels of its own rack.
-  claim result.size == racks.size and every foot, rack in racks { result[foot] == levels[rack] }
-
-  racks.map(rack => levels[rack])
-}
 
 pub fn one_more(levels: [Int], rack: Int) -> List<Int> {
   claim result.size == levels.size
@@ -28,7 +21,7 @@ pub fn one_more(levels: [Int], rack: Int) -> List<Int> {
 pub fn highest(
   existing: [Int],
   wanted: [Size],
-  feet: [List<Size>],
+  panel_racks: [Set<Size>],
   holds: pure fn(Int, [Int]) -> Bool,
 ) -> List<Int> {
   require existing.size == wanted.size
@@ -40,9 +33,8 @@ pub fn highest(
 
   // A rack gets less only if one more level would overload a panel.
   claim every rack in 0..wanted.size {
-    result[rack] == wanted[rack] or any panel in 0..feet.size {
-      not holds(panel, on_feet(feet[panel], one_more(result, rack)))
-    }
+    result[rack] == wanted[rack]
+      or any panel in 0..panel_racks.size { not holds(panel, one_more(result, rack)) }
   }
 
   var levels = copy existing
@@ -50,14 +42,15 @@ pub fn highest(
     invariant every rack in 0..wanted.size { existing[rack] <= levels[rack] <= wanted[rack] }
 
     together = List.filled_by(wanted.size, rack => min(levels[rack] + 1, wanted[rack]))
-    if together != levels and can_change(levels, together, feet, holds) {
+    if together != levels and can_change(levels, together, panel_racks, holds) {
       levels = together
       continue
     }
 
     var has_risen = false
     for rack in 0..wanted.size {
-      if levels[rack] < wanted[rack] and can_change(levels, one_more(levels, rack), feet, holds) {
+      if levels[rack] < wanted[rack]
+          and can_change(levels, one_more(levels, rack), panel_racks, holds) {
         levels[rack] += 1
         has_risen = true
       }
@@ -71,14 +64,13 @@ pub fn highest(
 fn can_change(
   from: [Int],
   to: [Int],
-  feet: [List<Size>],
+  panel_racks: [Set<Size>],
   holds: pure fn(Int, [Int]) -> Bool,
 ) -> Bool {
-  claim result or any panel in 0..feet.size { not holds(panel, on_feet(feet[panel], to)) }
+  claim result or any panel in 0..panel_racks.size { not holds(panel, to) }
 
-  verdicts = parallel.filled_by(feet.size, panel => {
-    loads = on_feet(feet[panel], to)
-    loads == on_feet(feet[panel], from) or holds(panel, loads)
+  verdicts = parallel.filled_by(panel_racks.size, panel => {
+    panel_racks[panel].all(rack => to[rack] == from[rack]) or holds(panel, to)
   })
 
   verdicts.all(verdict => verdict)

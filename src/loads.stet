@@ -1,29 +1,64 @@
 // The factored loads on one panel.
 part proofs/loads
 
-import ./carrying { bears, carries, carries_case, joints_hold }
+import ./carrying { bears, carries, joints_hold, panel_carries }
 import ./fillings { Filling }
 import ./floor { Case, Floor, Panel, feet_passing }
 import ./geometry { Load, Rect, Span }
 import ./layout { Foot }
-import ./levels { on_feet }
 import ./mesh { Interval, Patch }
 import ./seams { Pass, Seam }
 
-// The feet of the racks that the filling empties keep just their empty load.
-pub fn levels_in(panel: Panel, foot_levels: [Int], filling: Filling) -> List<Int> {
-  filling.apply(panel.racks(), foot_levels)
+// The loads on a panel's own feet and on its passing feet, in one filling.
+pub data FootLoads { own: List<Load>, passing: List<Load> }
+
+// `levels` has those of each of the job's racks. The feet of a rack that the filling empties keep
+// just their empty load.
+pub fn foot_loads(floor: Floor, panel: Panel, levels: [Int], filling: Filling) -> FootLoads {
+  claim are_loaded(result.own, panel.feet, levels, filling, floor.job.factors.rack)
+  claim are_loaded(result.passing, panel.passing_feet, levels, filling, floor.job.factors.rack)
+
+  FootLoads {
+    own: factored(floor, panel.feet, levels, filling),
+    passing: factored(floor, panel.passing_feet, levels, filling),
+  }
+}
+
+fn factored(floor: Floor, feet: [Foot], levels: [Int], filling: Filling) -> List<Load> {
+  claim are_loaded(result, feet, levels, filling, floor.job.factors.rack)
+
+  feet.map(foot => foot_load(floor, foot, filling.levels_on(foot.rack, levels)))
+}
+
+fn foot_load(floor: Floor, foot: Foot, levels: Int) -> Load {
+  kilonewtons = foot.empty_kn + F64(levels) * foot.level_kn
+  Load { area: foot.plate, force: 1000.0 * kilonewtons * floor.job.factors.rack }
+}
+
+spec fn are_loaded(
+  loads: [Load],
+  feet: [Foot],
+  levels: [Int],
+  filling: Filling,
+  factor: F64,
+) -> Bool {
+  loads.size == feet.size and every i, foot in feet {
+    loads[i].area == foot.plate
+      and (if filling.loads(foot.rack) { levels.get(foot.rack) } else { some(0) }) is some(loaded)
+      and identical(
+        loads[i].force,
+        factor * (1000.0 * (foot.empty_kn + foot.level_kn * F64(loaded))),
+      )
+  }
 }
 
 // What the racks put on the panel: its own feet, and the strips of all that feet pass across its
-// seams. `foot_levels` says how many loaded levels are on each foot, in the order of
-// `panel.racks()`.
-pub fn rack_loads(floor: Floor, panel: Panel, foot_levels: [Int]) -> List<Load> {
-  claim are_whole(result, feet_on(floor, panel, foot_levels), panel)
+// seams.
+pub fn rack_loads(floor: Floor, panel: Panel, feet: FootLoads) -> List<Load> {
+  claim are_whole(result, feet.own, panel)
 
-  feet_on(floor, panel, foot_levels) + panel.seams.flat_map(
-    seam => strips(floor, panel, seam, foot_passes(floor, panel, seam, foot_levels))
-  )
+  feet.own
+    + panel.seams.flat_map(seam => strips(floor, panel, seam, foot_passes(floor, seam, feet)))
 }
 
 // The same for the forklift's wheels.
@@ -49,19 +84,12 @@ fn strips(floor: Floor, panel: Panel, seam: Seam, passed: [Pass]) -> List<Load> 
 }
 
 // All that crosses one of the panel's seams.
-pub fn passes(
-  floor: Floor,
-  panel: Panel,
-  seam: Seam,
-  foot_levels: [Int],
-  case: Case,
-) -> List<Pass> {
-  foot_passes(floor, panel, seam, foot_levels) + wheel_passes(floor, seam, case)
+pub fn passes(floor: Floor, seam: Seam, feet: FootLoads, case: Case) -> List<Pass> {
+  foot_passes(floor, seam, feet) + wheel_passes(floor, seam, case)
 }
 
-fn foot_passes(floor: Floor, panel: Panel, seam: Seam, foot_levels: [Int]) -> List<Pass> {
-  feet = factored(floor, panel.passing_feet, foot_levels[panel.feet.size..])
-  feet.filter_map(foot => seam.pass(foot, floor.reach))
+fn foot_passes(floor: Floor, seam: Seam, feet: FootLoads) -> List<Pass> {
+  feet.passing.filter_map(foot => seam.pass(foot, floor.reach))
 }
 
 fn wheel_passes(floor: Floor, seam: Seam, case: Case) -> List<Pass> {
@@ -71,34 +99,6 @@ fn wheel_passes(floor: Floor, seam: Seam, case: Case) -> List<Pass> {
   if case is :away { return [] }
   parts = wheels_on(floor, seam.panel(:before), case) + wheels_on(floor, seam.panel(:after), case)
   parts.filter_map(part => seam.pass(part, floor.reach))
-}
-
-pub fn feet_on(floor: Floor, panel: Panel, foot_levels: [Int]) -> List<Load> {
-  claim are_loaded(result, panel.feet, foot_levels, floor.job.factors.rack)
-
-  factored(floor, panel.feet, foot_levels)
-}
-
-fn factored(floor: Floor, feet: [Foot], foot_levels: [Int]) -> List<Load> {
-  claim are_loaded(result, feet, foot_levels, floor.job.factors.rack)
-
-  List.filled_by(feet.size, i => foot_load(floor, feet[i], foot_levels[i]))
-}
-
-fn foot_load(floor: Floor, foot: Foot, levels: Int) -> Load {
-  kilonewtons = foot.empty_kn + F64(levels) * foot.level_kn
-  Load { area: foot.plate, force: 1000.0 * kilonewtons * floor.job.factors.rack }
-}
-
-spec fn are_loaded(loads: [Load], feet: [Foot], foot_levels: [Int], factor: F64) -> Bool {
-  loads.size == feet.size and every i, foot in feet {
-    loads[i].area == foot.plate
-      and foot_levels.get(i) is some(levels)
-      and identical(
-        loads[i].force,
-        factor * (1000.0 * (foot.empty_kn + foot.level_kn * F64(levels))),
-      )
-  }
 }
 
 // A wheel that's across a joint is shared by area.

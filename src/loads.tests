@@ -42,9 +42,8 @@ test "panels that are joined bear just what stands on them, and none of it cross
     for case in cases {
       var made = 0.0
       for panel in joined {
-        foot_levels = on_feet(panel.racks(), [3, 1])
-        made += total(rack_loads(floor, panel, foot_levels))
-          - total(feet_on(floor, panel, foot_levels))
+        feet = foot_loads(floor, panel, [3, 1], :all_loaded)
+        made += total(rack_loads(floor, panel, feet)) - total(feet.own)
 
         // At any other position, the panel is taken to have no forklift.
         if not panel.cases.has(case) { continue }

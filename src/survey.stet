@@ -13,7 +13,7 @@ import ./demands {
 import ./envelope { Envelope }
 import ./fillings { Filling, distinct_fillings }
 import ./floor { Case, Floor, Panel }
-import ./loads { contacts, feet_on, forklift_loads, levels_in, rack_loads, wheels_on }
+import ./loads { FootLoads, contacts, foot_loads, forklift_loads, rack_loads, wheels_on }
 import ./punching { Punching, check_feet }
 
 // Cases are solved this many at a time, so that only so many stress fields are in memory.
@@ -22,7 +22,7 @@ const batch_size = 32
 pub data Survey { checks: List<Check>, envelope: Envelope }
 
 // What's worked out once for a filling, whatever the case.
-data Filled { filling: Filling, racks: Loading }
+data Filled { filling: Filling, feet: FootLoads, racks: Loading }
 
 // What's worked out once for a case, whatever the filling.
 data Visit { case: Case, wheels: List<Imprint>, punching: Demand?, punchings: List<Punching> }
@@ -31,20 +31,20 @@ spec fn Survey.has(
   self,
   floor: Floor,
   panel: Panel,
-  foot_levels: [Int],
+  levels: [Int],
   filling: Filling,
   case: Case,
 ) -> Bool {
   opaque
-  @envelope.shows(floor, panel, foot_levels, filling, case)
+  @envelope.shows(floor, panel, levels, filling, case)
     and any check in @checks { check.filling == filling and check.case == case }
 }
 
 // Each check passes just when it should, and the envelope shows no failure unless one of them does.
-spec fn Survey.is_truthful(self, floor: Floor, panel: Panel, foot_levels: [Int]) -> Bool {
+spec fn Survey.is_truthful(self, floor: Floor, panel: Panel, levels: [Int]) -> Bool {
   opaque
   (not @passes() or @envelope.holds(floor.strengths.flexural)) and every check in @checks {
-    check.passes() == panel_carries(floor, panel, foot_levels, check.filling, check.case)
+    check.passes() == panel_carries(floor, panel, levels, check.filling, check.case)
   }
 }
 
@@ -52,8 +52,8 @@ pub fn Survey.passes(self) -> Bool { @checks.all(check => check.passes()) }
 
 pub fn Survey.worst(self) -> Check { worst_by(@checks, check => check.governing()) }
 
-// `foot_levels` says how many levels are on each foot in `panel.racks()` when its rack is loaded.
-pub fn Survey.new(floor: Floor, panel: Panel, foot_levels: [Int], cases: [Case]) -> Survey {
+// `levels` says how many each of the job's racks has when it's loaded.
+pub fn Survey.new(floor: Floor, panel: Panel, levels: [Int], cases: [Case]) -> Survey {
   // Every case is checked, and a check passes just when the panel carries its filling and case.
   claim every case in cases {
     any check in result.checks { check.case == case }
@@ -62,13 +62,12 @@ pub fn Survey.new(floor: Floor, panel: Panel, foot_levels: [Int], cases: [Case])
   claim every check in result.checks {
     cases.has(check.case)
       and check.filling.is_checked(panel.racks())
-      and check.passes() == panel_carries(floor, panel, foot_levels, check.filling, check.case)
+      and check.passes() == panel_carries(floor, panel, levels, check.filling, check.case)
   }
 
   claim result.passes() == every case in cases {
     every filling: Filling {
-      not filling.is_checked(panel.racks())
-        or panel_carries(floor, panel, foot_levels, filling, case)
+      not filling.is_checked(panel.racks()) or panel_carries(floor, panel, levels, filling, case)
     }
   }
 
@@ -76,18 +75,18 @@ pub fn Survey.new(floor: Floor, panel: Panel, foot_levels: [Int], cases: [Case])
   claim every case in cases {
     every filling: Filling {
       not filling.is_checked(panel.racks())
-        or result.envelope.shows(floor, panel, foot_levels, filling, case)
+        or result.envelope.shows(floor, panel, levels, filling, case)
     }
   }
 
   claim if result.passes() { result.envelope.holds(floor.strengths.flexural) }
 
-  fillings = distinct_fillings(panel.racks(), foot_levels)
-  survey = Survey.in_fillings(floor, panel, foot_levels, fillings, cases)
-  prove every case in cases { survey.has(floor, panel, foot_levels, fillings[0], case) }
+  fillings = distinct_fillings(panel.racks(), levels)
+  survey = Survey.in_fillings(floor, panel, levels, fillings, cases)
+  prove every case in cases { survey.has(floor, panel, levels, fillings[0], case) }
   prove if survey.passes() {
     every case in cases {
-      every filling in fillings { panel_carries(floor, panel, foot_levels, filling, case) }
+      every filling in fillings { panel_carries(floor, panel, levels, filling, case) }
     }
   }
 
@@ -97,100 +96,99 @@ pub fn Survey.new(floor: Floor, panel: Panel, foot_levels: [Int], cases: [Case])
 pub fn Survey.in_fillings(
   floor: Floor,
   panel: Panel,
-  foot_levels: [Int],
+  levels: [Int],
   fillings: [Filling],
   cases: [Case],
 ) -> Survey {
-  claim result.is_truthful(floor, panel, foot_levels)
+  claim result.is_truthful(floor, panel, levels)
   claim every check in result.checks { cases.has(check.case) and fillings.has(check.filling) }
   claim every case in cases {
-    every filling in fillings { result.has(floor, panel, foot_levels, filling, case) }
+    every filling in fillings { result.has(floor, panel, levels, filling, case) }
   }
 
-  filled = parallel.map(fillings, filling => Filled(floor, panel, foot_levels, filling))
-  var survey = survey_case(floor, panel, foot_levels, filled, cases[0]), done = 1
+  filled = parallel.map(fillings, filling => Filled(floor, panel, levels, filling))
+  var survey = survey_case(floor, panel, levels, filled, cases[0]), done = 1
   while done < cases.size {
     // The claims hold of the cases that are done.
-    invariant survey.is_truthful(floor, panel, foot_levels)
+    invariant survey.is_truthful(floor, panel, levels)
     invariant every check in survey.checks { cases.has(check.case) and fillings.has(check.filling) }
     invariant every i in 0..done {
-      every filling in fillings { survey.has(floor, panel, foot_levels, filling, cases[i]) }
+      every filling in fillings { survey.has(floor, panel, levels, filling, cases[i]) }
     }
 
     batch = cases[done..].first_items(batch_size)
     solved =
-      parallel.filled_by(batch.size, i => survey_case(floor, panel, foot_levels, filled, batch[i]))
+      parallel.filled_by(batch.size, i => survey_case(floor, panel, levels, filled, batch[i]))
     spec before = survey
     survey.include_all(solved)
-    proof keeps_everything(floor, panel, foot_levels, survey, before, solved)
+    proof keeps_everything(floor, panel, levels, survey, before, solved)
     done += batch.size
   }
 
   survey
 }
 
-spec fn Filled.is_of(self, floor: Floor, panel: Panel, foot_levels: [Int]) -> Bool {
+spec fn Filled.is_of(self, floor: Floor, panel: Panel, levels: [Int]) -> Bool {
   model = floor.models.get(panel.model) else return false
-  loads = rack_loads(floor, panel, levels_in(panel, foot_levels, @filling))
-  identical(@racks, model.loaded(model.unloaded(), contacts(panel, loads)))
+  identical(@feet, foot_loads(floor, panel, levels, @filling))
+    and identical(
+      @racks,
+      model.loaded(model.unloaded(), contacts(panel, rack_loads(floor, panel, @feet))),
+    )
 }
 
-fn Filled.new(floor: Floor, panel: Panel, foot_levels: [Int], filling: Filling) -> Filled {
-  claim result.filling == filling and result.is_of(floor, panel, foot_levels)
+fn Filled.new(floor: Floor, panel: Panel, levels: [Int], filling: Filling) -> Filled {
+  claim result.filling == filling and result.is_of(floor, panel, levels)
 
   model = floor.models[panel.model]
-  loads = rack_loads(floor, panel, levels_in(panel, foot_levels, filling))
-  Filled { filling, racks: model.loaded(model.unloaded(), contacts(panel, loads)) }
+  feet = foot_loads(floor, panel, levels, filling)
+  racks = model.loaded(model.unloaded(), contacts(panel, rack_loads(floor, panel, feet)))
+  Filled { filling, feet, racks }
 }
 
-fn survey_case(
-  floor: Floor,
-  panel: Panel,
-  foot_levels: [Int],
-  filled: [Filled],
-  case: Case,
-) -> Survey {
-  proved require every each in filled { each.is_of(floor, panel, foot_levels) }
-  claim result.is_truthful(floor, panel, foot_levels)
+fn survey_case(floor: Floor, panel: Panel, levels: [Int], filled: [Filled], case: Case) -> Survey {
+  proved require every each in filled { each.is_of(floor, panel, levels) }
+  claim result.is_truthful(floor, panel, levels)
   claim every check in result.checks {
     check.case == case and any each in filled { each.filling == check.filling }
   }
 
-  claim every each in filled { result.has(floor, panel, foot_levels, each.filling, case) }
+  claim every each in filled { result.has(floor, panel, levels, each.filling, case) }
 
-  visit = Visit(floor, panel, foot_levels, case)
-  var survey = solve(floor, panel, foot_levels, filled[0], visit)
+  visit = Visit(floor, panel, levels, case)
+  var survey = solve(floor, panel, levels, filled[0], visit)
   for i in 1..filled.size {
     // The claims hold of the fillings that are done.
     invariant every check in survey.checks {
       check.case == case and any each in filled { each.filling == check.filling }
     }
 
-    invariant survey.is_truthful(floor, panel, foot_levels)
-    invariant every done in 0..i {
-      survey.has(floor, panel, foot_levels, filled[done].filling, case)
-    }
+    invariant survey.is_truthful(floor, panel, levels)
+    invariant every done in 0..i { survey.has(floor, panel, levels, filled[done].filling, case) }
 
-    solved = solve(floor, panel, foot_levels, filled[i], visit)
+    solved = solve(floor, panel, levels, filled[i], visit)
     spec before = survey
     survey.include(solved)
-    proof keeps_everything(floor, panel, foot_levels, survey, before, [solved])
+    proof keeps_everything(floor, panel, levels, survey, before, [solved])
   }
 
   survey
 }
 
-spec fn Visit.is_of(self, floor: Floor, panel: Panel, foot_levels: [Int]) -> Bool {
+spec fn Visit.is_of(self, floor: Floor, panel: Panel, levels: [Int]) -> Bool {
   model = floor.models.get(panel.model) else return false
   identical(@wheels, model.imprints(contacts(panel, forklift_loads(floor, panel, @case))))
-    and identical(@punchings, punchings_in(floor, panel, feet_on(floor, panel, foot_levels), @case))
+    and identical(
+      @punchings,
+      punchings_in(floor, panel, foot_loads(floor, panel, levels, :all_loaded).own, @case),
+    )
     and is_met(@punching) == every punching in @punchings { punching.holds() }
 }
 
-fn Visit.new(floor: Floor, panel: Panel, foot_levels: [Int], case: Case) -> Visit {
-  claim result.case == case and result.is_of(floor, panel, foot_levels)
+fn Visit.new(floor: Floor, panel: Panel, levels: [Int], case: Case) -> Visit {
+  claim result.case == case and result.is_of(floor, panel, levels)
 
-  feet = feet_on(floor, panel, foot_levels)
+  feet = foot_loads(floor, panel, levels, :all_loaded).own
   punchings = check_feet(feet, wheels_on(floor, panel.area, case), panel.area, floor.strengths)
   Visit {
     case,
@@ -223,21 +221,21 @@ fn Survey.include(edit self, other: Survey) {
   @envelope.include(other.envelope)
 }
 
-fn solve(floor: Floor, panel: Panel, foot_levels: [Int], filled: Filled, visit: Visit) -> Survey {
-  proved require filled.is_of(floor, panel, foot_levels)
-  proved require visit.is_of(floor, panel, foot_levels)
-  claim result.is_truthful(floor, panel, foot_levels)
+fn solve(floor: Floor, panel: Panel, levels: [Int], filled: Filled, visit: Visit) -> Survey {
+  proved require filled.is_of(floor, panel, levels)
+  proved require visit.is_of(floor, panel, levels)
+  claim result.is_truthful(floor, panel, levels)
   claim every check in result.checks {
     check.case == visit.case and check.filling == filled.filling
   }
 
-  claim result.has(floor, panel, foot_levels, filled.filling, visit.case)
+  claim result.has(floor, panel, levels, filled.filling, visit.case)
 
-  Filled { filling, racks } = filled
+  Filled { filling, feet, racks } = filled
   Visit { case, wheels, punching, punchings } = visit
-  shears = shears_in(floor, panel, levels_in(panel, foot_levels, filling), case)
+  shears = shears_in(floor, panel, feet, case)
   shear = shear_demand(floor, panel, shears)
-  prove is_met(shear) == joints_hold(floor, panel, levels_in(panel, foot_levels, filling), case)
+  prove is_met(shear) == joints_hold(floor, panel, feet, case)
   model = floor.models[panel.model]
   bent = model.solve(model.imprinted(racks, wheels)) else return Survey {
     checks: [Check { filling, case, movement: :tips(tipping(panel)), punching, shear }],

@@ -84,33 +84,24 @@ proof fn counts_every_foot(
   filling: Filling,
 ) {
   require is_side_of(floor, panel, seam), levels.size == floor.job.racks.size
-  claim if foot_passes(
-    floor,
-    panel,
-    seam,
-    levels_in(panel, on_feet(panel.racks(), levels), filling),
-  ) returns passed {
+  claim if foot_passes(floor, seam, foot_loads(floor, panel, levels, filling)) returns passed {
     identical(passed, passed_by(floor, floor.layout.feet, seam, levels, filling))
   }
 
   others_pass_nothing(floor, floor.layout.feet, panel.seams, seam, levels, filling)
-  if levels_in(panel, on_feet(panel.racks(), levels), filling) returns filled {
-    prove filled.size == panel.feet.size + panel.passing_feet.size
+  if foot_loads(floor, panel, levels, filling) returns feet {
     prove every i, foot in panel.passing_feet {
-      filled[panel.feet.size + i] == if filling.loads(foot.rack) { levels[foot.rack] } else { 0 }
+      identical(feet.passing[i], load_in(floor, foot, levels, filling))
     }
 
-    if factored(floor, panel.passing_feet, filled[panel.feet.size..]) returns loads {
-      prove every i, foot in panel.passing_feet {
-        identical(loads[i], load_in(floor, foot, levels, filling))
-      }
-
-      prove identical(loads, panel.passing_feet.map(foot => load_in(floor, foot, levels, filling)))
-      prove identical(
-        loads.filter_map(load => seam.pass(load, floor.reach)),
-        passed_by(floor, panel.passing_feet, seam, levels, filling),
-      )
-    }
+    prove identical(
+      feet.passing,
+      panel.passing_feet.map(foot => load_in(floor, foot, levels, filling)),
+    )
+    prove identical(
+      feet.passing.filter_map(load => seam.pass(load, floor.reach)),
+      passed_by(floor, panel.passing_feet, seam, levels, filling),
+    )
   }
 }
 
@@ -122,7 +113,7 @@ fn passes_in(
   filling: Filling,
   case: Case,
 ) -> List<Pass> {
-  passes(floor, panel, seam, levels_in(panel, on_feet(panel.racks(), levels), filling), case)
+  passes(floor, seam, foot_loads(floor, panel, levels, filling), case)
 }
 
 // What one panel passes across a seam, the other receives, and that's all that any foot or wheel
@@ -170,24 +161,19 @@ pub proof fn no_joint_is_overloaded(
   }
 
   checked = if panel.cases.has(case) { case } else { Case.away }
-  prove carries_case(floor, panel, levels, filling, checked)
-  prove joints_hold(
-    floor,
-    panel,
-    levels_in(panel, on_feet(panel.racks(), levels), filling),
-    checked,
-  )
-  if levels_in(panel, on_feet(panel.racks(), levels), filling) returns filled {
-    holds_unchecked(floor, panel, seam, filled, case)
+  prove panel_carries(floor, panel, levels, filling, checked)
+  prove joints_hold(floor, panel, foot_loads(floor, panel, levels, filling), checked)
+  if foot_loads(floor, panel, levels, filling) returns feet {
+    holds_unchecked(floor, panel, seam, feet, case)
   }
 }
 
 // A position that isn't among a panel's cases passes nothing across its seams, so it's like none.
-proof fn holds_unchecked(floor: Floor, panel: Panel, seam: Seam, filled: [Int], case: Case) {
+proof fn holds_unchecked(floor: Floor, panel: Panel, seam: Seam, feet: FootLoads, case: Case) {
   require is_side_of(floor, panel, seam)
   require case is not :at(number) or number < floor.positions.size
-  claim if joints_hold(floor, panel, filled, if panel.cases.has(case) { case } else { Case.away })
-      and passes(floor, panel, seam, filled, case) returns passed {
+  claim if joints_hold(floor, panel, feet, if panel.cases.has(case) { case } else { Case.away })
+      and passes(floor, seam, feet, case) returns passed {
     bears(seam, passed)
   }
 
