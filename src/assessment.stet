@@ -7,9 +7,10 @@ import parallel
 import ./carrying { carries, panel_carries }
 import ./checks { Check, worst_by }
 import ./fillings { distinct_fillings }
-import ./floor { Case, Floor, Panel }
+import ./floor { Case, Floor }
 import ./layout { PanelId }
 import ./levels { highest, one_more }
+import ./loads { RackedPanel }
 import ./survey { Survey }
 
 // The check that fails worst if the rack is given one more level.
@@ -26,7 +27,9 @@ pub type Assessment {
 pub fn Assessment.new(floor: Floor) -> Assessment {
   // At the allowable levels, every panel passes in every filling and case.
   claim if result.allowable is some(levels) {
-    every panel in floor.panels { Survey(floor, panel, levels, panel.cases).passes() }
+    every panel in floor.panels {
+      Survey(RackedPanel { floor, panel, levels }, panel.cases).passes()
+    }
   }
 
   // So the floor carries them, and none of the stresses or punching forces to be printed fails.
@@ -89,17 +92,18 @@ pub fn Assessment.new(floor: Floor) -> Assessment {
     }
 
     proposed = highest(existing, wanted, panel_racks, (panel, levels) => {
-      failing_check(floor, floor.panels[panel], levels, suspects[panel]) is none
+      failing_check(RackedPanel { floor, panel: floor.panels[panel], levels }, suspects[panel])
+        is none
     })
 
     prove every rack in 0..wanted.size {
       every panel in 0..panel_racks.size {
-        if failing_check(floor, floor.panels[panel], one_more(proposed, rack), suspects[panel])
-            is some(check) {
+        if failing_check(
+          RackedPanel { floor, panel: floor.panels[panel], levels: one_more(proposed, rack) },
+          suspects[panel],
+        ) is some(check) {
           not panel_carries(
-            floor,
-            floor.panels[panel],
-            one_more(proposed, rack),
+            RackedPanel { floor, panel: floor.panels[panel], levels: one_more(proposed, rack) },
             check.filling,
             check.case,
           ) and not carries(floor, one_more(proposed, rack))
@@ -119,14 +123,14 @@ pub fn Assessment.new(floor: Floor) -> Assessment {
 }
 
 // This names the check, where a Bool would do, so that a proof knows that the survey finished.
-fn failing_check(floor: Floor, panel: Panel, levels: [Int], cases: [Case]) -> Check? {
+fn failing_check(racked: RackedPanel, cases: [Case]) -> Check? {
   claim if result is some(check) {
     cases.has(check.case)
-      and check.filling.is_checked(panel.racks())
-      and not panel_carries(floor, panel, levels, check.filling, check.case)
+      and check.filling.is_checked(racked.panel.racks())
+      and not panel_carries(racked, check.filling, check.case)
   }
 
-  Survey(floor, panel, levels, cases).checks.first_where(check => not check.passes())
+  Survey(racked, cases).checks.first_where(check => not check.passes())
 }
 
 // The worst case of each filling that fails.
@@ -153,7 +157,7 @@ fn first_suspects(today: Survey) -> List<Case> {
 
 spec fn are_surveys(surveys: [Survey], floor: Floor, levels: [Int]) -> Bool {
   surveys.size == floor.panels.size and every number, panel in floor.panels {
-    identical(surveys[number], Survey(floor, panel, levels, panel.cases))
+    identical(surveys[number], Survey(RackedPanel { floor, panel, levels }, panel.cases))
   }
 }
 
@@ -168,7 +172,7 @@ fn survey_all(floor: Floor, levels: [Int]) -> List<Survey> {
     every check in survey.checks { floor.panels[panel].cases.has(check.case) }
   }
 
-  parallel.map(floor.panels, panel => Survey(floor, panel, levels, panel.cases))
+  parallel.map(floor.panels, panel => Survey(RackedPanel { floor, panel, levels }, panel.cases))
 }
 
 pub fn Assessment.allows_all(self, floor: Floor) -> Bool {
@@ -197,7 +201,8 @@ pub fn Assessment.obstacle(self, floor: Floor, rack: Size) -> Obstacle? {
 
     // The fillings that leave this rack empty are as they were, so they still pass.
     changed = distinct_fillings(panel.racks(), raised).filter(filling => filling.loads(rack))
-    check = Survey.in_fillings(floor, panel, raised, changed, panel.cases).worst()
+    check =
+      Survey.in_fillings(RackedPanel { floor, panel, levels: raised }, changed, panel.cases).worst()
     prove changed.has(check.filling) and check.filling.is_checked(panel.racks())
     if not check.passes() { failures.push(Obstacle { panel: panel.id, check }) }
   }
@@ -210,6 +215,10 @@ spec fn rules_out(obstacle: Obstacle, floor: Floor, levels: [Int]) -> Bool {
   any panel in floor.panels {
     panel.id == obstacle.panel
       and obstacle.check.filling.is_checked(panel.racks())
-      and not panel_carries(floor, panel, levels, obstacle.check.filling, obstacle.check.case)
+      and not panel_carries(
+        RackedPanel { floor, panel, levels },
+        obstacle.check.filling,
+        obstacle.check.case,
+      )
   }
 }

@@ -7,7 +7,7 @@ import ./samples { small_job, with_axes_swapped }
 fn plainly_carries(floor: Floor, levels: [Int]) -> Bool {
   cases = List.filled_by(floor.positions.size, number => Case.at(number)) + [Case.away]
   floor.panels.all(panel => cases.all(case => {
-    survey = Survey(floor, panel, levels, [case])
+    survey = Survey(RackedPanel { floor, panel, levels }, [case])
     envelope = survey.envelope
     envelope.field.stresses.all(stress => stress <= floor.strengths.flexural)
       and envelope.punchings.all(punching => punching.force <= punching.capacity)
@@ -55,8 +55,9 @@ test "a position that only matters once the racks are full is still found" {
 
   // The first suspects alone would have allowed another level.
   panel = floor.panels[1]
-  suspects = first_suspects(Survey(floor, panel, [0, 0], panel.cases))
-  expect levels[1] < 100 and Survey(floor, panel, one_more(levels, 1), suspects).passes()
+  suspects = first_suspects(Survey(RackedPanel { floor, panel, levels: [0, 0] }, panel.cases))
+  expect levels[1] < 100
+    and Survey(RackedPanel { floor, panel, levels: one_more(levels, 1) }, suspects).passes()
 }
 
 test "punching limits a rack on tiny plates" {

@@ -3,8 +3,8 @@
 import ./bending { Bending }
 import ./fillings { Filling, filling_for }
 import ./floor { Case, Floor, Panel }
-import ./geometry { Load, Mm }
-import ./loads { FootLoads, contacts, foot_loads, forklift_loads, passes, rack_loads, wheels_on }
+import ./geometry { Mm }
+import ./loads { FootLoads, RackedPanel, contacts, forklift_loads, passes, rack_loads, wheels_on }
 import ./punching { Punching, check_feet }
 import ./seams { Pass, Seam, Shear, shear_at }
 
@@ -13,7 +13,8 @@ pub spec fn carries(floor: Floor, levels: [Int]) -> Bool {
   every panel in floor.panels {
     every case in panel.cases {
       every filling: Filling {
-        not filling.is_checked(panel.racks()) or panel_carries(floor, panel, levels, filling, case)
+        not filling.is_checked(panel.racks())
+          or panel_carries(RackedPanel { floor, panel, levels }, filling, case)
       }
     }
   }
@@ -30,37 +31,31 @@ pub proof fn carries_any_choice(
   require carries(floor, levels), any listed in floor.panels { identical(listed, panel) }
   require panel.cases.has(case), panel.racks().size <= 4
   claim any filling: Filling {
-    panel_carries(floor, panel, levels, filling, case)
+    panel_carries(RackedPanel { floor, panel, levels }, filling, case)
       and every rack in panel.racks() { filling.loads(rack) == loaded.has(rack) }
   }
 
-  prove panel_carries(floor, panel, levels, filling_for(panel.racks(), loaded), case)
+  prove panel_carries(
+    RackedPanel { floor, panel, levels },
+    filling_for(panel.racks(), loaded),
+    case,
+  )
 }
 
 // The panel doesn't tip, its lift and ground pressure are within the job's limits, and every
 // stress, punching force and joint's shear is within its strength. Punching is taken with all the
 // racks loaded whatever the filling, since emptying one only takes force off a section.
-pub spec fn panel_carries(
-  floor: Floor,
-  panel: Panel,
-  levels: [Int],
-  filling: Filling,
-  case: Case,
-) -> Bool {
+pub spec fn panel_carries(racked: RackedPanel, filling: Filling, case: Case) -> Bool {
   opaque
-  bending_in(floor, panel, foot_loads(floor, panel, levels, filling), case) is some(bending)
+  RackedPanel { floor, panel, .. } = racked
+  bending_in(floor, panel, racked.feet(filling), case) is some(bending)
     and bending.lift <= F64(floor.job.limits.lift_mm)
     and (floor.job.limits.ground_kpa is not some(limit) or bending.ground_kpa() <= F64(limit))
     and every stress in bending.field.stresses { stress <= floor.strengths.flexural }
-    and every punching in punchings_in(
-      floor,
-      panel,
-      foot_loads(floor, panel, levels, :all_loaded).own,
-      case,
-    ) {
+    and every punching in punchings_in(floor, panel, racked.feet(:all_loaded), case) {
       punching.force <= punching.capacity
     }
-    and joints_hold(floor, panel, foot_loads(floor, panel, levels, filling), case)
+    and joints_hold(floor, panel, racked.feet(filling), case)
 }
 
 pub spec fn joints_hold(floor: Floor, panel: Panel, feet: FootLoads, case: Case) -> Bool {
@@ -82,6 +77,6 @@ pub spec fn bending_in(floor: Floor, panel: Panel, feet: FootLoads, case: Case) 
   model.solve(model.imprinted(racks, wheels))
 }
 
-pub spec fn punchings_in(floor: Floor, panel: Panel, feet: [Load], case: Case) -> [Punching] {
-  check_feet(feet, wheels_on(floor, panel.area, case), panel.area, floor.strengths)
+pub spec fn punchings_in(floor: Floor, panel: Panel, feet: FootLoads, case: Case) -> [Punching] {
+  check_feet(feet.own, wheels_on(floor, panel.area, case), panel.area, floor.strengths)
 }

@@ -3,8 +3,8 @@ import ./bending { Field }
 import ./carrying { bending_in, punchings_in }
 import ./demands { shears_in }
 import ./fillings { Filling }
-import ./floor { Case, Floor, Panel }
-import ./loads { foot_loads }
+import ./floor { Case }
+import ./loads { RackedPanel }
 import ./punching { Punching }
 import ./seams { Shear }
 
@@ -18,24 +18,12 @@ pub spec fn Envelope.holds(self, flexural_strength: F64) -> Bool {
 }
 
 // It's at least as bad at each point, under each foot and along each seam.
-pub spec fn Envelope.shows(
-  self,
-  floor: Floor,
-  panel: Panel,
-  levels: [Int],
-  filling: Filling,
-  case: Case,
-) -> Bool {
-  (bending_in(floor, panel, foot_loads(floor, panel, levels, filling), case) is not some(bending)
+pub spec fn Envelope.shows(self, racked: RackedPanel, filling: Filling, case: Case) -> Bool {
+  RackedPanel { floor, panel, .. } = racked
+  (bending_in(floor, panel, racked.feet(filling), case) is not some(bending)
       or are_no_lower(@field.stresses, bending.field.stresses))
-    and are_no_better(
-      @punchings,
-      punchings_in(floor, panel, foot_loads(floor, panel, levels, :all_loaded).own, case),
-    )
-    and are_no_less(
-      @shears,
-      shears_in(floor, panel, foot_loads(floor, panel, levels, filling), case),
-    )
+    and are_no_better(@punchings, punchings_in(floor, panel, racked.feet(:all_loaded), case))
+    and are_no_less(@shears, shears_in(floor, panel, racked.feet(filling), case))
 }
 
 pub spec fn Envelope.covers(self, other: Envelope) -> Bool {

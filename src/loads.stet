@@ -9,18 +9,21 @@ import ./layout { Foot }
 import ./mesh { Interval, Patch }
 import ./seams { Pass, Seam }
 
+// One panel of a floor, with the levels that each of the job's racks has when it's loaded.
+pub data RackedPanel { floor: read Floor, panel: read Panel, levels: [Int] }
+
 // The loads on a panel's own feet and on its passing feet, in one filling.
 pub data FootLoads { own: List<Load>, passing: List<Load> }
 
-// `levels` has those of each of the job's racks. The feet of a rack that the filling empties keep
-// just their empty load.
-pub fn foot_loads(floor: Floor, panel: Panel, levels: [Int], filling: Filling) -> FootLoads {
-  claim are_loaded(result.own, panel.feet, levels, filling, floor.job.factors.rack)
-  claim are_loaded(result.passing, panel.passing_feet, levels, filling, floor.job.factors.rack)
+// The feet of a rack that the filling empties keep just their empty load.
+pub fn RackedPanel.feet(self, filling: Filling) -> FootLoads {
+  spec factor = @floor.job.factors.rack
+  claim are_loaded(result.own, @panel.feet, @levels, filling, factor)
+  claim are_loaded(result.passing, @panel.passing_feet, @levels, filling, factor)
 
   FootLoads {
-    own: factored(floor, panel.feet, levels, filling),
-    passing: factored(floor, panel.passing_feet, levels, filling),
+    own: factored(@floor, @panel.feet, @levels, filling),
+    passing: factored(@floor, @panel.passing_feet, @levels, filling),
   }
 }
 

@@ -42,7 +42,7 @@ test "panels that are joined bear just what stands on them, and none of it cross
     for case in cases {
       var made = 0.0
       for panel in joined {
-        feet = foot_loads(floor, panel, [3, 1], :all_loaded)
+        feet = RackedPanel { floor, panel, levels: [3, 1] }.feet(:all_loaded)
         made += total(rack_loads(floor, panel, feet)) - total(feet.own)
 
         // At any other position, the panel is taken to have no forklift.

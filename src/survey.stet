@@ -12,8 +12,8 @@ import ./demands {
 }
 import ./envelope { Envelope }
 import ./fillings { Filling, distinct_fillings }
-import ./floor { Case, Floor, Panel }
-import ./loads { FootLoads, contacts, foot_loads, forklift_loads, rack_loads, wheels_on }
+import ./floor { Case }
+import ./loads { FootLoads, RackedPanel, contacts, forklift_loads, rack_loads, wheels_on }
 import ./punching { Punching, check_feet }
 
 // Cases are solved this many at a time, so that only so many stress fields are in memory.
@@ -27,24 +27,17 @@ data Filled { filling: Filling, feet: FootLoads, racks: Loading }
 // What's worked out once for a case, whatever the filling.
 data Visit { case: Case, wheels: List<Imprint>, punching: Demand?, punchings: List<Punching> }
 
-spec fn Survey.has(
-  self,
-  floor: Floor,
-  panel: Panel,
-  levels: [Int],
-  filling: Filling,
-  case: Case,
-) -> Bool {
+spec fn Survey.has(self, racked: RackedPanel, filling: Filling, case: Case) -> Bool {
   opaque
-  @envelope.shows(floor, panel, levels, filling, case)
+  @envelope.shows(racked, filling, case)
     and any check in @checks { check.filling == filling and check.case == case }
 }
 
 // Each check passes just when it should, and the envelope shows no failure unless one of them does.
-spec fn Survey.is_truthful(self, floor: Floor, panel: Panel, levels: [Int]) -> Bool {
+spec fn Survey.is_truthful(self, racked: RackedPanel) -> Bool {
   opaque
-  (not @passes() or @envelope.holds(floor.strengths.flexural)) and every check in @checks {
-    check.passes() == panel_carries(floor, panel, levels, check.filling, check.case)
+  (not @passes() or @envelope.holds(racked.floor.strengths.flexural)) and every check in @checks {
+    check.passes() == panel_carries(racked, check.filling, check.case)
   }
 }
 
@@ -52,8 +45,7 @@ pub fn Survey.passes(self) -> Bool { @checks.all(check => check.passes()) }
 
 pub fn Survey.worst(self) -> Check { worst_by(@checks, check => check.governing()) }
 
-// `levels` says how many each of the job's racks has when it's loaded.
-pub fn Survey.new(floor: Floor, panel: Panel, levels: [Int], cases: [Case]) -> Survey {
+pub fn Survey.new(racked: RackedPanel, cases: [Case]) -> Survey {
   // Every case is checked, and a check passes just when the panel carries its filling and case.
   claim every case in cases {
     any check in result.checks { check.case == case }
@@ -61,134 +53,127 @@ pub fn Survey.new(floor: Floor, panel: Panel, levels: [Int], cases: [Case]) -> S
 
   claim every check in result.checks {
     cases.has(check.case)
-      and check.filling.is_checked(panel.racks())
-      and check.passes() == panel_carries(floor, panel, levels, check.filling, check.case)
+      and check.filling.is_checked(racked.panel.racks())
+      and check.passes() == panel_carries(racked, check.filling, check.case)
   }
 
   claim result.passes() == every case in cases {
     every filling: Filling {
-      not filling.is_checked(panel.racks()) or panel_carries(floor, panel, levels, filling, case)
+      not filling.is_checked(racked.panel.racks()) or panel_carries(racked, filling, case)
     }
   }
 
   // The envelope hides nothing from any filling or case, and shows no failure unless there is one.
   claim every case in cases {
     every filling: Filling {
-      not filling.is_checked(panel.racks())
-        or result.envelope.shows(floor, panel, levels, filling, case)
+      not filling.is_checked(racked.panel.racks()) or result.envelope.shows(racked, filling, case)
     }
   }
 
-  claim if result.passes() { result.envelope.holds(floor.strengths.flexural) }
+  claim if result.passes() { result.envelope.holds(racked.floor.strengths.flexural) }
 
-  fillings = distinct_fillings(panel.racks(), levels)
-  survey = Survey.in_fillings(floor, panel, levels, fillings, cases)
-  prove every case in cases { survey.has(floor, panel, levels, fillings[0], case) }
+  fillings = distinct_fillings(racked.panel.racks(), racked.levels)
+  survey = Survey.in_fillings(racked, fillings, cases)
+  prove every case in cases { survey.has(racked, fillings[0], case) }
   prove if survey.passes() {
     every case in cases {
-      every filling in fillings { panel_carries(floor, panel, levels, filling, case) }
+      every filling in fillings { panel_carries(racked, filling, case) }
     }
   }
 
   survey
 }
 
-pub fn Survey.in_fillings(
-  floor: Floor,
-  panel: Panel,
-  levels: [Int],
-  fillings: [Filling],
-  cases: [Case],
-) -> Survey {
-  claim result.is_truthful(floor, panel, levels)
+pub fn Survey.in_fillings(racked: RackedPanel, fillings: [Filling], cases: [Case]) -> Survey {
+  claim result.is_truthful(racked)
   claim every check in result.checks { cases.has(check.case) and fillings.has(check.filling) }
   claim every case in cases {
-    every filling in fillings { result.has(floor, panel, levels, filling, case) }
+    every filling in fillings { result.has(racked, filling, case) }
   }
 
-  filled = parallel.map(fillings, filling => Filled(floor, panel, levels, filling))
-  var survey = survey_case(floor, panel, levels, filled, cases[0]), done = 1
+  filled = parallel.map(fillings, filling => Filled(racked, filling))
+  var survey = survey_case(racked, filled, cases[0]), done = 1
   while done < cases.size {
     // The claims hold of the cases that are done.
-    invariant survey.is_truthful(floor, panel, levels)
+    invariant survey.is_truthful(racked)
     invariant every check in survey.checks { cases.has(check.case) and fillings.has(check.filling) }
     invariant every i in 0..done {
-      every filling in fillings { survey.has(floor, panel, levels, filling, cases[i]) }
+      every filling in fillings { survey.has(racked, filling, cases[i]) }
     }
 
     batch = cases[done..].first_items(batch_size)
-    solved =
-      parallel.filled_by(batch.size, i => survey_case(floor, panel, levels, filled, batch[i]))
+    solved = parallel.filled_by(batch.size, i => survey_case(racked, filled, batch[i]))
     spec before = survey
     survey.include_all(solved)
-    proof keeps_everything(floor, panel, levels, survey, before, solved)
+    proof keeps_everything(racked, survey, before, solved)
     done += batch.size
   }
 
   survey
 }
 
-spec fn Filled.is_of(self, floor: Floor, panel: Panel, levels: [Int]) -> Bool {
+spec fn Filled.is_of(self, racked: RackedPanel) -> Bool {
+  RackedPanel { floor, panel, .. } = racked
   model = floor.models.get(panel.model) else return false
-  identical(@feet, foot_loads(floor, panel, levels, @filling))
+  identical(@feet, racked.feet(@filling))
     and identical(
       @racks,
       model.loaded(model.unloaded(), contacts(panel, rack_loads(floor, panel, @feet))),
     )
 }
 
-fn Filled.new(floor: Floor, panel: Panel, levels: [Int], filling: Filling) -> Filled {
-  claim result.filling == filling and result.is_of(floor, panel, levels)
+fn Filled.new(racked: RackedPanel, filling: Filling) -> Filled {
+  claim result.filling == filling and result.is_of(racked)
 
+  RackedPanel { floor, panel, .. } = racked
   model = floor.models[panel.model]
-  feet = foot_loads(floor, panel, levels, filling)
+  feet = racked.feet(filling)
   racks = model.loaded(model.unloaded(), contacts(panel, rack_loads(floor, panel, feet)))
   Filled { filling, feet, racks }
 }
 
-fn survey_case(floor: Floor, panel: Panel, levels: [Int], filled: [Filled], case: Case) -> Survey {
-  proved require every each in filled { each.is_of(floor, panel, levels) }
-  claim result.is_truthful(floor, panel, levels)
+fn survey_case(racked: RackedPanel, filled: [Filled], case: Case) -> Survey {
+  proved require every each in filled { each.is_of(racked) }
+  claim result.is_truthful(racked)
   claim every check in result.checks {
     check.case == case and any each in filled { each.filling == check.filling }
   }
 
-  claim every each in filled { result.has(floor, panel, levels, each.filling, case) }
+  claim every each in filled { result.has(racked, each.filling, case) }
 
-  visit = Visit(floor, panel, levels, case)
-  var survey = solve(floor, panel, levels, filled[0], visit)
+  visit = Visit(racked, case)
+  var survey = solve(racked, filled[0], visit)
   for i in 1..filled.size {
     // The claims hold of the fillings that are done.
     invariant every check in survey.checks {
       check.case == case and any each in filled { each.filling == check.filling }
     }
 
-    invariant survey.is_truthful(floor, panel, levels)
-    invariant every done in 0..i { survey.has(floor, panel, levels, filled[done].filling, case) }
+    invariant survey.is_truthful(racked)
+    invariant every done in 0..i { survey.has(racked, filled[done].filling, case) }
 
-    solved = solve(floor, panel, levels, filled[i], visit)
+    solved = solve(racked, filled[i], visit)
     spec before = survey
     survey.include(solved)
-    proof keeps_everything(floor, panel, levels, survey, before, [solved])
+    proof keeps_everything(racked, survey, before, [solved])
   }
 
   survey
 }
 
-spec fn Visit.is_of(self, floor: Floor, panel: Panel, levels: [Int]) -> Bool {
+spec fn Visit.is_of(self, racked: RackedPanel) -> Bool {
+  RackedPanel { floor, panel, .. } = racked
   model = floor.models.get(panel.model) else return false
   identical(@wheels, model.imprints(contacts(panel, forklift_loads(floor, panel, @case))))
-    and identical(
-      @punchings,
-      punchings_in(floor, panel, foot_loads(floor, panel, levels, :all_loaded).own, @case),
-    )
+    and identical(@punchings, punchings_in(floor, panel, racked.feet(:all_loaded), @case))
     and is_met(@punching) == every punching in @punchings { punching.holds() }
 }
 
-fn Visit.new(floor: Floor, panel: Panel, levels: [Int], case: Case) -> Visit {
-  claim result.case == case and result.is_of(floor, panel, levels)
+fn Visit.new(racked: RackedPanel, case: Case) -> Visit {
+  claim result.case == case and result.is_of(racked)
 
-  feet = foot_loads(floor, panel, levels, :all_loaded).own
+  RackedPanel { floor, panel, .. } = racked
+  feet = racked.feet(:all_loaded).own
   punchings = check_feet(feet, wheels_on(floor, panel.area, case), panel.area, floor.strengths)
   Visit {
     case,
@@ -221,16 +206,17 @@ fn Survey.include(edit self, other: Survey) {
   @envelope.include(other.envelope)
 }
 
-fn solve(floor: Floor, panel: Panel, levels: [Int], filled: Filled, visit: Visit) -> Survey {
-  proved require filled.is_of(floor, panel, levels)
-  proved require visit.is_of(floor, panel, levels)
-  claim result.is_truthful(floor, panel, levels)
+fn solve(racked: RackedPanel, filled: Filled, visit: Visit) -> Survey {
+  proved require filled.is_of(racked)
+  proved require visit.is_of(racked)
+  claim result.is_truthful(racked)
   claim every check in result.checks {
     check.case == visit.case and check.filling == filled.filling
   }
 
-  claim result.has(floor, panel, levels, filled.filling, visit.case)
+  claim result.has(racked, filled.filling, visit.case)
 
+  RackedPanel { floor, panel, .. } = racked
   Filled { filling, feet, racks } = filled
   Visit { case, wheels, punching, punchings } = visit
   shears = shears_in(floor, panel, feet, case)

@@ -1,4 +1,5 @@
 import ./bending { Model }
+import ./floor { Floor }
 import ./job { Aisle, Job }
 import ./mesh { Interval, Patch }
 import ./samples { small_job, square_patch }
@@ -7,7 +8,8 @@ test "a check is the panel under its factored feet and wheels" {
   floor = Floor(small_job())
   position = floor.positions.find_where(each => each.heading == :east and each.x == 2060)
     else panic("it stops beside the joint")
-  check = Survey(floor, floor.panels[1], [1, 2], [:at(position)]).checks[0]
+  check =
+    Survey(RackedPanel { floor, panel: floor.panels[1], levels: [1, 2] }, [:at(position)]).checks[0]
 
   // The panel begins at x = 2000, and the rear wheel is on the other one.
   model = Model(2000.0, 2500.0, floor.properties)
@@ -33,8 +35,9 @@ test "the envelope is the worst of the cases, over several batches" {
   job = small_job()
   floor = Floor(Job { ..job, aisles: job.aisles.map(aisle => Aisle { ..aisle, step_mm: 80 }) })
   panel = floor.panels[1]
-  whole = Survey(floor, panel, [2, 1], panel.cases)
-  singles = panel.cases.map(case => Survey(floor, panel, [2, 1], [case]))
+  racked = RackedPanel { floor, panel, levels: [2, 1] }
+  whole = Survey(racked, panel.cases)
+  singles = panel.cases.map(case => Survey(racked, [case]))
   expect panel.cases.size > batch_size + 1
   expect whole.checks == singles.flat_map(single => single.checks)
   for i, stress in whole.envelope.field.stresses {
@@ -49,9 +52,10 @@ test "the envelope is the worst of the cases, over several batches" {
 test "a wheel beside a foot adds to its punching" {
   floor = Floor(small_job())
   panel = floor.panels[1]
-  expect Survey(floor, panel, [0, 0], [:away]).envelope.punchings[1].force == 1200.0
+  empty = RackedPanel { floor, panel, levels: [0, 0] }
+  expect Survey(empty, [:away]).envelope.punchings[1].force == 1200.0
 
   // The wheels bridge the gap between the two feet, so all four share a perimeter.
-  worst = Survey(floor, panel, [0, 0], panel.cases).envelope.punchings[1]
+  worst = Survey(empty, panel.cases).envelope.punchings[1]
   expect worst.loads == 4 and worst.force == 2.0 * 1200.0 + 1.6 * 25_000.0
 }

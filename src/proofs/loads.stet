@@ -84,12 +84,16 @@ proof fn counts_every_foot(
   filling: Filling,
 ) {
   require is_side_of(floor, panel, seam), levels.size == floor.job.racks.size
-  claim if foot_passes(floor, seam, foot_loads(floor, panel, levels, filling)) returns passed {
+  claim if foot_passes(
+    floor,
+    seam,
+    RackedPanel { floor, panel, levels }.feet(filling),
+  ) returns passed {
     identical(passed, passed_by(floor, floor.layout.feet, seam, levels, filling))
   }
 
   others_pass_nothing(floor, floor.layout.feet, panel.seams, seam, levels, filling)
-  if foot_loads(floor, panel, levels, filling) returns feet {
+  if RackedPanel { floor, panel, levels }.feet(filling) returns feet {
     prove every i, foot in panel.passing_feet {
       identical(feet.passing[i], load_in(floor, foot, levels, filling))
     }
@@ -113,7 +117,7 @@ fn passes_in(
   filling: Filling,
   case: Case,
 ) -> List<Pass> {
-  passes(floor, seam, foot_loads(floor, panel, levels, filling), case)
+  passes(floor, seam, RackedPanel { floor, panel, levels }.feet(filling), case)
 }
 
 // What one panel passes across a seam, the other receives, and that's all that any foot or wheel
@@ -161,9 +165,9 @@ pub proof fn no_joint_is_overloaded(
   }
 
   checked = if panel.cases.has(case) { case } else { Case.away }
-  prove panel_carries(floor, panel, levels, filling, checked)
-  prove joints_hold(floor, panel, foot_loads(floor, panel, levels, filling), checked)
-  if foot_loads(floor, panel, levels, filling) returns feet {
+  prove panel_carries(RackedPanel { floor, panel, levels }, filling, checked)
+  prove joints_hold(floor, panel, RackedPanel { floor, panel, levels }.feet(filling), checked)
+  if RackedPanel { floor, panel, levels }.feet(filling) returns feet {
     holds_unchecked(floor, panel, seam, feet, case)
   }
 }

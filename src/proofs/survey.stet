@@ -1,23 +1,16 @@
 // Why surveys can be joined.
 part of survey
 
-proof fn keeps_everything(
-  floor: Floor,
-  panel: Panel,
-  levels: [Int],
-  whole: Survey,
-  first: Survey,
-  others: [Survey],
-) {
+proof fn keeps_everything(racked: RackedPanel, whole: Survey, first: Survey, others: [Survey]) {
   require whole.joins(first, others)
-  require first.is_truthful(floor, panel, levels)
-  require every other in others { other.is_truthful(floor, panel, levels) }
-  claim whole.is_truthful(floor, panel, levels)
+  require first.is_truthful(racked)
+  require every other in others { other.is_truthful(racked) }
+  claim whole.is_truthful(racked)
   claim every filling: Filling {
     every case: Case {
-      if first.has(floor, panel, levels, filling, case)
-          or any other in others { other.has(floor, panel, levels, filling, case) } {
-        whole.has(floor, panel, levels, filling, case)
+      if first.has(racked, filling, case)
+          or any other in others { other.has(racked, filling, case) } {
+        whole.has(racked, filling, case)
       }
     }
   }
