@@ -1,7 +1,7 @@
 // What it means for a floor to carry its racks. Only claims use this. It takes one case
 // at a time, and compares every number with its strength, where a survey only keeps the worst.
 import ./bending { Bending }
-import ./fillings { Filling, filling_for }
+import ./fillings { Filling, filling_for, in_every_filling }
 import ./floor { Case, Floor, Panel }
 import ./geometry { Mm }
 import ./loads { FootLoads, RackedPanel, contacts, forklift_loads, passes, rack_loads, wheels_on }
@@ -11,16 +11,16 @@ import ./seams { Pass, Seam, Shear, shear_at }
 // Every panel carries every one of its cases, in every filling that's checked on it.
 pub spec fn carries(floor: Floor, levels: [Int]) -> Bool {
   every panel in floor.panels {
-    every case in panel.cases {
-      every filling: Filling {
-        not filling.is_checked(panel.racks())
-          or panel_carries(RackedPanel { floor, panel, levels }, filling, case)
-      }
-    }
+    every case in panel.cases { carries_case(RackedPanel { floor, panel, levels }, case) }
   }
 }
 
-// On a panel with up to four racks, it doesn't matter which of them are loaded.
+pub spec fn carries_case(racked: RackedPanel, case: Case) -> Bool {
+  in_every_filling(racked.panel.racks(), filling => panel_carries(racked, filling, case))
+}
+
+// On a panel with up to four racks, it doesn't matter which of them are loaded. That promise has
+// its own 4, so that it can't shrink along with the code's `max_few_racks`.
 pub proof fn carries_any_choice(
   floor: Floor,
   levels: [Int],

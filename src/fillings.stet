@@ -4,6 +4,11 @@
 // Here `racks` are those that stand on a panel or pass load to it, and `levels` says how many each
 // of the job's racks has when it's loaded.
 
+// Up to this many racks on a panel are tried in every combination. The first four kinds of filling
+// do that for three racks, and leave out only the six pairs of four. Five would need twenty more,
+// each solved at every position, so a panel with more gets no pairs.
+const max_few_racks = 4
+
 // A rack is a position in the job's list of racks.
 pub type Filling =
   | all_loaded
@@ -22,9 +27,15 @@ pub fn Filling.loads(self, rack: Size) -> Bool {
   }
 }
 
-// Pairs aren't checked among five racks or more.
+spec fn are_few(racks: Set<Size>) -> Bool { racks.size <= max_few_racks }
+
 pub spec fn Filling.is_checked(self, racks: Set<Size>) -> Bool {
-  self is not :only_pair(_, _) or racks.size <= 4
+  self is not :only_pair(_, _) or are_few(racks)
+}
+
+// It holds of every filling of the whole floor that's checked on a panel with these racks.
+pub spec fn in_every_filling(racks: Set<Size>, holds: pure fn(Filling) -> Bool) -> Bool {
+  every filling: Filling { not filling.is_checked(racks) or holds(filling) }
 }
 
 // Of two fillings that are as bad, the one that comes first by this is reported.
@@ -60,13 +71,12 @@ pub fn distinct_fillings(racks: Set<Size>, levels: [Int]) -> List<Filling> {
   claim not result.is_empty() and every listed in result { listed.is_checked(racks) }
 
   // Any filling of the whole floor that's checked here loads the panel as one of these does.
-  claim every filling: Filling {
-    not filling.is_checked(racks)
-      or any listed in result { listed.loads_like(filling, racks, levels) }
-  }
+  claim in_every_filling(racks, filling => {
+    any listed in result { listed.loads_like(filling, racks, levels) }
+  })
 
-  // With up to four racks, so does any choice of which are loaded.
-  claim if racks.size <= 4 {
+  // With few racks, so does any choice of which are loaded.
+  claim if are_few(racks) {
     every loaded: List<Size> {
       any listed in result {
         every rack in racks {
@@ -93,21 +103,23 @@ pub fn distinct_fillings(racks: Set<Size>, levels: [Int]) -> List<Filling> {
 
 fn listed_fillings(racks: Set<Size>) -> List<Filling> {
   claim result.has(:all_loaded) and every listed in result { listed.is_checked(racks) }
-  claim if racks.size <= 4 {
+  claim if are_few(racks) {
     every loaded: List<Size> { result.has(filling_for(racks, loaded)) }
   }
 
-  claim every filling: Filling {
-    not filling.is_checked(racks) or any listed in result {
+  claim in_every_filling(racks, filling => {
+    any listed in result {
       every rack in racks { listed.loads(rack) == filling.loads(rack) }
     }
-  }
+  })
 
   standing = racks.keys().sorted()
   var all: List<Filling> = [:all_loaded, :all_empty]
   all.append(standing.map(rack => Filling.one_empty(rack)))
   all.append(standing.map(rack => Filling.only_loaded(rack)))
-  if standing.size == 4 { all.append(pairs(standing)) }
+
+  // Among three racks or fewer, each pair only repeats a filling above.
+  if standing.size <= max_few_racks { all.append(pairs(standing)) }
 
   // A filling that names a rack which isn't on the panel leaves it all loaded or all empty.
   prove every rack in racks { standing.has(rack) }
@@ -118,17 +130,17 @@ fn listed_fillings(racks: Set<Size>) -> List<Filling> {
   prove every rack in racks { all.has(:one_empty(rack)) and all.has(:only_loaded(rack)) }
   prove every first in racks {
     every second in racks {
-      standing.size != 4 or first >= second or all.has(:only_pair(first, second))
+      not are_few(racks) or first >= second or all.has(:only_pair(first, second))
     }
   }
 
   prove standing.size == racks.size
-  prove if racks.size <= 4 {
+  prove if are_few(racks) {
     every loaded: List<Size> { all.has(filling_for(racks, loaded)) }
   }
 
   prove every filling: Filling {
-    if filling is :only_pair(first, second) and racks.size <= 4 {
+    if filling is :only_pair(first, second) and are_few(racks) {
       all.has(filling_for(racks, [first, second])) and every rack in racks {
         filling_for(racks, [first, second]).loads(rack) == filling.loads(rack)
       }
@@ -149,17 +161,16 @@ fn pairs(racks: [Size]) -> List<Filling> {
   })
 }
 
-// The filling that loads just these of up to four racks.
+// The filling that loads just these of a few racks.
 pub spec fn filling_for(racks: Set<Size>, loaded: [Size]) -> Filling {
-  claim if racks.size <= 4 {
+  claim if are_few(racks) {
     every rack in racks { result.loads(rack) == loaded.has(rack) }
   }
 
   claim match result {
     :all_loaded | :all_empty => true
     :one_empty(rack) | :only_loaded(rack) => racks.has(rack)
-    :only_pair(first, second) =>
-      racks.has(first) and racks.has(second) and first < second and racks.size >= 4
+    :only_pair(first, second) => racks.has(first) and racks.has(second) and first < second
   }
 
   standing = racks.keys()

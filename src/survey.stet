@@ -4,14 +4,14 @@ part proofs/survey
 
 import parallel
 import ./bending { Imprint, Loading }
-import ./carrying { joints_hold, panel_carries, punchings_in }
+import ./carrying { carries_case, joints_hold, panel_carries, punchings_in }
 import ./checks { Check, Settled, worst_by }
 import ./demands {
   Demand, bending_demand, is_met, lift_demand, pressure_demand, punching_demand, shear_demand,
   shears_in, tipping,
 }
 import ./envelope { Envelope }
-import ./fillings { Filling, distinct_fillings }
+import ./fillings { Filling, distinct_fillings, in_every_filling }
 import ./floor { Case }
 import ./loads { FootLoads, RackedPanel, contacts, forklift_loads, rack_loads, wheels_on }
 import ./punching { Punching, check_feet }
@@ -57,17 +57,11 @@ pub fn Survey.new(racked: RackedPanel, cases: [Case]) -> Survey {
       and check.passes() == panel_carries(racked, check.filling, check.case)
   }
 
-  claim result.passes() == every case in cases {
-    every filling: Filling {
-      not filling.is_checked(racked.panel.racks()) or panel_carries(racked, filling, case)
-    }
-  }
+  claim result.passes() == every case in cases { carries_case(racked, case) }
 
   // The envelope hides nothing from any filling or case, and shows no failure unless there is one.
   claim every case in cases {
-    every filling: Filling {
-      not filling.is_checked(racked.panel.racks()) or result.envelope.shows(racked, filling, case)
-    }
+    in_every_filling(racked.panel.racks(), filling => result.envelope.shows(racked, filling, case))
   }
 
   claim if result.passes() { result.envelope.holds(racked.floor.strengths.flexural) }
