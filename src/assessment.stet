@@ -16,71 +16,73 @@ import ./survey { Survey }
 // The check that fails worst if the rack is given one more level.
 pub data Obstacle { panel: PanelId, check: Check }
 
+// A floor that's overloaded has no allowable levels, for any rack.
+pub type Verdict = allows(levels: List<Int>) | overloaded(Overload)
+
+pub type Overload = when_empty | at_existing_levels
+
 pub type Assessment {
-  // This is none if the floor fails with the racks empty, or at their existing levels.
-  pub readonly allowable: List<Int>?,
-  pub readonly fails_empty: Bool = false,
+  pub readonly verdict: Verdict,
   // Each panel's survey at the allowable levels, or else at those that fail.
   pub readonly surveys: List<Survey>,
 }
 
 pub fn Assessment.new(floor: Floor) -> Assessment {
   // At the allowable levels, every panel passes in every filling and case.
-  claim if result.allowable is some(levels) {
+  claim if result.verdict is :allows(levels) {
     every panel in floor.panels {
       Survey(RackedPanel { floor, panel, levels }, panel.cases).passes()
     }
   }
 
   // So the floor carries them, and none of the stresses or punching forces to be printed fails.
-  claim if result.allowable is some(levels) { carries(floor, levels) }
-  claim if result.allowable is not none {
+  claim if result.verdict is :allows(levels) { carries(floor, levels) }
+  claim if result.verdict is :allows(_) {
     every survey in result.surveys { survey.envelope.holds(floor.strengths.flexural) }
   }
 
   // There are levels just when it carries the racks both empty and as they are today.
   spec no_levels = List.filled(floor.job.racks.size, 0)
-  claim (result.allowable is not none)
+  claim (result.verdict is :allows(_))
     == (carries(floor, no_levels) and carries(floor, floor.job.existing_levels()))
-  claim result.fails_empty == not carries(floor, no_levels)
+  claim (result.verdict is :overloaded(:when_empty)) == not carries(floor, no_levels)
 
   // No rack is denied a level that the floor could carry.
-  claim if result.allowable is some(levels) {
+  claim if result.verdict is :allows(levels) {
     every number, rack in floor.job.racks {
       levels[number] == rack.levels or not carries(floor, one_more(levels, number))
     }
   }
 
   // The surveys are those at the allowable levels, or else at those that fail.
-  spec failing_levels = if carries(floor, no_levels) {
-    floor.job.existing_levels()
-  } else {
-    no_levels
+  claim match result.verdict {
+    :allows(levels) => are_surveys(result.surveys, floor, levels)
+    :overloaded(:when_empty) => are_surveys(result.surveys, floor, no_levels)
+    :overloaded(:at_existing_levels) =>
+      are_surveys(result.surveys, floor, floor.job.existing_levels())
   }
 
-  claim are_surveys(result.surveys, floor, result.allowable else failing_levels)
-
   // No rack gets more than was asked for.
-  claim if result.allowable is some(levels) {
+  claim if result.verdict is :allows(levels) {
     levels.size == floor.job.racks.size
       and every number, rack in floor.job.racks { 0 <= levels[number] <= rack.levels }
   }
 
   // Nothing that's loaded today has to be unloaded.
-  claim if result.allowable is some(levels) {
+  claim if result.verdict is :allows(levels) {
     every number, rack in floor.job.racks { levels[number] >= rack.existing_levels }
   }
 
   wanted = floor.job.racks.map(rack => Size(rack.levels))
   empty = survey_all(floor, List.filled(wanted.size, 0))
   if not empty.all(survey => survey.passes()) {
-    return Assessment { allowable: none, fails_empty: true, surveys: empty }
+    return Assessment { verdict: :overloaded(:when_empty), surveys: empty }
   }
 
   existing = floor.job.existing_levels()
   today = if floor.job.has_existing_levels() { survey_all(floor, existing) } else { empty }
   if not today.all(survey => survey.passes()) {
-    return Assessment { allowable: none, surveys: today }
+    return Assessment { verdict: :overloaded(:at_existing_levels), surveys: today }
   }
 
   panel_racks = floor.panels.map(panel => panel.racks())
@@ -112,7 +114,9 @@ pub fn Assessment.new(floor: Floor) -> Assessment {
     }
 
     surveys = survey_all(floor, proposed)
-    if surveys.all(survey => survey.passes()) { return Assessment { allowable: proposed, surveys } }
+    if surveys.all(survey => survey.passes()) {
+      return Assessment { verdict: :allows(proposed), surveys }
+    }
 
     for panel, survey in surveys {
       found = worst_failures(survey)
@@ -176,9 +180,9 @@ fn survey_all(floor: Floor, levels: [Int]) -> List<Survey> {
 }
 
 pub fn Assessment.allows_all(self, floor: Floor) -> Bool {
-  claim result == (@allowable is some(levels) and levels == floor.job.wanted_levels())
+  claim result == (@verdict is :allows(levels) and levels == floor.job.wanted_levels())
 
-  @allowable == floor.job.racks.map(rack => Int(rack.levels))
+  @verdict == :allows(floor.job.racks.map(rack => Int(rack.levels)))
 }
 
 // What stops a rack short of the levels that were asked for, if the floor allows any.
@@ -186,11 +190,11 @@ pub fn Assessment.obstacle(self, floor: Floor, rack: Size) -> Obstacle? {
   claim if result is some(obstacle) { not obstacle.check.passes() }
 
   // The panel that it names doesn't carry the case that it names, with one more level on that rack.
-  claim if result is some(obstacle) and @allowable is some(allowed) {
+  claim if result is some(obstacle) and @verdict is :allows(allowed) {
     rules_out(obstacle, floor, one_more(allowed, rack))
   }
 
-  levels = try @allowable
+  :allows(levels) = @verdict else return none
   if levels[rack] == floor.job.racks[rack].levels { return none }
   var failures = List<Obstacle>()
   for panel in floor.panels {

@@ -32,7 +32,7 @@ test "the floor carries the allowable levels, and not one more on any rack" (
   set_time_limit(120s)
   floor = Floor(with_level_loads(F64(long), F64(short)))
   assessment = Assessment(floor)
-  levels = assessment.allowable else panic("it carries the forklift")
+  :allows(levels) = assessment.verdict else panic("it carries the forklift")
   expect plainly_carries(floor, levels)
   expect assessment.allows_all(floor) == (levels == [8, 8])
   for rack in 0..2 {
@@ -50,7 +50,7 @@ test "a position that only matters once the racks are full is still found" {
   job.racks[1].feet[0].x_mm = [3950]
   job.racks[1].feet[0].y_mm = [1300]
   floor = Floor(job)
-  levels = Assessment(floor).allowable else panic("it carries the forklift")
+  :allows(levels) = Assessment(floor).verdict else panic("it carries the forklift")
   expect plainly_carries(floor, levels)
 
   // The first suspects alone would have allowed another level.
@@ -67,7 +67,7 @@ test "punching limits a rack on tiny plates" {
   assessment = Assessment(floor)
 
   // The face takes 5.581 MPa on 40 by 187.5 mm, which is 41.9 kN. Three levels make 37.2 kN.
-  expect assessment.allowable == [8, 3]
+  expect assessment.verdict == :allows([8, 3])
   expect assessment.obstacle(floor, 1)?.check.governing().limit == :punching
 }
 
@@ -92,7 +92,7 @@ test "a light rack around a heavy one doesn't win it more levels" {
   ]
 
   // The pair's perimeter takes 0.56 MPa on 2878 by 187.5 mm, which is 302 kN. A level is 24 kN.
-  expect Assessment(Floor(job)).allowable == [12, 1]
+  expect Assessment(Floor(job)).verdict == :allows([12, 1])
 }
 
 const shelving: Str = embed "../test/reports/shelving.json"
@@ -101,7 +101,7 @@ test "shelving along an edge keeps its levels on a thicker slab" {
   set_time_limit(120s)
   var job = parse(shelving)
   job.slab.thickness_mm = each(230, 250)
-  expect Assessment(Floor(job)).allowable == [6]
+  expect Assessment(Floor(job)).verdict == :allows([6])
 }
 
 test "widening an aisle doesn't win more levels for the rack at its end" {
@@ -113,7 +113,7 @@ test "widening an aisle doesn't win more levels for the rack at its end" {
   job.racks[1].feet[0].y_mm = [1500]
   y_mm: (Int, Int) = each((1400, 1600), (900, 3100))
   job.aisles = [Aisle { name: "A", x_mm: (1000, 3340), y_mm: (y_mm.0, y_mm.1), step_mm: 1000 }]
-  expect Assessment(Floor(job)).allowable == [8, 29]
+  expect Assessment(Floor(job)).verdict == :allows([8, 29])
 }
 
 test "nothing is allowed if the forklift alone is too much" {
@@ -121,14 +121,14 @@ test "nothing is allowed if the forklift alone is too much" {
   job.forklift[0].load_kn = 200.0
   floor = Floor(job)
   assessment = Assessment(floor)
-  expect assessment.allowable is none and not assessment.allows_all(floor)
+  expect assessment.verdict == :overloaded(:when_empty) and not assessment.allows_all(floor)
 }
 
 const one_empty: Str = embed "../test/reports/one_empty.json"
 
 test "a rack isn't given a level that needs its neighbour to stay full" {
   set_time_limit(120s)
-  expect Assessment(Floor(parse(one_empty))).allowable == [5, 4]
+  expect Assessment(Floor(parse(one_empty))).verdict == :allows([5, 4])
 }
 
 test "a rack keeps its existing levels, and its neighbour gets what's left" {
@@ -136,10 +136,10 @@ test "a rack keeps its existing levels, and its neighbour gets what's left" {
   var job = small_job()
   job.racks[1] = Rack { ..job.racks[0], name: "Old" }
   job.racks[1].feet[0].y_mm = [600]
-  even = Assessment(Floor(job)).allowable else panic("it carries the forklift")
+  :allows(even) = Assessment(Floor(job)).verdict else panic("it carries the forklift")
   job.racks[1].existing_levels = even[1] + 2
   floor = Floor(job)
-  levels = Assessment(floor).allowable else panic("it carries the old rack")
+  :allows(levels) = Assessment(floor).verdict else panic("it carries the old rack")
   expect levels[0] < even[0] and levels[1] >= even[1] + 2
   expect plainly_carries(floor, levels)
   for rack in 0..2 { expect not plainly_carries(floor, one_more(levels, rack)) }
@@ -148,7 +148,7 @@ test "a rack keeps its existing levels, and its neighbour gets what's left" {
 const rocking: Str = embed "../test/reports/rocking.json"
 
 test "a rack on the corner of a small panel is limited by how far that rocks" {
-  expect Assessment(Floor(parse(rocking))).allowable == [5]
+  expect Assessment(Floor(parse(rocking))).verdict == :allows([5])
 }
 
 // The first panel is 800 mm wide, and so thick that it hardly bends. A foot runs right across it.
@@ -196,7 +196,7 @@ test "a rigid footing gets just the levels that keep it within both limits" (
   if ground_kpa is some(limit) { job.limits.ground_kpa = limit }
   floor = Floor(job)
   assessment = Assessment(floor)
-  levels = assessment.allowable else panic("it carries its own weight")
+  :allows(levels) = assessment.verdict else panic("it carries its own weight")
 
   // As few as four rows of springs stand for the triangle.
   expect footing_usage(job, levels[0]) <= 1.1
@@ -209,7 +209,7 @@ test "a rigid footing gets just the levels that keep it within both limits" (
 test "swapping x and y changes nothing else" {
   straight = Assessment(Floor(small_job()))
   swapped = Assessment(Floor(with_axes_swapped(small_job())))
-  expect straight.allowable == swapped.allowable
+  expect straight.verdict == swapped.verdict
   for panel in 0..2 {
     (a, b) = (straight.surveys[panel], swapped.surveys[panel])
     (bent_a, bent_b) = (a.worst().bending_or_tipping(), b.worst().bending_or_tipping())

@@ -1,6 +1,6 @@
 // The text that the command prints. The verdict comes last, where a terminal leaves it in view.
-import unicode { format_table }
-import ./assessment { Assessment, Obstacle }
+import unicode { Align, format_table }
+import ./assessment { Assessment, Obstacle, Overload, Verdict }
 import ./checks { Check, worst_by }
 import ./demands { Demand, Limit }
 import ./fillings { Filling }
@@ -23,6 +23,12 @@ table limit_text(limit: Limit) -> Str {
   :tipping          => "tipping"
 }
 
+table loading_text(verdict: Verdict) -> Str {
+  :allows(_)                       => "racks at their allowable levels or empty"
+  :overloaded(:when_empty)         => "all racks empty"
+  :overloaded(:at_existing_levels) => "racks at their existing levels or empty"
+}
+
 pub fn write(floor: Floor, assessment: Assessment, map_size: MapSize) -> Text {
   // The map and the punching table come from the assessment's surveys.
   claim before stress_map.draw(columns, rows, fields, strength, _) {
@@ -35,18 +41,18 @@ pub fn write(floor: Floor, assessment: Assessment, map_size: MapSize) -> Text {
   claim before punching_table(_, surveys) { identical(surveys, assessment.surveys) }
 
   sections = [
-    basis(floor, assessment),
+    basis(floor, assessment.verdict),
     map_section(floor, assessment.surveys, map_size),
     panel_table(floor, assessment.surveys),
     joint_table(floor, assessment.surveys),
     forklift_table(floor, assessment.surveys),
     punching_table(floor, assessment.surveys),
-    verdict(floor, assessment),
+    verdict_section(floor, assessment),
   ]
   sections.filter(section => not section.is_empty()).join("\n")
 }
 
-fn basis(floor: Floor, assessment: Assessment) -> Text {
+fn basis(floor: Floor, verdict: Verdict) -> Text {
   slab = floor.job.slab
   factors = floor.job.factors
   panels = floor.panels.size.with_noun("panel", "panels")
@@ -56,13 +62,7 @@ fn basis(floor: Floor, assessment: Assessment) -> Text {
   radius = floor.properties.stiffness_radius().to_fixed(0)
   limits = floor.job.limits
   pressure = limits.ground_kpa.map(limit => "{limit} kPa") else "not checked"
-  racks = if assessment.fails_empty {
-    "all racks empty"
-  } else if assessment.allowable is none {
-    "racks at their existing levels or empty"
-  } else {
-    "racks at their allowable levels or empty"
-  }
+  racks = loading_text(verdict)
 
   """
     FLOOR SLAB CHECK
@@ -201,25 +201,27 @@ fn punching_row(floor: Floor, foot: Foot, punching: Punching) -> List<Text> {
   ]
 }
 
-fn verdict(floor: Floor, assessment: Assessment) -> Text {
-  levels = assessment.allowable else return nothing_allowed(floor, assessment)
-  var rows: List<List<Text>> = [["Rack", "Existing", "Wanted", "Allowable", "With one more level"]]
-  for number, rack in floor.job.racks {
-    why = assessment.obstacle(floor, number).map(obstacle => obstacle_text(floor, obstacle))
-    rows.push([
-      rack.name,
-      "{rack.existing_levels}",
-      "{rack.levels}",
-      "{levels[number]}",
-      why else "-",
-    ])
+fn verdict_section(floor: Floor, assessment: Assessment) -> Text {
+  body = match assessment.verdict {
+    :allows(levels) => levels_table(floor, assessment, levels)
+    :overloaded(overload) => nothing_allowed(floor, assessment.surveys, overload)
   }
 
-  body = if floor.job.has_existing_levels() {
-    format_table(rows, [:left, :right, :right, :right])
-  } else {
-    for edit row in rows { _ = row.remove(1) }
-    format_table(rows, [:left, :right, :right])
+  "ALLOWABLE LOADED LEVELS\n{body}"
+}
+
+fn levels_table(floor: Floor, assessment: Assessment, levels: [Int]) -> Text {
+  // Each column of numbers has a heading, and then one for each rack.
+  var columns: List<(Text, List<Int>)> = []
+  if floor.job.has_existing_levels() { columns.push(("Existing", floor.job.existing_levels())) }
+  columns.push(("Wanted", floor.job.racks.map(rack => Int(rack.levels))))
+  columns.push(("Allowable", copy levels))
+
+  headings = columns.map(((heading, _)) => heading)
+  var rows: List<List<Text>> = [["Rack"] + headings + ["With one more level"]]
+  for number, rack in floor.job.racks {
+    why = assessment.obstacle(floor, number).map(obstacle => obstacle_text(floor, obstacle))
+    rows.push([Text(rack.name)] + columns.map(((_, counts)) => "{counts[number]}") + [why else "-"])
   }
 
   summary = if assessment.allows_all(floor) {
@@ -228,18 +230,17 @@ fn verdict(floor: Floor, assessment: Assessment) -> Text {
     "LIMITED: not every rack can have the levels that were asked for."
   }
 
-  "ALLOWABLE LOADED LEVELS\n{body}\n{summary}\n"
+  "{format_table(rows, [Align.left] + columns.map(_ => Align.right))}\n{summary}\n"
 }
 
-fn nothing_allowed(floor: Floor, assessment: Assessment) -> Text {
-  (heading, state) = if assessment.fails_empty {
-    ("With the racks empty", "even with the racks empty")
-  } else {
-    ("At the existing levels", "at the racks' existing levels")
+fn nothing_allowed(floor: Floor, surveys: [Survey], overload: Overload) -> Text {
+  (heading, state) = match overload {
+    :when_empty => ("With the racks empty", "even with the racks empty")
+    :at_existing_levels => ("At the existing levels", "at the racks' existing levels")
   }
 
-  var text = "ALLOWABLE LOADED LEVELS\nNone, for any rack. {heading}:\n"
-  for number, survey in assessment.surveys {
+  var text = "None, for any rack. {heading}:\n"
+  for number, survey in surveys {
     if survey.passes() { continue }
     obstacle = Obstacle { panel: floor.panels[number].id, check: survey.worst() }
     text.add("{obstacle_text(floor, obstacle)}\n")
