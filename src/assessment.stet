@@ -1,16 +1,12 @@
-// Decides the allowable levels.
-//
-// Trying every forklift position at every step of the search would be slow. So the search looks at
-// just a few *suspects* on each panel, and its answer is then surveyed in full. Wherever that
-// fails, the worst position in each filling joins the suspects, and the search runs again.
-import parallel
+// Decides the allowable levels, and what stops each rack from having more.
 import ./carrying { carries, panel_carries }
-import ./checks { Check, worst_by }
+import ./checks { Check }
 import ./fillings { distinct_fillings }
-import ./floor { Case, Floor }
+import ./floor { Floor }
 import ./layout { PanelId }
-import ./levels { highest, one_more }
+import ./levels { one_more }
 import ./loads { RackedPanel }
+import ./search { are_surveys, search, survey_all }
 import ./survey { Survey }
 
 // The check that fails worst if the rack is given one more level.
@@ -73,8 +69,7 @@ pub fn Assessment.new(floor: Floor) -> Assessment {
     every number, rack in floor.job.racks { levels[number] >= rack.existing_levels }
   }
 
-  wanted = floor.job.racks.map(rack => Size(rack.levels))
-  empty = survey_all(floor, List.filled(wanted.size, 0))
+  empty = survey_all(floor, List.filled(floor.job.racks.size, 0))
   if not empty.all(survey => survey.passes()) {
     return Assessment { verdict: :overloaded(:when_empty), surveys: empty }
   }
@@ -85,98 +80,8 @@ pub fn Assessment.new(floor: Floor) -> Assessment {
     return Assessment { verdict: :overloaded(:at_existing_levels), surveys: today }
   }
 
-  panel_racks = floor.panels.map(panel => panel.racks())
-  var suspects = today.map(survey => first_suspects(survey))
-  loop {
-    invariant suspects.size == floor.panels.size
-    invariant every panel, cases in suspects {
-      every case in cases { floor.panels[panel].cases.has(case) }
-    }
-
-    proposed = highest(existing, wanted, panel_racks, (panel, levels) => {
-      failing_check(RackedPanel { floor, panel: floor.panels[panel], levels }, suspects[panel])
-        is none
-    })
-
-    prove every rack in 0..wanted.size {
-      every panel in 0..panel_racks.size {
-        if failing_check(
-          RackedPanel { floor, panel: floor.panels[panel], levels: one_more(proposed, rack) },
-          suspects[panel],
-        ) is some(check) {
-          not panel_carries(
-            RackedPanel { floor, panel: floor.panels[panel], levels: one_more(proposed, rack) },
-            check.filling,
-            check.case,
-          ) and not carries(floor, one_more(proposed, rack))
-        }
-      }
-    }
-
-    surveys = survey_all(floor, proposed)
-    if surveys.all(survey => survey.passes()) {
-      return Assessment { verdict: :allows(proposed), surveys }
-    }
-
-    for panel, survey in surveys {
-      found = worst_failures(survey)
-      if found.any(case => suspects[panel].has(case)) { panic("the search overlooked a suspect") }
-      suspects[panel].append(found)
-    }
-  }
-}
-
-// This names the check, where a Bool would do, so that a proof knows that the survey finished.
-fn failing_check(racked: RackedPanel, cases: [Case]) -> Check? {
-  claim if result is some(check) {
-    cases.has(check.case)
-      and check.filling.is_checked(racked.panel.racks())
-      and not panel_carries(racked, check.filling, check.case)
-  }
-
-  Survey(racked, cases).checks.first_where(check => not check.passes())
-}
-
-// The worst case of each filling that fails.
-fn worst_failures(survey: Survey) -> List<Case> {
-  claim every case in result {
-    any check in survey.checks { check.case == case }
-  }
-
-  var cases = List<Case>()
-  for _, checks in survey.checks
-      .filter(check => not check.passes())
-      .group_by(check => check.filling) {
-    cases.push_unique(worst_by(checks, check => check.governing()).case)
-  }
-
-  cases
-}
-
-fn first_suspects(today: Survey) -> List<Case> {
-  var suspects: List<Case> = [:away]
-  suspects.push_unique(today.worst().case)
-  suspects
-}
-
-spec fn are_surveys(surveys: [Survey], floor: Floor, levels: [Int]) -> Bool {
-  surveys.size == floor.panels.size and every number, panel in floor.panels {
-    identical(surveys[number], Survey(RackedPanel { floor, panel, levels }, panel.cases))
-  }
-}
-
-fn survey_all(floor: Floor, levels: [Int]) -> List<Survey> {
-  claim are_surveys(result, floor, levels)
-  claim result.all(survey => survey.passes()) == carries(floor, levels)
-  claim every survey in result {
-    not survey.passes() or survey.envelope.holds(floor.strengths.flexural)
-  }
-
-  claim every panel, survey in result {
-    every check in survey.checks { floor.panels[panel].cases.has(check.case) }
-  }
-
-  parallel.map(floor.panels, panel => Survey(RackedPanel { floor, panel, levels }, panel.cases))
+  found = search(floor, today)
+  Assessment { verdict: :allows(found.levels), surveys: found.surveys }
 }
 
 pub fn Assessment.allows_all(self, floor: Floor) -> Bool {

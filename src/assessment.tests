@@ -1,11 +1,12 @@
 import random
 import ./job { Aisle, Feet, Job, Joints, LiftLimit, Limits, Rack, Slab, Wheel, parse }
 import ./samples { small_job, with_axes_swapped }
+import ./search { first_suspects }
 
 // The plain way to check some levels: every position on every panel, one at a time. The plain
 // version in report.tests has its own list of fillings too.
 fn plainly_carries(floor: Floor, levels: [Int]) -> Bool {
-  cases = List.filled_by(floor.positions.size, number => Case.at(number)) + [Case.away]
+  cases = List.filled_by(floor.positions.size, number => floor.Case.at(number)) + [floor.Case.away]
   floor.panels.all(panel => cases.all(case => {
     survey = Survey(RackedPanel { floor, panel, levels }, [case])
     envelope = survey.envelope
