@@ -11,9 +11,9 @@ pub type Band { runs_along_x: Bool, across: Interval, shapes: List<List<F64>> }
 
 pub fn Band.new(plate: Plate, runs_along_x: Bool, across: Interval) -> Band {
   mesh = plate.mesh
-  (along_axis, across_axis) = if runs_along_x { (mesh.x, mesh.y) } else { (mesh.y, mesh.x) }
-  (first, shares) = across_axis.shares(across.low, across.high)
-  shapes = List.filled_by(along_axis.splines(), spline => {
+  (along_line, across_line) = if runs_along_x { (mesh.x, mesh.y) } else { (mesh.y, mesh.x) }
+  (first, shares) = across_line.shares(across.low, across.high)
+  shapes = List.filled_by(along_line.splines(), spline => {
     var forces = List.filled(mesh.unknowns(), 0.0)
     for i, share in shares {
       (x, y) = if runs_along_x { (spline, first + i) } else { (first + i, spline) }
@@ -35,8 +35,8 @@ pub fn Band.fits(self, patch: Patch) -> Bool {
 pub simd fn Band.deflect(self, plate: Plate, patch: Patch) -> List<F64> {
   require @fits(patch)
 
-  (axis, along) = if @runs_along_x { (plate.mesh.x, patch.x) } else { (plate.mesh.y, patch.y) }
-  (first, shares) = axis.shares(along.low, along.high)
+  (line, along) = if @runs_along_x { (plate.mesh.x, patch.x) } else { (plate.mesh.y, patch.y) }
+  (first, shares) = line.shares(along.low, along.high)
   var shape = List.filled(plate.mesh.unknowns(), 0.0)
   for i, share in shares {
     add_scaled(edit shape, patch.force * share, @shapes[first + i])

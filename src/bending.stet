@@ -9,7 +9,7 @@ import ./bands { Band }
 import ./ground { Ground }
 import ./mesh { Interval, Mesh, Patch }
 import ./plate { Curvatures, FaceStresses, Gauges, Plate, Properties }
-import ./spline { Axis }
+import ./spline { Line }
 
 const min_cells = 4
 const window_cells = 7
@@ -49,8 +49,8 @@ fn coarse_mesh(length: F64, width: F64, properties: Properties) -> Mesh {
   Mesh { x: divide(length, longest_cell), y: divide(width, longest_cell) }
 }
 
-fn divide(length: F64, longest_cell: F64) -> Axis {
-  Axis { length, cells: max(pieces(length, longest_cell), min_cells) }
+fn divide(length: F64, longest_cell: F64) -> Line {
+  Line { length, cells: max(pieces(length, longest_cell), min_cells) }
 }
 
 fn pieces(length: F64, longest: F64) -> Size {
@@ -71,8 +71,8 @@ pub fn Model.new(
   strip_width: F64? = none,
 ) -> Model {
   mesh = coarse_mesh(length, width, properties)
-  coarse = Mesh { x: window_axis(mesh.x, 1), y: window_axis(mesh.y, 1) }
-  fine = Mesh { x: window_axis(mesh.x, refinement), y: window_axis(mesh.y, refinement) }
+  coarse = Mesh { x: window_line(mesh.x, 1), y: window_line(mesh.y, 1) }
+  fine = Mesh { x: window_line(mesh.x, refinement), y: window_line(mesh.y, refinement) }
   var model = Model {
     ground: Ground(Plate(mesh, properties)),
     gauges: Gauges(mesh, refinement),
@@ -89,30 +89,30 @@ pub fn Model.new(
 
 // The fine window's bands for the tiles of strips, along two opposite edges of the panel.
 fn Model.edge_bands(self, runs_along_x: Bool, width: F64) -> List<Band> {
-  axis = if runs_along_x { @ground.plate.mesh.y } else { @ground.plate.mesh.x }
+  line = if runs_along_x { @ground.plate.mesh.y } else { @ground.plate.mesh.x }
   thickness = @ground.plate.properties.thickness
-  [Interval { low: 0.0, high: width }, Interval { low: axis.length - width, high: axis.length }]
-    .flat_map(strip => tiles(equivalent_interval(strip, axis.length, thickness), axis))
-    .map(tile => Band(@fine.plate, runs_along_x, in_window(tile, axis)))
+  [Interval { low: 0.0, high: width }, Interval { low: line.length - width, high: line.length }]
+    .flat_map(strip => tiles(equivalent_interval(strip, line.length, thickness), line))
+    .map(tile => Band(@fine.plate, runs_along_x, in_window(tile, line)))
 }
 
-fn window_axis(axis: Axis, divisions: Size) -> Axis {
-  cells = min(axis.cells, window_cells)
-  Axis { length: F64(cells) * axis.cell_length(), cells: cells * divisions }
+fn window_line(line: Line, divisions: Size) -> Line {
+  cells = min(line.cells, window_cells)
+  Line { length: F64(cells) * line.cell_length(), cells: cells * divisions }
 }
 
 // The first cell of the window around a point. Near an edge, the window ends at that edge.
-fn window_start(axis: Axis, at: F64) -> Int {
-  (axis.cell_at(at) - window_cells / 2).clamp(0, max(axis.cells - window_cells, 0))
+fn window_start(line: Line, at: F64) -> Int {
+  (line.cell_at(at) - window_cells / 2).clamp(0, max(line.cells - window_cells, 0))
 }
 
 // A tile's side, measured from the start of its window.
-fn in_window(tile: Interval, axis: Axis) -> Interval {
-  start = F64(window_start(axis, tile.middle())) * axis.cell_length()
+fn in_window(tile: Interval, line: Line) -> Interval {
+  start = F64(window_start(line, tile.middle())) * line.cell_length()
   Interval.around(tile.middle() - start, tile.length())
 }
 
-fn gauge_count(axis: Axis) -> Size { axis.cells * refinement + 1 }
+fn gauge_count(line: Line) -> Size { line.cells * refinement + 1 }
 
 fn Window.bend(self, patch: Patch) -> Curvatures {
   @gauges.measure(match @bands.first_where(band => band.fits(patch)) {
@@ -182,8 +182,8 @@ fn equivalent_interval(contact: Interval, panel_length: F64, thickness: F64) -> 
 }
 
 // Equal parts no longer than a cell, so that each sits well inside its window.
-fn tiles(interval: Interval, axis: Axis) -> List<Interval> {
-  count = pieces(interval.length(), axis.cell_length())
+fn tiles(interval: Interval, line: Line) -> List<Interval> {
+  count = pieces(interval.length(), line.cell_length())
   length = interval.length() / F64(count)
   List.filled_by(count, i => Interval.around(interval.low + (F64(i) + 0.5) * length, length))
 }

@@ -97,8 +97,8 @@ test "a load at a corner matches Ioannides, and lifts a slab of ordinary weight"
 }
 
 type Percent = Int where 0 <= it <= 100
-type Side = Int where 20 <= it <= 600
-data Foot { x: Percent, y: Percent, side: Side }
+type PlateSize = Int where 20 <= it <= 600
+data Foot { x: Percent, y: Percent, side: PlateSize }
 
 fn Foot.patch(self, length: F64, width: F64) -> Patch {
   side = F64(@side)
@@ -112,7 +112,7 @@ test "windows give the same peak as a mesh that's fine everywhere" (first: Foot,
   model = Model(3000.0, 2250.0, typical)
   var loading = model.unloaded()
   for foot in [first, second] { model.place(edit loading, foot.patch(3000.0, 2250.0)) }
-  fine = Mesh { x: Axis { length: 3000.0, cells: 72 }, y: Axis { length: 2250.0, cells: 54 } }
+  fine = Mesh { x: Line { length: 3000.0, cells: 72 }, y: Line { length: 2250.0, cells: 54 } }
   bent = model.solve(loading) else panic("it doesn't tip")
   expect (bent.peak.stress / plain_peak(fine, typical, loading.patches)).is_near(1.0, 0.02)
 }

@@ -10,7 +10,7 @@ import ./job { Job, Refused }
 import ./joints { Joint, are_named, named_joints }
 import ./layout { Foot, Layout, PanelId, entries }
 import ./plate { Properties }
-import ./seams { Reach, Seam, Side, is_joined, is_strip, seams_of }
+import ./seams { Reach, Seam, Side, is_joined, seams_of }
 
 // This is a 200 mm panel that's about 140 m square, which is far beyond any that's poured.
 const max_model_bytes = 4e9

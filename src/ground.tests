@@ -1,7 +1,7 @@
 import ./mesh { Mesh }
 import ./plate { Properties }
 import ./samples { square_patch, typical }
-import ./spline { Axis }
+import ./spline { Line }
 
 fn ground_of(
   length: F64,
@@ -10,7 +10,7 @@ fn ground_of(
   y_cells: Size,
   properties: Properties,
 ) -> Ground {
-  mesh = Mesh { x: Axis { length, cells: x_cells }, y: Axis { length: width, cells: y_cells } }
+  mesh = Mesh { x: Line { length, cells: x_cells }, y: Line { length: width, cells: y_cells } }
   Ground(Plate(mesh, properties))
 }
 

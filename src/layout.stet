@@ -1,7 +1,7 @@
 // The slab's panels, and which one each foot stands on.
 import ./geometry { Mm, Rect, Span, mm_text }
 import ./job { Coordinate, FootEntry, Job, Length, Refused, entries_in_order, rack_entries }
-import ./strips { Strips, has_room }
+import ./division { Division, has_room }
 
 pub data PanelId { column: Size, row: Size }
 
@@ -9,8 +9,8 @@ pub data PanelId { column: Size, row: Size }
 pub data Foot { rack: Size, panel: PanelId, plate: Rect, empty_kn: F64, level_kn: F64 }
 
 pub type Layout {
-  pub readonly columns: Strips,
-  pub readonly rows: Strips,
+  pub readonly columns: Division,
+  pub readonly rows: Division,
   pub readonly feet: List<Foot>,
 }
   // Each foot is wholly on its own panel, and no part of it is on another.
@@ -23,8 +23,8 @@ pub type Layout {
     every i in 0..j { not @feet[i].plate.overlaps(@feet[j].plate) }
   }
 
-spec fn is_only_on(strips: Strips, number: Int, span: Span) -> Bool {
-  edges = strips.edges
+spec fn is_only_on(division: Division, number: Int, span: Span) -> Bool {
+  edges = division.edges
   0 <= number < edges.size - 1
     and edges[number] <= span.low
     and span.high <= edges[number + 1]
@@ -42,8 +42,8 @@ pub spec fn entries(feet: [Foot]) -> [FootEntry] {
   })
 }
 
-pub spec fn is_cut(strips: Strips, length: Length, joints: [Coordinate]) -> Bool {
-  edges = strips.edges
+pub spec fn is_cut(division: Division, length: Length, joints: [Coordinate]) -> Bool {
+  edges = division.edges
   edges[0] == 0
     and edges[edges.size - 1] == Mm(length)
     and edges.size == joints.size + 2
@@ -167,20 +167,20 @@ proof fn entries_are_apart(feet: [Foot]) {
 }
 
 // A panel that's narrower than it is thick isn't a plate.
-fn cut(axis: Str, length: Int, joints: [Coordinate], thickness: Int) -> Strips {
-  Strips.cut(Mm(length), joints.map(joint => Mm(joint)), Mm(thickness)) else fail Refused {
+fn cut(axis: Str, length: Int, joints: [Coordinate], thickness: Int) -> Division {
+  Division.cut(Mm(length), joints.map(joint => Mm(joint)), Mm(thickness)) else fail Refused {
     reason: "along {axis}, each joint must be on the slab, and each panel at least as long as it is thick",
   }
 }
 
-fn find_panel(columns: Strips, rows: Strips, rack: Str, plate: Rect) -> PanelId {
+fn find_panel(columns: Division, rows: Division, rack: Str, plate: Rect) -> PanelId {
   column = columns.find(plate.x) else fail foot_refusal(rack, plate, misfit("x", columns, plate.x))
   row = rows.find(plate.y) else fail foot_refusal(rack, plate, misfit("y", rows, plate.y))
   PanelId { column, row }
 }
 
-fn misfit(axis: Str, strips: Strips, span: Span) -> Text {
-  if strips.whole().holds(span) and strips.edge_inside(span) is some(joint) {
+fn misfit(axis: Str, division: Division, span: Span) -> Text {
+  if division.whole().holds(span) and division.edge_inside(span) is some(joint) {
     "straddles the joint at {axis} = {mm_text(joint)}"
   } else {
     "isn't wholly on the slab"
@@ -194,7 +194,7 @@ fn foot_refusal(rack: Str, plate: Rect, problem: Str) -> Refused {
 pub fn Layout.slab(self) -> Rect { Rect { x: @columns.whole(), y: @rows.whole() } }
 
 pub fn Layout.area(self, panel: PanelId) -> Rect {
-  Rect { x: @columns.strip(panel.column), y: @rows.strip(panel.row) }
+  Rect { x: @columns.span(panel.column), y: @rows.span(panel.row) }
 }
 
 // A row at a time, from the origin.

@@ -1,9 +1,9 @@
 // A rectangle of equal cells. A *shape* on it is a list with a coefficient for each product of an x
 // spline and a y spline. Lengths are in millimetres from its corner, and forces are in newtons.
 import ./banded { add_scaled }
-import ./spline { Axis, Derivative, Sample, per_cell }
+import ./spline { Line, Derivative, Sample, per_cell }
 
-pub data Mesh { x: Axis, y: Axis }
+pub data Mesh { x: Line, y: Line }
 
 pub data Interval { low: F64, high: F64 }
 

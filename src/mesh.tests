@@ -4,7 +4,7 @@ import random
 type Cells = Int where 1 <= it <= 6
 
 fn mesh_of(x_cells: Cells, y_cells: Cells) -> Mesh {
-  Mesh { x: Axis { length: 900.0, cells: x_cells }, y: Axis { length: 600.0, cells: y_cells } }
+  Mesh { x: Line { length: 900.0, cells: x_cells }, y: Line { length: 600.0, cells: y_cells } }
 }
 
 test "a tilted plane is evaluated exactly, and a patch acts at its centre" (

@@ -2,7 +2,7 @@
 // releases those that would pull. Units are newtons and millimetres, and down is positive.
 import ./banded { Factor, Matrix, add_scaled }
 import ./mesh { Grid, Mesh }
-import ./spline { Axis, Products, per_cell }
+import ./spline { Line, Products, per_cell }
 
 pub data Properties {
   thickness: F64,
@@ -53,15 +53,15 @@ pub inline fn Properties.stresses(self, xx: F64, yy: F64, xy: F64) -> FaceStress
   FaceStresses { top: shear - mean, bottom: shear + mean }
 }
 
-fn Integrals.new(axis: Axis) -> Integrals {
-  stations = axis.gauss_stations(0.0, axis.length)
+fn Integrals.new(line: Line) -> Integrals {
+  stations = line.gauss_stations(0.0, line.length)
   Integrals {
-    values: axis.products(stations, :value, :value),
-    slopes: axis.products(stations, :slope, :slope),
-    curvatures: axis.products(stations, :curvature, :curvature),
-    mixed: axis.products(stations, :curvature, :value),
-    mixed_reversed: axis.products(stations, :value, :curvature),
-    springs: axis.products(axis.simpson_stations(), :value, :value),
+    values: line.products(stations, :value, :value),
+    slopes: line.products(stations, :slope, :slope),
+    curvatures: line.products(stations, :curvature, :curvature),
+    mixed: line.products(stations, :curvature, :value),
+    mixed_reversed: line.products(stations, :value, :curvature),
+    springs: line.products(line.simpson_stations(), :value, :value),
   }
 }
 
@@ -89,10 +89,10 @@ pub fn Plate.new(mesh: Mesh, properties: Properties) -> Plate {
   Plate { mesh, properties, stiffness: matrix.factor(), x, y }
 }
 
-fn overlapping_pairs(axis: Axis) -> List<(Int, Int)> {
+fn overlapping_pairs(line: Line) -> List<(Int, Int)> {
   var pairs = List<(Int, Int)>()
-  for a in 0..axis.splines() {
-    for b in max(a - per_cell + 1, 0)..min(a + per_cell, axis.splines()) { pairs.push((a, b)) }
+  for a in 0..line.splines() {
+    for b in max(a - per_cell + 1, 0)..min(a + per_cell, line.splines()) { pairs.push((a, b)) }
   }
 
   pairs
@@ -144,9 +144,9 @@ pub fn Gauges.new(mesh: Mesh, divisions: Size) -> Gauges {
   }
 }
 
-fn even_points(axis: Axis, divisions: Size) -> List<F64> {
-  gaps = axis.cells * divisions
-  List.filled_by(gaps + 1, i => axis.length * F64(i) / F64(gaps))
+fn even_points(line: Line, divisions: Size) -> List<F64> {
+  gaps = line.cells * divisions
+  List.filled_by(gaps + 1, i => line.length * F64(i) / F64(gaps))
 }
 
 pub fn Gauges.measure(self, shape: [F64]) -> Curvatures {

@@ -4,7 +4,7 @@ expect typical.stiffness_radius().is_near(803.43, 0.01)
 
 test "a point load far from the edges sinks by Hertz's P / 8kl²" {
   (length, width) = each((8000.0, 9000.0), (9000.0, 8000.0))
-  mesh = Mesh { x: Axis { length, cells: 30 }, y: Axis { length: width, cells: each(28, 32) } }
+  mesh = Mesh { x: Line { length, cells: 30 }, y: Line { length: width, cells: each(28, 32) } }
   load = square_patch(length / 2.0, width / 2.0, 1.0, 50_000.0)
   shape = Plate(mesh, typical).deflect(mesh.forces([load]))
   sunk = mesh.evaluate(mesh.grid([length / 2.0], [width / 2.0], :value, :value), shape)[0]
@@ -12,7 +12,7 @@ test "a point load far from the edges sinks by Hertz's P / 8kl²" {
 }
 
 test "an even load sinks the plate without bending it" {
-  mesh = Mesh { x: Axis { length: 2000.0, cells: 5 }, y: Axis { length: 2000.0, cells: 4 } }
+  mesh = Mesh { x: Line { length: 2000.0, cells: 5 }, y: Line { length: 2000.0, cells: 4 } }
   load = square_patch(1000.0, 1000.0, 2000.0, 400_000.0)
   shape = Plate(mesh, typical).deflect(mesh.forces([load]))
   expect shape.all(coefficient => coefficient.is_near(2.0, 1e-9))
@@ -22,7 +22,7 @@ test "an even load sinks the plate without bending it" {
 }
 
 test "opposite forces at the corners twist a plate to a stress of 3P / h²" {
-  mesh = Mesh { x: Axis { length: 1000.0, cells: 4 }, y: Axis { length: 1000.0, cells: 4 } }
+  mesh = Mesh { x: Line { length: 1000.0, cells: 4 }, y: Line { length: 1000.0, cells: 4 } }
   forces = mesh.forces([
     square_patch(0.05, 0.05, 0.1, 40_000.0),
     square_patch(999.95, 999.95, 0.1, 40_000.0),

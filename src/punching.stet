@@ -14,7 +14,7 @@ pub data Punching { section: Section, loads: Size, force: F64, capacity: F64 }
 data Group { load: Load, size: Size }
 
 // One side of a loaded area, and how far it is from the panel's edge.
-data Side { length: F64, clearance: F64 }
+data LoadSide { length: F64, clearance: F64 }
 
 pub fn Punching.usage(self) -> F64 { concrete.usage(@force, @capacity) }
 
@@ -169,12 +169,12 @@ fn check_perimeter(load: Load, loads: Size, panel: Rect, strengths: Strengths) -
 }
 
 // In order around the area.
-fn sides(area: Rect, panel: Rect) -> [Side; 4] {
+fn sides(area: Rect, panel: Rect) -> [LoadSide; 4] {
   [
-    Side { length: F64(area.x.length()), clearance: F64(area.y.low - panel.y.low) },
-    Side { length: F64(area.y.length()), clearance: F64(panel.x.high - area.x.high) },
-    Side { length: F64(area.x.length()), clearance: F64(panel.y.high - area.y.high) },
-    Side { length: F64(area.y.length()), clearance: F64(area.x.low - panel.x.low) },
+    LoadSide { length: F64(area.x.length()), clearance: F64(area.y.low - panel.y.low) },
+    LoadSide { length: F64(area.y.length()), clearance: F64(panel.x.high - area.x.high) },
+    LoadSide { length: F64(area.x.length()), clearance: F64(panel.y.high - area.y.high) },
+    LoadSide { length: F64(area.y.length()), clearance: F64(area.x.low - panel.x.low) },
   ]
 }
 
@@ -187,7 +187,7 @@ const openings: List<List<Bool>> =
 
 // A side may be open if it's within a depth of the edge. As in 6.4.5(3), those beside it then count
 // for at most one and a half depths.
-fn face_length(around: [Side; 4], depth: F64) -> F64 {
+fn face_length(around: [LoadSide; 4], depth: F64) -> F64 {
   lengths = openings.filter_map(is_open => {
     var length = 0.0
     for i, side in around {
@@ -204,7 +204,7 @@ fn face_length(around: [Side; 4], depth: F64) -> F64 {
 }
 
 // The shortest perimeter, as in Figure 6.15. It's none if the panel is too small to hold one.
-fn perimeter_length(around: [Side; 4], depth: F64) -> F64? {
+fn perimeter_length(around: [LoadSide; 4], depth: F64) -> F64? {
   half_corner = pi * depth / 2.0
   lengths = openings.filter_map(is_open => {
     var length = 0.0

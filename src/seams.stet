@@ -8,7 +8,6 @@ import ./geometry { Load, Mm, Rect, Span }
 import ./job { Job }
 import ./joints { Joint }
 import ./layout { Layout }
-import ./strips { Strips }
 
 // `before` and `after` are the two panels' spans across the joint, and `along` is the one they
 // share.
@@ -37,24 +36,18 @@ pub fn Reach.new(job: Job) -> Reach {
 
 pub fn Reach.strip_width(self) -> Mm { @thickness.div(2, :half_even) }
 
-pub spec fn is_strip(strips: Strips, span: Span) -> Bool {
-  any i in 0..strips.edges.size - 1 {
-    strips.edges[i] == span.low and strips.edges[i + 1] == span.high
-  }
-}
-
 // It lies on its joint, between two of the layout's panels.
 pub spec fn Seam.is_on(self, layout: Layout) -> Bool {
   across = if @joint.axis is :x { layout.columns } else { layout.rows }
   along = if @joint.axis is :x { layout.rows } else { layout.columns }
   @before.high == Mm(@joint.at)
     and @after.low == Mm(@joint.at)
-    and is_strip(across, @before)
-    and is_strip(across, @after)
-    and is_strip(along, @along)
+    and across.has_span(@before)
+    and across.has_span(@after)
+    and along.has_span(@along)
 }
 
-// The joint has a seam for each strip that it crosses.
+// The joint has a seam for each row or column of panels that it crosses.
 pub spec fn is_joined(seams: [Seam], joint: Joint, layout: Layout) -> Bool {
   edges = (if joint.axis is :x { layout.rows } else { layout.columns }).edges
   every i in 0..edges.size - 1 {
@@ -79,8 +72,8 @@ fn seams_along(joint: Joint, layout: Layout) -> List<Seam> {
   across = if joint.axis is :x { layout.columns } else { layout.rows }
   along = if joint.axis is :x { layout.rows } else { layout.columns }
   edge = across.edges.find(Mm(joint.at)) else panic("every joint divides the slab")
-  (before, after) = (across.strip(edge - 1), across.strip(edge))
-  List.filled_by(along.count(), i => Seam { joint, before, after, along: along.strip(i) })
+  (before, after) = (across.span(edge - 1), across.span(edge))
+  List.filled_by(along.count(), i => Seam { joint, before, after, along: along.span(i) })
 }
 
 fn Seam.rect(self, across: Span, along: Span) -> Rect {

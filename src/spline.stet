@@ -7,7 +7,7 @@ pub const per_cell = 4
 pub type Derivative = value | slope | curvature
 
 // A line from 0 to `length`.
-pub data Axis { length: F64, cells: Size } where cells >= 1
+pub data Line { length: F64, cells: Size } where cells >= 1
 
 // The splines that aren't zero at a point: the number of the first, and a weight for each.
 pub data Sample { first: Size, weights: [F64; per_cell] }
@@ -23,14 +23,14 @@ const gauss_rule = [
   Station { at: 0.9305681557970263, length: 0.17392742256872692 },
 ]
 
-pub fn Axis.splines(self) -> Size { @cells + per_cell - 1 }
+pub fn Line.splines(self) -> Size { @cells + per_cell - 1 }
 
-pub fn Axis.cell_length(self) -> F64 { @length / F64(@cells) }
+pub fn Line.cell_length(self) -> F64 { @length / F64(@cells) }
 
 // The far end belongs to the last cell.
-pub fn Axis.cell_at(self, at: F64) -> Size { (at / @cell_length()).to_int_clamped(0, @cells - 1) }
+pub fn Line.cell_at(self, at: F64) -> Size { (at / @cell_length()).to_int_clamped(0, @cells - 1) }
 
-pub fn Axis.sample(self, at: F64, derivative: Derivative) -> Sample {
+pub fn Line.sample(self, at: F64, derivative: Derivative) -> Sample {
   step = @cell_length()
   first = @cell_at(at)
   t = at / step - F64(first)
@@ -58,7 +58,7 @@ pub fn Axis.sample(self, at: F64, derivative: Derivative) -> Sample {
 }
 
 // Stations that integrate exactly from `low` to `high`.
-pub fn Axis.gauss_stations(self, low: F64, high: F64) -> List<Station> {
+pub fn Line.gauss_stations(self, low: F64, high: F64) -> List<Station> {
   var stations = List<Station>()
   for cell in @cell_at(low)..=@cell_at(high) {
     start = max(low, F64(cell) * @cell_length())
@@ -71,8 +71,8 @@ pub fn Axis.gauss_stations(self, low: F64, high: F64) -> List<Station> {
   stations
 }
 
-// Simpson's rule along the whole axis. Unlike Gauss's, it has a station at each end.
-pub fn Axis.simpson_stations(self) -> List<Station> {
+// Simpson's rule along the whole line. Unlike Gauss's, it has a station at each end.
+pub fn Line.simpson_stations(self) -> List<Station> {
   last = 2 * @cells
   List.filled_by(last + 1, i => {
     sixths = if i == 0 or i == last { 1.0 } else if i % 2 == 1 { 4.0 } else { 2.0 }
@@ -82,7 +82,7 @@ pub fn Axis.simpson_stations(self) -> List<Station> {
 
 // The share that each spline takes of a load that's spread evenly from `low` to `high`, as the
 // number of the first one that takes any, and the shares from there on.
-pub fn Axis.shares(self, low: F64, high: F64) -> (Size, List<F64>) {
+pub fn Line.shares(self, low: F64, high: F64) -> (Size, List<F64>) {
   first = @cell_at(low)
   var shares = List.filled(@cell_at(high) - first + per_cell, 0.0)
   for station in @gauss_stations(low, high) {
@@ -112,7 +112,7 @@ pub fn Products.times(self, coefficients: [F64]) -> List<F64> {
   })
 }
 
-pub fn Axis.products(self, stations: [Station], left: Derivative, right: Derivative) -> Products {
+pub fn Line.products(self, stations: [Station], left: Derivative, right: Derivative) -> Products {
   var rows = List.filled(@splines(), [0.0; 2 * per_cell - 1])
   for station in stations {
     a = @sample(station.at, left)

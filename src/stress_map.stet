@@ -2,7 +2,7 @@
 // that no peak is hidden however small the scale.
 import ./bending { Field }
 import ./geometry { mm_text }
-import ./strips { Strips }
+import ./division { Division }
 
 // One for each tenth of the strength, and then one for a stress above it.
 const shades = " .:3456789#"
@@ -14,7 +14,13 @@ const legend = "Share of the design strength: blank to 10%, '.' to 20%, ':' to 3
 pub type MapSize = Int where 10 <= it <= 10_000
 
 // `fields` has one for each panel, a row at a time from the origin.
-pub fn draw(columns: Strips, rows: Strips, fields: [Field], strength: F64, size: MapSize) -> Text {
+pub fn draw(
+  columns: Division,
+  rows: Division,
+  fields: [Field],
+  strength: F64,
+  size: MapSize,
+) -> Text {
   scale = F64(max(columns.whole().length(), rows.whole().length())) / F64(size)
   widths = character_counts(columns, scale)
   heights = character_counts(rows, 2.0 * scale)
@@ -35,10 +41,10 @@ pub fn draw(columns: Strips, rows: Strips, fields: [Field], strength: F64, size:
   "{text}{x_labels(columns, widths)}\n{legend}\n"
 }
 
-fn character_counts(strips: Strips, scale: F64) -> List<Int> {
+fn character_counts(division: Division, scale: F64) -> List<Int> {
   List.filled_by(
-    strips.count(),
-    i => (F64(strips.strip(i).length()) / scale).round().to_int_clamped(low: 1),
+    division.count(),
+    i => (F64(division.span(i).length()) / scale).round().to_int_clamped(low: 1),
   )
 }
 
@@ -72,7 +78,7 @@ fn shade(usage: F64) -> Str {
 }
 
 // Each edge's x starts below that edge, if the label before has left room.
-fn x_labels(columns: Strips, widths: [Int]) -> Text {
+fn x_labels(columns: Division, widths: [Int]) -> Text {
   var text = "x = 0", start = 0
   for column, width in widths {
     start += width + 1

@@ -1,7 +1,7 @@
 import ./geometry { Mm }
 
-fn strips_of(length: Mm, joints: [Mm]) -> Strips {
-  Strips.cut(length, joints, 1) else panic("the joints are on the slab")
+fn strips_of(length: Mm, joints: [Mm]) -> Division {
+  Division.cut(length, joints, 1) else panic("the joints are on the slab")
 }
 
 fn even(stress: F64) -> Field {

@@ -83,7 +83,7 @@ proof fn panels_cover(wheel: Edges, layout: Layout, panels: [Panel]) {
 }
 
 proof fn has_panel_at(area: Rect, layout: Layout, panels: [Panel]) {
-  require is_strip(layout.columns, area.x), is_strip(layout.rows, area.y)
+  require layout.columns.has_span(area.x), layout.rows.has_span(area.y)
   require panels.map(panel => panel.id) == layout.panels()
   require every panel in panels { is_cut_from(layout, panel) }
   claim any panel in panels { panel.area == area }

@@ -1,8 +1,9 @@
-// The strips that one direction's joints cut the slab into. A panel is where two strips cross.
+// How the joints on one axis divide the slab into spans, which are its columns or its rows of
+// panels.
 import ./geometry { Mm, Span }
 
 // The edges are the slab's near side, then each joint, and then its far side.
-pub type Strips { pub readonly edges: List<Mm> }
+pub type Division { pub readonly edges: List<Mm> }
   claim @edges.size >= 2
   claim every j in 0..@edges.size {
     every i in 0..j { @edges[i] < @edges[j] }
@@ -19,17 +20,17 @@ pub spec fn has_room(length: Mm, joints: [Mm], narrowest: Mm) -> Bool {
     }
 }
 
-// Returns none if a joint is off the slab, or a strip would be narrower than `narrowest`.
-pub fn Strips.cut(length: Mm, joints: [Mm], narrowest: Mm) -> Strips? {
+// Returns none if a joint is off the slab, or a span would be narrower than `narrowest`.
+pub fn Division.cut(length: Mm, joints: [Mm], narrowest: Mm) -> Division? {
   require narrowest > 0
 
   // No joint is forgotten.
-  claim if result is some(strips) {
-    every joint in joints { strips.edges.has(joint) }
+  claim if result is some(division) {
+    every joint in joints { division.edges.has(joint) }
   }
 
-  // The strips go from one side of the slab to the other, and only joints divide them.
-  claim if result is some(strips) { strips.edges == [Mm(0)] + joints.sorted() + [length] }
+  // The spans go from one side of the slab to the other, and only joints divide them.
+  claim if result is some(division) { division.edges == [Mm(0)] + joints.sorted() + [length] }
 
   claim if has_room(length, joints, narrowest) { result is not none }
 
@@ -40,31 +41,35 @@ pub fn Strips.cut(length: Mm, joints: [Mm], narrowest: Mm) -> Strips? {
     if edges[next] - edges[next - 1] < narrowest { return none }
   }
 
-  Strips { edges }
+  Division { edges }
 }
 
-pub fn Strips.count(self) -> Size { @edges.size - 1 }
+pub fn Division.count(self) -> Size { @edges.size - 1 }
 
-pub fn Strips.strip(self, number: Int) -> Span {
+pub fn Division.span(self, number: Int) -> Span {
   Span { low: @edges[number], high: @edges[number + 1] }
 }
 
-pub fn Strips.whole(self) -> Span { Span { low: @edges[0], high: @edges[@count()] } }
+pub spec fn Division.has_span(self, span: Span) -> Bool {
+  any i in 0..@edges.size - 1 { @edges[i] == span.low and @edges[i + 1] == span.high }
+}
 
-pub fn Strips.edge_inside(self, span: Span) -> Mm? {
+pub fn Division.whole(self) -> Span { Span { low: @edges[0], high: @edges[@count()] } }
+
+pub fn Division.edge_inside(self, span: Span) -> Mm? {
   @edges.first_where(edge => span.low < edge < span.high)
 }
 
-// The number of the strip that holds the whole span.
-pub fn Strips.find(self, span: Span) -> Size? {
+// The number of its own span that holds the whole of this one.
+pub fn Division.find(self, span: Span) -> Size? {
   // A span is refused just when it's partly off the slab or straddles a joint.
   claim (result is none)
     == (not @whole().holds(span) or @edges.any(edge => span.low < edge < span.high))
 
-  // Otherwise it's wholly on one strip, and no part of it is on another.
-  claim if result is some(found) { found < @count() and @strip(found).holds(span) }
+  // Otherwise it's wholly in one of them, and no part of it is in another.
+  claim if result is some(found) { found < @count() and @span(found).holds(span) }
   claim if result is some(found) {
-    every other in 0..@count() { @strip(other).overlaps(span) == (other == found) }
+    every other in 0..@count() { @span(other).overlaps(span) == (other == found) }
   }
 
   next = try @edges.find_where(edge => edge > span.low)
@@ -72,7 +77,7 @@ pub fn Strips.find(self, span: Span) -> Size? {
 }
 
 test "joints may come in any order, but not twice, too close or off the slab" {
-  expect Strips.cut(900, [600, 300], 300)?.edges == [0, 300, 600, 900]
+  expect Division.cut(900, [600, 300], 300)?.edges == [0, 300, 600, 900]
   joints: List<Mm> = each([300, 300], [300, 399], [0], [900], [1200], [801])
-  expect Strips.cut(900, joints, 100) is none
+  expect Division.cut(900, joints, 100) is none
 }
