@@ -6,6 +6,7 @@
 import math
 import ./banded { add_scaled }
 import ./bands { Band }
+import ./geometry { Axis }
 import ./ground { Ground }
 import ./mesh { Interval, Mesh, Patch }
 import ./plate { Curvatures, FaceStresses, Gauges, Plate, Properties }
@@ -81,19 +82,19 @@ pub fn Model.new(
   }
 
   if strip_width is some(wide) {
-    model.fine.bands = model.edge_bands(true, wide) + model.edge_bands(false, wide)
+    model.fine.bands = model.edge_bands(:x, wide) + model.edge_bands(:y, wide)
   }
 
   model
 }
 
 // The fine window's bands for the tiles of strips, along two opposite edges of the panel.
-fn Model.edge_bands(self, runs_along_x: Bool, width: F64) -> List<Band> {
-  line = if runs_along_x { @ground.plate.mesh.y } else { @ground.plate.mesh.x }
+fn Model.edge_bands(self, runs_along: Axis, width: F64) -> List<Band> {
+  line = if runs_along is :x { @ground.plate.mesh.y } else { @ground.plate.mesh.x }
   thickness = @ground.plate.properties.thickness
   [Interval { low: 0.0, high: width }, Interval { low: line.length - width, high: line.length }]
     .flat_map(strip => tiles(equivalent_interval(strip, line.length, thickness), line))
-    .map(tile => Band(@fine.plate, runs_along_x, in_window(tile, line)))
+    .map(tile => Band(@fine.plate, runs_along, in_window(tile, line)))
 }
 
 fn window_line(line: Line, divisions: Size) -> Line {

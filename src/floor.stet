@@ -177,7 +177,7 @@ pub fn Floor.new(take job: Job) -> Floor {
   claim if succeeds {
     every number, aisle in result.job.aisles {
       every heading: Heading {
-        is_tried(result.positions, result.job, aisle, number, heading)
+        is_tried(result.positions, result.job, result.joints, aisle, number, heading)
       }
     }
   }
@@ -201,7 +201,7 @@ pub fn Floor.new(take job: Job) -> Floor {
   all_seams = seams_of(joints, layout)
   reach = Reach(job)
   properties = concrete.properties(job)
-  positions = forklift.positions(job, layout)
+  positions = forklift.positions(job, joints, layout)
   var panels = List<Panel>(), sizes = List<(Mm, Mm)>()
   ids = layout.panels()
   for done, id in ids {

@@ -1,15 +1,16 @@
 // The places where the forklift is tried.
-import ./geometry { Edges, Load, Mm, Rect, Span }
+import ./geometry { Axis, Edges, Load, Mm, Rect, Span }
 import ./job { Aisle, Job, Refused, Wheel }
+import ./joints { Joint }
 import ./layout { Layout }
 import ./seams { Reach }
 
 // The sine and cosine are of the angle from the x axis.
-pub table Heading | text: Str | cosine: Int | sine: Int {
-  east            | "+x"      | 1           | 0
-  west            | "-x"      | -1          | 0
-  north           | "+y"      | 0           | 1
-  south           | "-y"      | 0           | -1
+pub table Heading | text: Str | axis: Axis | cosine: Int | sine: Int {
+  east            | "+x"      | :x         | 1           | 0
+  west            | "-x"      | :x         | -1          | 0
+  north           | "+y"      | :y         | 0           | 1
+  south           | "-y"      | :y         | 0           | -1
 }
 
 // `x` and `y` give the point that the wheels' offsets are from. The loads aren't factored.
@@ -64,6 +65,7 @@ pub spec fn is_in_aisle(job: Job, position: Position) -> Bool {
 pub spec fn covers(
   positions: [Position],
   job: Job,
+  joints: [Joint],
   aisle: Aisle,
   number: Int,
   heading: Heading,
@@ -75,40 +77,54 @@ pub spec fn covers(
       any position in positions {
         position.aisle == number
           and position.heading == heading
-          and is_within_step(job, aisle, position, place.0, place.1)
+          and is_within_step(job, joints, aisle, position, place.0, place.1)
       }
     }
   }
 }
 
-spec fn is_within_step(job: Job, aisle: Aisle, position: Position, x: Int, y: Int) -> Bool {
-  is_small_gap(job, aisle, :east, x - position.x.units)
-    and is_small_gap(job, aisle, :north, y - position.y.units)
+spec fn is_within_step(
+  job: Job,
+  joints: [Joint],
+  aisle: Aisle,
+  position: Position,
+  x: Int,
+  y: Int,
+) -> Bool {
+  is_small_gap(job, joints, aisle, :x, x - position.x.units)
+    and is_small_gap(job, joints, aisle, :y, y - position.y.units)
 }
 
-spec fn is_small_gap(job: Job, aisle: Aisle, toward: Heading, gap: Int) -> Bool {
+spec fn is_small_gap(job: Job, joints: [Joint], aisle: Aisle, axis: Axis, gap: Int) -> Bool {
   opaque
-  gap.abs() < 10 * aisle.step_mm or not (drives_along(aisle, toward) or follows_joint(job, aisle))
+  gap.abs() < 10 * aisle.step_mm
+    or not (runs_along(aisle, axis) or follows_joint(job, joints, aisle))
 }
 
-pub spec fn drives_along(aisle: Aisle, heading: Heading) -> Bool {
-  (heading is :east | :west) == (aisle.x_mm.1 - aisle.x_mm.0 >= aisle.y_mm.1 - aisle.y_mm.0)
+spec fn runs_along(aisle: Aisle, axis: Axis) -> Bool {
+  (axis is :x) == (aisle.x_mm.1 - aisle.x_mm.0 >= aisle.y_mm.1 - aisle.y_mm.0)
+}
+
+spec fn drives_along(aisle: Aisle, heading: Heading) -> Bool {
+  runs_along(aisle, if heading is :east | :west { :x } else { :y })
 }
 
 // The forklift is tried all along the aisle with this heading, unless it has no room to turn so.
 pub spec fn is_tried(
   positions: [Position],
   job: Job,
+  joints: [Joint],
   aisle: Aisle,
   number: Int,
   heading: Heading,
 ) -> Bool {
-  covers(positions, job, aisle, number, heading)
+  covers(positions, job, joints, aisle, number, heading)
     and (not drives_along(aisle, heading)
       or any position in positions { position.aisle == number and position.heading == heading })
 }
 
-pub fn positions(job: Job, layout: Layout) -> List<Position> {
+// `joints` are those that the job names.
+pub fn positions(job: Job, joints: [Joint], layout: Layout) -> List<Position> {
   claim if succeeds {
     every position in result { is_in_aisle(job, position) }
   }
@@ -119,7 +135,7 @@ pub fn positions(job: Job, layout: Layout) -> List<Position> {
 
   claim if succeeds {
     every number, aisle in job.aisles {
-      every heading: Heading { is_tried(result, job, aisle, number, heading) }
+      every heading: Heading { is_tried(result, job, joints, aisle, number, heading) }
     }
   }
 
@@ -128,16 +144,17 @@ pub fn positions(job: Job, layout: Layout) -> List<Position> {
     check_clear(aisle, layout)
     for done, heading in Heading.all {
       invariant every earlier in 0..number {
-        every other: Heading { is_tried(all, job, job.aisles[earlier], earlier, other) }
+        every other: Heading {
+          is_tried(all, job, joints, job.aisles[earlier], earlier, other)
+        }
       }
 
       invariant every other: Heading {
-        Int(other) >= done or is_tried(all, job, aisle, number, other)
+        Int(other) >= done or is_tried(all, job, joints, aisle, number, other)
       }
 
-      found = positions_in(aisle, number, heading, job, layout)
-      is_driving = (heading.sine == 0) == runs_along_x(aisle)
-      if is_driving and found.is_empty() {
+      found = positions_in(aisle, number, heading, job, joints, layout)
+      if heading.axis == long_axis(aisle) and found.is_empty() {
         fail Refused { reason: "the forklift doesn't fit in aisle {aisle.name}" }
       }
 
@@ -167,29 +184,33 @@ fn check_clear(aisle: Aisle, layout: Layout) {
   }
 }
 
-fn runs_along_x(aisle: Aisle) -> Bool { aisle.area().x.length() >= aisle.area().y.length() }
-
-// Whether a named joint runs the same way as the aisle, in it or near enough to be passed load.
-fn follows_joint(job: Job, aisle: Aisle) -> Bool {
-  is_along_x = runs_along_x(aisle)
-  (low, high) = if is_along_x { aisle.y_mm } else { aisle.x_mm }
-  radius = Reach(job).radius
-  job.joints.transfer.any(transfer => {
-    places = if is_along_x { transfer.y_mm } else { transfer.x_mm }
-    places.any(at => F64(low) - F64(at) < radius and F64(at) - F64(high) < radius)
-  })
+// The aisle runs along this.
+fn long_axis(aisle: Aisle) -> Axis {
+  if aisle.area().x.length() >= aisle.area().y.length() { :x } else { :y }
 }
 
-fn direction_toward(job: Job, aisle: Aisle, toward: Heading) -> Direction {
+// Whether a named joint runs the same way as the aisle, in it or near enough to be passed load.
+fn follows_joint(job: Job, joints: [Joint], aisle: Aisle) -> Bool {
+  across = long_axis(aisle).other()
+  Span { low, high } = aisle.area().span(across)
+  radius = Reach(job).radius
+  joints.any(
+    joint => joint.axis == across
+      and F64(low - Mm(joint.at)) < radius
+      and F64(Mm(joint.at) - high) < radius
+  )
+}
+
+fn direction_on(job: Job, joints: [Joint], aisle: Aisle, axis: Axis) -> Direction {
   claim every gap: Int {
     if 0 <= gap and (result.step() is not some(step) or gap < step.units) {
-      is_small_gap(job, aisle, toward, gap)
+      is_small_gap(job, joints, aisle, axis, gap)
     }
   }
 
   step = Mm(aisle.step_mm)
-  if (toward.sine == 0) == runs_along_x(aisle) { return :along(step) }
-  :across(if follows_joint(job, aisle) { step } else { none })
+  if axis == long_axis(aisle) { return :along(step) }
+  :across(if follows_joint(job, joints, aisle) { step } else { none })
 }
 
 // The feet that are so near the aisle that this direction's regular stops could miss their worst
@@ -212,7 +233,7 @@ fn turned(wheel: Wheel, heading: Heading) -> Load {
   claim result.area.edges() == wheel_edges(wheel, heading, 0, 0)
 
   (length, width) = wheel.contact_mm
-  (x_size, y_size) = if heading.sine == 0 { (length, width) } else { (width, length) }
+  (x_size, y_size) = if heading.axis is :x { (length, width) } else { (width, length) }
   x = wheel.ahead_mm * heading.cosine - wheel.left_mm * heading.sine
   y = wheel.ahead_mm * heading.sine + wheel.left_mm * heading.cosine
   area = Rect { x: Span.around(x, x_size), y: Span.around(y, y_size) }
@@ -224,6 +245,7 @@ fn positions_in(
   number: Size,
   heading: Heading,
   job: Job,
+  joints: [Joint],
   layout: Layout,
 ) -> List<Position> {
   // The forklift has all its wheels, and they're all in the aisle.
@@ -234,23 +256,23 @@ fn positions_in(
       and every wheel in position.wheels { aisle.edges().surround(wheel.area.edges()) }
   }
 
-  claim covers(result, job, aisle, number, heading)
+  claim covers(result, job, joints, aisle, number, heading)
 
   wheels = job.forklift.map(wheel => turned(wheel, heading))
-  (in_x, in_y) = (direction_toward(job, aisle, :east), direction_toward(job, aisle, :north))
+  (in_x, in_y) = (direction_on(job, joints, aisle, :x), direction_on(job, joints, aisle, :y))
   feet_x = feet_near(aisle, layout, in_x).map(plate => plate.x.middle())
   feet_y = feet_near(aisle, layout, in_y).map(plate => plate.y.middle())
   xs = stops(aisle.area().x, wheels.map(wheel => wheel.area.x), layout.columns.edges, feet_x, in_x)
   ys = stops(aisle.area().y, wheels.map(wheel => wheel.area.y), layout.rows.edges, feet_y, in_y)
   prove every at: Int {
     if fits(aisle.area().x, wheels.map(wheel => wheel.area.x), at) {
-      any x in xs { is_small_gap(job, aisle, :east, at - x.units) }
+      any x in xs { is_small_gap(job, joints, aisle, :x, at - x.units) }
     }
   }
 
   prove every at: Int {
     if fits(aisle.area().y, wheels.map(wheel => wheel.area.y), at) {
-      any y in ys { is_small_gap(job, aisle, :north, at - y.units) }
+      any y in ys { is_small_gap(job, joints, aisle, :y, at - y.units) }
     }
   }
 
@@ -288,7 +310,7 @@ spec fn fits(aisle: Span, wheels: [Span], at: Int) -> Bool {
 fn stops(aisle: Span, wheels: [Span], joints: [Mm], feet: [Mm], direction: Direction) -> List<Mm> {
   claim every stop in result { fits(aisle, wheels, stop.units) }
 
-  // It stops at both ends, and never more than a step apart.
+  // It stops at both ends. If this direction has a step, no two stops are further apart than that.
   claim every at: Int {
     if fits(aisle, wheels, at) {
       any stop in result { at <= stop.units }

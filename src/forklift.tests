@@ -1,8 +1,11 @@
 import math
 import ./job { Joints, Slab, Transfer }
+import ./joints { named_joints }
 import ./samples { small_job, with_axes_swapped }
 
-fn positions_of(job: Job) -> List<Position> { positions(job, Layout(job)) }
+fn positions_of(job: Job) -> List<Position> {
+  positions(job, named_joints(job.joints), Layout(job))
+}
 
 test "the forklift stops at each end, at each step, and with each wheel on both sides of a joint" {
   found = positions_of(Job { ..small_job(), racks: [] })
@@ -63,7 +66,7 @@ test "the panels share all of each wheel's load, wherever the joints are" (x: XJ
   aisle = Aisle { name: "A", x_mm: (0, 4000), y_mm: (1000, 2500), step_mm: 130 }
   job = Job { ..small_job(), joints: Joints { x_mm: [x], y_mm: [y] }, aisles: [aisle] }
   layout = Layout(job)
-  for position in positions(job, layout) {
+  for position in positions_of(job) {
     parts = layout.panels()
       .flat_map(panel => position.wheels.filter_map(wheel => wheel.part_on(layout.area(panel))))
     expect math.sum_of(parts, load => load.force).is_near(25_000.0, 1e-8)
@@ -146,7 +149,7 @@ fn gap_to(point: Mm, others: [Mm]) -> F64 {
 
 // The aisle spans 2000 to 3700 across, and a free joint runs the same way. A foot stands 700 mm
 // beyond the aisle's end, clear of the joint. The radius of relative stiffness is 975.2 mm.
-fn job_with_joint(is_along_x: Bool, at: Int, step_mm: Int) -> Job {
+fn job_with_joint(along: Axis, at: Int, step_mm: Int) -> Job {
   var job = small_job()
   job.slab.size_mm = (6000, 6000)
   job.joints = Joints { y_mm: [at] }
@@ -154,7 +157,7 @@ fn job_with_joint(is_along_x: Bool, at: Int, step_mm: Int) -> Job {
   job.racks.remove(0)
   job.racks[0].feet[0].x_mm = [4750]
   job.racks[0].feet[0].y_mm = [at + 111]
-  if is_along_x { job } else { with_axes_swapped(job) }
+  if along is :x { job } else { with_axes_swapped(job) }
 }
 
 fn with_joints_named(take job: Job) -> Job {
@@ -164,10 +167,10 @@ fn with_joints_named(take job: Job) -> Job {
 }
 
 // For each stop along the aisle, those across it, from the lowest.
-fn stops_across(found: [Position], heading: Heading, is_along_x: Bool) -> List<List<Mm>> {
+fn stops_across(found: [Position], heading: Heading, along: Axis) -> List<List<Mm>> {
   places = found
     .filter(position => position.heading == heading)
-    .map(position => if is_along_x { (position.x, position.y) } else { (position.y, position.x) })
+    .map(position => if along is :x { (position.x, position.y) } else { (position.y, position.x) })
   places.group_by(place => place.0).values().map(row => row.map(place => place.1))
 }
 
@@ -178,22 +181,21 @@ test "naming a joint adds each step across an aisle that's near it, and takes no
   drawn: JointAt,
   step_mm: ShortStep,
 ) {
-  (is_along_x, at) = (each(true, false), each(Int(drawn), 1024, 1025, 4675, 4676))
-  free = job_with_joint(is_along_x, at, step_mm)
+  (along, at) = (each(Axis.all), each(Int(drawn), 1024, 1025, 4675, 4676))
+  free = job_with_joint(along, at, step_mm)
   (before, after) = (positions_of(free), positions_of(with_joints_named(free)))
   expect Set.of(after.map(position => (position.heading, position.x, position.y)))
     .has_all(Set.of(before.map(position => (position.heading, position.x, position.y))))
 
   for heading in Heading.all {
-    expect stops_across(after, heading, is_along_x)
-      == stops_across(before, heading, is_along_x).map(row => {
-        var all = Set.of(row), next = row[0]
-        while 1025 <= at <= 4675 and next <= row[row.size - 1] {
-          all.add(next)
-          next += Mm(step_mm)
-        }
+    expect stops_across(after, heading, along) == stops_across(before, heading, along).map(row => {
+      var all = Set.of(row), next = row[0]
+      while 1025 <= at <= 4675 and next <= row[row.size - 1] {
+        all.add(next)
+        next += Mm(step_mm)
+      }
 
-        all.keys().sorted()
-      })
+      all.keys().sorted()
+    })
   }
 }

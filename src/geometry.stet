@@ -3,6 +3,8 @@
 // A job gives whole millimetres, but a plate of odd width has its edges on half ones.
 pub type Mm = Decimal(1)
 
+pub type Axis = x | y
+
 pub data Span { low: Mm, high: Mm } where low < high
 
 pub data Rect { x: Span, y: Span }
@@ -37,6 +39,10 @@ pub spec fn Rect.edges(self) -> Edges {
   Edges { west: @x.low.units, east: @x.high.units, south: @y.low.units, north: @y.high.units }
 }
 
+pub fn Axis.other(self) -> Axis {
+  if self is :x { :y } else { :x }
+}
+
 pub fn Span.around(middle: Int, length: Int) -> Span {
   half = Mm.units(5 * length)
   Span { low: Mm(middle) - half, high: Mm(middle) + half }
@@ -64,6 +70,10 @@ fn Span.hull(self, other: Span) -> Span {
 }
 
 fn Span.gap(self, other: Span) -> F64 { F64(max(max(other.low - @high, @low - other.high), 0)) }
+
+pub fn Rect.span(self, axis: Axis) -> Span {
+  if axis is :x { @x } else { @y }
+}
 
 pub fn Rect.moved(self, x: Mm, y: Mm) -> Rect { Rect { x: @x.moved(x), y: @y.moved(y) } }
 

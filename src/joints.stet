@@ -1,9 +1,8 @@
 // The joints that the job names as passing load. Any other is a free edge.
+import ./geometry { Axis }
 import ./job { Coordinate, Joints, Refused, ShearCapacity, Transfer, TransferPercent }
 
 // The joint at x = 6000 has the axis x, and runs along y.
-pub type Axis = x | y
-
 pub data Joint { axis: Axis, at: Coordinate, percent: TransferPercent, capacity: ShearCapacity? }
 
 pub fn Joint.name(self) -> Text { place_text(@axis, @at) }

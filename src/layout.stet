@@ -1,5 +1,5 @@
 // The slab's panels, and which one each foot stands on.
-import ./geometry { Mm, Rect, Span, mm_text }
+import ./geometry { Axis, Mm, Rect, Span, mm_text }
 import ./job { Coordinate, FootEntry, Job, Length, Refused, entries_in_order, rack_entries }
 import ./division { Division, has_room }
 
@@ -105,8 +105,8 @@ pub fn Layout.new(job: Job) -> Layout {
   claim if succeeds { feet_fit }
   claim if feet_fit and joints_fit(job) { succeeds }
 
-  columns = cut("x", job.slab.size_mm.0, job.joints.x_mm, job.slab.thickness_mm)
-  rows = cut("y", job.slab.size_mm.1, job.joints.y_mm, job.slab.thickness_mm)
+  columns = cut(:x, job.slab.size_mm.0, job.joints.x_mm, job.slab.thickness_mm)
+  rows = cut(:y, job.slab.size_mm.1, job.joints.y_mm, job.slab.thickness_mm)
   var feet = List<Foot>()
   for number, rack in job.racks {
     invariant identical(entries(feet), job.entries_before(number))
@@ -167,21 +167,21 @@ proof fn entries_are_apart(feet: [Foot]) {
 }
 
 // A panel that's narrower than it is thick isn't a plate.
-fn cut(axis: Str, length: Int, joints: [Coordinate], thickness: Int) -> Division {
+fn cut(axis: Axis, length: Int, joints: [Coordinate], thickness: Int) -> Division {
   Division.cut(Mm(length), joints.map(joint => Mm(joint)), Mm(thickness)) else fail Refused {
-    reason: "along {axis}, each joint must be on the slab, and each panel at least as long as it is thick",
+    reason: "along {axis.name}, each joint must be on the slab, and each panel at least as long as it is thick",
   }
 }
 
 fn find_panel(columns: Division, rows: Division, rack: Str, plate: Rect) -> PanelId {
-  column = columns.find(plate.x) else fail foot_refusal(rack, plate, misfit("x", columns, plate.x))
-  row = rows.find(plate.y) else fail foot_refusal(rack, plate, misfit("y", rows, plate.y))
+  column = columns.find(plate.x) else fail foot_refusal(rack, plate, misfit(:x, columns, plate.x))
+  row = rows.find(plate.y) else fail foot_refusal(rack, plate, misfit(:y, rows, plate.y))
   PanelId { column, row }
 }
 
-fn misfit(axis: Str, division: Division, span: Span) -> Text {
+fn misfit(axis: Axis, division: Division, span: Span) -> Text {
   if division.whole().holds(span) and division.edge_inside(span) is some(joint) {
-    "straddles the joint at {axis} = {mm_text(joint)}"
+    "straddles the joint at {axis.name} = {mm_text(joint)}"
   } else {
     "isn't wholly on the slab"
   }

@@ -82,7 +82,7 @@ fn Seam.rect(self, across: Span, along: Span) -> Rect {
 
 // An area's spans across the joint and along it.
 fn Seam.spans(self, area: Rect) -> (Span, Span) {
-  if @joint.axis is :x { (area.x, area.y) } else { (area.y, area.x) }
+  (area.span(@joint.axis), area.span(@joint.axis.other()))
 }
 
 pub fn Seam.panel(self, side: Side) -> Rect {
