@@ -24,12 +24,7 @@ pub spec fn has_room(length: Mm, joints: [Mm], narrowest: Mm) -> Bool {
 pub fn Division.cut(length: Mm, joints: [Mm], narrowest: Mm) -> Division? {
   require narrowest > 0
 
-  // No joint is forgotten.
-  claim if result is some(division) {
-    every joint in joints { division.edges.has(joint) }
-  }
-
-  // The spans go from one side of the slab to the other, and only joints divide them.
+  // The spans go from one side of the slab to the other, and just the joints divide them.
   claim if result is some(division) { division.edges == [Mm(0)] + joints.sorted() + [length] }
 
   claim if has_room(length, joints, narrowest) { result is not none }

@@ -28,6 +28,8 @@ pub fn RackedPanel.feet(self, filling: Filling) -> FootLoads {
 }
 
 fn factored(floor: Floor, feet: [Foot], levels: [Int], filling: Filling) -> List<Load> {
+  require feet.all(foot => foot.rack < levels.size)
+  claim never panics
   claim are_loaded(result, feet, levels, filling, floor.job.factors.rack)
 
   feet.map(foot => foot_load(floor, foot, filling.levels_on(foot.rack, levels)))

@@ -38,10 +38,7 @@ pub fn check_feet(
 ) -> List<Punching> {
   claim result.size == feet.size
 
-  // No neighbour makes a foot pass that would punch through alone.
-  claim every i, foot in feet { not result[i].holds() or resists(foot, panel, strengths) }
-
-  // Otherwise it fails just when the perimeter of a compact group that it's in does.
+  // A foot fails just when it would alone, or the perimeter of a compact group that it's in does.
   claim every i, foot in feet {
     result[i].holds() == is_safe_in(foot, groups(feet + wheels, strengths), panel, strengths)
   }

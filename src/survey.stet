@@ -13,7 +13,9 @@ import ./demands {
 import ./envelope { Envelope }
 import ./fillings { Filling, distinct_fillings, in_every_filling }
 import ./floor { Case }
-import ./loads { FootLoads, RackedPanel, contacts, forklift_loads, rack_loads, wheels_on }
+import ./loads {
+  FootLoads, RackedPanel, contacts, forklift_loads, have_same_feet, rack_loads, wheels_on,
+}
 import ./punching { Punching, check_feet }
 
 // Cases are solved this many at a time, so that only so many stress fields are in memory.
@@ -69,10 +71,8 @@ pub fn Survey.new(racked: RackedPanel, cases: [Case]) -> Survey {
   fillings = distinct_fillings(racked.panel.racks(), racked.levels)
   survey = Survey.in_fillings(racked, fillings, cases)
   prove every case in cases { survey.has(racked, fillings[0], case) }
-  prove if survey.passes() {
-    every case in cases {
-      every filling in fillings { panel_carries(racked, filling, case) }
-    }
+  prove every case in cases { survey.answers_for(racked, case) } by {
+    stand_for_all(racked, fillings, survey, case)
   }
 
   survey

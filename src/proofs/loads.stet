@@ -1,5 +1,15 @@
-// Why the two panels of a seam agree on what crosses it, though each only knows the loads near it.
+// Why one filling can stand for another, and why the two panels of a seam agree on what crosses it,
+// though each only knows the loads near it.
 part of loads
+
+pub proof fn have_same_feet(racked: RackedPanel, first: Filling, second: Filling) {
+  require every rack in racked.panel.racks() { rack < racked.levels.size }
+  require first.loads_like(second, racked.panel.racks(), racked.levels)
+  claim identical(racked.feet(first), racked.feet(second))
+
+  prove every foot in racked.panel.feet { racked.panel.racks().has(foot.rack) }
+  prove every foot in racked.panel.passing_feet { racked.panel.racks().has(foot.rack) }
+}
 
 // The foot with the levels of its own rack, unless the filling empties that.
 fn load_in(floor: Floor, foot: Foot, levels: [Int], filling: Filling) -> Load {
