@@ -1,12 +1,16 @@
 import random
-import ./job { Aisle, Feet, Job, Joints, LiftLimit, Limits, Rack, Slab, Wheel, parse }
-import ./samples { small_job, with_axes_swapped }
+import ./floor { Case }
+import ./job { Aisle, Feet, Job, Joints, LiftLimit, Limits, Rack, Slab, parse }
+import ./samples { small_job, with_axes_swapped, without_wheel_loads }
 import ./search { first_suspects }
 
 // The plain way to check some levels: every position on every panel, one at a time. The plain
-// version in report.tests has its own list of fillings too.
+// version in report.tests has its own list of fillings too, and handles the jobs that this doesn't.
 fn plainly_carries(floor: Floor, levels: [Int]) -> Bool {
-  cases = List.filled_by(floor.positions.size, number => floor.Case.at(number)) + [floor.Case.away]
+  // This checks neither shear nor ground pressure, and takes the lift's limit to be 5 mm.
+  require floor.joints.is_empty(), floor.job.limits == Limits {}
+
+  cases = List.filled_by(floor.positions.size, number => Case.at(number)) + [Case.away]
   floor.panels.all(panel => cases.all(case => {
     survey = Survey(RackedPanel { floor, panel, levels }, [case])
     envelope = survey.envelope
@@ -73,11 +77,10 @@ test "punching limits a rack on tiny plates" {
 }
 
 test "a light rack around a heavy one doesn't win it more levels" {
-  var job = small_job()
+  var job = without_wheel_loads(small_job())
   job.slab.size_mm = (4000, 4000)
   job.slab.flexural_mpa = 15.0
   job.joints = Joints {}
-  job.forklift = job.forklift.map(wheel => Wheel { ..wheel, load_kn: 0.0 })
   heavy = Feet {
     x_mm: [1800, 2200],
     y_mm: [500],
@@ -154,12 +157,11 @@ test "a rack on the corner of a small panel is limited by how far that rocks" {
 
 // The first panel is 800 mm wide, and so thick that it hardly bends. A foot runs right across it.
 fn footing_job(seed: u64) -> Job {
-  var rng = random.new(seed), job = parse(rocking)
+  var rng = random.new(seed), job = without_wheel_loads(parse(rocking))
   length = 800 + rng.below(800)
   job.slab = Slab { ..job.slab, size_mm: (5200, 800), thickness_mm: 500, flexural_mpa: 15.0 }
   job.joints.x_mm = [length]
   job.ground_mpa_per_m = 10.0 + 40.0 * rng.float()
-  job.forklift = job.forklift.map(wheel => Wheel { ..wheel, load_kn: 0.0 })
   job.racks[0].levels = 20
   job.racks[0].feet[0] = Feet {
     x_mm: [length / 7 + rng.below(length / 7)],

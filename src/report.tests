@@ -5,7 +5,7 @@ import ./bending { Bending, Imprint, Model }
 import ./geometry { Load, Mm, Rect, Span }
 import ./job { Aisle, Factors, Feet, Job, Joints, Limits, Rack, Slab, Transfer, Wheel }
 import ./mesh { Interval, Patch }
-import ./samples { small_job }
+import ./samples { small_job, without_wheel_loads }
 
 // Four unequal panels, with three racks that each stand on two of them.
 fn random_job(seed: u64) -> Job {
@@ -377,6 +377,11 @@ fn all_pass(floor: Floor, trials: [Trial]) -> Bool {
   )
 }
 
+fn report_of(job: Job) -> Text {
+  floor = Floor(job)
+  write(floor, Assessment(floor), 90)
+}
+
 // The cells that follow `label`, in the first row below the heading that starts with it.
 fn cells(report: Str, heading: Str, label: Str) -> List<Text> {
   section = report.cut_text(heading).1 else panic("the report has no {heading}")
@@ -515,15 +520,13 @@ fn expect_plain_report(floor: Floor) {
 }
 
 test "a foot that just punches through when empty fails the floor, and is the only one named" {
-  var job = small_job()
-  job.forklift = job.forklift.map(wheel => Wheel { ..wheel, load_kn: 0.0 })
+  var job = without_wheel_loads(small_job())
   job.joints.y_mm = [250]
 
   // The face takes 41.9 kN, and the factored load is 42 kN.
   job.racks[1].feet[0].plate_mm = (10, 10)
   job.racks[1].feet[0].empty_kn = 35.0
-  floor = Floor(job)
-  report = write(floor, Assessment(floor), 90)
+  report = report_of(job)
   expect cells(report, "PUNCHING", "Short (3400, 900) 2-2").join(" ")
     == "face 1 42.0 41.9 101% FAILS"
   expect report.ends_with("""
@@ -536,14 +539,12 @@ test "a foot that just punches through when empty fails the floor, and is the on
 }
 
 test "what one more level would do is given with the forklift at its worst" {
-  floor = Floor(small_job())
-  expect cells(write(floor, Assessment(floor), 90), "ALLOWABLE", "Long").join(" ")
+  expect cells(report_of(small_job()), "ALLOWABLE", "Long").join(" ")
     == "8 4 panel 1-1, bottom-face bending 117% at (1000, 365), forklift at (1150, 1500) facing -x"
 }
 
 test "a pressure that just reaches its limit passes, and a whole number isn't rounded up" {
-  var job = small_job()
-  job.forklift = job.forklift.map(wheel => Wheel { ..wheel, load_kn: 0.0 })
+  var job = without_wheel_loads(small_job())
   job.joints.y_mm = [each(800, 1000, 1250)]
   job.factors.rack = 1.0
   job.limits.ground_kpa = 36
@@ -559,17 +560,15 @@ test "a pressure that just reaches its limit passes, and a whole number isn't ro
   }
 
   job.racks = [Rack { name: "A", levels: 5, feet: [plate] }]
-  floor = Floor(job)
-  expect cells(write(floor, Assessment(floor), 90), "ALLOWABLE", "A").join(" ")
+  expect cells(report_of(job), "ALLOWABLE", "A").join(" ")
     == "5 3 panel 1-1, ground pressure 46 kPa, forklift away"
 }
 
 // The racks are mirror images of each other, on either side of the aisle. The wheels have no load,
 // since one on a line of the mesh gets a window that's off centre.
 fn mirrored_job(x: Int, first_y: Int) -> Job {
-  var job = small_job()
+  var job = without_wheel_loads(small_job())
   job.aisles[0].y_mm = (1150, 1350)
-  job.forklift = job.forklift.map(wheel => Wheel { ..wheel, load_kn: 0.0 })
   job.racks = [("First", first_y), ("Second", 2500 - first_y)].map(((name, y)) => {
     feet = Feet { x_mm: [x], y_mm: [y], plate_mm: (150, 150), empty_kn: 1.0, level_kn: 20.0 }
     Rack { name, levels: 2, feet: [feet] }
@@ -579,15 +578,14 @@ fn mirrored_job(x: Int, first_y: Int) -> Job {
 }
 
 test "of two fillings that are mirror images, the one with the first rack empty is named" {
-  floor = Floor(mirrored_job(each(190, 200, 210), each(400, 2100)))
-  report = write(floor, Assessment(floor), 90)
-  expect named_filling(floor.job, cells(report, "PANELS", "1-1")) == "First empty"
-  expect named_filling(floor.job, cells(report, "WORST", "Main")) == "First empty"
+  job = mirrored_job(each(190, 200, 210), each(400, 2100))
+  report = report_of(job)
+  expect named_filling(job, cells(report, "PANELS", "1-1")) == "First empty"
+  expect named_filling(job, cells(report, "WORST", "Main")) == "First empty"
 }
 
 test "a tie between panels goes to the earlier filling, and not to the earlier panel" {
-  var job = small_job()
-  job.forklift = job.forklift.map(wheel => Wheel { ..wheel, load_kn: 0.0 })
+  var job = without_wheel_loads(small_job())
   job.slab = Slab { ..job.slab, size_mm: (4000, 300), flexural_mpa: 15.0 }
   job.joints.x_mm = [300, 3700]
   job.aisles[0].y_mm = (50, 250)
@@ -602,8 +600,7 @@ test "a tie between panels goes to the earlier filling, and not to the earlier p
     Rack { name: "Ballast", levels: 1, feet: [ballast] },
     Rack { name: "Tipper", levels: 1, feet: [tipper] },
   ]
-  floor = Floor(job)
-  expect cells(write(floor, Assessment(floor), 90), "ALLOWABLE", "Tipper").join(" ")
+  expect cells(report_of(job), "ALLOWABLE", "Tipper").join(" ")
     == if tipper.x_mm.size == 1 {
       "1 0 panel 1-1, tipping, forklift away, Ballast empty"
     } else {
@@ -613,18 +610,12 @@ test "a tie between panels goes to the earlier filling, and not to the earlier p
 
 // One foot stands against the joint, and each level on it adds 3 kN/m. The wheels have no load.
 fn sheared_job(x: Int, capacity: Int) -> Job {
-  var job = small_job()
+  var job = without_wheel_loads(small_job())
   job.slab.flexural_mpa = 15.0
-  job.forklift = job.forklift.map(wheel => Wheel { ..wheel, load_kn: 0.0 })
   job.joints.transfer = [Transfer { x_mm: [2000], percent: 25, capacity_kn_per_m: capacity }]
   feet = Feet { x_mm: [x], y_mm: [800], plate_mm: (100, 100), empty_kn: 0.0, level_kn: 6.0 }
   job.racks = [Rack { name: "A", levels: 9, feet: [feet] }]
   job
-}
-
-fn report_of(job: Job) -> Text {
-  floor = Floor(job)
-  write(floor, Assessment(floor), 90)
 }
 
 test "a joint may reach its capacity, and the first of its panels is named when it fails" {

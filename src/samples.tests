@@ -21,6 +21,12 @@ pub const small_text: Str = embed "../test/small.json"
 
 pub fn small_job() -> Job { parse(small_text) }
 
+// The forklift still stops at the same places.
+pub fn without_wheel_loads(take job: Job) -> Job {
+  for edit wheel in job.forklift { wheel.load_kn = 0.0 }
+  job
+}
+
 // This leaves the forklift as it is, and frees every joint.
 pub fn with_axes_swapped(take job: Job) -> Job {
   job.slab.size_mm = (job.slab.size_mm.1, job.slab.size_mm.0)
