@@ -5,7 +5,7 @@ import ./samples { small_job, with_axes_swapped, without_wheel_loads }
 import ./search { first_suspects }
 
 // The plain way to check some levels: every position on every panel, one at a time. The plain
-// version in report.tests has its own list of fillings too, and handles the jobs that this doesn't.
+// version in plain.tests has its own list of fillings too, and handles the jobs that this doesn't.
 fn plainly_carries(floor: Floor, levels: [Int]) -> Bool {
   // This checks neither shear nor ground pressure, and takes the lift's limit to be 5 mm.
   require floor.joints.is_empty(), floor.job.limits == Limits {}

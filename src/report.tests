@@ -1,523 +1,7 @@
-// Compares what's printed for random floors with a plain version, which works from the job's own
-// numbers. It shares only the plate solver, the strengths, one case's punching and the positions.
-import random
-import ./bending { Bending, Imprint, Model }
-import ./geometry { Load, Mm, Rect, Span }
-import ./job { Aisle, Factors, Feet, Job, Joints, Limits, Rack, Slab, Transfer, Wheel }
-import ./mesh { Interval, Patch }
+// Single examples of what's printed. Random floors are in comparison.tests.
+import ./job { Feet, Job, Rack, Slab, Transfer }
+import ./report_reader { cells, named_filling, report_of }
 import ./samples { small_job, without_wheel_loads }
-
-// Four unequal panels, with three racks that each stand on two of them.
-fn random_job(seed: u64) -> Job {
-  var rng = random.new(seed)
-  var racks = List<Rack>()
-  for number, y in [150, 500, 2250] {
-    feet = Feet {
-      x_mm: [100 + rng.below(700), 1800 + rng.below(700)],
-      y_mm: [y],
-      plate_mm: (15 + rng.below(150), 15 + rng.below(150)),
-      empty_kn: 2.0 * rng.float(),
-      level_kn: 25.0 * rng.float(),
-    }
-
-    racks.push(Rack { name: "R{number}", levels: 1 + rng.below(6), feet: [feet] })
-  }
-
-  Job {
-    slab: Slab {
-      size_mm: (2600, 2400),
-      thickness_mm: 250,
-      concrete_mpa: 32.0,
-      flexural_mpa: 1.0 + 2.0 * rng.float(),
-    },
-    joints: Joints { x_mm: [1100 + rng.below(400)], y_mm: [1150 + rng.below(100)] },
-    ground_mpa_per_m: 20.0 + 100.0 * rng.float(),
-    racks,
-    forklift: [
-      Wheel { ahead_mm: 0, left_mm: 0, contact_mm: (120, 200), load_kn: 25.0 * rng.float() },
-      Wheel { ahead_mm: -600, left_mm: 50, contact_mm: (100, 100), load_kn: 5.0 * rng.float() },
-    ],
-    aisles: [
-      Aisle { name: "OnJoint", x_mm: (300, 2300), y_mm: (1100, 1300), step_mm: 600 },
-      Aisle { name: "Beside", x_mm: (100, 1000), y_mm: (700, 900), step_mm: 600 },
-    ],
-    factors: Factors { rack: 1.0 + rng.float(), forklift: 1.0 + rng.float() },
-    limits: Limits {
-      lift_mm: 1 + rng.below(25),
-      ground_kpa: if rng.below(2) == 0 { none } else { 200 + rng.below(1000) },
-    },
-  }
-}
-
-// Three or four racks on the first panel, where every kind of filling differs from the others.
-fn crowded_job(seed: u64) -> Job {
-  var rng = random.new(seed), job = random_job(seed)
-  places = [(100, 150), (600, 150), (100, 500), (600, 500)]
-  job.racks = List.filled_by(3 + rng.below(2), number => {
-    (x, y) = places[number]
-    feet = Feet {
-      x_mm: [x + rng.below(400)],
-      y_mm: [y],
-      plate_mm: (100, 100),
-      empty_kn: 2.0 * rng.float(),
-      level_kn: 15.0 * rng.float(),
-    }
-
-    Rack { name: "R{number}", levels: 1 + rng.below(3), feet: [feet] }
-  })
-
-  job.forklift.truncate(1)
-  job.aisles = [Aisle { name: "Short", x_mm: (800, 1020), y_mm: (800, 1000), step_mm: 200 }]
-  job
-}
-
-// One joint or both pass load, each at its own rate and perhaps with a capacity.
-fn with_transfer(take job: Job, seed: u64) -> Job {
-  var rng = random.new(~seed)
-  across_x = Transfer { x_mm: [job.joints.x_mm[0]], percent: 1 + rng.below(25) }
-  across_y = Transfer { y_mm: [job.joints.y_mm[0]], percent: 1 + rng.below(25) }
-  job.joints.transfer = match rng.below(4) {
-    0 => [across_x]
-    1 => [across_y]
-    else => [across_y, across_x]
-  }
-
-  for edit transfer in job.joints.transfer {
-    if rng.below(4) > 0 { transfer.capacity_kn_per_m = 1 + rng.below(transfer.percent) }
-  }
-
-  job
-}
-
-// About half of the racks are in use, perhaps with more than the floor carries.
-fn with_existing(take job: Job, seed: u64) -> Job {
-  var rng = random.new(seed +% 1)
-  for edit rack in job.racks {
-    if rng.below(2) == 0 { rack.existing_levels = 1 + rng.below(rack.levels) }
-  }
-
-  job
-}
-
-// One panel in one case. `aisle` is none if the forklift is away. `filling` is blank if all the
-// racks are loaded.
-data Trial {
-  panel: Text,
-  aisle: Size?,
-  filling: Text,
-  stress: F64,
-  ground: List<Use>,
-  shears: List<Sheared>,
-  punchings: List<(Text, Punching)>,
-}
-
-// A share of a limit, and the number that the report would give for it.
-data Use { share: F64, printed: Text }
-
-// The greatest shear along one joint, in kN/m.
-data Sheared { joint: Transfer, shear: F64 }
-
-data Strip { joint: Transfer, load: Load }
-
-// The forklift's wheels and strips on one panel, and the imprints of both.
-data Stop { aisle: Size?, wheels: List<Load>, strips: List<Strip>, imprints: List<Imprint> }
-
-// Each filling's name and levels, in the order in which they win a tie.
-fn plain_fillings(job: Job, levels: [Int]) -> List<(Text, List<Int>)> {
-  zeros = List.filled(levels.size, 0)
-  var all: List<(Text, List<Int>)> = [("", copy levels), ("all empty", zeros)]
-  for number, rack in job.racks {
-    var emptied = copy levels
-    emptied[number] = 0
-    all.push(("{rack.name} empty", emptied))
-  }
-
-  for number, rack in job.racks {
-    var alone = copy zeros
-    alone[number] = levels[number]
-    all.push(("only {rack.name} loaded", alone))
-  }
-
-  // No job here has more than four racks. On a panel with fewer, a pair repeats an earlier filling.
-  for first, rack in job.racks {
-    for second in first + 1..job.racks.size {
-      var pair = copy zeros
-      for number in [first, second] { pair[number] = levels[number] }
-      all.push(("only {rack.name} and {job.racks[second].name} loaded", pair))
-    }
-  }
-
-  all
-}
-
-fn plain_area(job: Job, column: Int, row: Int) -> Rect {
-  xs = [0, Mm(job.joints.x_mm[0]), Mm(job.slab.size_mm.0)]
-  ys = [0, Mm(job.joints.y_mm[0]), Mm(job.slab.size_mm.1)]
-  Rect {
-    x: Span { low: xs[column], high: xs[column + 1] },
-    y: Span { low: ys[row], high: ys[row + 1] },
-  }
-}
-
-// The strips on a panel. `loads_on` gives the feet or the wheels that are on any panel.
-fn plain_strips(
-  floor: Floor,
-  column: Int,
-  row: Int,
-  loads_on: fn(Rect) -> List<Load>,
-) -> List<Strip> {
-  own = plain_area(floor.job, column, row)
-  var strips = List<Strip>()
-  for joint in floor.job.joints.transfer {
-    other = if is_at_x(joint) {
-      plain_area(floor.job, 1 - column, row)
-    } else {
-      plain_area(floor.job, column, 1 - row)
-    }
-
-    at = Mm((joint.x_mm + joint.y_mm)[0])
-    for (panel, sign) in [(own, -1.0), (other, 1.0)] {
-      for load in loads_on(panel) {
-        turned = Load { ..load, area: facing(joint, load.area) }
-        strip = plain_strip(floor, turned, at, facing(joint, own), sign * F64(joint.percent))
-          else continue
-        strips.push(Strip { joint, load: Load { ..strip, area: facing(joint, strip.area) } })
-      }
-    }
-  }
-
-  strips
-}
-
-// Here each entry names one joint.
-fn is_at_x(joint: Transfer) -> Bool { joint.y_mm.is_empty() }
-
-// Swaps x and y for a joint at a y, so that every joint runs along y.
-fn facing(joint: Transfer, area: Rect) -> Rect {
-  if is_at_x(joint) { area } else { Rect { x: area.y, y: area.x } }
-}
-
-fn plain_strip(floor: Floor, load: Load, joint_x: Mm, panel: Rect, percent: F64) -> Load? {
-  gap = min((load.area.x.low - joint_x).abs(), (load.area.x.high - joint_x).abs())
-  radius = floor.properties.stiffness_radius()
-  if F64(gap) >= radius { return none }
-  thickness = floor.job.slab.thickness_mm
-  x = Span.around(joint_x.to_int(:half_even), thickness)
-  y = Span {
-    low: load.area.y.low - gap - Mm(thickness),
-    high: load.area.y.high + gap + Mm(thickness),
-  }
-
-  area = clipped(Load { ..load, area: Rect { x, y } }, panel, 1.0)?.area
-    else panic("it's beside the joint")
-  Load { area, force: load.force * percent / 100.0 * (radius - F64(gap)) / radius }
-}
-
-// Looks halfway between each two neighbouring ends of strips.
-fn plain_shear(joint: Transfer, strips: [Strip]) -> Sheared {
-  lines = strips
-    .filter(strip => strip.joint == joint)
-    .map(strip => (facing(joint, strip.load.area).y, strip.load.force))
-  ends = Set.of(lines.flat_map(((span, _)) => [span.low, span.high])).keys().sorted()
-  var shear = 0.0
-  for i in 1..ends.size {
-    middle = F64(ends[i - 1] + ends[i]) / 2.0
-    var net = 0.0
-    for (span, force) in lines {
-      if F64(span.low) < middle < F64(span.high) { net += force / F64(span.length()) }
-    }
-
-    shear = max(shear, net.abs())
-  }
-
-  Sheared { joint, shear: (shear * 1e6).round() / 1e6 }
-}
-
-fn try_everything(floor: Floor, levels: [Int]) -> List<Trial> {
-  filled = plain_fillings(floor.job, levels)
-  var trials = List<Trial>()
-  for (column, row) in [(0, 0), (0, 1), (1, 0), (1, 1)] {
-    area = plain_area(floor.job, column, row)
-    model = Model(F64(area.x.length()), F64(area.y.length()), floor.properties)
-    cases = plain_cases(floor, model, column, row)
-    var tried = List<List<Load>>()
-    for (filling, its_levels) in filled {
-      panel = "{column + 1}-{row + 1}"
-      (feet, labels) = labelled_feet(floor, its_levels, panel, area)
-      strips = plain_strips(floor, column, row, on => labelled_feet(floor, its_levels, "", on).0)
-      loads = feet + strips.map(strip => strip.load)
-      if tried.has(loads) { continue }
-      trials.append(try_panel(floor, model, area, panel, filling, feet, strips, labels, cases))
-      tried.push(loads)
-    }
-  }
-
-  filled.flat_map(((filling, _)) => trials.filter(trial => trial.filling == filling))
-}
-
-// The forklift away, and then each position that loads the panel.
-fn plain_cases(floor: Floor, model: Model, column: Int, row: Int) -> List<Stop> {
-  area = plain_area(floor.job, column, row)
-  var cases: List<Stop> = [Stop { aisle: none, wheels: [], strips: [], imprints: [] }]
-  for position in floor.positions {
-    wheels = plain_wheels(floor, position.wheels, area)
-    strips = plain_strips(floor, column, row, on => plain_wheels(floor, position.wheels, on))
-    loads = wheels + strips.map(strip => strip.load)
-    if loads.is_empty() { continue }
-    cases.push(Stop {
-      aisle: position.aisle,
-      wheels,
-      strips,
-      imprints: model.imprints(patches(area, loads)),
-    })
-  }
-
-  cases
-}
-
-fn plain_wheels(floor: Floor, wheels: [Load], panel: Rect) -> List<Load> {
-  wheels.filter_map(wheel => clipped(wheel, panel, floor.job.factors.forklift))
-}
-
-fn labelled_feet(floor: Floor, levels: [Int], panel: Str, area: Rect) -> (List<Load>, List<Text>) {
-  var feet = List<Load>(), labels = List<Text>()
-  for number, rack in floor.job.racks {
-    alike = rack.feet[0]
-    force = (alike.empty_kn + alike.level_kn * F64(levels[number])) * floor.job.factors.rack * 1e3
-    for plate in alike.plates().filter(plate => area.holds(plate)) {
-      feet.push(Load { area: plate, force })
-      labels.push("{rack.name} {plate.middle_text()} {panel}")
-    }
-  }
-
-  (feet, labels)
-}
-
-fn try_panel(
-  floor: Floor,
-  model: Model,
-  area: Rect,
-  panel: Str,
-  filling: Str,
-  feet: [Load],
-  strips: [Strip],
-  labels: [Text],
-  cases: [Stop],
-) -> List<Trial> {
-  racks = model.loaded(model.unloaded(), patches(area, feet + strips.map(strip => strip.load)))
-  cases.map(case => {
-    aisle = case.aisle
-    checks = punching.check_feet(feet, case.wheels, area, floor.strengths)
-    punchings = List.filled_by(feet.size, foot => (copy labels[foot], checks[foot]))
-    shears = floor.job.joints.transfer.map(joint => plain_shear(joint, strips + case.strips))
-    bent = model.solve(model.imprinted(racks, case.imprints)) else return Trial {
-      panel,
-      aisle,
-      filling,
-      stress: F64.infinity(),
-      ground: [],
-      shears,
-      punchings,
-    }
-
-    Trial {
-      panel,
-      aisle,
-      filling,
-      stress: bent.peak.stress,
-      ground: ground_uses(floor.job.limits, bent),
-      shears,
-      punchings,
-    }
-  })
-}
-
-fn clipped(wheel: Load, panel: Rect, factor: F64) -> Load? {
-  (x, y) = (wheel.area.x, wheel.area.y)
-  (west, east) = (max(x.low, panel.x.low), min(x.high, panel.x.high))
-  (south, north) = (max(y.low, panel.y.low), min(y.high, panel.y.high))
-  if west >= east or south >= north { return none }
-  share = F64(east - west) / F64(x.length()) * F64(north - south) / F64(y.length())
-  area = Rect { x: Span { low: west, high: east }, y: Span { low: south, high: north } }
-  Load { area, force: factor * share * wheel.force }
-}
-
-fn patches(panel: Rect, loads: [Load]) -> List<Patch> {
-  loads.map(load => {
-    area = load.area.moved(-panel.x.low, -panel.y.low)
-    x = Interval { low: F64(area.x.low), high: F64(area.x.high) }
-    y = Interval { low: F64(area.y.low), high: F64(area.y.high) }
-    Patch { x, y, force: load.force }
-  })
-}
-
-fn ground_uses(limits: Limits, bent: Bending) -> List<Use> {
-  var all: List<Use> = [
-    Use { share: bent.lift / F64(limits.lift_mm), printed: "{bent.lift.ceil()}" },
-  ]
-  if limits.ground_kpa is some(limit) {
-    all.push(Use { share: bent.ground_kpa() / F64(limit), printed: "{bent.ground_kpa().ceil()}" })
-  }
-
-  all
-}
-
-fn Trial.shear_uses(self) -> List<Use> {
-  @shears.filter_map(sheared => Use {
-    share: sheared.shear / F64(try sheared.joint.capacity_kn_per_m),
-    printed: "{sheared.shear.ceil()}",
-  })
-}
-
-fn all_pass(floor: Floor, trials: [Trial]) -> Bool {
-  trials.all(
-    trial => trial.stress <= floor.strengths.flexural
-      and (trial.ground + trial.shear_uses()).all(used => used.share <= 1.0)
-      and trial.punchings.all(((_, check)) => check.force <= check.capacity)
-  )
-}
-
-fn report_of(job: Job) -> Text {
-  floor = Floor(job)
-  write(floor, Assessment(floor), 90)
-}
-
-// The cells that follow `label`, in the first row below the heading that starts with it.
-fn cells(report: Str, heading: Str, label: Str) -> List<Text> {
-  section = report.cut_text(heading).1 else panic("the report has no {heading}")
-  for line in section.lines() {
-    row = line.words().list().join(" ")
-    if row.strip_prefix("{label} ") is some(rest) { return rest.words().map(word => Text(word)) }
-  }
-
-  panic("the report has no row for {label}")
-}
-
-// The filling that a row names, if any.
-fn named_filling(job: Job, row: [Text]) -> Text {
-  names = plain_fillings(job, job.racks.map(_ => 0)).map(((name, _)) => name)
-  names[1..].first_where(name => row.join(" ").contains(", {name}")) else ""
-}
-
-fn expect_worst_stress(job: Job, row: [Text], trials: [Trial]) {
-  worst = trials.max_by(trial => trial.stress) else panic("there's a trial")
-  expect row[0] == if worst.stress == F64.infinity() { "-" } else { worst.stress.to_fixed(2) }
-  expect named_filling(job, row) == worst.filling
-}
-
-fn expect_greatest_shear(report: Str, joint: Transfer, shears: [F64]) {
-  name = if is_at_x(joint) { "x = {joint.x_mm[0]}" } else { "y = {joint.y_mm[0]}" }
-  shear = shears.max() else panic("there's a trial")
-  used = joint.capacity_kn_per_m.map(capacity => "{capacity} {percent(shear / F64(capacity))}")
-  expect cells(report, "JOINTS", name).join(" ")
-    == "{joint.percent}% {shear.to_fixed(1)} {used else "- -"}"
-}
-
-fn Trial.worst_use(self, floor: Floor) -> Use {
-  shares = @punchings.map(((_, check)) => check.force / check.capacity)
-    + [@stress / floor.strengths.flexural]
-  all = shares.map(share => Use { share, printed: percent(share) }) + @ground + @shear_uses()
-  all.max_by(used => used.share) else panic("there's a stress")
-}
-
-fn expect_worst_use(floor: Floor, row: [Text], trials: [Trial]) {
-  worst = trials.max_by(trial => trial.worst_use(floor).share) else panic("there's a trial")
-  used = worst.worst_use(floor)
-  expect row.has(if used.share == F64.infinity() { "tipping," } else { used.printed })
-  expect named_filling(floor.job, row) == worst.filling
-}
-
-test "the printed levels, stresses and punching checks are the plain version's" (seed: u64) {
-  set_time_limit(120s)
-  expect_plain_report(Floor(random_job(seed)))
-}
-
-test "the report is the plain version's with three or four racks on a panel too" (seed: u64) {
-  set_time_limit(120s)
-  expect_plain_report(Floor(crowded_job(seed)))
-}
-
-test "the report is the plain version's when joints pass load" (seed: u64) {
-  set_time_limit(120s)
-  expect_plain_report(Floor(with_transfer(random_job(seed), seed)))
-}
-
-test "racks that pass load to a panel count in its fillings as in the plain version's" (seed: u64) {
-  set_time_limit(120s)
-  expect_plain_report(Floor(with_transfer(crowded_job(seed), seed)))
-}
-
-test "the report is the plain version's when racks have existing levels" (
-  seed: u64,
-  is_crowded: Bool,
-) {
-  set_time_limit(120s)
-  job = if is_crowded { crowded_job(seed) } else { with_transfer(random_job(seed), seed) }
-  expect_plain_report(Floor(with_existing(job, seed)))
-}
-
-// Reads a rack's allowable levels, and checks the cells before them.
-fn printed_levels(job: Job, report: Str, rack: Rack) -> Int {
-  var row = cells(report, "ALLOWABLE", rack.name)
-  if job.racks.any(other => other.existing_levels > 0) {
-    expect row.remove(0) == "{rack.existing_levels}"
-  }
-
-  expect row[0] == "{rack.levels}"
-  allowable = row[1].to_int() else panic("levels are whole numbers")
-  expect rack.existing_levels <= allowable <= rack.levels
-  allowable
-}
-
-fn expect_plain_report(floor: Floor) {
-  report = write(floor, Assessment(floor), 90)
-  has_levels = not report.contains("\nFAIL: ")
-  empty = floor.job.racks.map(_ => 0)
-  existing = floor.job.racks.map(rack => Int(rack.existing_levels))
-  levels = if has_levels {
-    expect existing == empty or all_pass(floor, try_everything(floor, existing))
-    floor.job.racks.map(rack => printed_levels(floor.job, report, rack))
-  } else if report.ends_with("even with the racks empty.\n") {
-    empty
-  } else {
-    expect all_pass(floor, try_everything(floor, empty))
-    existing
-  }
-
-  trials = try_everything(floor, levels)
-  expect all_pass(floor, trials) == has_levels
-  expect report.lines().any(line => line.starts_with("|") and line.has('#'))
-    == trials.any(trial => trial.stress > floor.strengths.flexural)
-  for number, rack in floor.job.racks {
-    if not has_levels or levels[number] == rack.levels { continue }
-    var raised = copy levels
-    raised[number] += 1
-    overloaded = try_everything(floor, raised)
-    expect not all_pass(floor, overloaded)
-    expect_worst_use(floor, cells(report, "ALLOWABLE", rack.name), overloaded)
-  }
-
-  for panel, on_panel in trials.group_by(trial => trial.panel) {
-    expect_worst_stress(floor.job, cells(report, "PANELS", panel), on_panel)
-  }
-
-  expect report.contains("\nJOINTS ") == not floor.job.joints.transfer.is_empty()
-  for number, joint in floor.job.joints.transfer {
-    expect_greatest_shear(report, joint, trials.map(trial => trial.shears[number].shear))
-  }
-
-  for number, aisle in floor.job.aisles {
-    in_aisle = trials.filter(trial => trial.aisle == number)
-    expect_worst_stress(floor.job, cells(report, "WORST", aisle.name)[5..], in_aisle)
-  }
-
-  for foot, checks in trials.flat_map(trial => trial.punchings).group_by(((label, _)) => label) {
-    worst =
-      checks.map(((_, check)) => check.force / check.capacity).max() else panic("it's checked")
-    expect cells(report, "PUNCHING", foot)[4..]
-      == [percent(worst), if worst > 1.0 { "FAILS" } else { "ok" }]
-  }
-}
 
 test "a foot that just punches through when empty fails the floor, and is the only one named" {
   var job = without_wheel_loads(small_job())
