@@ -8,7 +8,7 @@ import ./mesh { Interval, Patch }
 import ./punching { Punching, check_feet }
 
 // One panel in one case. `aisle` is none if the forklift is away. `filling` is blank if all the
-// racks are loaded.
+// racks are loaded. A panel that tips has an infinite stress, and nothing for `ground`.
 pub data Trial {
   panel: Text,
   aisle: Size?,
@@ -26,6 +26,13 @@ pub data Use { share: F64, printed: Text }
 pub data Sheared { joint: Transfer, shear: F64 }
 
 data Strip { joint: Transfer, load: Load }
+
+data Foot { rack: Text, load: Load }
+
+data Panel { name: Text, column: Int, row: Int, area: Rect, model: Model }
+
+// The racks' feet and strips on one panel, in the named filling.
+data Stock { filling: Text, feet: List<Foot>, strips: List<Strip> }
 
 // The forklift's wheels and strips on one panel, and the imprints of both.
 data Stop { aisle: Size?, wheels: List<Load>, strips: List<Strip>, imprints: List<Imprint> }
@@ -67,14 +74,15 @@ fn plain_area(job: Job, column: Int, row: Int) -> Rect {
   }
 }
 
+fn Panel.new(floor: Floor, column: Int, row: Int) -> Panel {
+  area = plain_area(floor.job, column, row)
+  model = Model(F64(area.x.length()), F64(area.y.length()), floor.properties)
+  Panel { name: "{column + 1}-{row + 1}", column, row, area, model }
+}
+
 // The strips on a panel. `loads_on` gives the feet or the wheels that are on any panel.
-fn plain_strips(
-  floor: Floor,
-  column: Int,
-  row: Int,
-  loads_on: fn(Rect) -> List<Load>,
-) -> List<Strip> {
-  own = plain_area(floor.job, column, row)
+fn plain_strips(floor: Floor, panel: Panel, loads_on: fn(Rect) -> List<Load>) -> List<Strip> {
+  (column, row, own) = (panel.column, panel.row, panel.area)
   var strips = List<Strip>()
   for joint in floor.job.joints.transfer {
     other = if is_at_x(joint) {
@@ -84,8 +92,8 @@ fn plain_strips(
     }
 
     at = Mm((joint.x_mm + joint.y_mm)[0])
-    for (panel, sign) in [(own, -1.0), (other, 1.0)] {
-      for load in loads_on(panel) {
+    for (area, sign) in [(own, -1.0), (other, 1.0)] {
+      for load in loads_on(area) {
         turned = Load { ..load, area: facing(joint, load.area) }
         strip = plain_strip(floor, turned, at, facing(joint, own), sign * F64(joint.percent))
           else continue
@@ -145,18 +153,14 @@ pub fn try_everything(floor: Floor, levels: [Int]) -> List<Trial> {
   filled = plain_fillings(floor.job, levels)
   var trials = List<Trial>()
   for (column, row) in [(0, 0), (0, 1), (1, 0), (1, 1)] {
-    area = plain_area(floor.job, column, row)
-    model = Model(F64(area.x.length()), F64(area.y.length()), floor.properties)
-    cases = plain_cases(floor, model, column, row)
+    panel = Panel(floor, column, row)
+    stops = plain_stops(floor, panel)
     var tried = List<List<Load>>()
     for (filling, its_levels) in filled {
-      panel = "{column + 1}-{row + 1}"
-      (feet, labels) = labelled_feet(floor, its_levels, panel, area)
-      strips = plain_strips(floor, column, row, on => labelled_feet(floor, its_levels, "", on).0)
-      loads = feet + strips.map(strip => strip.load)
-      if tried.has(loads) { continue }
-      trials.append(try_panel(floor, model, area, panel, filling, feet, strips, labels, cases))
-      tried.push(loads)
+      stock = Stock(floor, panel, filling, its_levels)
+      if tried.has(stock.loads()) { continue }
+      trials.append(try_panel(floor, panel, stock, stops))
+      tried.push(stock.loads())
     }
   }
 
@@ -164,78 +168,69 @@ pub fn try_everything(floor: Floor, levels: [Int]) -> List<Trial> {
 }
 
 // The forklift away, and then each position that loads the panel.
-fn plain_cases(floor: Floor, model: Model, column: Int, row: Int) -> List<Stop> {
-  area = plain_area(floor.job, column, row)
-  var cases: List<Stop> = [Stop { aisle: none, wheels: [], strips: [], imprints: [] }]
+fn plain_stops(floor: Floor, panel: Panel) -> List<Stop> {
+  var stops: List<Stop> = [Stop { aisle: none, wheels: [], strips: [], imprints: [] }]
   for position in floor.positions {
-    wheels = plain_wheels(floor, position.wheels, area)
-    strips = plain_strips(floor, column, row, on => plain_wheels(floor, position.wheels, on))
+    wheels = plain_wheels(floor, position.wheels, panel.area)
+    strips = plain_strips(floor, panel, on => plain_wheels(floor, position.wheels, on))
     loads = wheels + strips.map(strip => strip.load)
     if loads.is_empty() { continue }
-    cases.push(Stop {
+    stops.push(Stop {
       aisle: position.aisle,
       wheels,
       strips,
-      imprints: model.imprints(patches(area, loads)),
+      imprints: panel.model.imprints(patches(panel.area, loads)),
     })
   }
 
-  cases
+  stops
 }
 
 fn plain_wheels(floor: Floor, wheels: [Load], panel: Rect) -> List<Load> {
   wheels.filter_map(wheel => clipped(wheel, panel, floor.job.factors.forklift))
 }
 
-fn labelled_feet(floor: Floor, levels: [Int], panel: Str, area: Rect) -> (List<Load>, List<Text>) {
-  var feet = List<Load>(), labels = List<Text>()
-  for number, rack in floor.job.racks {
+fn plain_feet(job: Job, levels: [Int], area: Rect) -> List<Foot> {
+  var feet = List<Foot>()
+  for number, rack in job.racks {
     alike = rack.feet[0]
-    force = (alike.empty_kn + alike.level_kn * F64(levels[number])) * floor.job.factors.rack * 1e3
+    force = (alike.empty_kn + alike.level_kn * F64(levels[number])) * job.factors.rack * 1e3
     for plate in alike.plates().filter(plate => area.holds(plate)) {
-      feet.push(Load { area: plate, force })
-      labels.push("{rack.name} {plate.middle_text()} {panel}")
+      feet.push(Foot { rack: rack.name, load: Load { area: plate, force } })
     }
   }
 
-  (feet, labels)
+  feet
 }
 
-fn try_panel(
-  floor: Floor,
-  model: Model,
-  area: Rect,
-  panel: Str,
-  filling: Str,
-  feet: [Load],
-  strips: [Strip],
-  labels: [Text],
-  cases: [Stop],
-) -> List<Trial> {
-  racks = model.loaded(model.unloaded(), patches(area, feet + strips.map(strip => strip.load)))
-  cases.map(case => {
-    aisle = case.aisle
-    checks = check_feet(feet, case.wheels, area, floor.strengths)
-    punchings = List.filled_by(feet.size, foot => (copy labels[foot], checks[foot]))
-    shears = floor.job.joints.transfer.map(joint => plain_shear(joint, strips + case.strips))
-    bent = model.solve(model.imprinted(racks, case.imprints)) else return Trial {
-      panel,
-      aisle,
-      filling,
-      stress: F64.infinity(),
-      ground: [],
-      shears,
-      punchings,
-    }
+fn Stock.new(floor: Floor, panel: Panel, filling: Str, levels: [Int]) -> Stock {
+  strips =
+    plain_strips(floor, panel, on => plain_feet(floor.job, levels, on).map(foot => foot.load))
+  Stock { filling, feet: plain_feet(floor.job, levels, panel.area), strips }
+}
 
+fn Stock.loads(self) -> List<Load> {
+  @feet.map(foot => foot.load) + @strips.map(strip => strip.load)
+}
+
+fn try_panel(floor: Floor, panel: Panel, stock: Stock, stops: [Stop]) -> List<Trial> {
+  model = panel.model
+  racks = model.loaded(model.unloaded(), patches(panel.area, stock.loads()))
+  feet = stock.feet.map(foot => foot.load)
+  labels = stock.feet.map(foot => "{foot.rack} {foot.load.area.middle_text()} {panel.name}")
+  stops.map(stop => {
+    checks = check_feet(feet, stop.wheels, panel.area, floor.strengths)
+    bent = model.solve(model.imprinted(racks, stop.imprints))
     Trial {
-      panel,
-      aisle,
-      filling,
-      stress: bent.peak.stress,
-      ground: ground_uses(floor.job.limits, bent),
-      shears,
-      punchings,
+      panel: panel.name,
+      aisle: stop.aisle,
+      filling: stock.filling,
+      stress: bent?.peak.stress else F64.infinity(),
+      ground: bent.map(settled => ground_uses(floor.job.limits, settled)) else [],
+      shears: floor.job.joints.transfer.map(
+        joint => plain_shear(joint, stock.strips + stop.strips)
+      ),
+      punchings: List.filled_by(feet.size, foot => (copy labels[foot], checks[foot])),
     }
   })
 }
