@@ -1,8 +1,16 @@
 # Warehouse Floor Slab Check
 
-`slabcheck` works out how many loaded levels each rack can have on a concrete floor. It solves each
-panel as a plate on springs that let go where it lifts, and tries a forklift along the aisles. It
-prints a stress map, the worst forklift positions, a punching check for each foot, and the levels.
+`slabcheck` tells an engineer how many loaded levels each rack can have on an existing concrete
+warehouse floor. You describe the slab, its joints, the ground, the racks and a forklift in a job
+file. It checks the floor with the forklift at many places along the aisles, and prints a stress map,
+the worst forklift positions, a punching check for each foot, and the allowable levels.
+
+Before you rely on a result, read
+[what can still overload a floor that passes](#what-can-still-overload-a-floor-that-passes).
+
+## Running it
+
+From this folder, build the program and run it on the example, which takes a few seconds:
 
     stet build -o tmp/slabcheck
     tmp/slabcheck examples/warehouse.json
@@ -18,49 +26,13 @@ The report ends like this:
 
     LIMITED: not every rack can have the levels that were asked for.
 
-The last column gives the worst check with one more level on that rack, in any filling and at any
-tested position.
+So rack A can have five of the six levels that were wanted. A sixth would bend panel 3-1 to 106% of
+its strength, with the forklift at the place shown and rack B empty. That last column always gives
+the worst check with one more level, of all that the program tries.
 
 With no file it reads standard input, and `--map-size 300` draws a larger map. It exits with 0 if
 every rack gets the levels that were asked for, 1 if not, 2 if the job is refused, and 3 if the
 report couldn't be written. A closed pipe ends it with 141.
-
-These times are on four cores, with most or all of the racks limited. The fillings add little to a
-panel with two racks, but each further rack brings two more of them. A panel with exactly four has
-six pairs as well, which add about half to its time.
-
-| Floor | Racks on a panel | Time | Against all loaded alone |
-|-|-:|-:|-:|
-| The example | 2 | 3 s | 1.25 times |
-| 120 m by 60 m, in 6 m panels | 2 | 45 s | 1.5 times |
-| One panel, 12 m square | 4 | 23 s | 4.5 times |
-| One panel, 18 m square | 6 | 2.5 min | 4 times |
-| One panel, 30 m square | 10 | 40 min | 7 times |
-
-The last takes five minutes if no rack is limited. Many feet that are out of line with each other,
-and close enough to punch through together, add time too: fifty on a panel take a few seconds.
-
-Joints that pass load add the times below, at 25 percent. The extra is small where only wheels and
-a few feet are near the named joints. A rack that runs along one adds two fillings to each panel
-across it, and both of these floors have racks back to back along every joint at a y.
-
-| Floor | No transfer | Joints at an x named | Every joint named |
-|-|-:|-:|-:|
-| The example | 3 s | 4.3 s | 9 s |
-| 120 m by 60 m, as in [slow/transfer.sh](slow/transfer.sh) | 2 min | 2 min | 10 min |
-
-An aisle that follows a named joint has stops across it too, so halving its `step_mm` can take up to
-four times as long. These times are from a slower machine, on which the example takes 6 s. The second
-floor is the example with its joint at a y replaced by a named one down the middle of each aisle.
-
-| Floor | `step_mm` | Time | Against no steps across |
-|-|-:|-:|-:|
-| One aisle of 4 m, as in [joint_along_aisle.json](test/reports/joint_along_aisle.json) | 500 | 0.5 s | 1.3 times |
-| | 100 | 3.5 s | 4 times |
-| | 50 | 13 s | 8 times |
-| Two aisles of 17 m | 500 | 30 s | 1.3 times |
-| | 100 | 3.5 min | 3 times |
-| | 50 | 13 min | 5 times |
 
 ## The job file
 
@@ -90,20 +62,10 @@ one corner of the slab, and loads are unfactored.
 | `limits.lift_mm` | Optional: how far a panel may rise clear of the ground. A whole number from 1 to 25, and 5 by default |
 | `limits.ground_kpa` | Optional: the greatest ground pressure, a whole number from 1 to 10000. Without it, pressure isn't checked |
 
-## A last check
-
-**For any job that's near a limit, run it again with each aisle's `step_mm` at 50.** Bending and a
-joint's shear can both peak between the default stops.
-- On 2 of 80 floors with one foot, a step of 50 allowed one level fewer than the default did. The
-  extra level was at 101%.
-- On 39 joints, against a step of 10, the project's owner found the default step's shear up to 36%
-  low, and more than 10% low on seven. A step of 50 was at most 5% low.
-
 ## Racks that are already in use
 
-Give a rack its `existing_levels` to see what can be added without unloading it. Each rack keeps
-those and rises from there: all by one level together while they can, and then singly, in the order
-listed. Wanted and Allowable are still totals. If any rack has existing levels, the table shows them:
+Give a rack its `existing_levels` to see what can be added without unloading it. Wanted and Allowable
+are still totals. If any rack has existing levels, the table shows them:
 
     Rack  Existing  Wanted  Allowable  With one more level
     New          0       6          0  panel 1-1, bottom-face bending 103% at (2500, 1583), forklift at (2500, 2700) facing +x
@@ -112,9 +74,6 @@ listed. Wanted and Allowable are still totals. If any rack has existing levels, 
 **If the floor doesn't carry the existing levels, no rack is given a number.** The report shows the
 floor at those levels, lists each panel that fails and ends with FAIL, and the exit code is 1. A
 floor that fails even with the racks empty is shown empty.
-
-Checking the floor as it stands takes one more pass over every position. On the floor of 120 m by
-60 m with no transfer, and half of its racks in use, that adds about a third to the time.
 
 ## Joints that pass load
 
@@ -136,17 +95,22 @@ springs, and typically 5% above.
 
 The report gains a JOINTS table, with each named joint's greatest shear at the tested positions.
 
-**A joint's greatest shear can lie between the forklift's stops,** so make the
-[last check](#a-last-check) against a capacity.
+**Naming both joints of a narrow panel can fail it.** With joints at x = 2000 and 2400,
+[test/small.json](test/small.json) gets 3 and 2 levels. With both named at 25 percent it fails with
+the racks empty, as the panel between them lifts 21 mm. Naming either one alone fails it too.
 
 An aisle *follows* a named joint that runs the same way, and is in it or less than one radius of
 relative stiffness from its side. There the forklift also stops at each step across the aisle.
 
 ## What it checks
 
+Each panel is solved as a plate on springs that let go where it lifts. The racks rise from their
+existing levels, all by one level together while the floor passes these checks, and then singly, in
+the order listed.
+
 - **Bending.** The principal tension on both faces must stay within the design flexural strength of
-  plain concrete. The strips along joints count as contacts. Small contacts get Westergaard's
-  equivalent size.
+  plain concrete, so bars and fibres earn nothing. The strips along joints count as contacts. Small
+  contacts get Westergaard's equivalent size.
 - **Punching.** Each foot is checked alone at its face and on the perimeter at 2d, as in Eurocode 2.
   Edges shorten those. Feet and wheels whose perimeters overlap are also checked together, on the
   perimeter only. That's done for every combination whose rectangle is at most 2l along x and at
@@ -157,22 +121,54 @@ relative stiffness from its side. There the forklift also stops at each step acr
   fails if it exceeds one.
 - **Shear in joints.** The net force per metre of the strips may reach a joint's capacity. If it
   exceeds that anywhere, both panels there fail.
-- **Fillings.** One rack's load can relieve the slab under another. So each panel is checked with
-  the racks that stand on it or pass load to it all loaded, `all empty`, each one empty (`B empty`)
-  and each one loaded alone (`only B loaded`). Where there are exactly four, it's also checked with
-  each pair loaded alone (`only C and D loaded`), so up to four racks are tried in every combination.
-  An empty rack keeps its `empty_kn`. The map and the tables show the worst of these. The `At` cells
-  and the last column name it, unless it's all loaded.
+- **Fillings.** One rack's load can relieve the slab under another. So each panel is checked in
+  several *fillings* of the racks that stand on it or pass load to it. Those are all loaded,
+  `all empty`, each one empty (`B empty`) and each one loaded alone (`only B loaded`). Where there
+  are exactly four, it's also checked with each pair loaded alone (`only C and D loaded`), so up to
+  four racks are tried in every combination. An empty rack keeps its `empty_kn`. The map and the
+  tables show the worst filling. The `At` cells and the last column name it, unless it's all loaded.
 - **Forklift positions.** Along an aisle it stops at each step and at both ends. Across it, it takes
   both sides and the middle, and each step too if the aisle follows a named joint. Each wheel is also
   put on both sides of each joint, and in line with each nearby foot, whether that's beside the aisle
   or beyond its end. It faces both ways, and toward the racks where it fits.
 
-**Some combinations of five or more racks on one panel go unchecked,** such as two loaded and three
-empty. So do single empty bays. It leaves out bars, fibres, curling, shrinkage and temperature, and
-works out no joint's capacity. Read the rules in [NOTES.md](NOTES.md) before relying on a result.
+## What can still overload a floor that passes
 
-## How far to trust it
+The checks and the proofs cover only the fillings and the forklift positions that are listed above.
+- **The forklift can be between its stops,** where bending and a joint's shear can both peak. **For
+  any job that's near a limit, run it again with each aisle's `step_mm` at 50.** On 2 of 80 floors
+  with one foot, that allowed one level fewer than the default did, and the extra level was at 101%.
+  On 39 joints, against a step of 10, the project's owner found the default step's shear up to 36%
+  low, and more than 10% low on seven. A step of 50 was at most 5% low.
+- **One bay of a rack can be empty.** A rack is only tried all loaded or all empty. Emptying one end
+  bay took 5 of 17 floors with four racks to 101% at their allowable levels.
+- **Five or more racks on a panel can be loaded in a combination that isn't tried,** such as two
+  loaded and three empty. A rack that only passes load to the panel counts toward the five.
+- **The real stress can be above the computed one.** It's usually within a few percent of a plate on
+  springs, but can be 10 to 15% out on a small panel that's mostly off the ground. Passing load across
+  joints is a design rule, which has given stresses up to 13% below those of joined panels.
+- **Some things are left out.** The program ignores curling, shrinkage, temperature and a second
+  forklift. It works out no joint's capacity, so shear is only checked against one that you give,
+  and so is ground pressure.
+
+[NOTES.md](NOTES.md) has the finer rules.
+
+## How long it takes
+
+These times are all from one machine with four cores.
+
+| Floor | With free joints | With every joint named |
+|-|-:|-:|
+| The example, which is 18 m by 12 m | 6 s | 18 s |
+| 120 m by 60 m in 6 m panels, as in [slow/transfer.sh](slow/transfer.sh) | 4 min | 20 min |
+
+Large panels with many racks take the longest, since each further rack brings two more fillings. A
+single panel of 30 m with ten racks can take 40 minutes or more. Existing levels add about a third,
+and fifty feet that are close together and out of line add a few seconds. An aisle that follows a
+named joint has stops across it too, so halving its `step_mm` can take up to four times as long. Two
+such aisles of 17 m took 30 s at a step of 500, and 13 minutes at 50.
+
+## What is proved, and what is only tested
 
 The floor *carries* some levels if all of this holds, under the factored loads of the feet, the
 wheels and their strips:
@@ -185,11 +181,7 @@ That has to hold in each of a panel's fillings, with no forklift and at every te
 wheel is on the panel or passes load to it. The definition is in
 [src/carrying.stet](src/carrying.stet).
 
-**The proofs cover only the fillings and positions that are listed above.** A floor that passes can
-still be overloaded with two of five racks empty, with one bay empty, or with the forklift between
-its stops.
-
-**Proved,** for every run that finishes, from the job as it was read:
+**These things are proved,** for every run that finishes, from the job as it was read:
 - **Levels.** They're whole numbers, from each rack's existing levels to what was asked for, and the
   floor carries them. If a rack gets fewer than it asked for, the floor doesn't carry one more on
   that rack with the others as they are. Levels are given if the floor carries the racks both empty
@@ -226,36 +218,37 @@ its stops.
   filling is worse than the map's. After a report, the exit code is 0 only if the floor carries all
   that was asked for.
 
-**Checked on every solve** of a panel that doesn't tip. The run stops if one doesn't hold:
+**These are checked on every solve** of a panel that doesn't tip. The run stops if one doesn't hold:
 - The ground's push balances the loads, in force and in moment, to 0.1% of their total size.
 - No spring has to pull to hold the settled shape. The slab's bending and the ground's push meet the
   load all over the panel, to 0.01% of the largest force or else to a billionth of the load's energy.
 - Every stress is a number.
 
-**Only tested:**
-- That the computed stresses are right. They match Westergaard's formulas to 3% in the middle of a
-  panel and 6% at an edge, Ioannides' to 3% at a corner, and a mesh that's fine everywhere to 2%.
-  That last test covers the local correction, which is worked out on attached springs. Lifting
-  matches the exact answers for a rigid footing and a weightless beam, and tipping the footing's. On a
-  small panel that's mostly off the ground, a stress can be out by 10 to 15% either way.
-- That a load keeps its force and its centre when it's resized for the solver. The checks on every
-  solve use the resized loads, so they wouldn't notice a loss there.
-- That the computed lift and pressure are right. The levels that they allow on a rigid footing match
-  its formulas to 10% of the limit.
-- The order in which racks rise, and that `existing_levels` of 0 is the same as leaving it out.
-- That each filling empties the racks that its name says.
-- That emptying a rack never makes punching worse, which is why that's only worked out all loaded.
-- The strengths and the punching perimeters, against the code's table and hand calculations. Which
-  loads share a perimeter, against a version that tries every choice of them.
-- That a further foot or wheel never makes a foot's punching look safer.
-- Which feet and wheels are near enough to pass load, how much they pass, the size of their strips,
-  and adding those up to a shear. These match hand calculations and the plain version below.
-- That each strip is put on its panel once, so that joined panels bear just what stands on them. The
-  quick way to solve a strip matches the usual one.
-- The floor's other forklift stops: at an aisle's sides, middle and ends, at joints and in line with
-  feet. That steps are counted from the lowest place, and that naming a joint takes no stop away.
-- Reading the job, and refusing an aisle or a panel that's too large only when it should be.
-- Turning the numbers into the map and the tables. On random floors of four panels, with and without
+**The rest is only tested:**
+- The computed stresses match Westergaard's formulas to 3% in the middle of a panel and 6% at an
+  edge, Ioannides' to 3% at a corner, and a mesh that's fine everywhere to 2%. That last test covers
+  the local correction, which is worked out on attached springs. Lifting matches the exact answers
+  for a rigid footing and a weightless beam, and tipping matches the footing's.
+- A load keeps its force and its centre when it's resized for the solver. The checks on every solve
+  use the resized loads, so they wouldn't notice a loss there.
+- The levels that the computed lift and pressure allow on a rigid footing match its formulas to 10%
+  of the limit.
+- The racks rise in the order that's described above, and `existing_levels` of 0 is the same as
+  leaving it out.
+- Each filling empties the racks that its name says.
+- Emptying a rack never makes punching worse, which is why that's only worked out all loaded.
+- The strengths and the punching perimeters match the code's table and hand calculations. The loads
+  that share a perimeter match those of a version that tries every choice of them.
+- A further foot or wheel never makes a foot's punching look safer.
+- Hand calculations and the plain version below agree on which feet and wheels are near enough to
+  pass load, how much they pass, the size of their strips, and the shear that those add up to.
+- Each strip is put on its panel once, so that joined panels bear just what stands on them. The quick
+  way to solve a strip matches the usual one.
+- The forklift also stops at an aisle's sides, middle and ends, at joints and in line with feet.
+  Steps are counted from the lowest place, and naming a joint takes no stop away.
+- The job is read correctly, and an aisle or a panel that's too large is refused only when it should
+  be.
+- The map and the tables show the right numbers. On random floors of four panels, with and without
   transfer and existing levels, the printed levels, stresses, shears, fillings and punching checks
-  match a plain version's, and so does the worst check with one more level.
-- That a run finishes, and isn't stopped by one of the checks above.
+  match those of a slow, plain version, and so does the worst check with one more level.
+- A run finishes, and isn't stopped by one of the checks on every solve.
