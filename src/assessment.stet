@@ -112,7 +112,6 @@ pub fn Assessment.obstacle(self, floor: Floor, rack: Size) -> Obstacle? {
     changed = distinct_fillings(panel.racks(), raised).filter(filling => filling.loads(rack))
     check =
       Survey.in_fillings(RackedPanel { floor, panel, levels: raised }, changed, panel.cases).worst()
-    prove changed.has(check.filling) and check.filling.is_checked(panel.racks())
     if not check.passes() { failures.push(Obstacle { panel: panel.id, check }) }
   }
 

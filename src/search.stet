@@ -36,6 +36,7 @@ pub fn search(floor: Floor, today: [Survey]) -> Found {
 
   var suspects = today.map(survey => first_suspects(survey))
   loop {
+    // Each suspect is one of its panel's cases, so the floor doesn't carry levels that fail it.
     invariant suspects.size == floor.panels.size
     invariant every panel, cases in suspects {
       every case in cases { floor.panels[panel].cases.has(case) }

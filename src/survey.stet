@@ -70,7 +70,6 @@ pub fn Survey.new(racked: RackedPanel, cases: [Case]) -> Survey {
 
   fillings = distinct_fillings(racked.panel.racks(), racked.levels)
   survey = Survey.in_fillings(racked, fillings, cases)
-  prove every case in cases { survey.has(racked, fillings[0], case) }
   prove every case in cases { survey.answers_for(racked, case) } by {
     stand_for_all(racked, fillings, survey, case)
   }

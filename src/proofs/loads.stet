@@ -7,6 +7,7 @@ pub proof fn have_same_feet(racked: RackedPanel, first: Filling, second: Filling
   require first.loads_like(second, racked.panel.racks(), racked.levels)
   claim identical(racked.feet(first), racked.feet(second))
 
+  // Every foot belongs to one of the racks that the two fillings load alike.
   prove every foot in racked.panel.feet { racked.panel.racks().has(foot.rack) }
   prove every foot in racked.panel.passing_feet { racked.panel.racks().has(foot.rack) }
 }
@@ -154,6 +155,7 @@ pub proof fn panels_agree(
       )
   }
 
+  // Each panel counts all of the floor's feet, so they count the same ones.
   counts_every_foot(floor, before, seam, levels, filling)
   counts_every_foot(floor, after, seam, levels, filling)
 }
